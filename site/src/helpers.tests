@@ -1,0 +1,24 @@
+// Small surveys for the tests of the rules.
+import ./survey { Camera, Meters, Minute, PerVolunteer, Sighting, Survey }
+
+// The nicknames are written as "first/second". Unless they're given, the place and the time are
+// the same for every sighting.
+pub fn seen(nicknames: Str, east: Meters = 0, north: Meters = 0, minute: Minute = 0) -> Sighting {
+  (first, second) = nicknames.cut('/')
+  Sighting {
+    id: "",
+    camera: Camera { name: "{east},{north}", east, north },
+    minute,
+    markings: [],
+    nicknames: PerVolunteer { first, second: second else "" },
+  }
+}
+
+// Numbers the sightings from S0, so that each one's id gives its position.
+pub fn survey_of(sightings: [Sighting]) -> Survey {
+  Survey {
+    title: "Test",
+    volunteers: PerVolunteer { first: "Ana", second: "Ben" },
+    sightings: List.filled_by(sightings.size, i => Sighting { ..sightings[i], id: "S{i}" }),
+  }
+}

@@ -1,0 +1,54 @@
+// Whether one cat could have got from one sighting to another.
+import ./survey { Camera, Sighting }
+
+// The fastest that a cat is thought to travel between cameras, in km/h.
+pub type TopSpeed = Int where 1 <= it <= 20, "Give a whole number from 1 to 20."
+
+pub const usual_top_speed: TopSpeed = 5
+
+// No two places on the grid are this far apart.
+const longest_journey_meters = 15_000_000
+
+fn squared_meters(a: Camera, b: Camera) -> Int {
+  (across, up) = (a.east - b.east, a.north - b.north)
+  across * across + up * up
+}
+
+pub fn meters_between(a: Camera, b: Camera) -> F64 { F64(squared_meters(a, b)).sqrt() }
+
+pub fn minutes_between(a: Sighting, b: Sighting) -> Int { (a.minute - b.minute).abs() }
+
+// Times are only kept to the minute, so the cat may have had up to a minute longer than it seems.
+fn minutes_allowed(a: Sighting, b: Sighting) -> Int { minutes_between(a, b) + 1 }
+
+// The speed that a cat would need in a straight line, in km/h. It's for showing, and decides
+// nothing.
+pub fn speed_needed(a: Sighting, b: Sighting) -> F64 {
+  meters_between(a.camera, b.camera) / 1000.0 / (F64(minutes_allowed(a, b)) / 60.0)
+}
+
+// The straight line between the cameras is longer than the speed multiplied by the time. Both sides
+// are multiplied by 60 and squared, so that nothing is rounded.
+pub spec fn is_out_of_reach(a: Sighting, b: Sighting, top_speed: TopSpeed) -> Bool {
+  (across, up) = (a.camera.east - b.camera.east, a.camera.north - b.camera.north)
+  minutes = max(a.minute, b.minute) - min(a.minute, b.minute) + 1
+  reach = top_speed * 1000 * minutes
+  (across * across + up * up) * 60 * 60 > reach * reach
+}
+
+pub fn is_too_fast(a: Sighting, b: Sighting, top_speed: TopSpeed) -> Bool {
+  claim result == is_out_of_reach(a, b, top_speed)
+  claim result == is_out_of_reach(b, a, top_speed)
+  claim never panics
+
+  // A cat is never made into two for staying where it is.
+  claim if a.camera == b.camera { not result }
+
+  reach = top_speed * 1000 * minutes_allowed(a, b)
+  squared = squared_meters(a.camera, b.camera)
+  prove is_out_of_reach(a, b, top_speed) == (squared * 3600 > reach * reach)
+  prove squared <= longest_journey_meters * longest_journey_meters
+
+  // The square of a longer reach might overflow.
+  reach < longest_journey_meters * 60 and squared * 3600 > reach * reach
+}
