@@ -19,14 +19,18 @@ pub spec fn are_connected(links: [Link], a: Size, b: Size) -> Bool {
     or (are_connected(earlier, a, last.to) and are_connected(earlier, last.from, b))
 }
 
-// A chain goes from one sighting to another with no gap, and each step is one of the links, taken
-// in either direction.
+// The steps go from one sighting to the other with no gap.
+pub spec fn is_unbroken(steps: [Link], from: Size, to: Size) -> Bool {
+  if steps.is_empty() { return from == to }
+  steps[0].from == from
+    and steps[steps.size - 1].to == to
+    and every i in 1..steps.size { steps[i - 1].to == steps[i].from }
+}
+
+// Each step of a chain is one of the links, taken in either direction.
 pub spec fn is_chain(chain: [Link], links: [Link], from: Size, to: Size) -> Bool {
-  if chain.is_empty() { return from == to }
-  chain[0].from == from
-    and chain[chain.size - 1].to == to
-    and (every i in 1..chain.size { chain[i - 1].to == chain[i].from })
-    and (every step in chain { links.has(step) or links.has(step.reversed()) })
+  is_unbroken(chain, from, to)
+    and every step in chain { links.has(step) or links.has(step.reversed()) }
 }
 
 // Spreads out from one sighting along the links, and returns the chain that reaches the other.

@@ -1,4 +1,6 @@
 // Small surveys for the tests of the rules.
+import ./casebook { Answer, Casebook }
+import ./review { Review }
 import ./survey { Camera, Meters, Minute, PerVolunteer, Sighting, Survey }
 
 // The nicknames are written as "first/second". Unless they're given, the place and the time are
@@ -21,4 +23,18 @@ pub fn survey_of(sightings: [Sighting]) -> Survey {
     volunteers: PerVolunteer { first: "Ana", second: "Ben" },
     sightings: List.filled_by(sightings.size, i => Sighting { ..sightings[i], id: "S{i}" }),
   }
+}
+
+pub fn same(a: Size, b: Size) -> Answer { Answer { a, b, verdict: :same } }
+
+pub fn different(a: Size, b: Size) -> Answer { Answer { a, b, verdict: :different } }
+
+pub fn casebook_of(sightings: [Sighting], answers: [Answer] = []) -> Casebook {
+  var casebook = Casebook(survey_of(sightings))
+  for answer in answers { casebook.answer(answer) }
+  casebook
+}
+
+pub fn review_of(sightings: [Sighting], answers: [Answer] = []) -> Review {
+  Review.of(casebook_of(sightings, answers))
 }

@@ -1,0 +1,26 @@
+import ./helpers { casebook_of, different, same, seen }
+
+test "a sighting that neither volunteer named is unassigned until it's matched" {
+  var casebook = casebook_of([seen("a/"), seen("/"), seen("/x")])
+  expect [0, 1, 2].map(i => casebook.is_assigned(i)) == [true, false, true]
+  casebook.answer(different(0, 1))
+  expect not casebook.is_assigned(1)
+  casebook.answer(same(1, 2))
+  expect casebook.is_assigned(1)
+  casebook.take_back(same(1, 2))
+  expect not casebook.is_assigned(1)
+}
+
+test "a pair has one answer, whichever way round it's given" {
+  var casebook = casebook_of([seen("a/x"), seen("a/y"), seen("a/z")], [same(0, 1), same(1, 2)])
+  casebook.answer(same(1, 0))
+  expect casebook.answers == [same(0, 1), same(1, 2)]
+  casebook.answer(different(1, 0))
+  expect casebook.answers == [same(1, 2), different(1, 0)]
+}
+
+test "leaving a sighting unassigned takes back its joins, and keeps what it's different from" {
+  var casebook = casebook_of([seen("a/x"), seen("a/y"), seen("a/z")], [same(0, 1), different(1, 2)])
+  casebook.set_standing(1, :unassigned)
+  expect casebook.answers == [different(1, 2)]
+}
