@@ -1,0 +1,80 @@
+// The cats as the review has them so far, and the sightings that belong to none.
+import ./journey { is_out_of_reach }
+import ./review { Review }
+
+// Each cat is a list of the positions of its sightings.
+pub type Catalog { pub readonly cats: List<List<Size>>, pub readonly unassigned: List<Size> }
+
+pub fn Catalog.of(review: Review) -> Catalog {
+  spec casebook = review.casebook
+  spec sightings = casebook.survey.sightings
+
+  // Every sighting is listed exactly once: under one cat, or as unassigned.
+  claim every sighting in 0..sightings.size {
+    if casebook.is_assigned(sighting) {
+      result.cats.sum(cat => cat.count_of(sighting)) == 1
+        and result.unassigned.count_of(sighting) == 0
+    } else {
+      result.cats.sum(cat => cat.count_of(sighting)) == 0
+        and result.unassigned.count_of(sighting) == 1
+    }
+  }
+
+  claim every cat in result.cats { not cat.is_empty() }
+
+  // Sightings that were called different never share a cat, and those called the same always do.
+  claim every answer in casebook.answers {
+    (answer.verdict is :same) == any cat in result.cats { cat.has(answer.a) and cat.has(answer.b) }
+  }
+
+  // No cat has to travel too fast.
+  claim every cat in result.cats {
+    every a in cat {
+      every b in cat {
+        not is_out_of_reach(sightings[a], sightings[b], casebook.top_speed)
+      }
+    }
+  }
+
+  labels = review.grouping.labels
+  var cats = List<List<Size>>(), unassigned = List<Size>()
+  for sighting, label in labels {
+    invariant every cat in cats {
+      not cat.is_empty()
+        and every member in cat { member < sighting and labels[member] == labels[cat[0]] }
+    }
+
+    invariant every later in 0..cats.size {
+      every earlier in 0..later { labels[cats[earlier][0]] != labels[cats[later][0]] }
+    }
+
+    invariant every other in 0..labels.size {
+      cats.sum(cat => cat.count_of(other))
+        == if other < sighting and casebook.is_assigned(other) { 1 } else { 0 }
+    }
+
+    invariant every other in 0..labels.size {
+      unassigned.count_of(other)
+        == if other < sighting and not casebook.is_assigned(other) { 1 } else { 0 }
+    }
+
+    invariant every other in 0..sighting {
+      if casebook.is_assigned(other) {
+        any cat in cats { cat.has(other) }
+      }
+    }
+
+    if not review.casebook.is_assigned(sighting) {
+      unassigned.push(sighting)
+    } else if cats.find_where(cat => labels[cat[0]] == label) is some(found) {
+      cats[found].push(sighting)
+    } else {
+      cats.push([sighting])
+    }
+  }
+
+  Catalog { cats, unassigned }
+}
+
+// The position of the cat that a sighting belongs to.
+pub fn Catalog.cat_of(self, sighting: Size) -> Size? { @cats.find_where(cat => cat.has(sighting)) }
