@@ -1,0 +1,60 @@
+// Finds the fewest cats that a tangle could turn out to be, by trying both answers to its
+// questions.
+//
+// That's as hard as coloring a graph, so a search has a limit on its work. One that reaches the
+// limit gives a number that may be too low, but is never too high.
+import ./tangle { Tangle }
+
+// Work is counted in the pairs of groups that are looked at.
+pub type Search { pub readonly work_left: Int, pub readonly is_exact: Bool = true }
+
+pub fn Search.new(work: Int) -> Search { Search { work_left: work } }
+
+pub fn Search.fewest(edit self, tangle: Tangle) -> Int { @fewest_up_to(tangle, tangle.size()) }
+
+// The search stops once it knows that the answer is at least `limit`, and returns that.
+fn Search.fewest_up_to(edit self, tangle: Tangle, limit: Int) -> Int {
+  @work_left -= tangle.size() * tangle.size()
+  parts = tangle.parts().map(part => tangle.among(part))
+  floors = parts.map(part => count_mutually_apart(part))
+  var total = floors.sum()
+  for i, part in parts {
+    if total >= limit { break }
+    others = total - floors[i]
+    total = others + @fewest_in_part(part, floors[i], limit - others)
+  }
+
+  min(total, limit)
+}
+
+// Open pairs connect the whole of `part`, and it's known to be at least `floor` cats.
+fn Search.fewest_in_part(edit self, part: Tangle, floor: Int, limit: Int) -> Int {
+  // If no two groups are apart, every answer could be "same".
+  if floor == 1 { return 1 }
+  if @work_left <= 0 {
+    @is_exact = false
+    return floor
+  }
+
+  (a, b) = open_pair(part)
+  if_same = @fewest_up_to(part.merged(a, b), limit)
+  if if_same <= floor { return floor }
+  max(floor, @fewest_up_to(part.separated(a, b), if_same))
+}
+
+// Picks out groups that are all apart from each other. There are at least that many cats.
+fn count_mutually_apart(tangle: Tangle) -> Int {
+  var picked = List<Size>()
+  for group in tangle.most_constrained() {
+    if picked.all(other => tangle.relation(group, other) is :apart) { picked.push(group) }
+  }
+
+  picked.size
+}
+
+// Deciding about the most constrained groups first brings the search to its dead ends soonest.
+fn open_pair(part: Tangle) -> (Size, Size) {
+  groups = part.most_constrained()
+  other = groups.first_where(group => part.relation(groups[0], group) is :open)
+  (groups[0], other else panic("open pairs connect a part"))
+}

@@ -1,0 +1,73 @@
+// Some groups of sightings, and what's known about each two of them.
+
+// An open pair is one that a volunteer joined and that nothing rules out. When two groups become
+// one, the later case wins.
+pub type Relation = unrelated | open | apart
+
+pub type Tangle { relations: List<List<Relation>> }
+
+pub fn Tangle.new(size: Size) -> Tangle {
+  Tangle { relations: List.filled(size, List.filled(size, Relation.unrelated)) }
+}
+
+pub fn Tangle.size(self) -> Size { @relations.size }
+
+pub fn Tangle.relation(self, a: Size, b: Size) -> Relation { @relations[a][b] }
+
+// Notes a relation, unless a stronger one is known.
+pub fn Tangle.relate(edit self, a: Size, b: Size, relation: Relation) {
+  if a == b or Int(relation) <= Int(@relations[a][b]) { return }
+  @relations[a][b] = relation
+  @relations[b][a] = relation
+}
+
+// The tangle after an answer of "different".
+pub fn Tangle.separated(self, a: Size, b: Size) -> Tangle {
+  var tangle = copy self
+  tangle.relate(a, b, :apart)
+  tangle
+}
+
+// The tangle after an answer of "same". The groups after `b` move down one place.
+pub fn Tangle.merged(self, a: Size, b: Size) -> Tangle {
+  var tangle = copy self
+  for other, relation in @relations[b] { tangle.relate(a, other, relation) }
+  _ = tangle.relations.remove(b)
+  for edit row in tangle.relations { _ = row.remove(b) }
+  tangle
+}
+
+// The tangle among just these groups, which are numbered afresh.
+pub fn Tangle.among(self, groups: [Size]) -> Tangle {
+  Tangle { relations: groups.map(a => groups.map(b => @relations[a][b])) }
+}
+
+// The sets of groups that open pairs connect. An answer within one makes no difference to another.
+pub fn Tangle.parts(self) -> List<List<Size>> {
+  var is_placed = List.filled(@size(), false), parts = List<List<Size>>()
+  for first in 0..@size() {
+    if is_placed[first] { continue }
+    is_placed[first] = true
+    var part: List<Size> = [first], visited = 0
+    while visited < part.size {
+      for other, relation in @relations[part[visited]] {
+        if relation is :open and not is_placed[other] {
+          is_placed[other] = true
+          part.push(other)
+        }
+      }
+
+      visited += 1
+    }
+
+    parts.push(part)
+  }
+
+  parts
+}
+
+// The groups, beginning with those that are apart from the most others.
+pub fn Tangle.most_constrained(self) -> List<Size> {
+  conflicts = @relations.map(row => row.count(relation => relation is :apart))
+  List<Size>.filled_by(@size(), group => group).sorted_by(group => -conflicts[group])
+}
