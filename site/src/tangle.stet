@@ -71,3 +71,14 @@ pub fn Tangle.most_constrained(self) -> List<Size> {
   conflicts = @relations.map(row => row.count(relation => relation is :apart))
   List<Size>.filled_by(@size(), group => group).sorted_by(group => -conflicts[group])
 }
+
+pub fn Tangle.open_pairs(self) -> List<(Size, Size)> {
+  var pairs = List<(Size, Size)>()
+  for a, row in @relations {
+    for b in a + 1..row.size {
+      if row[b] is :open { pairs.push((a, b)) }
+    }
+  }
+
+  pairs
+}

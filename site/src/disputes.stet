@@ -1,0 +1,68 @@
+// Where a review is still undecided: the pairs of cats that a volunteer joined, and that nothing
+// has yet shown to be the same or different.
+import ./catalog { Catalog }
+import ./review { Review }
+import ./survey { Sighting, Volunteer }
+import ./tangle { Tangle }
+
+// The tangle's groups are the catalog's cats. For each pair that a volunteer joined, with the
+// earlier cat first, `witnesses` has the sighting of each that the ranger should be shown.
+pub data Disputes { tangle: Tangle, witnesses: Map<(Size, Size), (Size, Size)> }
+
+pub fn Disputes.of(review: Review, catalog: Catalog) -> Disputes {
+  sightings = review.casebook.survey.sightings
+  cat_of = owners(catalog, sightings.size)
+  witnesses = best_witnesses(sightings, cat_of)
+
+  var tangle = Tangle(catalog.cats.size)
+  for (a, b), _ in witnesses { tangle.relate(a, b, :open) }
+  for link in review.grouping.aparts {
+    if cat_of[link.from] is some(a) and cat_of[link.to] is some(b) { tangle.relate(a, b, :apart) }
+  }
+
+  Disputes { tangle, witnesses }
+}
+
+fn owners(catalog: Catalog, count: Size) -> List<Size?> {
+  var cat_of = List<Size?>.filled(count, none)
+  for cat, members in catalog.cats {
+    for sighting in members { cat_of[sighting] = cat }
+  }
+
+  cat_of
+}
+
+// The sightings with the most markings noted are the easiest to judge by.
+fn best_witnesses(sightings: [Sighting], cat_of: [Size?]) -> Map<(Size, Size), (Size, Size)> {
+  var witnesses = Map<(Size, Size), (Size, Size)>()
+  for (a, b) in joined_pairs(sightings) {
+    (some(cat_a), some(cat_b)) = (cat_of[a], cat_of[b]) else continue
+    if cat_a == cat_b { continue }
+    (cats, pair) = if cat_a < cat_b { ((cat_a, cat_b), (a, b)) } else { ((cat_b, cat_a), (b, a)) }
+    edit best = witnesses.get_or_insert(cats, pair)
+    if detail(sightings, pair) > detail(sightings, best) { best = pair }
+  }
+
+  witnesses
+}
+
+fn detail(sightings: [Sighting], pair: (Size, Size)) -> Int {
+  sightings[pair.0].markings.size + sightings[pair.1].markings.size
+}
+
+// Each two sightings that a volunteer gave the same nickname.
+fn joined_pairs(sightings: [Sighting]) -> List<(Size, Size)> {
+  var pairs = List<(Size, Size)>()
+  for volunteer in Volunteer.all {
+    var so_far = Map<Text, List<Size>>()
+    for later, sighting in sightings {
+      nickname = sighting.nicknames.of(volunteer)
+      if nickname.is_empty() { continue }
+      edit namesakes = so_far.get_or_insert(nickname, [])
+      for earlier in namesakes { pairs.push((earlier, later)) }
+      namesakes.push(later)
+    }
+  }
+
+  pairs
+}

@@ -1,0 +1,93 @@
+// How many cats there could be, and which questions would do the most to narrow that.
+import ./catalog { Catalog }
+import ./disputes { Disputes }
+import ./fewest { Search }
+import ./review { Review }
+import ./tangle { Tangle }
+
+// These limits on a tangle's searches keep the page quick, however badly the volunteers disagree.
+const work_for_count = 400_000
+const work_for_forecast = 40_000
+const work_for_all_forecasts = 2_000_000
+
+// The fewest and the most cats that answering the open questions could lead to.
+pub data Count { fewest: Int, most: Int }
+
+pub fn Count.doubt(self) -> Int { @most - @fewest }
+
+pub fn Count.label(self) -> Text {
+  if @doubt() == 0 { "{@most}" } else { "{@fewest} to {@most}" }
+}
+
+// Are sightings `a` and `b` the same cat? `at_stake` is how many sightings their two cats have.
+pub data Question { a: Size, b: Size, at_stake: Int, if_same: Count, if_different: Count }
+
+// A question comes sooner if its less helpful answer leaves less doubt. Ties go by its more
+// helpful answer, and then to the one with more sightings at stake.
+pub fn Question.rank(self) -> (Int, Int, Int) {
+  (same, different) = (@if_same.doubt(), @if_different.doubt())
+  (max(same, different), min(same, different), -@at_stake)
+}
+
+// Unless it `is_exact`, a search gave up, and the fewest cats may be more than a count says.
+pub data Outlook { count: Count, is_exact: Bool, questions: List<Question> }
+
+// Some of the catalog's cats, which open questions connect, and the fewest that they could be.
+data Part { cats: List<Size>, tangle: Tangle, fewest: Int, is_exact: Bool }
+
+fn parts_of(whole: Tangle) -> List<Part> {
+  whole.parts().map(cats => {
+    tangle = whole.among(cats)
+    var search = Search(work_for_count)
+    fewest = search.fewest(tangle)
+    Part { cats, tangle, fewest, is_exact: search.is_exact }
+  })
+}
+
+fn count_of(parts: [Part]) -> Count {
+  Count { fewest: parts.sum(part => part.fewest), most: parts.sum(part => part.cats.size) }
+}
+
+pub fn Count.of(review: Review) -> Count {
+  count_of(parts_of(Disputes.of(review, Catalog.of(review)).tangle))
+}
+
+pub fn Outlook.of(review: Review, catalog: Catalog) -> Outlook {
+  claim every i in 1..result.questions.size {
+    result.questions[i - 1].rank() <= result.questions[i].rank()
+  }
+
+  disputes = Disputes.of(review, catalog)
+  parts = parts_of(disputes.tangle)
+  count = count_of(parts)
+  var questions = parts.flat_map(part => questions_in(part, count, catalog, disputes))
+  questions.sort_by(question => question.rank())
+  Outlook { count, is_exact: parts.all(part => part.is_exact), questions }
+}
+
+// If the work runs out, the remaining questions are still asked. Their forecasts just assume that
+// the fewest cats won't rise, so the pairs with the most at stake are worked out first.
+fn questions_in(part: Part, count: Count, catalog: Catalog, disputes: Disputes) -> List<Question> {
+  sizes = part.cats.map(cat => catalog.cats[cat].size)
+  var work_left = work_for_all_forecasts, questions = List<Question>()
+  for (i, j) in part.tangle.open_pairs().sorted_by(((i, j)) => -(sizes[i] + sizes[j])) {
+    (a, b) = disputes.witnesses[(min(part.cats[i], part.cats[j]), max(part.cats[i], part.cats[j]))]
+    var if_same = Count { ..count, most: count.most - 1 }, if_different = count
+    if work_left > 0 {
+      if_same.fewest += part.rise_to(part.tangle.merged(i, j), edit work_left)
+      if_different.fewest += part.rise_to(part.tangle.separated(i, j), edit work_left)
+    }
+
+    questions.push(Question { a, b, at_stake: sizes[i] + sizes[j], if_same, if_different })
+  }
+
+  questions
+}
+
+// How far the fewest cats would rise if an answer left the part as `after`.
+fn Part.rise_to(self, after: Tangle, edit work_left: Int) -> Int {
+  var search = Search(work_for_forecast)
+  fewest = search.fewest(after)
+  work_left -= work_for_forecast - search.work_left
+  max(fewest - @fewest, 0)
+}
