@@ -1,0 +1,151 @@
+// Reads a survey from a spreadsheet that has a row for each sighting.
+import csv
+import unicode
+import ./survey { Camera, Meters, PerVolunteer, Sighting, Survey, max_sightings }
+import ./when
+
+// What's wrong with the sheet, in a sentence for the person who chose it.
+pub data Problem { message: Text }
+
+const headings: List<Text> = ["Sighting", "Camera", "Easting", "Northing", "Time", "Markings"]
+
+// The sightings are put in the order of their times.
+pub fn read(title: Str, text: Str) -> Survey fails Problem {
+  rows = rows_of(text)
+  header = rows.first() else fail Problem { message: "The sheet is empty." }
+  columns = find_columns(header)
+
+  var seen = Seen {}, sightings = List<Sighting>()
+  for index, row in rows {
+    if index == 0 or row.all(cell => cell.is_empty()) { continue }
+    if row.size > header.size and row[header.size..].any(cell => not cell.is_empty()) {
+      fail Problem {
+        message: "Row {index + 1}: it has more cells than there are headings. Separate markings with semicolons.",
+      }
+    }
+
+    sighting = seen.read_row(row, columns) catch problem {
+      fail Problem { message: "Row {index + 1}: {problem.message}" }
+    }
+
+    sightings.push(sighting)
+  }
+
+  if sightings.is_empty() {
+    fail Problem { message: "The sheet has headings, but no sightings." }
+  }
+
+  if sightings.size > max_sightings {
+    fail Problem { message: "This page takes up to {max_sightings.with_commas()} sightings." }
+  }
+
+  sightings.sort_by(sighting => sighting.minute)
+  volunteers = PerVolunteer { first: header[columns[6]], second: header[columns[7]] }
+  Survey { title, volunteers, sightings }
+}
+
+// Blank lines are kept, so that a row has the number that a spreadsheet shows beside it.
+fn rows_of(text: Str) -> List<List<Text>> fails Problem {
+  separator = csv.guess_separator(text)
+  repaired = csv.repair(text, separator)
+  var reader = csv.reader_with_blank_lines(repaired, separator), rows = List<List<Text>>()
+  while reader.next() catch error { fail Problem { message: "That isn't a CSV file: {error}." } } {
+    rows.push(reader.row.map(cell => Text(unicode.trim(cell))))
+  }
+
+  rows
+}
+
+// Returns where each of the `headings` is, and then the two other columns, which are the
+// volunteers'.
+fn find_columns(header: [Text]) -> List<Size> fails Problem {
+  var columns = List<Size>()
+  for heading in headings {
+    column = header.find_where(name => name.equals_no_case_ascii(heading))
+      else fail Problem { message: "The sheet needs a column headed {heading}." }
+    columns.push(column)
+  }
+
+  for column, name in header {
+    if not name.is_empty() and not columns.has(column) { columns.push(column) }
+  }
+
+  others = columns[headings.size..].map(column => header[column])
+  if others.size != 2 or others[0] == others[1] {
+    found = if others.is_empty() { "none" } else { others.join(", ") }
+    fail Problem {
+      message: "The sheet needs just two more columns, each headed with a volunteer's name. It has {found}.",
+    }
+  }
+
+  columns
+}
+
+// What the earlier rows had, by the keys of their names. So "Big Red" and "big red" are one
+// nickname, which is spelled as it was first.
+type Seen {
+  ids: Set<Text> = Set(),
+  cameras: Map<Text, Camera> = Map(),
+  first_nicknames: Map<Text, Text> = Map(),
+  second_nicknames: Map<Text, Text> = Map(),
+}
+
+fn Seen.read_row(edit self, row: [Text], columns: [Size]) -> Sighting fails Problem {
+  [id, camera, east, north, time, markings, first, second] =
+    columns.map(column => row.get(column) else "") else panic("there are eight columns")
+  if id.is_empty() {
+    fail Problem { message: "the sighting has no name or number." }
+  }
+
+  if not @ids.add(unicode.name_key(id)) { fail Problem { message: "{id} is listed twice." } }
+
+  Sighting {
+    id,
+    camera: @camera(Camera { name: camera, east: read_meters(east), north: read_meters(north) }),
+    minute: when.read(time)
+      else fail Problem { message: "“{time}” isn't a time such as 2026-05-03 21:14." },
+    markings: read_markings(markings),
+    nicknames: PerVolunteer {
+      first: spelling(edit @first_nicknames, first),
+      second: spelling(edit @second_nicknames, second),
+    },
+  }
+}
+
+fn Seen.camera(edit self, camera: Camera) -> Camera fails Problem {
+  if camera.name.is_empty() { fail Problem { message: "the sighting has no camera." } }
+  known = @cameras.get_or_insert(unicode.name_key(camera.name), camera)
+  if (known.east, known.north) != (camera.east, camera.north) {
+    fail Problem {
+      message: "{known.name} was somewhere else in an earlier row. If it was moved, give it a new name.",
+    }
+  }
+
+  known
+}
+
+// Volunteers often write a question mark or a dash for a cat that they can't place. Taken as a
+// nickname, that would make one cat of them all.
+fn spelling(edit known: Map<Text, Text>, nickname: Str) -> Text {
+  key = unicode.name_key(nickname)
+  if key is "?" | "??" | "???" | "-" | "n/a" | "unknown" | "unsure" { return "" }
+  known.get_or_insert(key, nickname)
+}
+
+fn read_meters(text: Str) -> Meters fails Problem {
+  if text.to_float() is some(number) and number.round().to_int() is some(whole) {
+    if Meters.of(whole) is some(meters) { return meters }
+  }
+
+  fail Problem { message: "“{text}” isn't a grid reference in meters, such as 1421380." }
+}
+
+fn read_markings(text: Str) -> List<Text> {
+  var markings = List<Text>()
+  for part in text.replace(",", ";").split(';') {
+    marking = unicode.name_key(part)
+    if not marking.is_empty() and not markings.has(marking) { markings.push(marking) }
+  }
+
+  markings
+}

@@ -1,0 +1,66 @@
+import ./sample
+
+const header = "Sighting,Camera,Easting,Northing,Time,Markings,Ana,Ben\n"
+
+fn problem_with(text: Str) -> Text {
+  _ = read("", text) catch problem { return problem.message }
+  "none"
+}
+
+test "columns are found by their headings, and rows are put in the order of their times" {
+  survey = read(
+    "Bay",
+    """
+      \u{feff}Ana;time;MARKINGS;sighting;camera;northing;easting;Ben
+      Big Red;2/01/1970 0:00;"Ginger, white bib;ginger";late;Gate;20.6;10;?
+
+      big red ;1970-01-01 00:30;;early;gate;21;10
+      """,
+  )
+  expect survey.volunteers == PerVolunteer { first: "Ana", second: "Ben" }
+  camera = Camera { name: "Gate", east: 10, north: 21 }
+  nicknames = PerVolunteer { first: "Big Red", second: "" }
+  expect survey.sightings == [
+    Sighting { id: "early", camera, minute: 30, markings: [], nicknames },
+    Sighting { id: "late", camera, minute: 1440, markings: ["ginger", "white bib"], nicknames },
+  ]
+}
+
+test "a sheet with the wrong headings says which it needs" {
+  expect problem_with("") == "The sheet is empty."
+  expect problem_with(header) == "The sheet has headings, but no sightings."
+  expect problem_with("Sighting,Camera\n") == "The sheet needs a column headed Easting."
+  expect problem_with(header.replace("Ben", "Ben,Notes")).ends_with("It has Ana, Ben, Notes.")
+  expect problem_with(header.replace("Ben", "Ana")).ends_with("It has Ana, Ana.")
+}
+
+test "a bad row is refused, by the number that a spreadsheet gives it" {
+  start = "{header}S1,Gate,1,2,2026-05-03 21:14,,,\n\n"
+  expect problem_with("{start}s1,Gate,1,2,2026-05-03 21:14") == "Row 4: s1 is listed twice."
+  expect problem_with("{start},Gate") == "Row 4: the sighting has no name or number."
+  expect problem_with("{start}S2,,1,2") == "Row 4: the sighting has no camera."
+  expect problem_with("{start}S2,Gate,1,3").starts_with("Row 4: Gate was somewhere else")
+  expect problem_with("{start}S2,Hut,170.7,-45.8").starts_with("Row 4: “-45.8” isn't a grid")
+  expect problem_with("{start}S2,Hut,1,2,dusk").starts_with("Row 4: “dusk” isn't a time")
+}
+
+test "a row with more cells than headings is refused, since its nicknames have slid along" {
+  expect problem_with("{header}S1,Gate,1,2,2026-05-03 21:14,black,white bib,Sooty,Coal")
+    .starts_with("Row 2: it has more cells than there are headings.")
+}
+
+test "a sheet can have a thousand sightings, and no more" {
+  rows = List.filled_by(1001, i => "S{i},Gate,1,2,2026-05-03 21:14,,,\n")
+  expect problem_with(header + rows[..1000].join("")) == "none"
+  expect problem_with(header + rows.join("")) == "This page takes up to 1,000 sightings."
+}
+
+test "no text makes the reader panic" (text: Text, cells: List<Text>) {
+  _ = problem_with(text)
+  _ = problem_with(header + cells.join(","))
+}
+
+test "the sample reads" {
+  survey = sample.survey()
+  expect (survey.sightings.size, survey.cameras().size) == (54, 13)
+}
