@@ -1,0 +1,68 @@
+// What the catalog says about each cat.
+import ./casebook { Casebook }
+import ./catalog { Catalog }
+import ./home_range { HomeRange }
+import ./survey { Sighting, Volunteer }
+
+// A word, and how many sightings have it.
+pub data Tally { key word: Text, count: Int }
+
+// `members` has the positions of the cat's `sightings` in the survey. `first` is the first of them,
+// which stays the same while other cats come and go.
+pub data Profile {
+  key first: Size,
+  name: Text,
+  members: List<Size>,
+  sightings: List<Sighting>,
+  range: HomeRange,
+}
+
+// The profiles are in the order of the catalog's cats.
+pub fn profiles_of(casebook: Casebook, catalog: Catalog) -> List<Profile> {
+  var profiles = catalog.cats.map(members => profile_of(casebook, members))
+  names = tally(profiles.map(profile => profile.name))
+  for edit profile in profiles {
+    if names.any(name => name.word == profile.name and name.count > 1) {
+      profile.name += " ({profile.sightings[0].id})"
+    }
+  }
+
+  profiles
+}
+
+fn profile_of(casebook: Casebook, members: [Size]) -> Profile {
+  sightings = members.map(member => casebook.survey.sightings[member])
+  Profile {
+    first: members[0],
+    name: usual_name(sightings),
+    members,
+    sightings,
+    range: HomeRange.around(sightings.map(sighting => sighting.camera)),
+  }
+}
+
+// What each volunteer called the cat most often.
+fn usual_name(sightings: [Sighting]) -> Text {
+  names = Volunteer.all.filter_map(volunteer => nicknames_in(sightings, volunteer).first()?.word)
+  if names.is_empty() { "Unnamed" } else { names.join(" / ") }
+}
+
+pub fn nicknames_in(sightings: [Sighting], volunteer: Volunteer) -> List<Tally> {
+  nicknames = sightings.map(sighting => Text(sighting.nicknames.of(volunteer)))
+  tally(nicknames.filter(nickname => not nickname.is_empty()))
+}
+
+pub fn Profile.markings(self) -> List<Tally> {
+  tally(@sightings.flat_map(sighting => sighting.markings))
+}
+
+pub fn Profile.cameras(self) -> List<Tally> {
+  tally(@sightings.map(sighting => sighting.camera.name))
+}
+
+// The commonest word comes first, and words that tie stay in the order that they first came.
+fn tally(words: [Text]) -> List<Tally> {
+  var counts = Map<Text, Int>()
+  for word in words { counts.get_or_insert(word, 0) += 1 }
+  counts.map((word, count) => Tally { word, count }).sorted_by(it => -it.count)
+}
