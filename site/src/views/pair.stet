@@ -1,0 +1,43 @@
+// Two sightings side by side, with what's known about each.
+import ../desk
+import ../survey { Volunteer }
+import ../when
+
+// What each volunteer made of the two sightings.
+pub view Opinions(a: Size, b: Size) {
+  <p class="opinions">{Volunteer.all.map(volunteer => opinion(volunteer, a, b)).join(" ")}</p>
+}
+
+fn opinion(volunteer: Volunteer, a: Size, b: Size) -> Text {
+  who = desk.survey.volunteers.of(volunteer)
+  (left, right) = (desk.survey.sightings[a], desk.survey.sightings[b])
+  match (left.nicknames.of(volunteer), right.nicknames.of(volunteer)) {
+    ("", "") => "{who} couldn't place either."
+    ("", name) => "{who} couldn't place {left.id}, and called {right.id} {name}."
+    (name, "") => "{who} called {left.id} {name}, and couldn't place {right.id}."
+    (one, other) if one == other => "{who} called them both {one}."
+    (one, other) => "{who} called them {one} and {other}."
+  }
+}
+
+pub view SideBySide(a: Size, b: Size) {
+  <div class="pair">
+    <Side position={a} side="left"/>
+    <Side position={b} side="right"/>
+  </div>
+}
+
+view Side(position: Size, side: Literal) {
+  live sighting = desk.survey.sightings[position]
+  live profile = desk.profile_of(position)
+
+  <figure class="side {side}">
+    <p class="stamp">
+      "{@sighting.id} {@sighting.camera.name} {when.day_and_time(@sighting.minute)}"
+    </p>
+    <figcaption>
+      <strong>{@profile?.name else "Unassigned"}</strong>
+      <span>{@sighting.markings.join(", ")}</span>
+    </figcaption>
+  </figure>
+}

@@ -1,0 +1,97 @@
+// The screen on which the ranger answers the open questions, one at a time.
+import icons { Icon }
+import ../casebook { Verdict }
+import ../desk
+import ../outlook { Count, Question }
+import ../queue
+import ./pair { Opinions, SideBySide }
+
+const most_listed = 6
+
+pub view Questions() {
+  if queue.current is some(question) {
+    <div class="with-sidebar">
+      <section class="panel" aria-label="Question">
+        <hgroup>
+          <h2>"Are these the same cat?"</h2>
+          <Opinions a={question.a} b={question.b}/>
+        </hgroup>
+        <SideBySide a={question.a} b={question.b} key={(question.a, question.b)}/>
+        <Choices question={question}/>
+      </section>
+      <aside>
+        <UpNext/>
+      </aside>
+    </div>
+  } else {
+    <Finished/>
+  }
+}
+
+view Choices(question: Question) {
+  <div class="choices">
+    <Choice verdict={:same} leads_to={question.if_same}/>
+    <Choice verdict={:different} leads_to={question.if_different}/>
+    <button class="ghost later" disabled={queue.waiting.size < 2} on.click={queue.postpone()}>
+      "Ask me later"
+    </button>
+  </div>
+}
+
+view Choice(verdict: Verdict, leads_to: Count) {
+  <button
+    class="choice {verdict.name}"
+    aria-label={verdict.label}
+    aria-describedby="if-{verdict.name}"
+    on.click={queue.answer(verdict)}
+  >
+    <Icon name={if verdict is :same { icons.equal } else { icons.equal_not }}/>
+    <span>
+      <strong>{verdict.label}</strong>
+      <small id="if-{verdict.name}">"leaves {leads_to.label()}"</small>
+    </span>
+  </button>
+}
+
+view UpNext() {
+  live others = queue.waiting.filter(question => question != queue.current)
+
+  <section class="panel">
+    <hgroup>
+      <h2>"Up next"</h2>
+      <p>"The questions that narrow the count most come first."</p>
+    </hgroup>
+    if @others.is_empty() {
+      <p class="muted">"This is the last one."</p>
+    }
+    <ol class="up-next" tabindex="-1">
+      for question in @others[..min(most_listed, @others.size)] key (question.a, question.b) {
+        <li>
+          <button class="plain" on.click={queue.pick(question)}>
+            <span>"{name_of(question.a)} " <em>"and"</em> " {name_of(question.b)}"</span>
+            <small>"{question.at_stake} sightings"</small>
+          </button>
+        </li>
+      }
+    </ol>
+    if @others.size > most_listed {
+      <p class="muted">"And {@others.size - most_listed} more"</p>
+    }
+  </section>
+}
+
+fn name_of(sighting: Size) -> Text { desk.profile_of(sighting)?.name else "" }
+
+view Finished() {
+  live unassigned = desk.catalog.unassigned.size
+
+  <section class="panel finished">
+    <h2>"Agreed: {desk.profiles.size.with_noun("cat", "cats")}"</h2>
+    <p>
+      "Nothing that the volunteers disagreed on is still open."
+      if @unassigned > 0 {
+        " {@unassigned.with_noun("sighting is", "sightings are")} unassigned, and not in the count."
+      }
+    </p>
+  </section>
+}
