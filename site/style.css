@@ -10,9 +10,9 @@
   --gutter: max(1rem, (100vw - 76rem) / 2);
 }
 
-body { background: var(--paper); overflow-wrap: anywhere }
-h1, h2, h3 { margin: 0; font-weight: 700; letter-spacing: 0 }
-h2 { font-size: 1.35rem }
+html, body { background: var(--paper); overflow-wrap: anywhere }
+h1, h2, h3 { margin: 0; font-family: var(--font-heading); font-weight: 700; letter-spacing: 0 }
+h2 { font-size: 1.5rem }
 hgroup p { margin: 0.15rem 0 0; color: var(--muted-foreground) }
 
 /* These colors mean the same wherever they appear. */
@@ -47,6 +47,8 @@ main { display: grid; grid-template-columns: 100%; gap: 1rem; padding: 1rem var(
 }
 
 .panel > p { margin: 0 }
+.panel > header { display: flex; flex-wrap: wrap; justify-content: space-between; align-items: start; gap: 0.5rem 1rem }
+.panel > header > hgroup { flex: 1 1 20rem }
 
 .with-sidebar {
   display: grid;
@@ -56,7 +58,7 @@ main { display: grid; grid-template-columns: 100%; gap: 1rem; padding: 1rem var(
 }
 
 .with-sidebar > aside { display: grid; grid-template-columns: 100%; gap: 1rem }
-.with-sidebar > aside h2 { font-size: 1.1rem }
+.with-sidebar > aside h2 { font-size: 1.2rem }
 .with-sidebar > aside hgroup p { font-size: 0.875rem }
 
 @media (max-width: 62rem) {
@@ -65,4 +67,11 @@ main { display: grid; grid-template-columns: 100%; gap: 1rem; padding: 1rem var(
 
 @media (max-width: 40rem) {
   .panel { padding: 0.9rem }
+}
+
+/* A patch of flax in a camera's flash, for a sketch to sit in. */
+.flashlit {
+  background:
+    url(/flax.svg) center bottom / cover,
+    radial-gradient(ellipse at 50% 55%, #8b9c8a, #4c6152 45%, #1b2b22 95%);
 }

@@ -89,3 +89,14 @@ test "a saved review that contradicts itself isn't believed" {
   expect count_on(tab) == "10 to 19 cats"
   expect tab.has_text(css(".alert"), "couldn't be read")
 }
+
+test "each sighting is shown with its camera and time, and sketched from its own markings" {
+  tab = open_tab("/")
+  expect tab.texts(css(".stamp span"))
+    == ["S29 Old Quarry", "16 May 2026, 04:09", "S46 Rātā Saddle", "23 May 2026, 22:19"]
+  expect tab.count(css(".pair .sketch.tabby")) == 2
+  parts = [
+    ".left .bib", ".left .socks", ".left .rings", ".right .bib", ".right .rings", ".right .notched",
+  ]
+  expect parts.map(part => tab.count(css(part))) == [1, 1, 0, 0, 1, 1]
+}

@@ -2,6 +2,7 @@
 import ../desk
 import ../survey { Volunteer }
 import ../when
+import ./sketch { Sketch }
 
 // What each volunteer made of the two sightings.
 pub view Opinions(a: Size, b: Size) {
@@ -32,12 +33,24 @@ view Side(position: Size, side: Literal) {
   live profile = desk.profile_of(position)
 
   <figure class="side {side}">
-    <p class="stamp">
-      "{@sighting.id} {@sighting.camera.name} {when.day_and_time(@sighting.minute)}"
-    </p>
+    <div class="frame flashlit">
+      <Sketch markings={@sighting.markings}/>
+      <p class="stamp">
+        <span><b>{@sighting.id}</b> " {@sighting.camera.name}"</span>
+        <span>{when.day_and_time(@sighting.minute)}</span>
+      </p>
+    </div>
     <figcaption>
       <strong>{@profile?.name else "Unassigned"}</strong>
-      <span>{@sighting.markings.join(", ")}</span>
+      <span class="noted">{describe(@sighting.markings)}</span>
     </figcaption>
   </figure>
+}
+
+fn describe(markings: [Text]) -> Text {
+  if markings.is_empty() {
+    "No markings were noted"
+  } else {
+    "Sketched from: {markings.join(", ")}"
+  }
 }

@@ -1,4 +1,4 @@
-.choices { display: grid; grid-template-columns: 1fr 1fr auto; align-items: center; gap: 0.75rem }
+.choices { display: grid; grid-template-columns: 1fr 1fr; gap: 0.75rem }
 
 .choice {
   justify-content: center;
@@ -37,7 +37,5 @@
 .finished h2 { font-size: 2rem }
 
 @media (max-width: 40rem) {
-  .choices { grid-template-columns: 1fr 1fr; gap: 0.5rem }
   .choice { gap: 0.4rem; padding-inline: 0.4rem; font-size: 0.95rem }
-  .later { grid-column: 1 / -1 }
 }

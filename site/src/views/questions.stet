@@ -12,10 +12,15 @@ pub view Questions() {
   if queue.current is some(question) {
     <div class="with-sidebar">
       <section class="panel" aria-label="Question">
-        <hgroup>
-          <h2>"Are these the same cat?"</h2>
-          <Opinions a={question.a} b={question.b}/>
-        </hgroup>
+        <header>
+          <hgroup>
+            <h2>"Are these the same cat?"</h2>
+            <Opinions a={question.a} b={question.b}/>
+          </hgroup>
+          <button class="small" disabled={queue.waiting.size < 2} on.click={queue.postpone()}>
+            "Ask me later"
+          </button>
+        </header>
         <SideBySide a={question.a} b={question.b} key={(question.a, question.b)}/>
         <Choices question={question}/>
       </section>
@@ -32,9 +37,6 @@ view Choices(question: Question) {
   <div class="choices">
     <Choice verdict={:same} leads_to={question.if_same}/>
     <Choice verdict={:different} leads_to={question.if_different}/>
-    <button class="ghost later" disabled={queue.waiting.size < 2} on.click={queue.postpone()}>
-      "Ask me later"
-    </button>
   </div>
 }
 
