@@ -5,6 +5,7 @@
 :root {
   --font-heading: "Iowan Old Style", Charter, Georgia, "Liberation Serif", serif;
   --paper: light-dark(#f4f0e6, #131715);
+  --land: light-dark(#f1f0dc, #222b22);
   --night: #12241d;
   --eyeshine: #f3c95c;
   --gutter: max(1rem, (100vw - 76rem) / 2);

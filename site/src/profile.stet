@@ -61,7 +61,7 @@ pub fn Profile.cameras(self) -> List<Tally> {
 }
 
 // The commonest word comes first, and words that tie stay in the order that they first came.
-fn tally(words: [Text]) -> List<Tally> {
+pub fn tally(words: [Text]) -> List<Tally> {
   var counts = Map<Text, Int>()
   for word in words { counts.get_or_insert(word, 0) += 1 }
   counts.map((word, count) => Tally { word, count }).sorted_by(it => -it.count)

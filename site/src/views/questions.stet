@@ -4,6 +4,7 @@ import ../casebook { Verdict }
 import ../desk
 import ../outlook { Count, Question }
 import ../queue
+import ./clues { MarkingBars, PairMap }
 import ./pair { Opinions, SideBySide }
 
 const most_listed = 6
@@ -23,8 +24,12 @@ pub view Questions() {
         </header>
         <SideBySide a={question.a} b={question.b} key={(question.a, question.b)}/>
         <Choices question={question}/>
+        <MarkingBars a={question.a} b={question.b}/>
       </section>
       <aside>
+        <section class="panel" aria-label="Where they were seen">
+          <PairMap a={question.a} b={question.b}/>
+        </section>
         <UpNext/>
       </aside>
     </div>

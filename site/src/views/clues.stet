@@ -1,0 +1,66 @@
+// The evidence about two sightings, taken from every sighting of their cats.
+import ../desk
+import ../evidence { compare_markings, fastest_journey }
+import ../home_range { HomeRange, distance_label }
+import ../journey { meters_between, minutes_between, speed_needed }
+import ../survey { Sighting }
+import ../when
+import ./map { RangeShape, SurveyMap }
+
+// An unassigned sighting has only itself to go by.
+fn sightings_with(position: Size) -> List<Sighting> {
+  desk.profile_of(position)?.sightings else [desk.survey.sightings[position]]
+}
+
+pub view MarkingBars(a: Size, b: Size) {
+  live left = sightings_with(a)
+  live right = sightings_with(b)
+  live rows = compare_markings(@left, @right)
+
+  if not @rows.is_empty() {
+    <div class="markings">
+      <h3>"How often each marking was noted, over all their sightings"</h3>
+      <ul>
+        for row in @rows {
+          <li>
+            <Share side="left" count={row.left} total={@left.size}/>
+            <span class="marking">{row.marking}</span>
+            <Share side="right" count={row.right} total={@right.size}/>
+          </li>
+        }
+      </ul>
+    </div>
+  }
+}
+
+view Share(side: Literal, count: Int, total: Int) {
+  <span class="share {side}">
+    <span class="track"><span style.width="{count * 100 / total}%"></span></span>
+    <small>"{count} of {total}"</small>
+  </span>
+}
+
+pub view PairMap(a: Size, b: Size) {
+  live left = sightings_with(a)
+  live right = sightings_with(b)
+
+  <SurveyMap label="The ranges of the two cats">
+    <RangeShape class="left sided" range={HomeRange.around(@left.map(it => it.camera))}/>
+    <RangeShape class="right sided" range={HomeRange.around(@right.map(it => it.camera))}/>
+  </SurveyMap>
+  <p class="journey">
+    if fastest_journey(@left, @right) is some((from, to)) {
+      "If they're one cat, its fastest trip between them was {from.id} to {to.id}: {trip(from, to)}."
+    } else {
+      "They were only ever seen in one place."
+    }
+  </p>
+}
+
+// As in "4.2 km in 17 minutes, or 14.1 km/h".
+pub fn trip(from: Sighting, to: Sighting) -> Text {
+  distance = distance_label(meters_between(from.camera, to.camera))
+  speed = speed_needed(from, to)
+  pace = if speed < 0.1 { "under 0.1" } else { speed.to_fixed(1) }
+  "{distance} in {when.span(minutes_between(from, to))}, or {pace} km/h"
+}

@@ -1,0 +1,49 @@
+// A map of the cameras, with the ranges of some cats on it.
+import ../desk
+import ../home_range { HomeRange, distance_label }
+import ../projection { Projection, height, width }
+import ../sample
+import ./peninsula { Peninsula }
+
+// Any more names than this would cover each other.
+const most_names = 30
+
+live cameras = desk.survey.cameras()
+pub live projection = Projection.fitting(@cameras)
+live is_sample = desk.survey == sample.survey()
+
+// `children` are drawn over the land and under the cameras.
+pub view SurveyMap(label: Str, children: view()) {
+  <svg class="map" viewBox="0 0 {width} {height}" role="img" aria-label={label}>
+    if @is_sample { <Peninsula projection={@projection}/> }
+    children()
+    for camera in @cameras key camera.name {
+      (x, y) = @projection.place(camera)
+      <g class="camera" transform="translate({x} {y})">
+        <circle r="4"><title>{camera.name}</title></circle>
+        if @cameras.size <= most_names { <text y="27">{camera.name}</text> }
+      </g>
+    }
+    <ScaleBar/>
+  </svg>
+}
+
+view ScaleBar() {
+  meters = @projection.bar_meters()
+
+  <g class="scale" transform="translate({width - 20.0} {height - 16.0})">
+    <path d="M0 -6V0H{-(meters * @projection.scale).round()}V-6"/>
+    <text x="-6" y="-8">{distance_label(meters)}</text>
+  </g>
+  <text class="north" x="16" y="28">"↑ N"</text>
+}
+
+// It takes its color from `--range`. The thick, round stroke shows even a range that has no area.
+pub view RangeShape(range: HomeRange, ...g) {
+  outline = @projection.outline(range.corners)
+
+  <g class="range" ...>
+    <path class="area" d={outline}/>
+    <path class="edge" d={outline}/>
+  </g>
+}
