@@ -1,8 +1,10 @@
 // Reconciles two volunteers' groupings of camera sightings into one count of cats.
 import icons { Icon }
 import ./desk
+import ./views/compare { CompareDialog }
 import ./views/count { CountBanner }
 import ./views/questions { Questions }
+import ./views/refusal { RefusalDialog }
 
 view Page() {
   <div class="page">
@@ -29,8 +31,13 @@ view Page() {
           "The review that this browser had saved couldn't be read, so this is the sample survey."
         </p>
       }
+      <button disabled={desk.survey.sightings.size < 2} on.click={desk.compare(0, 1)}>
+        <Icon name={icons.columns_2}/>"Compare any two"
+      </button>
       <Questions/>
     </main>
+    if desk.comparing is some((a, b)) { <CompareDialog a={a} b={b}/> }
+    if desk.refusal is some(refusal) { <RefusalDialog refusal={refusal}/> }
   </div>
 }
 

@@ -4,20 +4,31 @@ import storage
 import extra/undo
 import ./casebook { Answer, Casebook }
 import ./catalog { Catalog }
+import ./grouping { Conflict }
 import ./outlook { Count, Outlook }
 import ./profile { Profile, profiles_of }
 import ./review { Review }
 import ./sample
 
-// Undo would erase another tab's work, so it starts afresh when that tab changes anything.
+// A change that wasn't made, and why. `attempt` is the answer that was being given, if any.
+pub data Refusal { proposed: Casebook, attempt: Answer?, conflict: Conflict }
+
+// A double click, or a key that's held a moment too long, mustn't answer the next question unseen.
+const pause_after_answer = 400ms
+
 live saved = storage.slot(
   "casebook",
   Casebook(sample.survey()),
   from_text: read_casebook,
-  on.outside_change: @history.clear(),
+  on.outside_change: forget_work_in_hand(),
 )
 
 var history = undo.History<Casebook>.new(max_steps: 200)
+
+pub var refusal: Refusal? = none
+
+// The two sightings that the ranger has chosen to compare.
+pub var comparing: (Size, Size)? = none
 
 pub live casebook = @saved.value
 pub live survey = @casebook.survey
@@ -46,21 +57,53 @@ fn checked(book: Casebook) -> Review {
 
 pub fn profile_of(sighting: Size) -> Profile? { @profiles[try @catalog.cat_of(sighting)] }
 
-// Every change comes through here. Returns false if it's refused, and then nothing has changed.
-fn propose(proposed: Casebook) -> Bool {
-  _ = Review.of(proposed) catch _ { return false }
+// Once another tab has changed the casebook, any of these could erase its work.
+fn forget_work_in_hand() {
+  @history.clear()
+  (@refusal, @comparing) = (none, none)
+}
+
+// Every change comes through here. If it's refused, then nothing has changed.
+fn propose(proposed: Casebook, attempt: Answer? = none) {
+  _ = Review.of(proposed) catch conflict {
+    @refusal = Refusal { proposed, attempt, conflict }
+    return
+  }
+
+  (@refusal, @comparing) = (none, none)
   if proposed != @casebook {
     @history.record(@casebook)
     @saved.set(proposed)
   }
-
-  true
 }
 
-pub fn answer(given: Answer) -> ignorable Bool {
+pub action answer(given: Answer) {
+  skip if running
+
   var proposed = copy @casebook
   proposed.answer(given)
-  propose(proposed)
+  propose(proposed, attempt: given)
+  await sleep(pause_after_answer)
+}
+
+pub fn compare(a: Size, b: Size) { @comparing = (a, b) }
+
+pub fn stop_comparing() { @comparing = none }
+
+pub fn accept_refusal() { @refusal = none }
+
+// Tries the refused change again, with one link of its chain broken. Another chain may still stop
+// it, and then that link isn't broken after all.
+pub fn retry_without(earlier: Answer) {
+  var refused = copy (@refusal else return)
+  refused.proposed.take_back(earlier)
+  propose(refused.proposed, attempt: refused.attempt)
+}
+
+pub fn retry_doubting(sighting: Size) {
+  var refused = copy (@refusal else return)
+  refused.proposed.set_standing(sighting, :doubted)
+  propose(refused.proposed, attempt: refused.attempt)
 }
 
 pub fn undo_change() {

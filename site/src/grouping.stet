@@ -31,6 +31,16 @@ pub fn Grouping.new(size: Size) -> Grouping {
 
 pub fn Grouping.are_together(self, a: Size, b: Size) -> Bool { @labels[a] == @labels[b] }
 
+// Whether two pairs of sightings are of the same two groups, in either order.
+pub fn Grouping.are_parallel(self, one: (Size, Size), other: (Size, Size)) -> Bool {
+  (@are_together(one.0, other.0) and @are_together(one.1, other.1))
+    or (@are_together(one.0, other.1) and @are_together(one.1, other.0))
+}
+
+pub fn Grouping.are_apart(self, a: Size, b: Size) -> Bool {
+  @aparts.any(link => @are_parallel((link.from, link.to), (a, b)))
+}
+
 // Makes one group of two, or fails if that would bring together two different cats.
 pub fn Grouping.join(edit self, link: Link) fails Conflict {
   require link.from < @labels.size and link.to < @labels.size

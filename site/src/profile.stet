@@ -42,7 +42,7 @@ fn profile_of(casebook: Casebook, members: [Size]) -> Profile {
 }
 
 // What each volunteer called the cat most often.
-fn usual_name(sightings: [Sighting]) -> Text {
+pub fn usual_name(sightings: [Sighting]) -> Text {
   names = Volunteer.all.filter_map(volunteer => nicknames_in(sightings, volunteer).first()?.word)
   if names.is_empty() { "Unnamed" } else { names.join(" / ") }
 }

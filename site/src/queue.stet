@@ -3,9 +3,6 @@ import ./casebook { Answer, Verdict }
 import ./desk
 import ./outlook { Question }
 
-// A double click, or a key that's held a moment too long, mustn't answer the next question unseen.
-const pause_after_answer = 400ms
-
 // A question is remembered by two sightings, since its cats may grow as other questions are
 // answered.
 var postponed = List<(Size, Size)>()
@@ -21,19 +18,15 @@ pub live current: Question? = @waiting.first_where(
 ) else @waiting.first()
 
 fn is_about(question: Question, pair: (Size, Size)) -> Bool {
-  together = desk.review.grouping
-  if max(pair.0, pair.1) >= together.labels.size { return false }
-  (together.are_together(question.a, pair.0) and together.are_together(question.b, pair.1))
-    or (together.are_together(question.a, pair.1) and together.are_together(question.b, pair.0))
+  max(pair.0, pair.1) < desk.survey.sightings.size
+    and desk.review.grouping.are_parallel((question.a, question.b), pair)
 }
 
-pub action answer(verdict: Verdict) {
-  skip if running
-
+pub fn answer(verdict: Verdict) {
+  if desk.answer.running { return }
   question = copy (@current else return)
   desk.answer(Answer { a: question.a, b: question.b, verdict })
   @picked = none
-  await sleep(pause_after_answer)
 }
 
 pub fn postpone() {

@@ -11,3 +11,18 @@ pub fn say(tab: BrowserTab, verdict: Str) {
   tab.click(verdict)
   wait(1s)
 }
+
+pub fn compare(tab: BrowserTab, left: Str, right: Str) {
+  tab.click("Compare any two")
+  for (field, id) in [("Left sighting", left), ("Right sighting", right)] {
+    tab.type(field, id)
+    tab.press_in(field, "enter")
+  }
+}
+
+// Gives an answer about any two sightings. The verdict is "same" or "different".
+pub fn decide(tab: BrowserTab, left: Str, right: Str, verdict: Str) {
+  compare(tab, left, right)
+  tab.click(css(".compare .choice.{verdict}"))
+  wait(1s)
+}

@@ -31,6 +31,11 @@ figcaption strong { color: var(--side); font: 700 1.1rem/1.3 var(--font-heading)
 
 .stamp b { color: var(--eyeshine) }
 
+.line { display: flex; align-items: center; gap: 0.6rem; min-width: 0; text-align: start }
+.thumb { flex: none; height: 2.75rem; padding: 0.15rem 0.3rem; border-radius: 0.45rem }
+.words { display: grid; line-height: 1.3 }
+.words small { color: var(--muted-foreground) }
+
 @keyframes flash { from { filter: brightness(1.9) } }
 
 @media (prefers-reduced-motion: reduce) {

@@ -1,5 +1,6 @@
 // Two sightings side by side, with what's known about each.
 import ../desk
+import ../profile { usual_name }
 import ../survey { Volunteer }
 import ../when
 import ./sketch { Sketch }
@@ -53,4 +54,17 @@ fn describe(markings: [Text]) -> Text {
   } else {
     "Sketched from: {markings.join(", ")}"
   }
+}
+
+// A sighting in one line, with a small sketch and what the volunteers called it.
+pub view SightingLine(position: Size) {
+  sighting = desk.survey.sightings[position]
+
+  <span class="line">
+    <span class="thumb flashlit"><Sketch markings={sighting.markings}/></span>
+    <span class="words">
+      <span><b>{sighting.id}</b> " {usual_name([sighting])}"</span>
+      <small>"{sighting.camera.name}, {when.day_and_time(sighting.minute)}"</small>
+    </span>
+  </span>
 }

@@ -1,9 +1,7 @@
 // The screen on which the ranger answers the open questions, one at a time.
-import icons { Icon }
-import ../casebook { Verdict }
 import ../desk
-import ../outlook { Count, Question }
 import ../queue
+import ./choices { Choices }
 import ./clues { MarkingBars, PairMap }
 import ./pair { Opinions, SideBySide }
 
@@ -23,7 +21,11 @@ pub view Questions() {
           </button>
         </header>
         <SideBySide a={question.a} b={question.b} key={(question.a, question.b)}/>
-        <Choices question={question}/>
+        <Choices
+          if_same={question.if_same}
+          if_different={question.if_different}
+          on.choose={queue.answer(value)}
+        />
         <MarkingBars a={question.a} b={question.b}/>
       </section>
       <aside>
@@ -36,28 +38,6 @@ pub view Questions() {
   } else {
     <Finished/>
   }
-}
-
-view Choices(question: Question) {
-  <div class="choices">
-    <Choice verdict={:same} leads_to={question.if_same}/>
-    <Choice verdict={:different} leads_to={question.if_different}/>
-  </div>
-}
-
-view Choice(verdict: Verdict, leads_to: Count) {
-  <button
-    class="choice {verdict.name}"
-    aria-label={verdict.label}
-    aria-describedby="if-{verdict.name}"
-    on.click={queue.answer(verdict)}
-  >
-    <Icon name={if verdict is :same { icons.equal } else { icons.equal_not }}/>
-    <span>
-      <strong>{verdict.label}</strong>
-      <small id="if-{verdict.name}">"leaves {leads_to.label()}"</small>
-    </span>
-  </button>
 }
 
 view UpNext() {

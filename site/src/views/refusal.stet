@@ -1,0 +1,97 @@
+// Shows the chain that an answer would have closed, and the ways to break it.
+import widgets/dialog
+import ../casebook { Answer }
+import ../chain { Link, shortened }
+import ../desk { Refusal }
+import ./choices { VerdictIcon }
+import ./clues { trip }
+import ./pair { SightingLine }
+
+pub view RefusalDialog(refusal: Refusal) {
+  apart = refusal.conflict.apart
+
+  <dialog.AlertDialog class="refusal" aria-label="Refused" on.close={desk.accept_refusal()}>
+    <h2>{title(refusal.attempt)}</h2>
+    <div class="apart different">
+      <VerdictIcon verdict={:different}/>
+      <p>{why_apart(refusal)}</p>
+      <WaysOut refusal={refusal} link={apart}/>
+    </div>
+    <p>"But this chain would make them one cat:"</p>
+    <ol class="chain">
+      <li class="stop"><SightingLine position={apart.from}/></li>
+      for step in shortened(refusal.conflict.chain) key step.to {
+        <li class="step same" class.attempted={is_attempt(refusal, step)}>
+          <span class="why">{why_joined(refusal, step)}</span>
+          <WaysOut refusal={refusal} link={step}/>
+        </li>
+        <li class="stop"><SightingLine position={step.to}/></li>
+      }
+    </ol>
+    <footer>
+      <p class="muted">
+        "Nothing has changed. If one of these links is wrong, break it to go ahead."
+      </p>
+      <button class="primary" autofocus on.click={desk.accept_refusal()}>
+        "Leave it as it was"
+      </button>
+    </footer>
+  </dialog.AlertDialog>
+}
+
+view WaysOut(refusal: Refusal, link: Link) {
+  <span class="ways-out">
+    if link.reason is :both_volunteers {
+      for sighting in [link.from, link.to] {
+        <button class="small" on.click={desk.retry_doubting(sighting)}>
+          "Doubt {id_of(sighting)}"
+        </button>
+      }
+    } else if answer_behind(refusal, link) is some(answer) and answer != refusal.attempt {
+      <button class="small" on.click={desk.retry_without(answer)}>
+        "Take back answer {number_of(answer)}"
+      </button>
+    }
+  </span>
+}
+
+fn title(attempt: Answer?) -> Text {
+  answer = attempt else return "That change would contradict your answers"
+  both = "{id_of(answer.a)} and {id_of(answer.b)}"
+  if answer.verdict is :same {
+    "{both} can't be the same cat"
+  } else {
+    "{both} can't be different cats"
+  }
+}
+
+fn why_apart(refusal: Refusal) -> Text {
+  apart = refusal.conflict.apart
+  (from, to) = (desk.survey.sightings[apart.from], desk.survey.sightings[apart.to])
+  answer = answer_behind(refusal, apart)
+    else return "No cat could get from {from.id} to {to.id}: {trip(from, to)}, where the top speed is {refusal.proposed.top_speed} km/h."
+  source = if answer == refusal.attempt { "This answer" } else { "Your answer {number_of(answer)}" }
+  "{source} says that {from.id} and {to.id} are different cats."
+}
+
+fn why_joined(refusal: Refusal, step: Link) -> Text {
+  answer = answer_behind(refusal, step) else return "Both volunteers put these together"
+  if answer == refusal.attempt { return "This answer would join these" }
+  "Your answer {number_of(answer)} joined these"
+}
+
+fn answer_behind(refusal: Refusal, link: Link) -> Answer? {
+  :answer(position) = link.reason else return none
+  refusal.proposed.answers[position]
+}
+
+fn is_attempt(refusal: Refusal, link: Link) -> Bool {
+  answer_behind(refusal, link) is some(answer) and answer == refusal.attempt
+}
+
+// The refused casebook may have dropped some answers, so they're numbered as in the saved one.
+fn number_of(answer: Answer) -> Int {
+  1 + (desk.casebook.answers.find(answer) else panic("every answer but the attempt is saved"))
+}
+
+fn id_of(sighting: Size) -> Text { desk.survey.sightings[sighting].id }

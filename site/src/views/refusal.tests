@@ -1,0 +1,80 @@
+import test_tabs { BrowserTab, css, open_tab }
+import ../steps { count_on, decide, say }
+
+with test_tabs
+
+fn stops(tab: BrowserTab) -> List<Text> { tab.texts(css(".chain .stop b")) }
+
+// Callum's Earl Grey is Aroha's Kohu (S10, S40, S53), Misty (S22, S36) and Pumice (S05, S13).
+fn with_a_refusal() -> BrowserTab {
+  tab = open_tab("/")
+  decide(tab, "S05", "S53", "different")
+  decide(tab, "S40", "S22", "same")
+  expect count_on(tab) == "11 to 18 cats"
+  decide(tab, "S36", "S05", "same")
+  tab
+}
+
+test "an answer that would join two different cats is refused, with the chain" {
+  tab = with_a_refusal()
+  expect tab.is_visible("S36 and S05 can't be the same cat")
+  expect tab.is_visible("Your answer 1 says that S05 and S53 are different cats.")
+  expect stops(tab) == ["S05", "S36", "S22", "S40", "S53"]
+  expect tab.texts(css(".chain .why")) == [
+    "This answer would join these",
+    "Both volunteers put these together",
+    "Your answer 2 joined these",
+    "Both volunteers put these together",
+  ]
+
+  tab.click("Leave it as it was")
+  expect tab.is_visible("As things stand, they can't be one cat.")
+  tab.reload()
+  expect count_on(tab) == "11 to 18 cats"
+}
+
+test "taking back a link lets the answer through, and one Undo restores both" {
+  tab = with_a_refusal()
+  tab.click("Take back answer 1")
+  expect tab.count(css("dialog")) == 0 and count_on(tab) == "10 to 17 cats"
+  tab.click("Undo")
+  expect count_on(tab) == "11 to 18 cats"
+}
+
+test "an answer that needs an impossible journey is refused, and that can't be taken back" {
+  tab = open_tab("/")
+  decide(tab, "S20", "S37", "same")
+  expect tab.is_visible(
+    "No cat could get from S15 to S16: 4.2 km in 17 minutes, or 14.1 km/h, where the top speed is 5 km/h."
+  )
+  expect stops(tab) == ["S15", "S20", "S37", "S16"]
+  expect tab.count(css(".apart button")) == 0
+}
+
+test "what both volunteers agreed on is only split once the ranger doubts it" {
+  tab = open_tab("/")
+  decide(tab, "S24", "S51", "different")
+  expect tab.is_visible("S24 and S51 can't be different cats") and stops(tab) == ["S24", "S51"]
+  tab.click("Doubt S51")
+
+  // S51 is on its own now, and can't go back with S21 while that's with S24.
+  expect count_on(tab) == "11 to 20 cats"
+}
+
+test "breaking one chain changes nothing while another still stands" {
+  tab = open_tab("/")
+  decide(tab, "S05", "S53", "different")
+  decide(tab, "S13", "S10", "different")
+  decide(tab, "S05", "S40", "same")
+  before = tab.stored(:local, "casebook")
+  tab.click("Take back answer 1")
+  expect tab.is_visible("Your answer 2 says that S13 and S10 are different cats.")
+  tab.press("escape")
+  expect not tab.is_visible("Leave it as it was") and tab.stored(:local, "casebook") == before
+}
+
+test "a refusal is dropped if another tab changes the review" {
+  tab = with_a_refusal()
+  say(open_tab("/"), "Same cat")
+  expect tab.count(css("dialog")) == 0 and count_on(tab) == "11 to 17 cats"
+}
