@@ -22,6 +22,20 @@ hgroup p { margin: 0.15rem 0 0; color: var(--muted-foreground) }
 .left { --side: light-dark(#1f62a8, #82b8f2) }
 .right { --side: light-dark(#93408f, #e3a0df) }
 
+/* These tell one cat from another. */
+[data-color="0"] { --range: #2f7fc1 }
+[data-color="1"] { --range: #e08a1e }
+[data-color="2"] { --range: #2f9e6e }
+[data-color="3"] { --range: #d1495b }
+[data-color="4"] { --range: #8a63c9 }
+[data-color="5"] { --range: #1aa3ad }
+[data-color="6"] { --range: #b5892b }
+[data-color="7"] { --range: #d667b0 }
+[data-color="8"] { --range: #6f8f24 }
+[data-color="9"] { --range: #5465d6 }
+[data-color="10"] { --range: #a8613a }
+[data-color="11"] { --range: #6b7f8c }
+
 .masthead {
   display: grid;
   gap: 0.75rem;
@@ -34,7 +48,12 @@ hgroup p { margin: 0.15rem 0 0; color: var(--muted-foreground) }
 .masthead .top { display: flex; flex-wrap: wrap; justify-content: space-between; gap: 0.5rem 1rem }
 .masthead .tools { display: flex; align-items: start; gap: 0.25rem }
 
-main { display: grid; grid-template-columns: 100%; gap: 1rem; padding: 1rem var(--gutter) 3rem }
+main { display: grid; grid-template-columns: 100%; gap: 0.75rem; padding: 0.5rem var(--gutter) 3rem }
+
+.screen-bar { display: flex; flex-wrap: wrap; justify-content: space-between; align-items: center }
+.screen-bar [role="tablist"] { max-width: 100%; border: 0; box-shadow: none }
+.screen-bar [role="tab"] { font-size: 1rem }
+main [role="tabpanel"] { margin: 0; padding: 0 }
 
 .panel {
   display: grid;

@@ -1,10 +1,13 @@
 // Reconciles two volunteers' groupings of camera sightings into one count of cats.
 import icons { Icon }
+import widgets/tabs
 import ./desk
+import ./screens { Screen }
 import ./views/compare { CompareDialog }
 import ./views/count { CountBanner }
 import ./views/questions { Questions }
 import ./views/refusal { RefusalDialog }
+import ./views/volunteers { Volunteers }
 
 view Page() {
   <div class="page">
@@ -31,10 +34,13 @@ view Page() {
           "The review that this browser had saved couldn't be read, so this is the sample survey."
         </p>
       }
-      <button disabled={desk.survey.sightings.size < 2} on.click={desk.compare(0, 1)}>
-        <Icon name={icons.columns_2}/>"Compare any two"
-      </button>
-      <Questions/>
+      <ScreenBar/>
+      <tabs.Panel id="screens">
+        match screens.showing {
+          :questions => <Questions/>
+          :volunteers => <Volunteers/>
+        }
+      </tabs.Panel>
     </main>
     if desk.comparing is some((a, b)) { <CompareDialog a={a} b={b}/> }
     if desk.refusal is some(refusal) { <RefusalDialog refusal={refusal}/> }
@@ -46,4 +52,21 @@ view SurveyLine() {
   names = desk.survey.volunteers
 
   "{desk.survey.title}: {sightings}, sorted separately by {names.first} and {names.second}"
+}
+
+view ScreenBar() {
+  <div class="screen-bar">
+    <tabs.Tabs
+      id="screens"
+      aria-label="Screens"
+      items={Screen.all}
+      selected={screens.showing}
+      on.select={screens.show(value)}
+    >
+      view label(screen) { {screen.title} }
+    </tabs.Tabs>
+    <button class="ghost" disabled={desk.survey.sightings.size < 2} on.click={desk.compare(0, 1)}>
+      <Icon name={icons.columns_2}/>"Compare any two"
+    </button>
+  </div>
 }

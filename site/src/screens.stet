@@ -1,0 +1,10 @@
+// Which of the page's screens is showing.
+
+pub table Screen | title: Str {
+  questions      | "Questions"
+  volunteers     | "Volunteers"
+}
+
+pub var showing = Screen.questions
+
+pub fn show(screen: Screen) { @showing = screen }
