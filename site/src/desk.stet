@@ -5,6 +5,7 @@ import extra/undo
 import ./casebook { Answer, Casebook }
 import ./catalog { Catalog }
 import ./grouping { Conflict }
+import ./journey { TopSpeed }
 import ./outlook { Count, Outlook }
 import ./profile { Profile, profiles_of }
 import ./review { Review }
@@ -85,6 +86,8 @@ pub action answer(given: Answer) {
   propose(proposed, attempt: given)
   await sleep(pause_after_answer)
 }
+
+pub fn set_top_speed(top_speed: TopSpeed) { propose(Casebook { ..@casebook, top_speed }) }
 
 pub fn compare(a: Size, b: Size) { @comparing = (a, b) }
 

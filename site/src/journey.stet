@@ -1,8 +1,10 @@
 // Whether one cat could have got from one sighting to another.
 import ./survey { Camera, Sighting }
 
+pub const highest_top_speed = 20
+
 // The fastest that a cat is thought to travel between cameras, in km/h.
-pub type TopSpeed = Int where 1 <= it <= 20, "Give a whole number from 1 to 20."
+pub type TopSpeed = Int where 1 <= it <= highest_top_speed
 
 pub const usual_top_speed: TopSpeed = 5
 

@@ -34,10 +34,13 @@ pub fn Projection.point(self, east: Int, north: Int) -> (F64, F64) {
 
 pub fn Projection.place(self, camera: Camera) -> (F64, F64) { @point(camera.east, camera.north) }
 
-// A closed path through the cameras.
-pub fn Projection.outline(self, cameras: [Camera]) -> Text {
-  "M{cameras.map(camera => @place(camera)).map(((x, y)) => "{x} {y}").join("L")}Z"
+// A path through the cameras, as SVG writes it.
+pub fn Projection.line(self, cameras: [Camera]) -> Text {
+  points = cameras.map(camera => @place(camera)).map(((x, y)) => "{x} {y}")
+  "M{points.join("L")}"
 }
+
+pub fn Projection.outline(self, cameras: [Camera]) -> Text { "{@line(cameras)}Z" }
 
 // The longest round distance whose bar takes no more than a quarter of the map's width.
 pub fn Projection.bar_meters(self) -> F64 {

@@ -5,6 +5,7 @@ import ../queue
 import ../screens
 import ../strands { Column, spacing }
 import ../survey { Volunteer }
+import ./journeys { Journeys }
 
 pub view Volunteers() {
   live names = desk.survey.volunteers
@@ -22,6 +23,7 @@ pub view Volunteers() {
       if @clusters.is_empty() { <p class="empty">"Neither volunteer named any sighting."</p> }
       for cluster in @clusters { <ClusterRow cluster={cluster}/> }
     </section>
+    <aside><Journeys/></aside>
   </div>
 }
 

@@ -1,0 +1,46 @@
+import test_tabs { css, open_tab }
+import ../steps { count_on, decide }
+
+with test_tabs
+
+const speed = "A cat's top speed between cameras"
+
+// The distances are 6,332 m, 4,233 m and 4,384 m, and each time has a minute added for rounding.
+test "the rejected journeys are listed and drawn, with who believed in them" {
+  tab = open_tab("/")
+  tab.click("Volunteers")
+  expect tab.texts(css(".journeys .trip")) == [
+    "6.3 km in 19 minutes, or 19.0 km/h",
+    "4.2 km in 17 minutes, or 14.1 km/h",
+    "4.4 km in 21 minutes, or 12.0 km/h",
+  ]
+  expect tab.texts(css(".journeys small")) == [
+    "Aroha and Callum had these as one cat.",
+    "Callum had these as one cat.",
+    "Neither volunteer joined these.",
+  ]
+
+  tab.type(speed, "15 km/h")
+  expect tab.texts(css(".journeys strong")) == ["S41 at Fence Line to S42 at Lighthouse"]
+  expect tab.attribute(css(".rejected"), "d") == "M62 348L638 85"
+  expect count_on(tab) == "8 to 19 cats"
+
+  // With nothing against it, what both volunteers called Magpie and Tux is one cat again.
+  tab.type(speed, "20 km/h")
+  expect tab.is_visible("No journey is too fast at this speed.") and count_on(tab) == "7 to 17 cats"
+}
+
+test "a top speed that contradicts an answer is refused, and the field goes back" {
+  tab = open_tab("/")
+  tab.click("Volunteers")
+  tab.type(speed, "15 km/h")
+  decide(tab, "S15", "S16", "same")
+  tab.type(speed, "5 km/h")
+  expect tab.is_visible("That change would contradict your answers")
+  tab.click("Leave it as it was")
+  expect tab.value(speed) == "15"
+
+  tab.type(speed, "5 km/h")
+  tab.click("Take back answer 1")
+  expect tab.value(speed) == "5" and count_on(tab) == "10 to 19 cats"
+}
