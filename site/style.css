@@ -35,6 +35,10 @@ hgroup p { margin: 0.15rem 0 0; color: var(--muted-foreground) }
 [data-color="9"] { --range: #5465d6 }
 [data-color="10"] { --range: #a8613a }
 [data-color="11"] { --range: #6b7f8c }
+[data-color="12"] { --range: #e4572e }
+[data-color="13"] { --range: #58b7e6 }
+[data-color="14"] { --range: #a23b72 }
+[data-color="15"] { --range: #c4b81c }
 
 .masthead {
   display: grid;

@@ -3,6 +3,7 @@ import icons { Icon }
 import widgets/tabs
 import ./desk
 import ./screens { Screen }
+import ./views/cats { Cats }
 import ./views/compare { CompareDialog }
 import ./views/count { CountBanner }
 import ./views/questions { Questions }
@@ -39,6 +40,7 @@ view Page() {
         match screens.showing {
           :questions => <Questions/>
           :volunteers => <Volunteers/>
+          :catalog => <Cats/>
         }
       </tabs.Panel>
     </main>
@@ -65,7 +67,7 @@ view ScreenBar() {
     >
       view label(screen) { {screen.title} }
     </tabs.Tabs>
-    <button class="ghost" disabled={desk.survey.sightings.size < 2} on.click={desk.compare(0, 1)}>
+    <button class="ghost" disabled={not desk.can_compare} on.click={desk.compare_with_any(0)}>
       <Icon name={icons.columns_2}/>"Compare any two"
     </button>
   </div>

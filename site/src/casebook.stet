@@ -33,12 +33,14 @@ pub type Standing =
 
 pub Standing is Json
 
-// There's a standing for each sighting.
+// There's a standing for each sighting. A name that the ranger gives a cat is kept under one of its
+// sightings, and goes wherever that does.
 pub data Casebook is Json {
   survey: Survey,
   top_speed: TopSpeed,
   standings: List<Standing>,
   answers: List<Answer>,
+  names: Map<Size, Text> = Map(),
 }
   where standings.size == survey.sightings.size,
     answers.all(answer => answer.a < standings.size and answer.b < standings.size)
@@ -73,4 +75,15 @@ pub fn Casebook.set_standing(edit self, sighting: Size, standing: Standing) {
 
   @standings[sighting] = standing
   if standing is :unassigned { @answers.retain(answer => not answer.joins(sighting)) }
+}
+
+// If two named cats have become one, it keeps the name of the one that was seen first.
+pub fn Casebook.name_of(self, cat: [Size]) -> Text? {
+  cat.filter_map(sighting => @names.get(sighting)).first()
+}
+
+// With a blank name, the cat goes by its nicknames again.
+pub fn Casebook.name_cat(edit self, cat: [Size], name: Str) {
+  @names.retain((sighting, _) => not cat.has(sighting))
+  if not name.is_blank() { @names[cat[0]] = name.trim() }
 }

@@ -39,6 +39,7 @@ pub live profiles = profiles_of(@casebook, @catalog)
 pub live outlook = Outlook.of(@review, @catalog)
 pub live opening_count = Count.of(checked(Casebook { ..@casebook, answers: [] }))
 
+pub live can_compare = @survey.sightings.size >= 2
 pub live can_undo = @history.can_undo()
 pub live can_redo = @history.can_redo()
 pub live is_unreadable = @saved.is_unreadable
@@ -89,7 +90,20 @@ pub action answer(given: Answer) {
 
 pub fn set_top_speed(top_speed: TopSpeed) { propose(Casebook { ..@casebook, top_speed }) }
 
+pub fn name_cat(cat: [Size], name: Str) {
+  var proposed = copy @casebook
+  proposed.name_cat(cat, name)
+  propose(proposed)
+}
+
 pub fn compare(a: Size, b: Size) { @comparing = (a, b) }
+
+// The ranger picks the other sighting afterward.
+pub fn compare_with_any(sighting: Size) {
+  if @can_compare {
+    compare(sighting, if sighting == 0 { 1 } else { 0 })
+  }
+}
 
 pub fn stop_comparing() { @comparing = none }
 

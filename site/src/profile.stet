@@ -2,7 +2,7 @@
 import ./casebook { Casebook }
 import ./catalog { Catalog }
 import ./home_range { HomeRange }
-import ./survey { Sighting, Volunteer }
+import ./survey { Minute, Sighting, Volunteer }
 
 // A word, and how many sightings have it.
 pub data Tally { key word: Text, count: Int }
@@ -34,7 +34,7 @@ fn profile_of(casebook: Casebook, members: [Size]) -> Profile {
   sightings = members.map(member => casebook.survey.sightings[member])
   Profile {
     first: members[0],
-    name: usual_name(sightings),
+    name: casebook.name_of(members) else usual_name(sightings),
     members,
     sightings,
     range: HomeRange.around(sightings.map(sighting => sighting.camera)),
@@ -54,6 +54,16 @@ pub fn nicknames_in(sightings: [Sighting], volunteer: Volunteer) -> List<Tally> 
 
 pub fn Profile.markings(self) -> List<Tally> {
   tally(@sightings.flat_map(sighting => sighting.markings))
+}
+
+// A marking that was noted in under a third of the sightings may have been a trick of the light.
+pub fn Profile.usual_markings(self) -> List<Text> {
+  @markings().filter(it => it.count * 3 >= @members.size).map(it => it.word)
+}
+
+pub fn Profile.first_and_last(self) -> (Minute, Minute) {
+  minutes = @sightings.map(sighting => sighting.minute).sorted()
+  (minutes[0], minutes[minutes.size - 1])
 }
 
 pub fn Profile.cameras(self) -> List<Tally> {

@@ -3,6 +3,7 @@
 pub table Screen | title: Str {
   questions      | "Questions"
   volunteers     | "Volunteers"
+  catalog        | "Catalog"
 }
 
 pub var showing = Screen.questions

@@ -26,3 +26,12 @@ pub fn decide(tab: BrowserTab, left: Str, right: Str, verdict: Str) {
   tab.click(css(".compare .choice.{verdict}"))
   wait(1s)
 }
+
+// Answers every question. It says "same" if both cats have the commonest marking after the coat.
+pub fn answer_by_markings(tab: BrowserTab) {
+  while tab.is_visible("Are these the same cat?") {
+    (left, right) = (tab.texts(css(".share.left")), tab.texts(css(".share.right")))
+    is_alike = left.size > 1 and not left[1].starts_with("0") and not right[1].starts_with("0")
+    say(tab, if is_alike { "Same cat" } else { "Different cats" })
+  }
+}

@@ -31,6 +31,14 @@ pub fn day(minute: Minute) -> Text {
   "{date.day} {time.month_names[date.month - 1].first_bytes(3)} {date.year}"
 }
 
+// As in "3–9 May 2026", or "30 Apr 2026 to 9 May 2026".
+pub fn days(first: Minute, last: Minute) -> Text {
+  (from, to) = (date_of(first), date_of(last))
+  if from == to { return day(first) }
+  if from.year_month() == to.year_month() { return "{from.day}–{day(last)}" }
+  "{day(first)} to {day(last)}"
+}
+
 // As in "3 May 2026, 21:14".
 pub fn day_and_time(minute: Minute) -> Text { "{day(minute)}, {clock(minute)}" }
 

@@ -18,7 +18,6 @@ text {
 .camera circle { fill: var(--foreground); stroke: var(--land); stroke-width: 1.5 }
 .camera text { text-anchor: middle }
 .scale path { fill: none; stroke: var(--foreground); stroke-width: 1.5 }
-.scale text { text-anchor: end }
 .scale text, .north { stroke: none }
 
 .range path { stroke: var(--range); stroke-linecap: round; stroke-linejoin: round; transition: opacity 0.2s }

@@ -5,6 +5,9 @@ import ../projection { Projection, height, width }
 import ../sample
 import ./peninsula { Peninsula }
 
+// This is how many colors the style sheet has for `data-color`.
+pub const color_count = 16
+
 // Any more names than this would cover each other.
 const most_names = 30
 
@@ -31,11 +34,11 @@ pub view SurveyMap(label: Str, children: view()) {
 view ScaleBar() {
   meters = @projection.bar_meters()
 
-  <g class="scale" transform="translate({width - 20.0} {height - 16.0})">
-    <path d="M0 -6V0H{-(meters * @projection.scale).round()}V-6"/>
-    <text x="-6" y="-8">{distance_label(meters)}</text>
+  <g class="scale" transform="translate(66 32)">
+    <path d="M0 -6V0H{(meters * @projection.scale).round()}V-6"/>
+    <text x="6" y="-8">{distance_label(meters)}</text>
   </g>
-  <text class="north" x="16" y="28">"↑ N"</text>
+  <text class="north" x="16" y="30">"↑ N"</text>
 }
 
 // It takes its color from `--range`. The thick, round stroke shows even a range that has no area.

@@ -1,11 +1,14 @@
 // The screen on which the ranger answers the open questions, one at a time.
 import ../desk
 import ../queue
+import ../screens
 import ./choices { Choices }
 import ./clues { MarkingBars, PairMap }
 import ./pair { Opinions, SideBySide }
+import ./sketch { Sketch }
 
 const most_listed = 6
+const most_in_lineup = 28
 
 pub view Questions() {
   if queue.current is some(question) {
@@ -80,5 +83,16 @@ view Finished() {
         " {@unassigned.with_noun("sighting is", "sightings are")} unassigned, and not in the count."
       }
     </p>
+    <div class="lineup">
+      for cat in desk.profiles[..min(most_in_lineup, desk.profiles.size)] {
+        <figure>
+          <div class="flashlit"><Sketch markings={cat.usual_markings()}/></div>
+          <figcaption>{cat.name}</figcaption>
+        </figure>
+      }
+    </div>
+    <button class="primary" on.click={screens.show(:catalog)}>
+      "See the catalog and each cat's range"
+    </button>
   </section>
 }

@@ -6,6 +6,7 @@ import ../screens
 import ../strands { Column, spacing }
 import ../survey { Volunteer }
 import ./journeys { Journeys }
+import ./map { color_count }
 
 pub view Volunteers() {
   live names = desk.survey.volunteers
@@ -96,7 +97,8 @@ view Strands(cluster: Cluster) {
         to = @right.ends[i] + (@height - @right.height) / 2.0
         <path
           class="strand"
-          data-color={desk.catalog.cat_of(member).map(cat => (@cats.find(cat) else 0) % 12)}
+          data-color={desk.catalog.cat_of(member)
+            .map(cat => (@cats.find(cat) else 0) % color_count)}
           d="M0 {from}C50 {from} 50 {to} 100 {to}"
           stroke-width={spacing(cluster) * 0.6}
         >

@@ -1,0 +1,148 @@
+// The catalog's screen, with a card for each cat and a map of their ranges.
+import extra/zoomable { Zoomable }
+import ../desk
+import ../profile { Profile, nicknames_in }
+import ../survey { Volunteer }
+import ../when
+import ./cat_name { CatName }
+import ./map { RangeShape, SurveyMap, color_count }
+import ./pair { SightingLine }
+import ./sketch { Sketch }
+
+pub view Cats() {
+  // A cat is known here by its first sighting.
+  var pointed_at: Size? = none
+
+  <div class="with-sidebar">
+    <section class="panel">
+      <header><Heading/></header>
+      <div class="cards">
+        for i, cat in desk.profiles {
+          <Card
+            cat={cat}
+            data-color={i % color_count}
+            on.pointerenter={@pointed_at = cat.first}
+            on.pointerleave={@pointed_at = none}
+            on.focusin={@pointed_at = cat.first}
+            on.focusout={@pointed_at = none}
+          />
+        }
+      </div>
+    </section>
+    <aside>
+      <Ranges pointed_at={@pointed_at}/>
+      <Unassigned/>
+    </aside>
+  </div>
+}
+
+view Heading() {
+  live open = desk.outlook.questions.size
+  live placed = desk.catalog.cats.sum(cat => cat.size)
+
+  <hgroup>
+    <h2>
+      if @open == 0 {
+        "The agreed catalog: {desk.profiles.size.with_noun("cat", "cats")}"
+      } else {
+        "The catalog so far: {desk.profiles.size} groups"
+      }
+    </h2>
+    <p>
+      "{@placed.with_noun("sighting is", "sightings are")} assigned, and {desk.catalog.unassigned.size} unassigned."
+      if @open > 0 { " Some of these groups may yet be the same cat." }
+    </p>
+  </hgroup>
+}
+
+view Card(cat: Profile, ...article) {
+  live is_in_question =
+    desk.outlook.questions.any(it => cat.members.has(it.a) or cat.members.has(it.b))
+
+  <article class="cat" tabindex="-1" aria-label={cat.name} ...>
+    <div class="portrait flashlit">
+      <Sketch markings={cat.usual_markings()}/>
+      if @is_in_question { <span class="badge warning">"In question"</span> }
+    </div>
+    <CatName cat={cat}/>
+    <dl>
+      <dt>"Range"</dt>
+      <dd class="range-size">{cat.range.label()}</dd>
+      <dt>"Cameras"</dt>
+      <dd>{cat.cameras().map(it => it.word).join(", ")}</dd>
+      <dt>"Seen"</dt>
+      <dd>{dates(cat)}</dd>
+      for volunteer in Volunteer.all {
+        nicknames = nicknames_in(cat.sightings, volunteer).map(it => it.word)
+        <dt>{desk.survey.volunteers.of(volunteer)}</dt>
+        <dd>
+          if nicknames.is_empty() { "no nickname" } else { {nicknames.join(", ")} }
+        </dd>
+      }
+    </dl>
+    <p class="ids">{cat.sightings.map(it => it.id).join(" ")}</p>
+  </article>
+}
+
+fn dates(cat: Profile) -> Text {
+  (first, last) = cat.first_and_last()
+  if cat.members.size == 1 { return "once, on {when.day(first)}" }
+  "{cat.members.size} times, {when.days(first, last)}"
+}
+
+view Ranges(pointed_at: Size?) {
+  live shown = desk.profiles.first_where(cat => cat.first == pointed_at)
+
+  <section class="panel ranges">
+    <hgroup>
+      <h2>"Ranges"</h2>
+      <p>
+        if @shown is some(cat) {
+          "{cat.name}: {cat.range.label()}"
+        } else {
+          "Point at a cat to pick out its range."
+        }
+      </p>
+    </hgroup>
+    <Zoomable class="zoom" label="Map of the ranges">
+      <SurveyMap label="The range of each cat">
+        for i, cat in desk.profiles {
+          <RangeShape
+            range={cat.range}
+            data-color={i % color_count}
+            class.picked={cat.first == pointed_at}
+            class.faded={@shown is not none and cat.first != pointed_at}
+          />
+        }
+      </SurveyMap>
+    </Zoomable>
+  </section>
+}
+
+view Unassigned() {
+  <section class="panel">
+    <hgroup>
+      <h2>"Unassigned"</h2>
+      <p>
+        if desk.catalog.unassigned.is_empty() {
+          "Every sighting belongs to a cat."
+        } else {
+          "These aren't in the count. Pick one to compare it with a cat."
+        }
+      </p>
+    </hgroup>
+    <ul class="unassigned">
+      for position in desk.catalog.unassigned {
+        <li>
+          <button
+            class="plain"
+            disabled={not desk.can_compare}
+            on.click={desk.compare_with_any(position)}
+          >
+            <SightingLine position={position}/>
+          </button>
+        </li>
+      }
+    </ul>
+  </section>
+}
