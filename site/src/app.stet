@@ -3,6 +3,7 @@ import icons { Icon }
 import widgets/tabs
 import ./desk
 import ./screens { Screen }
+import ./views/answers { Answers }
 import ./views/cats { Cats }
 import ./views/compare { CompareDialog }
 import ./views/count { CountBanner }
@@ -41,6 +42,7 @@ view Page() {
           :questions => <Questions/>
           :volunteers => <Volunteers/>
           :catalog => <Cats/>
+          :answers => <Answers/>
         }
       </tabs.Panel>
     </main>

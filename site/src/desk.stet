@@ -5,6 +5,7 @@ import extra/undo
 import ./casebook { Answer, Casebook }
 import ./catalog { Catalog }
 import ./grouping { Conflict }
+import ./history { as_it_was }
 import ./journey { TopSpeed }
 import ./outlook { Count, Outlook }
 import ./profile { Profile, profiles_of }
@@ -33,11 +34,11 @@ pub var comparing: (Size, Size)? = none
 
 pub live casebook = @saved.value
 pub live survey = @casebook.survey
-pub live review = checked(@casebook)
+pub live review = Review.of(@casebook) catch _ { panic("a contradiction is never saved or loaded") }
 pub live catalog = Catalog.of(@review)
 pub live profiles = profiles_of(@casebook, @catalog)
 pub live outlook = Outlook.of(@review, @catalog)
-pub live opening_count = Count.of(checked(Casebook { ..@casebook, answers: [] }))
+pub live opening_count = Count.of(as_it_was(@review, 0))
 
 pub live can_compare = @survey.sightings.size >= 2
 pub live can_undo = @history.can_undo()
@@ -49,12 +50,6 @@ pub fn read_casebook(text: Str) -> Casebook? {
   found = try json.try_decode<Casebook>(text)
   _ = Review.of(found) catch _ { return none }
   found
-}
-
-fn checked(book: Casebook) -> Review {
-  Review.of(book) catch _ {
-    panic("only a casebook with no contradiction is saved or loaded")
-  }
 }
 
 pub fn profile_of(sighting: Size) -> Profile? { @profiles[try @catalog.cat_of(sighting)] }
@@ -85,6 +80,16 @@ pub action answer(given: Answer) {
   var proposed = copy @casebook
   proposed.answer(given)
   propose(proposed, attempt: given)
+  await sleep(pause_after_answer)
+}
+
+// The next answer's button moves into this one's place, so this pauses too.
+pub action take_back(earlier: Answer) {
+  skip if running
+
+  var proposed = copy @casebook
+  proposed.take_back(earlier)
+  propose(proposed)
   await sleep(pause_after_answer)
 }
 

@@ -4,6 +4,7 @@ pub table Screen | title: Str {
   questions      | "Questions"
   volunteers     | "Volunteers"
   catalog        | "Catalog"
+  answers        | "Answers"
 }
 
 pub var showing = Screen.questions
