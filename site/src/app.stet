@@ -1,6 +1,7 @@
 // Reconciles two volunteers' groupings of camera sightings into one count of cats.
 import icons { Icon }
 import widgets/tabs
+import widgets/toasts
 import ./desk
 import ./screens { Screen }
 import ./views/answers { Answers }
@@ -9,6 +10,7 @@ import ./views/compare { CompareDialog }
 import ./views/count { CountBanner }
 import ./views/questions { Questions }
 import ./views/refusal { RefusalDialog }
+import ./views/sightings { Sightings }
 import ./views/volunteers { Volunteers }
 
 view Page() {
@@ -43,11 +45,13 @@ view Page() {
           :volunteers => <Volunteers/>
           :catalog => <Cats/>
           :answers => <Answers/>
+          :sightings => <Sightings/>
         }
       </tabs.Panel>
     </main>
     if desk.comparing is some((a, b)) { <CompareDialog a={a} b={b}/> }
     if desk.refusal is some(refusal) { <RefusalDialog refusal={refusal}/> }
+    <toasts.ToastList/>
   </div>
 }
 

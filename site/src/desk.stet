@@ -2,7 +2,7 @@
 import json
 import storage
 import extra/undo
-import ./casebook { Answer, Casebook }
+import ./casebook { Answer, Casebook, Standing }
 import ./catalog { Catalog }
 import ./grouping { Conflict }
 import ./history { as_it_was }
@@ -94,6 +94,12 @@ pub action take_back(earlier: Answer) {
 }
 
 pub fn set_top_speed(top_speed: TopSpeed) { propose(Casebook { ..@casebook, top_speed }) }
+
+pub fn set_standing(sighting: Size, standing: Standing) {
+  var proposed = copy @casebook
+  proposed.set_standing(sighting, standing)
+  propose(proposed)
+}
 
 pub fn name_cat(cat: [Size], name: Str) {
   var proposed = copy @casebook

@@ -5,6 +5,7 @@ pub table Screen | title: Str {
   volunteers     | "Volunteers"
   catalog        | "Catalog"
   answers        | "Answers"
+  sightings      | "Sightings"
 }
 
 pub var showing = Screen.questions

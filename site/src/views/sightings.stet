@@ -1,0 +1,112 @@
+// The screen with every sighting in a table, where one can be doubted or left unassigned.
+import fields
+import icons { Icon }
+import extra/data_table { DataTable }
+import widgets/menus
+import widgets/toasts
+import ../casebook { Standing }
+import ../desk
+import ../when
+
+data Row {
+  position: Size,
+  id: Text,
+  time: Text,
+  camera: Text,
+  markings: Text,
+  first: Text,
+  second: Text,
+  cat: Text,
+}
+
+Row is fields.Fields
+
+live rows = List.filled_by(desk.survey.sightings.size, position => row_for(position))
+
+fn row_for(position: Size) -> Row {
+  sighting = desk.survey.sightings[position]
+  Row {
+    position,
+    id: sighting.id,
+    time: when.in_full(sighting.minute),
+    camera: sighting.camera.name,
+    markings: sighting.markings.join(", "),
+    first: sighting.nicknames.first,
+    second: sighting.nicknames.second,
+    cat: desk.profile_of(position)?.name else "Unassigned",
+  }
+}
+
+pub view Sightings() {
+  live columns = [
+    data_table.column("id", "Sighting"),
+    data_table.column("time", "Time"),
+    data_table.column("camera", "Camera", filter: true),
+    data_table.column("markings", "Markings", cell_class: "wrap"),
+    data_table.column("first", desk.survey.volunteers.first),
+    data_table.column("second", desk.survey.volunteers.second),
+    data_table.column("cat", "Cat", filter: true),
+    data_table.actions_column("Actions"),
+  ]
+  live table = data_table.table(@rows, row => "{row.position}", @columns)
+
+  <section class="panel">
+    <DataTable table={@table} label="Sightings">
+      view cell(row, field) {
+        match field {
+          "actions" => <Actions position={row.position} id={row.id}/>
+          "cat" => <CatCell row={row}/>
+          else => "{@table.cell_text(row, field)}"
+        }
+      }
+    </DataTable>
+  </section>
+}
+
+view CatCell(row: Row) {
+  <span class="cat-cell" class.muted={not desk.casebook.is_assigned(row.position)}>
+    {row.cat}
+    if desk.casebook.standings[row.position] is :doubted {
+      " " <span class="badge warning">"Doubted"</span>
+    }
+  </span>
+}
+
+view Actions(position: Size, id: Str) {
+  live standing = desk.casebook.standings[position]
+  live is_named = desk.survey.sightings[position].is_named()
+
+  <menus.Menu class="ghost icon small" aria-label="Actions for {id}">
+    view label() { <Icon name={icons.ellipsis}/> }
+    <menus.MenuItem disabled={not desk.can_compare} on.click={desk.compare_with_any(position)}>
+      "Compare with another"
+    </menus.MenuItem>
+    if @is_named and @standing is :as_sorted {
+      <menus.MenuItem on.click={change(position, :doubted)}>
+        "Doubt the volunteers on this one"
+      </menus.MenuItem>
+    } else if @is_named {
+      <menus.MenuItem on.click={change(position, :as_sorted)}>
+        "Put it back as the volunteers had it"
+      </menus.MenuItem>
+    } else if not desk.casebook.is_assigned(position) {
+      <menus.MenuItem on.click={change(position, :as_sorted)}>
+        "Count it as a cat of its own"
+      </menus.MenuItem>
+    }
+    if desk.casebook.is_assigned(position) {
+      <menus.MenuItem on.click={change(position, :unassigned)}>
+        "Leave it unassigned"
+      </menus.MenuItem>
+    }
+  </menus.Menu>
+}
+
+fn change(position: Size, standing: Standing) {
+  answers_before = desk.casebook.answers.size
+  desk.set_standing(position, standing)
+  dropped = answers_before - desk.casebook.answers.size
+  if dropped > 0 {
+    toasts.show("That took back {dropped.with_noun("answer", "answers")} that joined it to a cat.")
+  }
+}
