@@ -1,37 +1,34 @@
 // Reconciles two volunteers' groupings of camera sightings into one count of cats.
 import icons { Icon }
+import widgets/dialog
+import widgets/shortcuts
 import widgets/tabs
 import widgets/toasts
+import ./commands
 import ./desk
 import ./screens { Screen }
 import ./views/answers { Answers }
 import ./views/cats { Cats }
 import ./views/compare { CompareDialog }
 import ./views/count { CountBanner }
+import ./views/files { OpenDialog, SurveyMenu }
+import ./views/help { HelpDialog }
 import ./views/questions { Questions }
 import ./views/refusal { RefusalDialog }
 import ./views/sightings { Sightings }
 import ./views/volunteers { Volunteers }
 
 view Page() {
-  <div class="page">
-    <header class="masthead dark">
-      <div class="top">
-        <hgroup>
-          <h1>"How many different cats?"</h1>
-          <p><SurveyLine/></p>
-        </hgroup>
-        <div class="tools">
-          <button class="ghost" disabled={not desk.can_undo} on.click={desk.undo_change()}>
-            <Icon name={icons.undo_2}/><span>"Undo"</span>
-          </button>
-          <button class="ghost" disabled={not desk.can_redo} on.click={desk.redo_change()}>
-            <Icon name={icons.redo_2}/><span>"Redo"</span>
-          </button>
-        </div>
-      </div>
-      <CountBanner/>
-    </header>
+  var listener = shortcuts.Listener()
+
+  <div
+    on.keydown={
+      // A key that's held down would answer one question after another.
+      if event.repeat { return }
+      if @listener.press(event, commands.available) is some(command) { commands.run(command) }
+    }
+  >
+    <Masthead/>
     <main>
       if desk.is_unreadable {
         <p class="alert warning" role="alert">
@@ -51,8 +48,46 @@ view Page() {
     </main>
     if desk.comparing is some((a, b)) { <CompareDialog a={a} b={b}/> }
     if desk.refusal is some(refusal) { <RefusalDialog refusal={refusal}/> }
+    if screens.is_help_open { <HelpDialog/> }
+    <OpenDialog/>
+    <dialog.ConfirmDialog/>
     <toasts.ToastList/>
   </div>
+}
+
+view Masthead() {
+  <header class="masthead dark">
+    <div class="top">
+      <hgroup>
+        <h1>"How many different cats?"</h1>
+        <p><SurveyLine/></p>
+      </hgroup>
+      <div class="tools">
+        <Tool
+          label="Undo"
+          icon={icons.undo_2}
+          disabled={not desk.can_undo}
+          on.click={desk.undo_change()}
+        />
+        <Tool
+          label="Redo"
+          icon={icons.redo_2}
+          disabled={not desk.can_redo}
+          on.click={desk.redo_change()}
+        />
+        <Tool label="How it works" icon={icons.info} on.click={screens.show_help(true)}/>
+        <SurveyMenu/>
+      </div>
+    </div>
+    <CountBanner/>
+  </header>
+}
+
+// A phone only has room for the icon.
+view Tool(label: Str, icon: icons.Drawing, ...button) {
+  <button class="ghost" aria-label={label} ...>
+    <Icon name={icon}/><span class="wide-only">{label}</span>
+  </button>
 }
 
 view SurveyLine() {

@@ -100,3 +100,33 @@ test "each sighting is shown with its camera and time, and sketched from its own
   ]
   expect parts.map(part => tab.count(css(part))) == [1, 1, 0, 0, 1, 1]
 }
+
+test "the keys answer a question only while it's showing, and a held key answers once" {
+  tab = open_tab("/")
+  tab.key_down("d")
+  wait(1s)
+  tab.key_repeat("d")
+  tab.key_up("d")
+  expect count_on(tab) == "11 to 19 cats"
+
+  tab.press("?")
+  tab.press("s")
+  tab.click("Got it")
+  tab.click("Volunteers")
+  tab.press("s")
+  expect count_on(tab) == "11 to 19 cats"
+  tab.press("control+z")
+  expect count_on(tab) == "10 to 19 cats"
+}
+
+test "a browser that can't save says so" {
+  tab = open_tab("/")
+  tab.set_storage_full(true)
+  say(tab, "Same cat")
+  expect tab.screen().contains("couldn't be saved")
+}
+
+test "no random session makes the page panic" {
+  set_time_limit(120s)
+  open_tab("/").run_random_steps(120)
+}

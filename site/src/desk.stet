@@ -74,6 +74,8 @@ fn propose(proposed: Casebook, attempt: Answer? = none) {
   }
 }
 
+pub fn replace(other: Casebook) { propose(other) }
+
 pub action answer(given: Answer) {
   skip if running
 

@@ -32,6 +32,11 @@ pub fn Question.rank(self) -> (Int, Int, Int) {
 // Unless it `is_exact`, a search gave up, and the fewest cats may be more than a count says.
 pub data Outlook { count: Count, is_exact: Bool, questions: List<Question> }
 
+// Whether a question is open about the cat that has these sightings.
+pub fn Outlook.asks_about(self, cat: [Size]) -> Bool {
+  @questions.any(question => cat.has(question.a) or cat.has(question.b))
+}
+
 // Some of the catalog's cats, which open questions connect, and the fewest that they could be.
 data Part { cats: List<Size>, tangle: Tangle, fewest: Int, is_exact: Bool }
 

@@ -36,3 +36,5 @@ pub fn postpone() {
 }
 
 pub fn pick(question: Question) { @picked = (question.a, question.b) }
+
+pub fn start_afresh() { (@postponed, @picked) = ([], none) }

@@ -9,5 +9,8 @@ pub table Screen | title: Str {
 }
 
 pub var showing = Screen.questions
+pub var is_help_open = false
 
 pub fn show(screen: Screen) { @showing = screen }
+
+pub fn show_help(is_shown: Bool) { @is_help_open = is_shown }

@@ -35,3 +35,14 @@ pub fn answer_by_markings(tab: BrowserTab) {
     say(tab, if is_alike { "Same cat" } else { "Different cats" })
   }
 }
+
+pub fn open_file(tab: BrowserTab, name: Str, text: Str) {
+  if not tab.is_visible("Open your own survey") {
+    tab.click("Survey")
+    tab.click("Open your own…")
+  }
+
+  tab.add_file(name, "text/plain", text.bytes)
+  tab.drop_files(css(".drop-zone"), [name])
+  wait(1s)
+}

@@ -23,7 +23,7 @@ pub view Answers() {
         <p class="empty">"You haven't answered anything yet."</p>
       }
       <ol class="given" tabindex="-1">
-        for i, answer in @answers key (answer.a, answer.b) row_height 61 {
+        for i, answer in @answers key i row_height 61 {
           <Given answer={answer} number={i + 1}/>
         }
       </ol>

@@ -5,6 +5,7 @@ import ../profile { Profile, nicknames_in }
 import ../survey { Volunteer }
 import ../when
 import ./cat_name { CatName }
+import ./files { Downloads }
 import ./map { RangeShape, SurveyMap, color_count }
 import ./pair { SightingLine }
 import ./sketch { Sketch }
@@ -15,7 +16,7 @@ pub view Cats() {
 
   <div class="with-sidebar">
     <section class="panel">
-      <header><Heading/></header>
+      <header><Heading/><Downloads/></header>
       <div class="cards">
         for i, cat in desk.profiles {
           <Card
@@ -56,13 +57,10 @@ view Heading() {
 }
 
 view Card(cat: Profile, ...article) {
-  live is_in_question =
-    desk.outlook.questions.any(it => cat.members.has(it.a) or cat.members.has(it.b))
-
   <article class="cat" tabindex="-1" aria-label={cat.name} ...>
     <div class="portrait flashlit">
       <Sketch markings={cat.usual_markings()}/>
-      if @is_in_question { <span class="badge warning">"In question"</span> }
+      if desk.outlook.asks_about(cat.members) { <span class="badge warning">"In question"</span> }
     </div>
     <CatName cat={cat}/>
     <dl>

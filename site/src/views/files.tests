@@ -1,0 +1,94 @@
+import csv
+import test_tabs { BrowserTab, css, open_tab }
+import ../steps { asked, count_on, open_file, say }
+
+with test_tabs
+
+const header = "Sighting,Camera,Easting,Northing,Time,Markings,Mere,Jo\n"
+
+const bay = header + """
+  1,Gate,1000,1000,3/05/2026 21:14,black,Coal,=Inky
+  2,Hut,1400,1000,4/05/2026 2:00,black; bib,Coal,Bibs
+  3,Creek,1000,1300,5/05/2026 2:00,bib,Coal,Bibs
+  4,Gate,1000,1000,6/05/2026 2:00,,?,
+  """
+
+fn last_download(tab: BrowserTab) -> Text {
+  (tab.downloads().last() else panic("something was downloaded")).text()
+}
+
+// The rows have their quotes taken off.
+fn downloaded_rows(tab: BrowserTab) -> List<Text> {
+  csv.rows(last_download(tab), ',').map(row => row.join(","))
+}
+
+test "a survey of one's own is opened, answered and downloaded" {
+  tab = open_tab("/")
+  open_file(tab, "Bay.csv", bay)
+  expect tab.is_visible("Bay: 4 sightings, sorted separately by Mere and Jo")
+  expect count_on(tab) == "1 to 2 cats" and asked(tab) == ["Coal / =Inky", "Coal / Bibs"]
+  expect tab.count(css(".land")) == 0
+  tab.click("Catalog")
+  tab.click("Download the cats")
+  expect downloaded_rows(tab)[1..] == [
+    "Coal / =Inky,In question,1,2026-05-03 21:14,2026-05-03 21:14,0.0,0,Gate,black,Coal,'=Inky",
+    "Coal / Bibs,In question,2,2026-05-04 02:00,2026-05-05 02:00,0.0,500,Hut; Creek,bib; black,Coal,Bibs",
+  ]
+
+  tab.click("Questions")
+  say(tab, "Same cat")
+  expect count_on(tab) == "1 cat"
+  tab.click("Catalog")
+  tab.click("Download the cats")
+  expect downloaded_rows(tab)[1]
+    .starts_with("Coal / Bibs,Agreed,3,2026-05-03 21:14,2026-05-05 02:00,6.0,500,")
+  tab.click("Download the sightings")
+  expect downloaded_rows(tab)[3..] == [
+    "3,Coal / Bibs,Creek,1000,1300,2026-05-05 02:00",
+    "4,Unassigned,Gate,1000,1000,2026-05-06 02:00",
+  ]
+}
+
+test "a file that can't be read says why, and changes nothing" {
+  tab = open_tab("/")
+  open_file(tab, "bad.csv", bay.replace("4/05/2026 2:00", "dusk"))
+  expect tab.texts(css(".open .alert")) == ["Row 3: “dusk” isn't a time such as 2026-05-03 21:14."]
+  open_file(tab, "bad.json", `{"survey": 1}`)
+  expect tab.has_text(css(".open .alert"), "isn't a review from this page")
+  expect count_on(tab) == "10 to 19 cats"
+}
+
+test "work is only replaced after asking, and Undo brings it back" {
+  tab = open_tab("/")
+  say(tab, "Same cat")
+  open_file(tab, "Bay.csv", bay)
+  tab.click("Cancel")
+  expect count_on(tab) == "10 to 18 cats"
+  tab.click("Survey")
+  tab.click("Start this survey over")
+  tab.click("Replace it")
+  expect count_on(tab) == "10 to 19 cats"
+  tab.click("Undo")
+  expect count_on(tab) == "10 to 18 cats"
+}
+
+test "a saved review opens in another browser" {
+  tab = open_tab("/")
+  say(tab, "Different cats")
+  tab.click("Survey")
+  tab.click("Save this review as a file")
+  other = open_tab("/", browser: "office")
+  open_file(other, "review.json", last_download(tab))
+  expect count_on(other) == "11 to 19 cats" and other.count(css(".land")) == 1
+}
+
+test "every screen copes with a survey of one sighting that nobody named" {
+  tab = open_tab("/")
+  tab.click("Ask me later")
+  open_file(tab, "One.csv", "{header}1,Gate,1,1,2026-05-03 21:14,,,")
+  expect count_on(tab) == "0 cats" and tab.is_disabled("Compare any two")
+  for screen in ["Volunteers", "Catalog", "Answers", "Sightings"] { tab.click(screen) }
+  tab.click("Survey")
+  tab.click("Load the sample")
+  expect asked(tab) == ["Hokey Pokey / Socks", "Hokey Pokey / Stripes"]
+}
