@@ -1,5 +1,7 @@
 // Small surveys for the tests of the rules.
 import ./casebook { Answer, Casebook }
+import ./catalog { Catalog }
+import ./outlook { Outlook }
 import ./review { Review }
 import ./survey { Camera, Meters, Minute, PerVolunteer, Sighting, Survey }
 
@@ -37,4 +39,9 @@ pub fn casebook_of(sightings: [Sighting], answers: [Answer] = []) -> Casebook {
 
 pub fn review_of(sightings: [Sighting], answers: [Answer] = []) -> Review {
   Review.of(casebook_of(sightings, answers))
+}
+
+pub fn outlook_of(casebook: Casebook) -> Outlook {
+  review = Review.of(casebook)
+  Outlook.of(review, Catalog.of(review))
 }

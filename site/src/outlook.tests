@@ -1,11 +1,6 @@
 import ./casebook { Answer, Casebook, Verdict }
-import ./helpers { casebook_of, different, same, seen }
+import ./helpers { casebook_of, different, outlook_of, same, seen }
 import ./survey { Sighting }
-
-fn outlook_of(casebook: Casebook) -> Outlook {
-  review = Review.of(casebook)
-  Outlook.of(review, Catalog.of(review))
-}
 
 fn pairs(outlook: Outlook) -> List<(Size, Size)> { outlook.questions.map(it => (it.a, it.b)) }
 

@@ -85,16 +85,18 @@ pub fn Review.of(casebook: Casebook) -> Review fails Conflict {
 
   var grouping = Grouping(casebook.survey.sightings.size)
   too_fast = impossible_journeys(casebook)
-  for at, link in too_fast {
-    invariant grouping.joins.is_empty() and grouping.aparts == too_fast[..at]
 
-    grouping.separate(link)
-  }
-
+  // Each join is checked against every pair that's apart, so it's far quicker to join first.
   for link in agreements(casebook, too_fast) {
-    invariant invents_nothing(casebook, grouping) and keeps_journeys(casebook, grouping)
+    invariant invents_nothing(casebook, grouping) and grouping.aparts.is_empty()
 
     grouping.join(link)
+  }
+
+  for at, link in too_fast {
+    invariant invents_nothing(casebook, grouping) and grouping.aparts == too_fast[..at]
+
+    grouping.separate(link)
   }
 
   for n, answer in casebook.answers {

@@ -25,7 +25,10 @@ pub view Journeys() {
   <section class="panel">
     <hgroup>
       <h2>"Journeys too fast to be possible"</h2>
-      <p>"The two ends of each are different cats, whoever says otherwise."</p>
+      <p>
+        "The two ends of each are different cats, whoever says otherwise. "
+        "Speeds allow an extra minute, since times are rounded."
+      </p>
     </hgroup>
     <SpeedChoice/>
     <SurveyMap label="The rejected journeys">

@@ -18,7 +18,7 @@ pub view Volunteers() {
         <h2>"Where {@names.first} and {@names.second} differ"</h2>
         <p>
           "Each strand is a sighting, from {@names.first}'s nickname on the left to {@names.second}'s on the right. "
-          "Within a diagram, strands of one color are one cat so far."
+          "Strands take the same color as they're found to be one cat."
         </p>
       </hgroup>
       if @clusters.is_empty() { <p class="empty">"Neither volunteer named any sighting."</p> }
