@@ -4,7 +4,7 @@
 
 :root {
   --font-heading: "Iowan Old Style", Charter, Georgia, "Liberation Serif", serif;
-  --paper: light-dark(#f4f0e6, #131715);
+  --paper: light-dark(#f4f0e6, #141210);
   --land: light-dark(#f1f0dc, #222b22);
   --night: #12241d;
   --eyeshine: #f3c95c;
@@ -54,8 +54,7 @@ hgroup p { margin: 0.15rem 0 0; color: var(--muted-foreground) }
 
 main { display: grid; grid-template-columns: 100%; gap: 0.75rem; padding: 0.5rem var(--gutter) 3rem }
 
-.screen-bar { display: flex; flex-wrap: wrap; justify-content: space-between; align-items: center }
-.screen-bar [role="tablist"] { max-width: 100%; border: 0; box-shadow: none }
+.screen-bar { border: 0; box-shadow: none }
 .screen-bar [role="tab"] { font-size: 1rem }
 main [role="tabpanel"] { margin: 0; padding: 0 }
 
@@ -91,6 +90,10 @@ main [role="tabpanel"] { margin: 0; padding: 0 }
 
 @media (max-width: 40rem) {
   .panel { padding: 0.9rem }
+  .masthead { gap: 0.25rem; padding-block: 0.75rem }
+  .screen-bar { justify-content: space-between; gap: 0 }
+  .screen-bar [role="tab"] { font-size: 0.875rem }
+  h2 { font-size: 1.3rem }
 }
 
 /* A patch of flax in a camera's flash, for a sketch to sit in. */

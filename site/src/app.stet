@@ -64,6 +64,12 @@ view Masthead() {
       </hgroup>
       <div class="tools">
         <Tool
+          label="Compare any two"
+          icon={icons.columns_2}
+          disabled={not desk.can_compare}
+          on.click={desk.compare_with_any(0)}
+        />
+        <Tool
           label="Undo"
           icon={icons.undo_2}
           disabled={not desk.can_undo}
@@ -98,18 +104,14 @@ view SurveyLine() {
 }
 
 view ScreenBar() {
-  <div class="screen-bar">
-    <tabs.Tabs
-      id="screens"
-      aria-label="Screens"
-      items={Screen.all}
-      selected={screens.showing}
-      on.select={screens.show(value)}
-    >
-      view label(screen) { {screen.title} }
-    </tabs.Tabs>
-    <button class="ghost" disabled={not desk.can_compare} on.click={desk.compare_with_any(0)}>
-      <Icon name={icons.columns_2}/>"Compare any two"
-    </button>
-  </div>
+  <tabs.Tabs
+    id="screens"
+    class="screen-bar"
+    aria-label="Screens"
+    items={Screen.all}
+    selected={screens.showing}
+    on.select={screens.show(value)}
+  >
+    view label(screen) { {screen.title} }
+  </tabs.Tabs>
 }

@@ -130,3 +130,14 @@ test "no random session makes the page panic" {
   set_time_limit(120s)
   open_tab("/").run_random_steps(120)
 }
+
+test "no screen is wider than a phone" {
+  tab = open_tab("/")
+  tab.resize(360, 740)
+  say(tab, "Same cat")
+  for screen in ["Volunteers", "Catalog", "Answers", "Sightings", "Questions"] {
+    tab.click(screen)
+    expect not tab.overflows_horizontally(css("html"))
+    expect not tab.overflows_horizontally(css(".screen-bar"))
+  }
+}

@@ -5,5 +5,5 @@ import ./survey { Survey }
 pub const text: Str = embed "sample.csv"
 
 pub fn survey() -> Survey {
-  sheet.read("Shearwater Peninsula", text) catch problem { panic("{problem.message}") }
+  sheet.read("Shearwater Peninsula (a sample)", text) catch problem { panic("{problem.message}") }
 }

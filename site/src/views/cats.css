@@ -49,6 +49,6 @@ dt, .ids { color: var(--muted-foreground) }
 }
 
 @media (max-width: 62rem) {
-  aside { display: contents }
+  .with-sidebar > aside { display: contents }
   .ranges { order: -1 }
 }

@@ -42,7 +42,7 @@ view Picker(label: Str, on.pick: Size) {
   <div>
     <combobox.Combobox
       aria-label={label}
-      placeholder="Find another by number, name or camera"
+      placeholder="Find a sighting"
       mode={:auto_highlight}
       text={@typed}
       options={@found[..min(most_offered, @found.size)]}

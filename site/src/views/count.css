@@ -5,9 +5,9 @@
 
 .tally { display: grid; flex: 1 1 22rem; gap: 0.3rem }
 .progress { margin: 0; color: var(--muted-foreground); font-size: 0.875rem }
-.heads { display: flex; flex-wrap: wrap; gap: 0.25rem }
+.heads { display: flex; flex-wrap: wrap; gap: min(0.25rem, 0.5vw) }
 
-.head { width: clamp(1.4rem, 2.6vw, 2rem); height: auto }
+.head { width: clamp(1rem, 3.6vw, 2rem); height: auto }
 .head * { transition: fill 0.6s, stroke 0.6s }
 .head path { stroke-width: 1.5; stroke-linejoin: round }
 .certain path { fill: var(--eyeshine); stroke: var(--eyeshine) }
@@ -16,3 +16,7 @@
 .possible ellipse { fill: var(--eyeshine) }
 .ruled_out path { fill: #ffffff12; stroke: transparent }
 .ruled_out ellipse { fill: transparent }
+
+@media (max-width: 40rem) {
+  .count strong { font-size: 2.25rem }
+}
