@@ -33,8 +33,8 @@ pub type Standing =
 
 pub Standing is Json
 
-// There's a standing for each sighting. A name that the ranger gives a cat is kept under one of its
-// sightings, and goes wherever that does.
+// There's a standing for each sighting. A name that the ranger gives a cat is kept under each of
+// its sightings, so that it isn't lost when one of them is taken away.
 pub data Casebook is Json {
   survey: Survey,
   top_speed: TopSpeed,
@@ -84,6 +84,7 @@ pub fn Casebook.name_of(self, cat: [Size]) -> Text? {
 
 // With a blank name, the cat goes by its nicknames again.
 pub fn Casebook.name_cat(edit self, cat: [Size], name: Str) {
-  @names.retain((sighting, _) => not cat.has(sighting))
-  if not name.is_blank() { @names[cat[0]] = name.trim() }
+  for sighting in cat {
+    if name.is_blank() { _ = @names.swap_remove(sighting) } else { @names[sighting] = name.trim() }
+  }
 }

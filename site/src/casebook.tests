@@ -24,3 +24,9 @@ test "leaving a sighting unassigned takes back its joins, and keeps what it's di
   casebook.set_standing(1, :unassigned)
   expect casebook.answers == [different(1, 2)]
 }
+
+test "a cat keeps its name when its first sighting is taken away" {
+  var casebook = casebook_of([seen("a/x"), seen("a/x")])
+  casebook.name_cat([0, 1], "Cloud")
+  expect casebook.name_of([1]) == "Cloud"
+}

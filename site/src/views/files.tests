@@ -1,6 +1,6 @@
 import csv
 import test_tabs { BrowserTab, css, open_tab }
-import ../steps { asked, count_on, open_file, say }
+import ../steps { asked, count_on, decide, open_file, say }
 
 with test_tabs
 
@@ -91,4 +91,25 @@ test "every screen copes with a survey of one sighting that nobody named" {
   tab.click("Survey")
   tab.click("Load the sample")
   expect asked(tab) == ["Hokey Pokey / Socks", "Hokey Pokey / Stripes"]
+}
+
+test "every screen follows when Undo or another tab swaps the survey for a smaller one" {
+  tab = open_tab("/")
+  say(tab, "Same cat")
+  open_file(tab, "Bay.csv", bay)
+  tab.click("Replace it")
+  for screen in ["Questions", "Volunteers", "Catalog", "Answers", "Sightings"] {
+    tab.click(screen)
+    tab.click("Undo")
+    expect count_on(tab) == "10 to 18 cats"
+    tab.click("Redo")
+    expect count_on(tab) == "1 to 2 cats"
+  }
+
+  tab.click("Undo")
+  decide(tab, "S20", "S37", "same")
+  other = open_tab("/")
+  open_file(other, "Bay.csv", bay)
+  other.click("Replace it")
+  expect count_on(tab) == "1 to 2 cats" and tab.count(css("dialog")) == 0
 }
