@@ -117,8 +117,6 @@ fn impossible_journeys(casebook: Casebook) -> List<Link> {
   sightings = casebook.survey.sightings
   var links = List<Link>()
   for to in 0..sightings.size {
-    invariant lists_journeys(casebook, links, to)
-
     for from in 0..to {
       invariant lists_journeys(casebook, links, to)
       invariant every earlier in 0..from { lists_journey(casebook, links, earlier, to) }
