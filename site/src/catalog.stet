@@ -1,4 +1,5 @@
 // The cats as the review has them so far, and the sightings that belong to none.
+import ./chain { are_connected }
 import ./journey { is_out_of_reach }
 import ./review { Review }
 
@@ -25,6 +26,13 @@ pub fn Catalog.of(review: Review) -> Catalog {
   // Sightings that were called different never share a cat, and those called the same always do.
   claim every answer in casebook.answers {
     (answer.verdict is :same) == any cat in result.cats { cat.has(answer.a) and cat.has(answer.b) }
+  }
+
+  // Nothing but a chain of joins ever puts two sightings in one cat.
+  claim every cat in result.cats {
+    every a in cat {
+      every b in cat { are_connected(review.grouping.joins, a, b) }
+    }
   }
 
   // No cat has to travel too fast.
