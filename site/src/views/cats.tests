@@ -37,6 +37,8 @@ test "a cat's card has its range, cameras, dates and both volunteers' nicknames"
 
   tab.hover(card("Kohu / Earl Grey", ".portrait"))
   expect tab.attribute(css(".picked .edge"), "d") == "M239 158L358 196L423 91Z"
+  color = tab.attribute(card("Kohu / Earl Grey", ""), "data-color")
+  expect color is not none and tab.attribute(css(".picked"), "data-color") == color
 }
 
 test "a name lasts through a merge, and can be dropped or left unsaved" {
@@ -55,4 +57,15 @@ test "a name lasts through a merge, and can be dropped or left unsaved" {
   tab.type("New name", "")
   tab.click("Save")
   expect tab.is_visible("Kohu / Earl Grey")
+}
+
+test "a portrait has the markings that were noted in at least a third of the sightings" {
+  tab = open_tab("/")
+  decide(tab, "S53", "S05", "same")
+  tab.click("Catalog")
+
+  // Gingernut's first sighting has no bib. Of the grey's five, two have a notch and one a ringed
+  // tail.
+  expect tab.count(card("Gingernut / Big Red", ".bib")) == 1
+  expect [".notched", ".rings"].map(part => tab.count(card("Kohu / Earl Grey", part))) == [1, 0]
 }

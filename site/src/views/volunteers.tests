@@ -37,3 +37,13 @@ test "a cluster's strands take one color as its groups are joined" {
   tab.click(css("{greys} button", text: "1 open question"))
   expect asked(tab) == ["Pumice / Earl Grey", "Kohu / Earl Grey"]
 }
+
+// On the left, Pavlova's box is 36 high, and the middle of the next is at 56. On the right, five
+// strands are 9 apart in a box that begins at 12.5.
+test "a strand runs from the box of one nickname to that of the other" {
+  tab = open_tab("/")
+  tab.click("Volunteers")
+  torties = ".cluster:nth-of-type(5)"
+  expect tab.texts(css("{torties} .names li")) == ["Pavlova 4", "Not placed 1", "Patchwork 5"]
+  expect tab.attribute(css("{torties} [data-color='1']"), "d") == "M0 56C50 56 50 53 100 53"
+}
