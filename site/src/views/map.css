@@ -8,7 +8,7 @@
 
 text {
   fill: var(--foreground);
-  font-size: var(--map-text, 17px);
+  font-size: 17px;
   paint-order: stroke;
   stroke: var(--land);
   stroke-opacity: 0.6;
