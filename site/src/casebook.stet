@@ -12,6 +12,8 @@ pub table Verdict | label: Str {
 pub Verdict is Json
 
 pub fn Verdict.opposite(self) -> Verdict {
+  claim result != self
+
   if self is :same { :different } else { :same }
 }
 
@@ -19,10 +21,14 @@ pub fn Verdict.opposite(self) -> Verdict {
 pub data Answer is Json { a: Size, b: Size, verdict: Verdict }
 
 pub fn Answer.is_about(self, a: Size, b: Size) -> Bool {
+  claim result == (min(@a, @b) == min(a, b) and max(@a, @b) == max(a, b))
+
   (@a == a and @b == b) or (@a == b and @b == a)
 }
 
 fn Answer.joins(self, sighting: Size) -> Bool {
+  claim result == (@verdict is not :different and [@a, @b].has(sighting))
+
   @verdict is :same and (@a == sighting or @b == sighting)
 }
 
@@ -46,18 +52,40 @@ pub data Casebook is Json {
     answers.all(answer => answer.a < standings.size and answer.b < standings.size)
 
 pub fn Casebook.new(take survey: Survey) -> Casebook {
+  claim identical(result.survey, survey) and result.answers.is_empty()
+  claim every position, sighting in survey.sightings {
+    is_blank = sighting.nicknames.first.is_empty() and sighting.nicknames.second.is_empty()
+    result.standings[position] == if is_blank { Standing.unassigned } else { :as_sorted }
+  }
+
   standings =
     survey.sightings.map(it => if it.is_named() { Standing.as_sorted } else { :unassigned })
   Casebook { survey, top_speed: usual_top_speed, standings, answers: [] }
 }
 
 pub fn Casebook.is_assigned(self, sighting: Size) -> Bool {
+  require sighting < @standings.size
+  spec is_matched = any answer in @answers { answer.joins(sighting) }
+  claim result == (@standings[sighting] is (:as_sorted | :doubted) or is_matched)
+
   @standings[sighting] is not :unassigned or @answers.any(answer => answer.joins(sighting))
 }
 
 // A new answer about a pair takes the place of the old one.
 pub fn Casebook.answer(edit self, answer: Answer) {
   require answer.a < @standings.size and answer.b < @standings.size
+  spec is_repeat = any earlier in old @answers {
+    earlier.is_about(answer.a, answer.b) and earlier.verdict == answer.verdict
+  }
+
+  spec others = (old @answers).filter(earlier => not earlier.is_about(answer.a, answer.b))
+  claim @answers == if is_repeat { old @answers } else { others + [answer] }
+  claim identical(self, Casebook { ..old self, answers: @answers })
+
+  // No answer about another pair is lost.
+  claim every earlier in old @answers {
+    @answers.has(earlier) or earlier.is_about(answer.a, answer.b)
+  }
 
   if @answers.has(answer) or @answers.has(Answer { ..answer, a: answer.b, b: answer.a }) { return }
   @answers.retain(earlier => not earlier.is_about(answer.a, answer.b))
@@ -65,6 +93,12 @@ pub fn Casebook.answer(edit self, answer: Answer) {
 }
 
 pub fn Casebook.take_back(edit self, answer: Answer) {
+  claim @answers == (old @answers).filter(earlier => earlier != answer)
+  claim identical(self, Casebook { ..old self, answers: @answers })
+
+  // That answer goes, and no other does.
+  claim every earlier in old @answers { @answers.has(earlier) == (earlier != answer) }
+
   @answers.retain(earlier => earlier != answer)
 }
 
@@ -72,6 +106,16 @@ pub fn Casebook.take_back(edit self, answer: Answer) {
 pub fn Casebook.set_standing(edit self, sighting: Size, standing: Standing) {
   require sighting < @standings.size
   claim @is_assigned(sighting) == (standing is not :unassigned)
+  claim every other, was in old @standings {
+    @standings[other] == if other == sighting { standing } else { was }
+  }
+
+  claim @answers
+    == (old @answers).filter(earlier => standing is not :unassigned or not earlier.joins(sighting))
+  claim identical(self, Casebook { ..old self, standings: @standings, answers: @answers })
+
+  // What a sighting is different from is never forgotten.
+  claim every earlier in old @answers { earlier.verdict is :same or @answers.has(earlier) }
 
   @standings[sighting] = standing
   if standing is :unassigned { @answers.retain(answer => not answer.joins(sighting)) }
@@ -84,6 +128,13 @@ pub fn Casebook.name_of(self, cat: [Size]) -> Text? {
 
 // With a blank name, the cat goes by its nicknames again.
 pub fn Casebook.name_cat(edit self, cat: [Size], name: Str) {
+  claim identical(self, Casebook { ..old self, names: @names })
+  claim every other: Size {
+    cat.has(other) or @names.get(other) == (old @names).get(other)
+  }
+
+  claim every sighting in cat { @names.has(sighting) == not name.is_blank() }
+
   for sighting in cat {
     if name.is_blank() { _ = @names.swap_remove(sighting) } else { @names[sighting] = name.trim() }
   }

@@ -30,3 +30,19 @@ test "a cat keeps its name when its first sighting is taken away" {
   casebook.name_cat([0, 1], "Cloud")
   expect casebook.name_of([1]) == "Cloud"
 }
+
+test "taking back an answer keeps the others, even those of the same sighting and verdict" {
+  answers = [different(0, 1), different(0, 2), same(0, 3), different(3, 1)]
+  var casebook = casebook_of(List.filled(4, seen("a/")), answers)
+  casebook.take_back(different(0, 2))
+  expect casebook.answers == [different(0, 1), same(0, 3), different(3, 1)]
+}
+
+test "doubting a sighting, or putting it back, keeps every answer" {
+  answers: List<Answer> = [same(0, 1), different(1, 2)]
+  var casebook = casebook_of(List.filled(3, seen("a/")), answers)
+  for standing in [Standing.doubted, :as_sorted] {
+    casebook.set_standing(1, standing)
+    expect casebook.answers == answers
+  }
+}
