@@ -35,6 +35,11 @@ pub fn Catalog.of(review: Review) -> Catalog {
     }
   }
 
+  // A sighting that's unassigned is joined to nothing, so it can't hold a cat together.
+  claim every link in review.grouping.joins {
+    not result.unassigned.has(link.from) and not result.unassigned.has(link.to)
+  }
+
   // No cat has to travel too fast.
   claim every cat in result.cats {
     every a in cat {

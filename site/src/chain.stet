@@ -7,7 +7,11 @@ pub type Reason = both_volunteers | answer(Size) | too_fast
 
 pub data Link { from: Size, to: Size, reason: Reason }
 
-pub fn Link.reversed(self) -> Link { Link { from: @to, to: @from, reason: @reason } }
+pub fn Link.reversed(self) -> Link {
+  claim result.from == @to and result.to == @from and result.reason == @reason
+
+  Link { from: @to, to: @from, reason: @reason }
+}
 
 // Whether the links lead from one sighting to the other. They do if they already did without the
 // last link, or if that one bridges the gap.

@@ -46,12 +46,34 @@ spec fn invents_nothing(casebook: Casebook, grouping: Grouping) -> Bool {
     and (every link in grouping.aparts { says_different(casebook, link) })
 }
 
-// The link's reason is true: both volunteers did join these two, or that answer did.
+spec fn have_same_nicknames(a: Sighting, b: Sighting) -> Bool {
+  Volunteer.first.joins(a, b) and Volunteer.second.joins(a, b)
+}
+
+// The volunteers' word is taken for a sighting, unless the ranger has doubted it or left it
+// unassigned, or they agreed on an impossible journey to or from it.
+spec fn is_taken_on_trust(casebook: Casebook, position: Size) -> Bool {
+  sighting = casebook.survey.sightings[position]
+  casebook.standings[position] is :as_sorted and every other in casebook.survey.sightings {
+    not (have_same_nicknames(sighting, other)
+      and is_out_of_reach(sighting, other, casebook.top_speed))
+  }
+}
+
+// Both volunteers joined the two sightings, and that agreement still stands.
+pub spec fn are_agreed(casebook: Casebook, a: Size, b: Size) -> Bool {
+  sightings = casebook.survey.sightings
+  a < sightings.size
+    and b < sightings.size
+    and have_same_nicknames(sightings[a], sightings[b])
+    and is_taken_on_trust(casebook, a)
+    and is_taken_on_trust(casebook, b)
+}
+
+// The link's reason is true: a standing agreement does join these two, or that answer does.
 pub spec fn says_same(casebook: Casebook, link: Link) -> Bool {
-  a = casebook.survey.sightings.get(link.from) else return false
-  b = casebook.survey.sightings.get(link.to) else return false
   match link.reason {
-    :both_volunteers => Volunteer.first.joins(a, b) and Volunteer.second.joins(a, b)
+    :both_volunteers => are_agreed(casebook, link.from, link.to)
     :answer(n) => casebook.answers.get(n) is some(answer)
       and answer.verdict is :same
       and answer.is_about(link.from, link.to)
@@ -110,9 +132,13 @@ pub fn Review.of(casebook: Casebook) -> Review fails Conflict {
   Review { casebook, grouping }
 }
 
+spec fn lists_just_journeys(casebook: Casebook, links: [Link]) -> Bool {
+  lists_journeys(casebook, links, casebook.survey.sightings.size)
+    and every link in links { link.reason is :too_fast and says_different(casebook, link) }
+}
+
 fn impossible_journeys(casebook: Casebook) -> List<Link> {
-  claim every link in result { says_different(casebook, link) }
-  claim lists_journeys(casebook, result, casebook.survey.sightings.size)
+  claim lists_just_journeys(casebook, result)
 
   sightings = casebook.survey.sightings
   var links = List<Link>()
@@ -134,19 +160,54 @@ fn both_join(a: Sighting, b: Sighting) -> Bool {
   Volunteer.first.joins(a, b) and Volunteer.second.joins(a, b)
 }
 
-// Joins each sighting to the first one that both volunteers put it with. If they agreed on an
-// impossible journey, nothing says which end of it is the stranger, so both ends are left out.
-fn agreements(casebook: Casebook, too_fast: [Link]) -> List<Link> {
-  claim every link in result { says_same(casebook, link) }
+// If the volunteers agreed on an impossible journey, nothing says which end of it is the stranger,
+// so both ends are left out.
+fn trusted_sightings(casebook: Casebook, too_fast: [Link]) -> List<Bool> {
+  proved require lists_just_journeys(casebook, too_fast)
+  claim result.size == casebook.standings.size
+  claim every position, it in result { it == is_taken_on_trust(casebook, position) }
 
   sightings = casebook.survey.sightings
   var is_trusted = casebook.standings.map(standing => standing is :as_sorted)
-  for link in too_fast {
+  for at, link in too_fast {
+    invariant is_trusted.size == sightings.size
+    invariant every position, it in is_trusted {
+      if it {
+        casebook.standings[position] is :as_sorted
+      } else {
+        not is_taken_on_trust(casebook, position)
+      }
+    }
+
+    invariant every done in too_fast[..at] {
+      if have_same_nicknames(sightings[done.from], sightings[done.to]) {
+        not is_trusted[done.from] and not is_trusted[done.to]
+      }
+    }
+
     if both_join(sightings[link.from], sightings[link.to]) {
       (is_trusted[link.from], is_trusted[link.to]) = (false, false)
     }
   }
 
+  prove every position, it in is_trusted {
+    every other in 0..sightings.size {
+      if it and have_same_nicknames(sightings[position], sightings[other]) {
+        not is_out_of_reach(sightings[position], sightings[other], casebook.top_speed)
+      }
+    }
+  }
+
+  is_trusted
+}
+
+// Joins each trusted sighting to the first one that both volunteers put it with.
+fn agreements(casebook: Casebook, too_fast: [Link]) -> List<Link> {
+  proved require lists_just_journeys(casebook, too_fast)
+  claim every link in result { says_same(casebook, link) }
+
+  sightings = casebook.survey.sightings
+  is_trusted = trusted_sightings(casebook, too_fast)
   var links = List<Link>()
   for to in 0..sightings.size {
     if not is_trusted[to] { continue }

@@ -21,6 +21,14 @@ test "a doubted sighting is on its own, and the rest of its group stays together
   expect Review.of(casebook).grouping.labels == [0, 1, 1]
 }
 
+test "an unassigned sighting leaves its cat, and doesn't take it along when it joins another" {
+  var casebook = casebook_of([seen("a/x"), seen("a/x"), seen("b/y")], [different(0, 2)])
+  casebook.set_standing(1, :unassigned)
+  expect Review.of(casebook).grouping.labels == [0, 1, 2]
+  casebook.answer(same(1, 2))
+  expect Review.of(casebook).grouping.labels == [0, 1, 1]
+}
+
 test "a chain can run through the volunteers' agreements as well as answers" {
   sightings = [seen("a/x"), seen("a/y"), seen("a/y"), seen("a/z")]
   expect review_of(sightings, [different(0, 3), same(0, 1), same(3, 2)]) fails Conflict {

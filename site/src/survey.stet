@@ -37,6 +37,11 @@ pub fn Sighting.is_named(self) -> Bool {
 
 // Whether a volunteer sorted the two sightings as the same cat.
 pub fn Volunteer.joins(self, a: Sighting, b: Sighting) -> Bool {
+  claim result == match self {
+    :first => a.nicknames.first == b.nicknames.first and b.nicknames.first != ""
+    :second => a.nicknames.second == b.nicknames.second and b.nicknames.second != ""
+  }
+
   not a.nicknames.of(self).is_empty() and a.nicknames.of(self) == b.nicknames.of(self)
 }
 
