@@ -1,7 +1,7 @@
 // The cats as the review has them so far, and the sightings that belong to none.
 import ./chain { are_connected }
 import ./journey { is_out_of_reach }
-import ./review { Review }
+import ./review { Review, are_agreed }
 
 // Each cat is a list of the positions of its sightings.
 pub type Catalog { pub readonly cats: List<List<Size>>, pub readonly unassigned: List<Size> }
@@ -26,6 +26,15 @@ pub fn Catalog.of(review: Review) -> Catalog {
   // Sightings that were called different never share a cat, and those called the same always do.
   claim every answer in casebook.answers {
     (answer.verdict is :same) == any cat in result.cats { cat.has(answer.a) and cat.has(answer.b) }
+  }
+
+  // What both volunteers joined shares a cat, for as long as their agreement stands.
+  claim every b in 0..sightings.size {
+    every a in 0..b {
+      if are_agreed(casebook, a, b) {
+        any cat in result.cats { cat.has(a) and cat.has(b) }
+      }
+    }
   }
 
   // Nothing but a chain of joins ever puts two sightings in one cat.

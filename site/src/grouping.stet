@@ -48,6 +48,12 @@ pub fn Grouping.join(edit self, link: Link) fails Conflict {
   claim fails == any apart in old @aparts { are_connected(with_link, apart.from, apart.to) }
   claim if fails { identical(self, old self) } else { @joins == with_link }
   claim @aparts == old @aparts and @labels.size == old @labels.size
+  claim every a in 0..@labels.size {
+    every b in 0..@labels.size {
+      if old @are_together(a, b) { @are_together(a, b) }
+    }
+  }
+
   claim if fails conflict {
     @aparts.has(conflict.apart)
       and is_chain(conflict.chain, with_link, conflict.apart.from, conflict.apart.to)

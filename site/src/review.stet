@@ -11,6 +11,7 @@ pub type Review { pub readonly casebook: Casebook, pub readonly grouping: Groupi
   claim @grouping.labels.size == @casebook.survey.sightings.size
   claim keeps_journeys(@casebook, @grouping)
   claim keeps_answers(@casebook, @grouping, @casebook.answers.size)
+  claim keeps_agreements(@casebook, @grouping)
   claim invents_nothing(@casebook, @grouping)
 
 // Every pair of sightings whose journey is too fast is kept apart.
@@ -38,6 +39,15 @@ pub spec fn keeps_answers(casebook: Casebook, grouping: Grouping, count: Size) -
   every n, answer in casebook.answers[..count] {
     link = Link { from: answer.a, to: answer.b, reason: :answer(n) }
     if answer.verdict is :same { grouping.joins.has(link) } else { grouping.aparts.has(link) }
+  }
+}
+
+// What both volunteers joined is together, for as long as their agreement stands.
+pub spec fn keeps_agreements(casebook: Casebook, grouping: Grouping) -> Bool {
+  every b in 0..casebook.survey.sightings.size {
+    every a in 0..b {
+      if are_agreed(casebook, a, b) { grouping.labels[a] == grouping.labels[b] }
+    }
   }
 }
 
@@ -109,21 +119,25 @@ pub fn Review.of(casebook: Casebook) -> Review fails Conflict {
   too_fast = impossible_journeys(casebook)
 
   // Each join is checked against every pair that's apart, so it's far quicker to join first.
-  for link in agreements(casebook, too_fast) {
+  agreed = agreements(casebook, too_fast)
+  for at, link in agreed {
     invariant invents_nothing(casebook, grouping) and grouping.aparts.is_empty()
+    invariant grouping.joins == agreed[..at]
 
     grouping.join(link)
   }
 
+  proof agreed_are_together(casebook, grouping, casebook.survey.sightings.size)
   for at, link in too_fast {
     invariant invents_nothing(casebook, grouping) and grouping.aparts == too_fast[..at]
+    invariant keeps_agreements(casebook, grouping)
 
     grouping.separate(link)
   }
 
   for n, answer in casebook.answers {
     invariant invents_nothing(casebook, grouping) and keeps_journeys(casebook, grouping)
-    invariant keeps_answers(casebook, grouping, n)
+    invariant keeps_answers(casebook, grouping, n) and keeps_agreements(casebook, grouping)
 
     link = Link { from: answer.a, to: answer.b, reason: :answer(n) }
     if answer.verdict is :same { grouping.join(link) } else { grouping.separate(link) }
@@ -201,17 +215,36 @@ fn trusted_sightings(casebook: Casebook, too_fast: [Link]) -> List<Bool> {
   is_trusted
 }
 
+// Each of the first so many sightings is linked to the earliest one that it's agreed with, if any.
+spec fn lists_agreements(casebook: Casebook, links: [Link], count: Size) -> Bool {
+  every to in 0..count {
+    every earlier in 0..to {
+      if are_agreed(casebook, earlier, to) {
+        any from in 0..=earlier {
+          are_agreed(casebook, from, to) and links.has(Link { from, to, reason: :both_volunteers })
+        }
+      }
+    }
+  }
+}
+
 // Joins each trusted sighting to the first one that both volunteers put it with.
 fn agreements(casebook: Casebook, too_fast: [Link]) -> List<Link> {
   proved require lists_just_journeys(casebook, too_fast)
   claim every link in result { says_same(casebook, link) }
+  claim lists_agreements(casebook, result, casebook.survey.sightings.size)
 
   sightings = casebook.survey.sightings
   is_trusted = trusted_sightings(casebook, too_fast)
   var links = List<Link>()
   for to in 0..sightings.size {
+    invariant lists_agreements(casebook, links, to)
+
     if not is_trusted[to] { continue }
     for from in 0..to {
+      invariant lists_agreements(casebook, links, to)
+      invariant every earlier in 0..from { not are_agreed(casebook, earlier, to) }
+
       if is_trusted[from] and both_join(sightings[from], sightings[to]) {
         links.push(Link { from, to, reason: :both_volunteers })
         break
@@ -220,4 +253,16 @@ fn agreements(casebook: Casebook, too_fast: [Link]) -> List<Link> {
   }
 
   links
+}
+
+proof fn agreed_are_together(casebook: Casebook, grouping: Grouping, count: Size) {
+  require count <= grouping.labels.size == casebook.survey.sightings.size
+  require lists_agreements(casebook, grouping.joins, count)
+  claim every b in 0..count {
+    every a in 0..b {
+      if are_agreed(casebook, a, b) { grouping.labels[a] == grouping.labels[b] }
+    }
+  }
+
+  if count > 0 { agreed_are_together(casebook, grouping, count - 1) }
 }
