@@ -6,6 +6,8 @@ import ./grouping { Conflict, Grouping }
 import ./journey { is_out_of_reach, is_too_fast }
 import ./survey { Sighting, Volunteer }
 
+part proofs/review
+
 // The page only ever shows a Review, so these claims hold for all that it shows.
 pub type Review { pub readonly casebook: Casebook, pub readonly grouping: Grouping }
   claim @grouping.labels.size == @casebook.survey.sightings.size
@@ -110,11 +112,21 @@ spec fn is_contradiction(casebook: Casebook, conflict: Conflict) -> Bool {
     and every step in conflict.chain { says_same(casebook, step) }
 }
 
+// No chain of true joins, however long, leads between two sightings that must be different.
+pub spec fn is_consistent(casebook: Casebook) -> Bool {
+  every conflict: Conflict { not is_contradiction(casebook, conflict) }
+}
+
 // Fails if the casebook contradicts itself. The latest answer comes last, so it's the one refused.
 pub fn Review.of(casebook: Casebook) -> Review fails Conflict {
   claim if succeeds { identical(result.casebook, casebook) }
   claim if fails conflict { is_contradiction(casebook, conflict) }
+  claim succeeds == is_consistent(casebook)
 
+  // A new survey can always be opened, and a ranger who takes back every answer is never stuck.
+  claim if casebook.answers.is_empty() { succeeds }
+
+  proof volunteers_alone_never_contradict(casebook)
   var grouping = Grouping(casebook.survey.sightings.size)
   too_fast = impossible_journeys(casebook)
 
@@ -143,7 +155,9 @@ pub fn Review.of(casebook: Casebook) -> Review fails Conflict {
     if answer.verdict is :same { grouping.join(link) } else { grouping.separate(link) }
   }
 
-  Review { casebook, grouping }
+  review = Review { casebook, grouping }
+  proof has_no_contradiction(review)
+  review
 }
 
 spec fn lists_just_journeys(casebook: Casebook, links: [Link]) -> Bool {
@@ -253,16 +267,4 @@ fn agreements(casebook: Casebook, too_fast: [Link]) -> List<Link> {
   }
 
   links
-}
-
-proof fn agreed_are_together(casebook: Casebook, grouping: Grouping, count: Size) {
-  require count <= grouping.labels.size == casebook.survey.sightings.size
-  require lists_agreements(casebook, grouping.joins, count)
-  claim every b in 0..count {
-    every a in 0..b {
-      if are_agreed(casebook, a, b) { grouping.labels[a] == grouping.labels[b] }
-    }
-  }
-
-  if count > 0 { agreed_are_together(casebook, grouping, count - 1) }
 }
