@@ -62,23 +62,3 @@ proof fn no_chain_leaves(links: [Link], reached: Map<Size, List<Link>>, a: Size,
   require every link in links { reached.has(link.from) == reached.has(link.to) }
   claim if are_connected(links, a, b) { reached.has(a) == reached.has(b) }
 }
-
-// If both volunteers put one sighting with a second, and that with a third, then they put the first
-// with the third. So a run of their agreements can be shown as one step.
-pub fn shortened(chain: [Link]) -> List<Link> {
-  claim every from: Size, to: Size {
-    if is_unbroken(chain, from, to) { is_unbroken(result, from, to) }
-  }
-
-  var steps = List<Link>()
-  for step in chain {
-    follows_agreement = steps.last() is some(last) and last.reason is :both_volunteers
-    if follows_agreement and step.reason is :both_volunteers {
-      steps[steps.size - 1].to = step.to
-    } else {
-      steps.push(step)
-    }
-  }
-
-  steps
-}

@@ -4,16 +4,13 @@ import storage
 import extra/undo
 import ./casebook { Answer, Casebook, Standing }
 import ./catalog { Catalog }
-import ./grouping { Conflict }
 import ./history { as_it_was }
 import ./journey { TopSpeed }
 import ./outlook { Count, Outlook }
 import ./profile { Profile, profiles_of }
+import ./refusal { Refusal }
 import ./review { Review }
 import ./sample
-
-// A change that wasn't made, and why. `attempt` is the answer that was being given, if any.
-pub data Refusal { proposed: Casebook, attempt: Answer?, conflict: Conflict }
 
 // A double click, or a key that's held a moment too long, mustn't answer the next question unseen.
 const pause_after_answer = 400ms
@@ -63,7 +60,7 @@ fn forget_work_in_hand() {
 // Every change comes through here. If it's refused, then nothing has changed.
 fn propose(proposed: Casebook, attempt: Answer? = none) {
   _ = Review.of(proposed) catch conflict {
-    @refusal = Refusal { proposed, attempt, conflict }
+    @refusal = Refusal(proposed, attempt, conflict)
     return
   }
 
@@ -125,15 +122,17 @@ pub fn accept_refusal() { @refusal = none }
 // Tries the refused change again, with one link of its chain broken. Another chain may still stop
 // it, and then that link isn't broken after all.
 pub fn retry_without(earlier: Answer) {
-  var refused = copy (@refusal else return)
-  refused.proposed.take_back(earlier)
-  propose(refused.proposed, attempt: refused.attempt)
+  refused = @refusal else return
+  var proposed = copy refused.proposed
+  proposed.take_back(earlier)
+  propose(proposed, attempt: refused.attempt)
 }
 
 pub fn retry_doubting(sighting: Size) {
-  var refused = copy (@refusal else return)
-  refused.proposed.set_standing(sighting, :doubted)
-  propose(refused.proposed, attempt: refused.attempt)
+  refused = @refusal else return
+  var proposed = copy refused.proposed
+  proposed.set_standing(sighting, :doubted)
+  propose(proposed, attempt: refused.attempt)
 }
 
 pub fn undo_change() {

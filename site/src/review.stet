@@ -106,7 +106,7 @@ spec fn says_different(casebook: Casebook, link: Link) -> Bool {
 }
 
 // Two sightings really are different cats, and every step from one to the other really is a join.
-spec fn is_contradiction(casebook: Casebook, conflict: Conflict) -> Bool {
+pub spec fn is_contradiction(casebook: Casebook, conflict: Conflict) -> Bool {
   says_different(casebook, conflict.apart)
     and is_unbroken(conflict.chain, conflict.apart.from, conflict.apart.to)
     and every step in conflict.chain { says_same(casebook, step) }

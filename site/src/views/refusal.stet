@@ -1,8 +1,9 @@
 // Shows the chain that an answer would have closed, and the ways to break it.
 import widgets/dialog
 import ../casebook { Answer }
-import ../chain { Link, shortened }
-import ../desk { Refusal }
+import ../chain { Link }
+import ../desk
+import ../refusal { Refusal }
 import ./choices { VerdictIcon }
 import ./clues { trip }
 import ./pair { SightingLine }
@@ -20,7 +21,7 @@ pub view RefusalDialog(refusal: Refusal) {
     <p>"But this chain would make them one cat:"</p>
     <ol class="chain">
       <li class="stop"><SightingLine position={apart.from}/></li>
-      for step in shortened(refusal.conflict.chain) key step.to {
+      for step in refusal.conflict.chain key step.to {
         <li class="step same" class.attempted={is_attempt(refusal, step)}>
           <span class="why">{why_joined(refusal, step)}</span>
           <WaysOut refusal={refusal} link={step}/>

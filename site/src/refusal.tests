@@ -1,3 +1,5 @@
+import ./chain { Reason }
+
 test "a run of agreements is shortened, and every answer is kept" {
   reasons: List<Reason> = [
     :both_volunteers, :both_volunteers, :answer(0), :answer(1), :both_volunteers,
