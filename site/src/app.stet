@@ -18,6 +18,11 @@ import ./views/refusal { RefusalDialog }
 import ./views/sightings { Sightings }
 import ./views/volunteers { Volunteers }
 
+// The page only saves by way of `save`, whose argument can't have a contradiction. It saves a
+// change that was accepted, or a step of Undo or Redo.
+claim never uses Storage.set except [desk.save]
+claim never uses desk.save except [desk.propose, desk.undo_change, desk.redo_change]
+
 view Page() {
   var listener = shortcuts.Listener()
 

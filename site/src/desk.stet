@@ -9,7 +9,7 @@ import ./journey { TopSpeed }
 import ./outlook { Count, Outlook }
 import ./profile { Profile, profiles_of }
 import ./refusal { Refusal }
-import ./review { Review }
+import ./review { Checked, Review, is_consistent }
 import ./sample
 
 // A double click, or a key that's held a moment too long, mustn't answer the next question unseen.
@@ -22,7 +22,7 @@ live saved = storage.slot(
   on.outside_change: forget_work_in_hand(),
 )
 
-var history = undo.History<Casebook>.new(max_steps: 200)
+var history = undo.History<Checked>.new(max_steps: 200)
 
 pub var refusal: Refusal? = none
 
@@ -44,6 +44,8 @@ pub live is_unreadable = @saved.is_unreadable
 
 // Saved text may have been edited by hand, so one that contradicts itself counts as unreadable.
 pub fn read_casebook(text: Str) -> Casebook? {
+  claim if result is some(found) { is_consistent(found) }
+
   found = try json.try_decode<Casebook>(text)
   _ = Review.of(found) catch _ { return none }
   found
@@ -57,17 +59,29 @@ fn forget_work_in_hand() {
   (@refusal, @comparing) = (none, none)
 }
 
+// Nothing else may write to the browser's storage, as app.stet claims.
+fn save(checked: Checked) { @saved.set(checked.casebook) }
+
 // Every change comes through here. If it's refused, then nothing has changed.
 fn propose(proposed: Casebook, attempt: Answer? = none) {
-  _ = Review.of(proposed) catch conflict {
+  spec is_refused = not is_consistent(proposed)
+  claim if is_refused { save never called and identical(@history, old @history) }
+  claim if is_refused {
+    @refusal is some(shown) and identical(shown.proposed, proposed)
+  }
+
+  claim if not is_refused { save called or proposed == @casebook }
+  claim before save(checked) { identical(checked.casebook, proposed) }
+
+  accepted = Review.of(proposed) catch conflict {
     @refusal = Refusal(proposed, attempt, conflict)
     return
   }
 
   (@refusal, @comparing) = (none, none)
   if proposed != @casebook {
-    @history.record(@casebook)
-    @saved.set(proposed)
+    @history.record(@review.checked())
+    save(accepted.checked())
   }
 }
 
@@ -136,11 +150,11 @@ pub fn retry_doubting(sighting: Size) {
 }
 
 pub fn undo_change() {
-  var book = copy @casebook
-  if @history.undo(edit book) { @saved.set(book) }
+  var checked = @review.checked()
+  if @history.undo(edit checked) { save(checked) }
 }
 
 pub fn redo_change() {
-  var book = copy @casebook
-  if @history.redo(edit book) { @saved.set(book) }
+  var checked = @review.checked()
+  if @history.redo(edit checked) { save(checked) }
 }

@@ -160,6 +160,17 @@ pub fn Review.of(casebook: Casebook) -> Review fails Conflict {
   review
 }
 
+// A casebook that has passed review, without its grouping, which is too large to keep for Undo.
+pub type Checked { pub readonly casebook: Casebook }
+  claim is_consistent(@casebook)
+
+pub fn Review.checked(self) -> Checked {
+  claim identical(result.casebook, @casebook)
+
+  proof has_no_contradiction(self)
+  Checked { casebook: @casebook }
+}
+
 spec fn lists_just_journeys(casebook: Casebook, links: [Link]) -> Bool {
   lists_journeys(casebook, links, casebook.survey.sightings.size)
     and every link in links { link.reason is :too_fast and says_different(casebook, link) }

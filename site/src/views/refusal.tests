@@ -78,3 +78,18 @@ test "a refusal is dropped if another tab changes the review" {
   say(open_tab("/"), "Same cat")
   expect tab.count(css("dialog")) == 0 and count_on(tab) == "11 to 17 cats"
 }
+
+test "Undo can't change the review under a refusal that's showing" {
+  tab = open_tab("/")
+  decide(tab, "S05", "S53", "different")
+  decide(tab, "S13", "S10", "different")
+  decide(tab, "S05", "S40", "same")
+  before = tab.stored(:local, "casebook")
+  tab.press("control+z")
+
+  // The button that had the focus goes, as the other chain is drawn.
+  tab.click("Take back answer 1")
+  tab.press("control+z")
+  expect tab.stored(:local, "casebook") == before
+  expect tab.is_visible("Your answer 2 says that S13 and S10 are different cats.")
+}
