@@ -26,7 +26,7 @@ pub fn Answer.is_about(self, a: Size, b: Size) -> Bool {
   (@a == a and @b == b) or (@a == b and @b == a)
 }
 
-fn Answer.joins(self, sighting: Size) -> Bool {
+pub fn Answer.joins(self, sighting: Size) -> Bool {
   claim result == (@verdict is not :different and [@a, @b].has(sighting))
 
   @verdict is :same and (@a == sighting or @b == sighting)

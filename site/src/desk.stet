@@ -87,8 +87,21 @@ fn propose(proposed: Casebook, attempt: Answer? = none) {
 
 pub fn replace(other: Casebook) { propose(other) }
 
+// It's the same survey, and none of its answers is missing unless it `may_go`.
+spec fn keeps_work(was: Casebook, now: Casebook, may_go: fn(Answer) -> Bool) -> Bool {
+  identical(now.survey, was.survey)
+    and every it in was.answers { now.answers.has(it) or may_go(it) }
+}
+
 pub action answer(given: Answer) {
   skip if running
+
+  claim before propose(proposed, _) {
+    keeps_work(@casebook, proposed, it => it.is_about(given.a, given.b))
+      and any it in proposed.answers {
+        it.is_about(given.a, given.b) and it.verdict == given.verdict
+      }
+  }
 
   var proposed = copy @casebook
   proposed.answer(given)
@@ -100,21 +113,33 @@ pub action answer(given: Answer) {
 pub action take_back(earlier: Answer) {
   skip if running
 
+  claim before propose(proposed, _) { keeps_work(@casebook, proposed, it => it == earlier) }
+
   var proposed = copy @casebook
   proposed.take_back(earlier)
   propose(proposed)
   await sleep(pause_after_answer)
 }
 
-pub fn set_top_speed(top_speed: TopSpeed) { propose(Casebook { ..@casebook, top_speed }) }
+pub fn set_top_speed(top_speed: TopSpeed) {
+  claim before propose(proposed, _) { keeps_work(@casebook, proposed, _ => false) }
+
+  propose(Casebook { ..@casebook, top_speed })
+}
 
 pub fn set_standing(sighting: Size, standing: Standing) {
+  claim before propose(proposed, _) {
+    keeps_work(@casebook, proposed, it => standing is :unassigned and it.joins(sighting))
+  }
+
   var proposed = copy @casebook
   proposed.set_standing(sighting, standing)
   propose(proposed)
 }
 
 pub fn name_cat(cat: [Size], name: Str) {
+  claim before propose(proposed, _) { keeps_work(@casebook, proposed, _ => false) }
+
   var proposed = copy @casebook
   proposed.name_cat(cat, name)
   propose(proposed)
@@ -136,6 +161,10 @@ pub fn accept_refusal() { @refusal = none }
 // Tries the refused change again, with one link of its chain broken. Another chain may still stop
 // it, and then that link isn't broken after all.
 pub fn retry_without(earlier: Answer) {
+  claim before propose(proposed, _) {
+    @refusal is some(refused) and keeps_work(refused.proposed, proposed, it => it == earlier)
+  }
+
   refused = @refusal else return
   var proposed = copy refused.proposed
   proposed.take_back(earlier)
@@ -143,6 +172,10 @@ pub fn retry_without(earlier: Answer) {
 }
 
 pub fn retry_doubting(sighting: Size) {
+  claim before propose(proposed, _) {
+    @refusal is some(refused) and keeps_work(refused.proposed, proposed, _ => false)
+  }
+
   refused = @refusal else return
   var proposed = copy refused.proposed
   proposed.set_standing(sighting, :doubted)

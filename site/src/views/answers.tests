@@ -43,3 +43,14 @@ test "taking back an answer reopens what it settled, and a second click takes no
   expect count_on(tab) == "10 to 18 cats" and not tab.is_visible("Settled without asking")
   expect tab.texts(css(".given .verdict")) == ["same"]
 }
+
+test "a sighting's other answers still hold after one is taken back, and after a reload" {
+  tab = open_tab("/")
+  decide(tab, "S05", "S53", "different")
+  decide(tab, "S05", "S22", "different")
+  tab.click("Answers")
+  tab.click("Take back answer 1")
+  tab.reload()
+  decide(tab, "S13", "S36", "same")
+  expect tab.is_visible("Your answer 1 says that S05 and S22 are different cats.")
+}
