@@ -34,3 +34,33 @@ test "a double click in the dialog doesn't answer the question behind it" {
   wait(1s)
   expect count_on(tab) == "11 to 19 cats"
 }
+
+test "a new answer about the very same two sightings replaces the old one, in either order" {
+  tab = open_tab("/")
+  tab.click("Answers")
+  decide(tab, "S29", "S46", "different")
+  decide(tab, "S29", "S46", "same")
+  expect tab.texts(css(".given .verdict")) == ["same"] and count_on(tab) == "10 to 18 cats"
+  decide(tab, "S46", "S29", "different")
+  expect tab.texts(css(".given .verdict")) == ["different"] and count_on(tab) == "11 to 19 cats"
+}
+
+// Both volunteers put S28 with S29.
+test "an answer about other sightings of the same two cats replaces nothing, and is refused" {
+  tab = open_tab("/")
+  decide(tab, "S29", "S46", "different")
+  decide(tab, "S28", "S46", "same")
+  expect tab.texts(css(".chain .stop b")) == ["S29", "S28", "S46"]
+  expect count_on(tab) == "11 to 19 cats"
+}
+
+test "a changed answer is refused if another contradicts it, and then the old one stands" {
+  tab = open_tab("/")
+  decide(tab, "S29", "S46", "different")
+  decide(tab, "S28", "S48", "different")
+  before = tab.stored(:local, "casebook")
+  decide(tab, "S29", "S46", "same")
+  expect tab.is_visible("Your answer 2 says that S28 and S48 are different cats.")
+  tab.click("Leave it as it was")
+  expect tab.stored(:local, "casebook") == before
+}
