@@ -3,6 +3,7 @@
 import ./casebook { Answer, Casebook, Standing, Verdict }
 import ./catalog { Catalog }
 import ./helpers { casebook_of, outlook_of, seen }
+import ./outlook { Count, Outlook, WorkLimits }
 import ./refusal { Refusal }
 import ./review { Review }
 
@@ -109,6 +110,13 @@ fn Model.undecided(self) -> List<(Size, Size)> {
   })
 }
 
+// The counts that are reached by answering every question both ways, to the end.
+fn Model.count(self) -> Count {
+  (a, b) = @undecided().first() else return Count { fewest: @cats().size, most: @cats().size }
+  (same, different) = (@answered(a, b, :same).count(), @answered(a, b, :different).count())
+  Count { fewest: min(same.fewest, different.fewest), most: max(same.most, different.most) }
+}
+
 fn casebook_from(rows: [Row]) -> Casebook {
   casebook_of(rows.map(row => {
     nicknames = "{["a", "b", "c", ""][row.first]}/{["x", "y", "z", ""][row.second]}"
@@ -169,4 +177,57 @@ test "every change leaves the model's cats and questions" (rows: [Row; size], st
     expect asked.map(((a, b)) => [leaders[a], leaders[b]].sorted()).sorted()
       == Set.of(undecided.map(((a, b)) => [leaders[a], leaders[b]].sorted())).keys().sorted()
   }
+}
+
+// Returns whether any lower end fell short.
+fn check_counts(model: Model, casebook: Casebook, limits: WorkLimits) -> Bool {
+  review = Review.of(casebook)
+  outlook = Outlook.of(review, Catalog.of(review), limits: limits)
+  var shown_and_true: List<(Count, Count)> = [(outlook.count, model.count())]
+  expect not outlook.is_exact or outlook.count == model.count()
+  for it in outlook.questions {
+    shown_and_true.push((it.if_same, model.answered(it.a, it.b, :same).count()))
+    shown_and_true.push((it.if_different, model.answered(it.a, it.b, :different).count()))
+  }
+
+  for (shown, truth) in shown_and_true {
+    expect shown.most == truth.most and min(truth.most, 1) <= shown.fewest <= truth.fewest
+  }
+
+  // Running out of work drops no question, and never makes the count look agreed.
+  asked = outlook.questions.map(it => (it.a, it.b)).sorted()
+  expect asked == outlook_of(casebook).questions.map(it => (it.a, it.b)).sorted()
+  expect (outlook.count.doubt() == 0) == model.undecided().is_empty()
+  shown_and_true.any(((shown, truth)) => shown != truth)
+}
+
+test "counts and forecasts are the model's, or too low at the lower end if work runs out" (
+  rows: [Row; size],
+  steps: [Step; 4],
+  work: (u8, u8, u8),
+) {
+  var model = Model(rows), casebook = casebook_from(rows)
+  for step in steps { take_step(edit model, edit casebook, step) }
+  expect not check_counts(model, casebook, WorkLimits {})
+  _ = check_counts(model, casebook, WorkLimits {
+    count: work.0,
+    forecast: work.1,
+    all_forecasts: work.2,
+  })
+}
+
+// Generated surveys are seldom hard enough to need the search. In this one, five groups in a ring
+// are three cats, though no three are all apart.
+test "each limit on the work, by itself, can leave a lower end too low" {
+  rows = List.filled(size, Row { first: 0, second: 3, place: 0, hour: 0 })
+  var model = Model(rows), casebook = casebook_from(rows)
+  for a in 0..4 {
+    take_step(edit model, edit casebook, :answer(a, a + 1, :different))
+  }
+
+  expect check_counts(model, casebook, WorkLimits { forecast: 0 })
+  expect check_counts(model, casebook, WorkLimits { all_forecasts: 0 })
+  take_step(edit model, edit casebook, :answer(4, 0, :different))
+  expect check_counts(model, casebook, WorkLimits { count: 0 })
+  expect not check_counts(model, casebook, WorkLimits {})
 }

@@ -6,9 +6,8 @@ import ./review { Review }
 import ./tangle { Tangle }
 
 // These limits on a tangle's searches keep the page quick, however badly the volunteers disagree.
-const work_for_count = 400_000
-const work_for_forecast = 40_000
-const work_for_all_forecasts = 2_000_000
+// Tests lower them, to run out of work in a survey that's small enough to check.
+pub data WorkLimits { count: Int = 400_000, forecast: Int = 40_000, all_forecasts: Int = 2_000_000 }
 
 // The fewest and the most cats that answering the open questions could lead to.
 pub data Count { fewest: Int, most: Int }
@@ -40,10 +39,10 @@ pub fn Outlook.asks_about(self, cat: [Size]) -> Bool {
 // Some of the catalog's cats, which open questions connect, and the fewest that they could be.
 data Part { cats: List<Size>, tangle: Tangle, fewest: Int, is_exact: Bool }
 
-fn parts_of(whole: Tangle) -> List<Part> {
+fn parts_of(whole: Tangle, limits: WorkLimits) -> List<Part> {
   whole.parts().map(cats => {
     tangle = whole.among(cats)
-    var search = Search(work_for_count)
+    var search = Search(limits.count)
     fewest = search.fewest(tangle)
     Part { cats, tangle, fewest, is_exact: search.is_exact }
   })
@@ -54,33 +53,43 @@ fn count_of(parts: [Part]) -> Count {
 }
 
 pub fn Count.of(review: Review) -> Count {
-  count_of(parts_of(Disputes.of(review, Catalog.of(review)).tangle))
+  count_of(parts_of(Disputes.of(review, Catalog.of(review)).tangle, WorkLimits {}))
 }
 
-pub fn Outlook.of(review: Review, catalog: Catalog) -> Outlook {
+pub fn Outlook.of(review: Review, catalog: Catalog, limits: WorkLimits = WorkLimits {}) -> Outlook {
   claim every i in 1..result.questions.size {
     result.questions[i - 1].rank() <= result.questions[i].rank()
   }
 
   disputes = Disputes.of(review, catalog)
-  parts = parts_of(disputes.tangle)
+  parts = parts_of(disputes.tangle, limits)
   count = count_of(parts)
-  var questions = parts.flat_map(part => questions_in(part, count, catalog, disputes))
+  var questions = parts.flat_map(part => questions_in(part, count, catalog, disputes, limits))
   questions.sort_by(question => question.rank())
   Outlook { count, is_exact: parts.all(part => part.is_exact), questions }
 }
 
 // If the work runs out, the remaining questions are still asked. Their forecasts just assume that
 // the fewest cats won't rise, so the pairs with the most at stake are worked out first.
-fn questions_in(part: Part, count: Count, catalog: Catalog, disputes: Disputes) -> List<Question> {
+fn questions_in(
+  part: Part,
+  count: Count,
+  catalog: Catalog,
+  disputes: Disputes,
+  limits: WorkLimits,
+) -> List<Question> {
   sizes = part.cats.map(cat => catalog.cats[cat].size)
-  var work_left = work_for_all_forecasts, questions = List<Question>()
+  var work_left = limits.all_forecasts, questions = List<Question>()
   for (i, j) in part.tangle.open_pairs().sorted_by(((i, j)) => -(sizes[i] + sizes[j])) {
     (a, b) = disputes.witnesses[(min(part.cats[i], part.cats[j]), max(part.cats[i], part.cats[j]))]
     var if_same = Count { ..count, most: count.most - 1 }, if_different = count
     if work_left > 0 {
-      if_same.fewest += part.rise_to(part.tangle.merged(i, j), edit work_left)
-      if_different.fewest += part.rise_to(part.tangle.separated(i, j), edit work_left)
+      if_same.fewest += part.rise_to(part.tangle.merged(i, j), limits.forecast, edit work_left)
+      if_different.fewest += part.rise_to(
+        part.tangle.separated(i, j),
+        limits.forecast,
+        edit work_left,
+      )
     }
 
     questions.push(Question { a, b, at_stake: sizes[i] + sizes[j], if_same, if_different })
@@ -90,9 +99,9 @@ fn questions_in(part: Part, count: Count, catalog: Catalog, disputes: Disputes) 
 }
 
 // How far the fewest cats would rise if an answer left the part as `after`.
-fn Part.rise_to(self, after: Tangle, edit work_left: Int) -> Int {
-  var search = Search(work_for_forecast)
+fn Part.rise_to(self, after: Tangle, work: Int, edit work_left: Int) -> Int {
+  var search = Search(work)
   fewest = search.fewest(after)
-  work_left -= work_for_forecast - search.work_left
+  work_left -= work - search.work_left
   max(fewest - @fewest, 0)
 }
