@@ -10,6 +10,8 @@ import ./tangle { Tangle }
 pub data Disputes { tangle: Tangle, witnesses: Map<(Size, Size), (Size, Size)> }
 
 pub fn Disputes.of(review: Review, catalog: Catalog) -> Disputes {
+  claim result.tangle.size() == catalog.cats.size
+
   sightings = review.casebook.survey.sightings
   cat_of = owners(catalog, sightings.size)
   witnesses = best_witnesses(sightings, cat_of)

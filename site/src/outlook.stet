@@ -28,6 +28,26 @@ pub fn Question.rank(self) -> (Int, Int, Int) {
   (max(same, different), min(same, different), -@at_stake)
 }
 
+spec fn may_come_before(first: Question, second: Question) -> Bool {
+  (a, b) =
+    (first.if_same.most - first.if_same.fewest, first.if_different.most - first.if_different.fewest)
+  (c, d) = (
+    second.if_same.most - second.if_same.fewest,
+    second.if_different.most - second.if_different.fewest,
+  )
+  if max(a, b) != max(c, d) { return max(a, b) < max(c, d) }
+  if min(a, b) != min(c, d) { return min(a, b) < min(c, d) }
+  first.at_stake >= second.at_stake
+}
+
+// "Same" takes one off the most cats and "different" takes none, and neither lowers the fewest.
+spec fn follows_from(count: Count, question: Question) -> Bool {
+  question.if_same.most == count.most - 1
+    and question.if_different.most == count.most
+    and question.if_same.fewest >= count.fewest
+    and question.if_different.fewest >= count.fewest
+}
+
 // Unless it `is_exact`, a search gave up, and the fewest cats may be more than a count says.
 pub data Outlook { count: Count, is_exact: Bool, questions: List<Question> }
 
@@ -40,6 +60,8 @@ pub fn Outlook.asks_about(self, cat: [Size]) -> Bool {
 data Part { cats: List<Size>, tangle: Tangle, fewest: Int, is_exact: Bool }
 
 fn parts_of(whole: Tangle, limits: WorkLimits) -> List<Part> {
+  claim result.sum(part => part.cats.size) == whole.size()
+
   whole.parts().map(cats => {
     tangle = whole.among(cats)
     var search = Search(limits.count)
@@ -58,8 +80,12 @@ pub fn Count.of(review: Review) -> Count {
 
 pub fn Outlook.of(review: Review, catalog: Catalog, limits: WorkLimits = WorkLimits {}) -> Outlook {
   claim every i in 1..result.questions.size {
-    result.questions[i - 1].rank() <= result.questions[i].rank()
+    may_come_before(result.questions[i - 1], result.questions[i])
   }
+
+  // These hold even if the work runs out.
+  claim result.count.most == catalog.cats.size
+  claim every question in result.questions { follows_from(result.count, question) }
 
   disputes = Disputes.of(review, catalog)
   parts = parts_of(disputes.tangle, limits)
@@ -78,6 +104,8 @@ fn questions_in(
   disputes: Disputes,
   limits: WorkLimits,
 ) -> List<Question> {
+  claim every question in result { follows_from(count, question) }
+
   sizes = part.cats.map(cat => catalog.cats[cat].size)
   var work_left = limits.all_forecasts, questions = List<Question>()
   for (i, j) in part.tangle.open_pairs().sorted_by(((i, j)) => -(sizes[i] + sizes[j])) {
@@ -100,6 +128,8 @@ fn questions_in(
 
 // How far the fewest cats would rise if an answer left the part as `after`.
 fn Part.rise_to(self, after: Tangle, work: Int, edit work_left: Int) -> Int {
+  claim result >= 0
+
   var search = Search(work)
   fewest = search.fewest(after)
   work_left -= work - search.work_left

@@ -16,6 +16,8 @@ pub fn Tangle.relation(self, a: Size, b: Size) -> Relation { @relations[a][b] }
 
 // Notes a relation, unless a stronger one is known.
 pub fn Tangle.relate(edit self, a: Size, b: Size, relation: Relation) {
+  claim @size() == old @size()
+
   if a == b or Int(relation) <= Int(@relations[a][b]) { return }
   @relations[a][b] = relation
   @relations[b][a] = relation
@@ -44,13 +46,24 @@ pub fn Tangle.among(self, groups: [Size]) -> Tangle {
 
 // The sets of groups that open pairs connect. An answer within one makes no difference to another.
 pub fn Tangle.parts(self) -> List<List<Size>> {
+  claim result.sum(part => part.size) == @size()
+
   var is_placed = List.filled(@size(), false), parts = List<List<Size>>()
   for first in 0..@size() {
+    invariant is_placed.size == @size() and every earlier in 0..first { is_placed[earlier] }
+    invariant parts.sum(part => part.size) == is_placed.count(it => it)
+
     if is_placed[first] { continue }
     is_placed[first] = true
     var part: List<Size> = [first], visited = 0
     while visited < part.size {
+      invariant is_placed.size == @size() and every earlier in 0..=first { is_placed[earlier] }
+      invariant parts.sum(it => it.size) + part.size == is_placed.count(it => it)
+
       for other, relation in @relations[part[visited]] {
+        invariant is_placed.size == @size() and every earlier in 0..=first { is_placed[earlier] }
+        invariant parts.sum(it => it.size) + part.size == is_placed.count(it => it)
+
         if relation is :open and not is_placed[other] {
           is_placed[other] = true
           part.push(other)
