@@ -2,16 +2,23 @@
 import json
 import random
 import test_tabs { css, open_tab }
-import ./casebook { Answer, Casebook }
+import ./casebook { Answer, Casebook, Verdict }
 import ./helpers { casebook_of, different, outlook_of, seen }
 import ./sheet
 import ./steps { count_on, open_file, say }
 import ./when
 
 // Each cat keeps to a few neighboring cameras. A volunteer gives a sighting the nickname of a
-// lookalike, or none, once in every `one_slip_in`. A sighting's id ends with its true cat.
-pub fn noisy_sheet(sightings: Int, cats: Int, one_slip_in: Int) -> Text {
-  var rng = random.new(1), text = "Sighting,Camera,Easting,Northing,Time,Markings,Ana,Ben\n"
+// lookalike, or none, once in every `one_slip_in`, and leaves `percent_blank` more unnamed. A
+// sighting's id ends with its true cat.
+pub fn noisy_sheet(
+  sightings: Int,
+  cats: Int,
+  one_slip_in: Int,
+  percent_blank: Int = 0,
+  seed: u8 = 1,
+) -> Text {
+  var rng = random.new(seed), text = "Sighting,Camera,Easting,Northing,Time,Markings,Ana,Ben\n"
   for number in 0..sightings {
     cat = rng.below(cats)
     (column, row) = (cat % 7 + rng.below(2), cat / 7 + rng.below(2))
@@ -22,7 +29,8 @@ pub fn noisy_sheet(sightings: Int, cats: Int, one_slip_in: Int) -> Text {
     for initial in ["A", "B"] {
       lookalike = cat / 4 * 4 + rng.below(5)
       named = if rng.below(one_slip_in) == 0 { lookalike } else { cat }
-      text += if named == cat / 4 * 4 + 4 { "," } else { ",{initial}{named}" }
+      is_blank = named == cat / 4 * 4 + 4 or (percent_blank > 0 and rng.below(100) < percent_blank)
+      text += if is_blank { "," } else { ",{initial}{named}" }
     }
 
     text += "\n"
@@ -54,6 +62,50 @@ test "a truthful ranger is never refused, and every forecast comes true" {
   }
 
   expect outlook.count.doubt() == 0
+}
+
+// How often a button's lower end was too low with no warning before or after, and how often the
+// count's lower end fell.
+data Shortfalls { unwarned: Int = 0, falls: Int = 0 }
+
+// Answers every question by the toss of a coin, and checks what holds even if the work runs out.
+fn answer_at_random(text: Str, seed: u8) -> Shortfalls {
+  var casebook = Casebook(sheet.read("", text)), rng = random.new(seed)
+  var outlook = outlook_of(casebook), shortfalls = Shortfalls {}
+  var highest_floor = outlook.count.fewest
+  while outlook.questions.first() is some(first) {
+    (question, before, was_exact) = (copy first, outlook.count, outlook.is_exact)
+    expect before.doubt() > 0
+    (verdict, promised) = if rng.below(2) == 0 {
+      (Verdict.same, question.if_same)
+    } else {
+      (Verdict.different, question.if_different)
+    }
+
+    casebook.answer(Answer { a: question.a, b: question.b, verdict })
+    outlook = outlook_of(casebook)
+    expect outlook.count.most == promised.most and promised.fewest <= promised.most
+
+    // No lower end was too high, so a count that's exact is at or above all the earlier ones.
+    highest_floor = max(highest_floor, max(before.fewest, promised.fewest))
+    expect not outlook.is_exact or outlook.count.fewest >= highest_floor
+    if was_exact and outlook.is_exact and promised != outlook.count { shortfalls.unwarned += 1 }
+    if outlook.count.fewest < before.fewest { shortfalls.falls += 1 }
+  }
+
+  expect outlook.is_exact and outlook.count.doubt() == 0
+  shortfalls
+}
+
+test "with many blanks, the upper ends come true and no lower end is too high" (seed: u8) {
+  _ = answer_at_random(noisy_sheet(40, 4, 3, percent_blank: 30, seed: seed), seed)
+}
+
+// README.md tells of both shortfalls, so change it if a better search ends them.
+test "300 sightings with 15% unnamed can run out of work, and keep what's promised then" {
+  set_time_limit(120s)
+  shortfalls = answer_at_random(noisy_sheet(300, 12, 8, percent_blank: 15, seed: 3), 3)
+  expect shortfalls.unwarned > 0 and shortfalls.falls > 0
 }
 
 test "the largest survey can be answered, and every screen draws it" with test_tabs {
