@@ -99,4 +99,12 @@ pub fn Catalog.of(review: Review) -> Catalog {
 }
 
 // The position of the cat that a sighting belongs to.
-pub fn Catalog.cat_of(self, sighting: Size) -> Size? { @cats.find_where(cat => cat.has(sighting)) }
+pub fn Catalog.cat_of(self, sighting: Size) -> Size? {
+  claim if result is some(found) {
+    @cats[found].has(sighting)
+  } else {
+    every cat in @cats { not cat.has(sighting) }
+  }
+
+  @cats.find_where(cat => cat.has(sighting))
+}

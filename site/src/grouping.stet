@@ -37,7 +37,12 @@ pub fn Grouping.are_parallel(self, one: (Size, Size), other: (Size, Size)) -> Bo
     or (@are_together(one.0, other.1) and @are_together(one.1, other.0))
 }
 
+// Whether joining the two sightings would bring together two different cats.
 pub fn Grouping.are_apart(self, a: Size, b: Size) -> Bool {
+  require a < @labels.size and b < @labels.size
+  spec with_link = @joins + [Link { from: a, to: b, reason: :both_volunteers }]
+  claim result == any apart in @aparts { are_connected(with_link, apart.from, apart.to) }
+
   @aparts.any(link => @are_parallel((link.from, link.to), (a, b)))
 }
 

@@ -28,3 +28,31 @@ test "a range has every camera inside it, and only cameras for corners" (places:
     }
   }
 }
+
+test "a range is as far across as its farthest cameras, and as large as any three" (
+  places: List<(u8, u8)>,
+) {
+  cameras = places[..min(places.size, 12)].map(((east, north)) => Camera { name: "", east, north })
+  range = HomeRange.around(cameras)
+  var longest = 0, largest = 0
+  for a in cameras {
+    for b in cameras {
+      (across, up) = (b.east - a.east, b.north - a.north)
+      longest = max(longest, across * across + up * up)
+      for c in cameras {
+        largest = max(largest, across * (c.north - a.north) - up * (c.east - a.east))
+      }
+    }
+  }
+
+  expect range.meters_across() == F64(longest).sqrt()
+
+  // The shoelace formula, which like `largest` gives twice the area.
+  var doubled = 0
+  for i, from in range.corners {
+    to = range.corners[(i + 1) % range.corners.size]
+    doubled += from.east * to.north - to.east * from.north
+  }
+
+  expect doubled >= largest and range.hectares() == F64(doubled) / 2.0 / 10_000.0
+}

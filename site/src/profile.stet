@@ -19,6 +19,10 @@ pub data Profile {
 
 // The profiles are in the order of the catalog's cats.
 pub fn profiles_of(casebook: Casebook, catalog: Catalog) -> List<Profile> {
+  // The screens and the downloads list these, so the catalog's claims carry over to them.
+  claim result.size == catalog.cats.size
+  claim every i, profile in result { describes(profile, casebook, catalog.cats[i]) }
+
   var profiles = catalog.cats.map(members => profile_of(casebook, members))
   names = tally(profiles.map(profile => profile.name))
   for edit profile in profiles {
@@ -28,6 +32,12 @@ pub fn profiles_of(casebook: Casebook, catalog: Catalog) -> List<Profile> {
   }
 
   profiles
+}
+
+spec fn describes(profile: Profile, casebook: Casebook, cat: [Size]) -> Bool {
+  profile.members == cat
+    and profile.sightings.size == cat.size
+    and every i, member in cat { profile.sightings[i] == casebook.survey.sightings[member] }
 }
 
 fn profile_of(casebook: Casebook, members: [Size]) -> Profile {
