@@ -17,6 +17,9 @@ pub data Profile {
   range: HomeRange,
 }
 
+// What stands in place of a cat's name, for a sighting that belongs to none.
+pub const no_cat = "Unassigned"
+
 // The profiles are in the order of the catalog's cats.
 pub fn profiles_of(casebook: Casebook, catalog: Catalog) -> List<Profile> {
   // The screens and the downloads list these, so the catalog's claims carry over to them.
@@ -24,7 +27,7 @@ pub fn profiles_of(casebook: Casebook, catalog: Catalog) -> List<Profile> {
   claim every i, profile in result { describes(profile, casebook, catalog.cats[i]) }
 
   var profiles = catalog.cats.map(members => profile_of(casebook, members))
-  names = tally(profiles.map(profile => profile.name))
+  names = tally(profiles.map(profile => profile.name) + [no_cat])
   for edit profile in profiles {
     if names.any(name => name.word == profile.name and name.count > 1) {
       profile.name += " ({profile.sightings[0].id})"

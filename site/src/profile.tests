@@ -17,6 +17,10 @@ test "cats that would share a name are told apart by their first sightings" {
     == ["a / x (S0)", "a / x (S1)"]
 }
 
+test "a cat can't pass for the sightings that belong to none" {
+  expect profiles([seen("Unassigned/"), seen("/")]).map(it => it.name) == ["Unassigned (S0)"]
+}
+
 test "markings are counted over all of a cat's sightings" {
   first = Sighting { ..seen("a/x"), markings: ["white bib", "black"] }
   second = Sighting { ..seen("a/x"), markings: ["black"] }

@@ -1,7 +1,7 @@
 // The catalog as spreadsheets, to pass on to others.
 import csv
 import ./outlook { Outlook }
-import ./profile { Profile, nicknames_in }
+import ./profile { Profile, nicknames_in, no_cat }
 import ./survey { Survey, Volunteer }
 import ./when
 
@@ -41,7 +41,7 @@ pub fn cats_sheet(survey: Survey, profiles: [Profile], outlook: Outlook) -> Text
 pub fn sightings_sheet(survey: Survey, profiles: [Profile]) -> Text {
   var rows: List<List<Text>> = [["Sighting", "Cat", "Camera", "Easting", "Northing", "Time"]]
   for position, sighting in survey.sightings {
-    cat = profiles.first_where(it => it.members.has(position))?.name else "Unassigned"
+    cat = profiles.first_where(it => it.members.has(position))?.name else no_cat
     camera = sighting.camera
     rows.push([
       sighting.id,

@@ -1,6 +1,6 @@
 // Two sightings side by side, with what's known about each.
 import ../desk
-import ../profile { usual_name }
+import ../profile { no_cat, usual_name }
 import ../survey { Volunteer }
 import ../when
 import ./sketch { Sketch }
@@ -42,7 +42,7 @@ view Side(position: Size, side: Literal) {
       </p>
     </div>
     <figcaption>
-      <strong>{@profile?.name else "Unassigned"}</strong>
+      <strong>{@profile?.name else no_cat}</strong>
       <span class="noted">{describe(@sighting.markings)}</span>
     </figcaption>
   </figure>

@@ -6,6 +6,7 @@ import widgets/menus
 import widgets/toasts
 import ../casebook { Standing }
 import ../desk
+import ../profile { no_cat }
 import ../when
 
 data Row {
@@ -33,7 +34,7 @@ fn row_for(position: Size) -> Row {
     markings: sighting.markings.join(", "),
     first: sighting.nicknames.first,
     second: sighting.nicknames.second,
-    cat: desk.profile_of(position)?.name else "Unassigned",
+    cat: desk.profile_of(position)?.name else no_cat,
   }
 }
 
