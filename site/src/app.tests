@@ -90,6 +90,19 @@ test "a saved review that contradicts itself isn't believed" {
   expect tab.has_text(css(".alert"), "couldn't be read")
 }
 
+test "a saved review that doesn't fit its survey isn't believed, and isn't erased" {
+  tab = open_tab("/")
+  say(tab, "Same cat")
+  saved = tab.stored(:local, "casebook") else panic("an answer is saved")
+  (right, wrong) = each((`"b":45`, `"b":54`), (`"standings":["as_sorted",`, `"standings":[`))
+  damaged = saved.replace(right, wrong)
+  tab.store(:local, "casebook", damaged)
+  tab.reload()
+  expect count_on(tab) == "10 to 19 cats" and tab.has_text(css(".alert"), "couldn't be read")
+  say(tab, "Different cats")
+  expect tab.stored(:local, "casebook.unread") == damaged
+}
+
 test "each sighting is shown with its camera and time, and sketched from its own markings" {
   tab = open_tab("/")
   expect tab.texts(css(".stamp span"))

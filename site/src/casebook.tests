@@ -1,3 +1,4 @@
+import json
 import ./helpers { casebook_of, different, same, seen }
 
 test "a sighting that neither volunteer named is unassigned until it's matched" {
@@ -36,6 +37,10 @@ test "taking back an answer keeps the others, even those of the same sighting an
   var casebook = casebook_of(List.filled(4, seen("a/")), answers)
   casebook.take_back(different(0, 2))
   expect casebook.answers == [different(0, 1), same(0, 3), different(3, 1)]
+}
+
+test "a casebook reads back as it was saved" (casebook: Casebook) {
+  expect json.decode<Casebook>(json.encode(casebook)) == casebook
 }
 
 test "doubting a sighting, or putting it back, keeps every answer" {

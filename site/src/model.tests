@@ -217,9 +217,9 @@ test "counts and forecasts are the model's, or too low at the lower end if work 
 }
 
 // Generated surveys are seldom hard enough to need the search. In this one, five groups in a ring
-// are three cats, though no three are all apart.
+// are three cats, though no three are all apart. The sixth is on its own, and needs no search.
 test "each limit on the work, by itself, can leave a lower end too low" {
-  rows = List.filled(size, Row { first: 0, second: 3, place: 0, hour: 0 })
+  rows = List.filled_by(size, a => Row { first: a / 5, second: 3, place: 0, hour: 0 })
   var model = Model(rows), casebook = casebook_from(rows)
   for a in 0..4 {
     take_step(edit model, edit casebook, :answer(a, a + 1, :different))
