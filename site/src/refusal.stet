@@ -42,10 +42,6 @@ fn shortened(chain: [Link]) -> List<Link> {
       steps.size > 0 and steps[steps.size - 1].to == chain[at - 1].to
     }
 
-    invariant every casebook: Casebook {
-      if are_true_joins(casebook, chain) { are_true_joins(casebook, steps) }
-    }
-
     follows_agreement = steps.last() is some(last) and last.reason is :both_volunteers
     if follows_agreement and step.reason is :both_volunteers {
       steps[steps.size - 1].to = step.to

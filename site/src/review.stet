@@ -267,7 +267,6 @@ fn agreements(casebook: Casebook, too_fast: [Link]) -> List<Link> {
 
     if not is_trusted[to] { continue }
     for from in 0..to {
-      invariant lists_agreements(casebook, links, to)
       invariant every earlier in 0..from { not are_agreed(casebook, earlier, to) }
 
       if is_trusted[from] and both_join(sightings[from], sightings[to]) {

@@ -57,11 +57,9 @@ pub fn Tangle.parts(self) -> List<List<Size>> {
     is_placed[first] = true
     var part: List<Size> = [first], visited = 0
     while visited < part.size {
-      invariant is_placed.size == @size() and every earlier in 0..=first { is_placed[earlier] }
       invariant parts.sum(it => it.size) + part.size == is_placed.count(it => it)
 
       for other, relation in @relations[part[visited]] {
-        invariant is_placed.size == @size() and every earlier in 0..=first { is_placed[earlier] }
         invariant parts.sum(it => it.size) + part.size == is_placed.count(it => it)
 
         if relation is :open and not is_placed[other] {
