@@ -101,6 +101,10 @@ test "with many blanks, the upper ends come true and no lower end is too high" (
   _ = answer_at_random(noisy_sheet(40, 4, 3, percent_blank: 30, seed: seed), seed)
 }
 
+test "no answer widens the count of 40 sightings, with a third of their nicknames blank" {
+  expect answer_at_random(noisy_sheet(40, 4, 3, percent_blank: 30, seed: 6), 6).falls == 0
+}
+
 // README.md tells of both shortfalls, so change it if a better search ends them.
 test "300 sightings with 15% unnamed can run out of work, and keep what's promised then" {
   set_time_limit(120s)
