@@ -97,8 +97,11 @@ fn answer_at_random(text: Str, seed: u8) -> Shortfalls {
   shortfalls
 }
 
-test "with many blanks, the upper ends come true and no lower end is too high" (seed: u8) {
-  _ = answer_at_random(noisy_sheet(40, 4, 3, percent_blank: 30, seed: seed), seed)
+test "with many blanks, every answer leaves what its button said, and none widens the count" (
+  seed: u8,
+) {
+  expect answer_at_random(noisy_sheet(40, 4, 3, percent_blank: 30, seed: seed), seed)
+    == Shortfalls {}
 }
 
 test "no answer widens the count of 40 sightings, with a third of their nicknames blank" {
