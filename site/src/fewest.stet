@@ -36,10 +36,55 @@ fn Search.fewest_in_part(edit self, part: Tangle, floor: Int, limit: Int) -> Int
     return floor
   }
 
+  kept = @without_followers(part)
+  if kept.size < part.size() { return max(floor, @fewest_up_to(part.among(kept), limit)) }
+
   (a, b) = open_pair(part)
   if_same = @fewest_up_to(part.merged(a, b), limit)
   if if_same <= floor { return floor }
   max(floor, @fewest_up_to(part.separated(a, b), if_same))
+}
+
+// A follower is a group that makes no difference to the fewest cats: no cat needs it as a link, and
+// it can always go with one of its neighbors. Most sightings that a volunteer left unnamed are
+// followers, so leaving them out saves trying every way to place them.
+fn Search.without_followers(edit self, part: Tangle) -> List<Size> {
+  var kept = part.most_constrained(), checked = List<Size>()
+  for group in kept.reversed() {
+    if @work_left <= 0 { break }
+    neighbors = kept.filter(other => part.relation(group, other) is :open)
+
+    // The groups of one nickname have the same neighbors, which only need checking once.
+    if not checked.any(it => neighbors.all(other => part.relation(it, other) is :open)) {
+      if @may_need_a_link(part, neighbors) { continue }
+      checked.push(group)
+    }
+
+    strangers = kept.filter(other => part.relation(group, other) is :apart)
+    if @has_leader(part, neighbors, strangers) { kept.retain(other => other != group) }
+  }
+
+  kept
+}
+
+// Whether some two of the groups could only become one cat by way of another.
+fn Search.may_need_a_link(edit self, part: Tangle, groups: [Size]) -> Bool {
+  for i, group in groups {
+    @work_left -= i
+    if groups[..i].any(other => part.relation(group, other) is :unrelated) { return true }
+  }
+
+  false
+}
+
+// Whether one of the neighbors is apart from all the strangers, so that its cat has none of them.
+fn Search.has_leader(edit self, part: Tangle, neighbors: [Size], strangers: [Size]) -> Bool {
+  for neighbor in neighbors {
+    @work_left -= strangers.size
+    if strangers.all(stranger => part.relation(neighbor, stranger) is :apart) { return true }
+  }
+
+  false
 }
 
 // Picks out groups that are all apart from each other. There are at least that many cats.

@@ -33,6 +33,15 @@ test "a ring of five takes three cats, though no three are all apart" {
   expect hurried.fewest(tangle) == 2 and not hurried.is_exact
 }
 
+test "a group is only left out if it links nothing, and a neighbor is sure to take it" {
+  // 1 is the only way from 0 to 2, and 3 can't go with them.
+  expect fewest_in(tangle_of(4, [(0, 1), (1, 2), (2, 3)], [(0, 3)])) == 2
+
+  // 0 can only go with 1, which then can't go with 2 or 3.
+  expect fewest_in(tangle_of(4, [(0, 1), (1, 2), (1, 3)], [(0, 2), (0, 3)])) == 2
+  expect fewest_in(tangle_of(4, [(0, 1), (1, 2), (1, 3)], [(0, 2), (0, 3), (2, 3)])) == 3
+}
+
 // Tries joining and not joining each open pair, and keeps the outcomes that break no rule.
 fn slow_fewest(labels: [Size], open: [(Size, Size)], apart: [(Size, Size)]) -> Int? {
   if apart.any(((a, b)) => labels[a] == labels[b]) { return none }

@@ -9,13 +9,14 @@ import ./steps { count_on, open_file, say }
 import ./when
 
 // Each cat keeps to a few neighboring cameras. A volunteer gives a sighting the nickname of a
-// lookalike, or none, once in every `one_slip_in`, and leaves `percent_blank` more unnamed. A
-// sighting's id ends with its true cat.
+// lookalike, or none, once in every `one_slip_in`, and leaves `percent_blank` more unnamed. The
+// cats come in sets of so many that look `alike`. A sighting's id ends with its true cat.
 pub fn noisy_sheet(
   sightings: Int,
   cats: Int,
   one_slip_in: Int,
   percent_blank: Int = 0,
+  alike: Int = 4,
   seed: u8 = 1,
 ) -> Text {
   var rng = random.new(seed), text = "Sighting,Camera,Easting,Northing,Time,Markings,Ana,Ben\n"
@@ -27,9 +28,10 @@ pub fn noisy_sheet(
     minute = 29_600_000 + number * 45 + rng.below(20)
     text += "{number}-{cat},C{column}.{row},{column * 900},{row * 900},{when.in_full(minute)},black"
     for initial in ["A", "B"] {
-      lookalike = cat / 4 * 4 + rng.below(5)
+      lookalike = cat / alike * alike + rng.below(alike + 1)
       named = if rng.below(one_slip_in) == 0 { lookalike } else { cat }
-      is_blank = named == cat / 4 * 4 + 4 or (percent_blank > 0 and rng.below(100) < percent_blank)
+      is_blank = named == cat / alike * alike + alike
+        or (percent_blank > 0 and rng.below(100) < percent_blank)
       text += if is_blank { "," } else { ",{initial}{named}" }
     }
 
@@ -108,10 +110,15 @@ test "no answer widens the count of 40 sightings, with a third of their nickname
   expect answer_at_random(noisy_sheet(40, 4, 3, percent_blank: 30, seed: 6), 6).falls == 0
 }
 
-// README.md tells of both shortfalls, so change it if a better search ends them.
-test "300 sightings with 15% unnamed can run out of work, and keep what's promised then" {
+test "300 sightings with 15% unnamed keep their buttons' word too" {
   set_time_limit(120s)
-  shortfalls = answer_at_random(noisy_sheet(300, 12, 8, percent_blank: 15, seed: 3), 3)
+  expect answer_at_random(noisy_sheet(300, 12, 8, percent_blank: 15, seed: 3), 3) == Shortfalls {}
+}
+
+// README.md tells of both shortfalls, so change it if a better search ends them.
+test "where all the cats look alike, the work can run out, and what's promised then still holds" {
+  set_time_limit(120s)
+  shortfalls = answer_at_random(noisy_sheet(100, 12, 8, percent_blank: 15, alike: 12, seed: 4), 4)
   expect shortfalls.unwarned > 0 and shortfalls.falls > 0
 }
 
@@ -126,13 +133,27 @@ test "the largest survey can be answered, and every screen draws it" with test_t
   for screen in ["Volunteers", "Catalog", "Answers", "Sightings"] { tab.click(screen) }
 }
 
-// Five groups in a ring are three cats. Among so many others, the search runs out of work before it
-// has shown that three are enough.
-test "the page says so when a tangle is too hard to search" with test_tabs {
+test "five groups in a ring are found to be three cats, even among 200 of one nickname" {
   ring = List.filled_by(5, i => different(i, (i + 1) % 5))
-  casebook = casebook_of(List.filled(200, seen("a/")), ring)
+  outlook = outlook_of(casebook_of(List.filled(200, seen("a/")), ring))
+  expect outlook.count.label() == "3 to 200" and outlook.is_exact
+}
+
+// Mycielski's graph of 47 points needs six colors, though no three of its points are all linked.
+fn too_tangled() -> Casebook {
+  var size = 2, apart: List<(Size, Size)> = [(0, 1)]
+  for _ in 0..4 {
+    apart += apart.flat_map(((a, b)) => [(a, b + size), (a + size, b)])
+    apart += List<(Size, Size)>.filled_by(size, twin => (twin + size, 2 * size))
+    size = 2 * size + 1
+  }
+
+  casebook_of(List.filled(size, seen("a/")), apart.map(((a, b)) => different(a, b)))
+}
+
+test "the page says so when a tangle is too hard to search" with test_tabs {
   tab = open_tab("/")
   expect not tab.has_text(css(".progress"), "too tangled")
-  open_file(tab, "Ring.json", json.encode(casebook))
-  expect count_on(tab) == "3 to 200 cats" and tab.has_text(css(".progress"), "too tangled")
+  open_file(tab, "Tangle.json", json.encode(too_tangled()))
+  expect count_on(tab) == "3 to 47 cats" and tab.has_text(css(".progress"), "too tangled")
 }
