@@ -1,7 +1,7 @@
 // Surveys of a real size, in which the volunteers make mistakes.
 import json
 import random
-import test_tabs { css, open_tab }
+import test_tabs { css, open_tab, wait }
 import ./casebook { Answer, Casebook, Verdict }
 import ./helpers { casebook_of, different, outlook_of, seen }
 import ./sheet
@@ -156,4 +156,17 @@ test "the page says so when a tangle is too hard to search" with test_tabs {
   expect not tab.has_text(css(".progress"), "too tangled")
   open_file(tab, "Tangle.json", json.encode(too_tangled()))
   expect count_on(tab) == "3 to 47 cats" and tab.has_text(css(".progress"), "too tangled")
+}
+
+test "a button or an earlier count that may be too low says so" with test_tabs {
+  tab = open_tab("/")
+  open_file(tab, "Tangle.json", json.encode(too_tangled()))
+  expect tab.texts(css(".choice small")).map(it => it.starts_with("leaves about ")) == [true, true]
+
+  // Without its answers, this survey needs no search. Its last answer leaves the whole tangle.
+  tab.click("Answers")
+  expect tab.texts(css(".start strong")) == ["1 to 47"]
+  tab.scroll_by(css(".start"), 0.0, 20_000.0)
+  wait(1s)
+  expect tab.texts(css(".given strong")).last() == "about 3 to 47"
 }
