@@ -192,6 +192,9 @@ fn check_counts(model: Model, casebook: Casebook, limits: WorkLimits) -> Bool {
 
   for (shown, truth) in shown_and_true {
     expect shown.most == truth.most and min(truth.most, 1) <= shown.fewest <= truth.fewest
+
+    // Whatever the ranger reads as a plain figure is true.
+    expect shown.label() == truth.label() or shown.label().starts_with("about ")
   }
 
   // Running out of work drops no question, and never makes the count look agreed.
