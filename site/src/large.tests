@@ -60,15 +60,15 @@ test "a truthful ranger is never refused, and every forecast comes true" {
 
     outlook = outlook_of(casebook)
     expect outlook.count == if is_same { question.if_same } else { question.if_different }
-    expect outlook.is_exact and before.fewest <= outlook.count.fewest
+    expect outlook.count.is_exact and before.fewest <= outlook.count.fewest
   }
 
   expect outlook.count.doubt() == 0
 }
 
-// How often a button's lower end was too low with no warning before or after, and how often the
-// count's lower end fell.
-data Shortfalls { unwarned: Int = 0, falls: Int = 0 }
+// How often a button's lower end wasn't that of the count that followed, and how often the count's
+// lower end fell.
+data Shortfalls { misses: Int = 0, falls: Int = 0 }
 
 // Answers every question by the toss of a coin, and checks what holds even if the work runs out.
 fn answer_at_random(text: Str, seed: u8) -> Shortfalls {
@@ -76,7 +76,7 @@ fn answer_at_random(text: Str, seed: u8) -> Shortfalls {
   var outlook = outlook_of(casebook), shortfalls = Shortfalls {}
   var highest_floor = outlook.count.fewest
   while outlook.questions.first() is some(first) {
-    (question, before, was_exact) = (copy first, outlook.count, outlook.is_exact)
+    (question, before) = (copy first, outlook.count)
     expect before.doubt() > 0
     (verdict, promised) = if rng.below(2) == 0 {
       (Verdict.same, question.if_same)
@@ -90,12 +90,13 @@ fn answer_at_random(text: Str, seed: u8) -> Shortfalls {
 
     // No lower end was too high, so a count that's exact is at or above all the earlier ones.
     highest_floor = max(highest_floor, max(before.fewest, promised.fewest))
-    expect not outlook.is_exact or outlook.count.fewest >= highest_floor
-    if was_exact and outlook.is_exact and promised != outlook.count { shortfalls.unwarned += 1 }
+    expect not outlook.count.is_exact or outlook.count.fewest >= highest_floor
+    expect not (promised.is_exact and outlook.count.is_exact) or promised == outlook.count
+    if promised.fewest != outlook.count.fewest { shortfalls.misses += 1 }
     if outlook.count.fewest < before.fewest { shortfalls.falls += 1 }
   }
 
-  expect outlook.is_exact and outlook.count.doubt() == 0
+  expect outlook.count.is_exact and outlook.count.doubt() == 0
   shortfalls
 }
 
@@ -119,7 +120,7 @@ test "300 sightings with 15% unnamed keep their buttons' word too" {
 test "where all the cats look alike, the work can run out, and what's promised then still holds" {
   set_time_limit(120s)
   shortfalls = answer_at_random(noisy_sheet(100, 12, 8, percent_blank: 15, alike: 12, seed: 4), 4)
-  expect shortfalls.unwarned > 0 and shortfalls.falls > 0
+  expect shortfalls.misses > 0 and shortfalls.falls > 0
 }
 
 test "the largest survey can be answered, and every screen draws it" with test_tabs {
@@ -136,7 +137,7 @@ test "the largest survey can be answered, and every screen draws it" with test_t
 test "five groups in a ring are found to be three cats, even among 200 of one nickname" {
   ring = List.filled_by(5, i => different(i, (i + 1) % 5))
   outlook = outlook_of(casebook_of(List.filled(200, seen("a/")), ring))
-  expect outlook.count.label() == "3 to 200" and outlook.is_exact
+  expect outlook.count.label() == "3 to 200"
 }
 
 // Mycielski's graph of 47 points needs six colors, though no three of its points are all linked.
@@ -155,7 +156,9 @@ test "the page says so when a tangle is too hard to search" with test_tabs {
   tab = open_tab("/")
   expect not tab.has_text(css(".progress"), "too tangled")
   open_file(tab, "Tangle.json", json.encode(too_tangled()))
-  expect count_on(tab) == "3 to 47 cats" and tab.has_text(css(".progress"), "too tangled")
+  expect count_on(tab) == "about 3 to 47 cats" and tab.has_text(css(".progress"), "too tangled")
+  tab.resize(320, 740)
+  expect not tab.overflows_horizontally(css("html"))
 }
 
 test "a button or an earlier count that may be too low says so" with test_tabs {

@@ -112,9 +112,14 @@ fn Model.undecided(self) -> List<(Size, Size)> {
 
 // The counts that are reached by answering every question both ways, to the end.
 fn Model.count(self) -> Count {
-  (a, b) = @undecided().first() else return Count { fewest: @cats().size, most: @cats().size }
+  (a, b) = @undecided().first()
+    else return Count { fewest: @cats().size, most: @cats().size, is_exact: true }
   (same, different) = (@answered(a, b, :same).count(), @answered(a, b, :different).count())
-  Count { fewest: min(same.fewest, different.fewest), most: max(same.most, different.most) }
+  Count {
+    fewest: min(same.fewest, different.fewest),
+    most: max(same.most, different.most),
+    is_exact: true,
+  }
 }
 
 fn casebook_from(rows: [Row]) -> Casebook {
@@ -184,7 +189,6 @@ fn check_counts(model: Model, casebook: Casebook, limits: WorkLimits) -> Bool {
   review = Review.of(casebook)
   outlook = Outlook.of(review, Catalog.of(review), limits: limits)
   var shown_and_true: List<(Count, Count)> = [(outlook.count, model.count())]
-  expect not outlook.is_exact or outlook.count == model.count()
   for it in outlook.questions {
     shown_and_true.push((it.if_same, model.answered(it.a, it.b, :same).count()))
     shown_and_true.push((it.if_different, model.answered(it.a, it.b, :different).count()))
@@ -192,6 +196,7 @@ fn check_counts(model: Model, casebook: Casebook, limits: WorkLimits) -> Bool {
 
   for (shown, truth) in shown_and_true {
     expect shown.most == truth.most and min(truth.most, 1) <= shown.fewest <= truth.fewest
+    expect not shown.is_exact or shown == truth
 
     // Whatever the ranger reads as a plain figure is true.
     expect shown.label() == truth.label() or shown.label().starts_with("about ")
@@ -201,7 +206,7 @@ fn check_counts(model: Model, casebook: Casebook, limits: WorkLimits) -> Bool {
   asked = outlook.questions.map(it => (it.a, it.b)).sorted()
   expect asked == outlook_of(casebook).questions.map(it => (it.a, it.b)).sorted()
   expect (outlook.count.doubt() == 0) == model.undecided().is_empty()
-  shown_and_true.any(((shown, truth)) => shown != truth)
+  shown_and_true.any(((shown, truth)) => shown.fewest != truth.fewest)
 }
 
 test "counts and forecasts are the model's, or too low at the lower end if work runs out" (

@@ -9,13 +9,15 @@ import ./tangle { Tangle }
 // Tests lower them, to run out of work in a survey that's small enough to check.
 pub data WorkLimits { count: Int = 400_000, forecast: Int = 40_000, all_forecasts: Int = 2_000_000 }
 
-// The fewest and the most cats that answering the open questions could lead to.
-pub data Count { fewest: Int, most: Int }
+// The fewest and the most cats that answering the open questions could lead to. Unless it
+// `is_exact`, a search gave up, and the true fewest may be higher.
+pub data Count { fewest: Int, most: Int, is_exact: Bool }
 
 pub fn Count.doubt(self) -> Int { @most - @fewest }
 
 pub fn Count.label(self) -> Text {
-  if @doubt() == 0 { "{@most}" } else { "{@fewest} to {@most}" }
+  if @doubt() == 0 { return "{@most}" }
+  if @is_exact { "{@fewest} to {@most}" } else { "about {@fewest} to {@most}" }
 }
 
 // Are sightings `a` and `b` the same cat? `at_stake` is how many sightings their two cats have.
@@ -48,8 +50,7 @@ spec fn follows_from(count: Count, question: Question) -> Bool {
     and question.if_different.fewest >= count.fewest
 }
 
-// Unless it `is_exact`, a search gave up, and the fewest cats may be more than a count says.
-pub data Outlook { count: Count, is_exact: Bool, questions: List<Question> }
+pub data Outlook { count: Count, questions: List<Question> }
 
 // Whether a question is open about the cat that has these sightings.
 pub fn Outlook.asks_about(self, cat: [Size]) -> Bool {
@@ -71,7 +72,11 @@ fn parts_of(whole: Tangle, limits: WorkLimits) -> List<Part> {
 }
 
 fn count_of(parts: [Part]) -> Count {
-  Count { fewest: parts.sum(part => part.fewest), most: parts.sum(part => part.cats.size) }
+  Count {
+    fewest: parts.sum(part => part.fewest),
+    most: parts.sum(part => part.cats.size),
+    is_exact: parts.all(part => part.is_exact),
+  }
 }
 
 pub fn Count.of(review: Review) -> Count {
@@ -92,7 +97,7 @@ pub fn Outlook.of(review: Review, catalog: Catalog, limits: WorkLimits = WorkLim
   count = count_of(parts)
   var questions = parts.flat_map(part => questions_in(part, count, catalog, disputes, limits))
   questions.sort_by(question => question.rank())
-  Outlook { count, is_exact: parts.all(part => part.is_exact), questions }
+  Outlook { count, questions }
 }
 
 // If the work runs out, the remaining questions are still asked. Their forecasts just assume that
@@ -112,12 +117,10 @@ fn questions_in(
     (a, b) = disputes.witnesses[(min(part.cats[i], part.cats[j]), max(part.cats[i], part.cats[j]))]
     var if_same = Count { ..count, most: count.most - 1 }, if_different = count
     if work_left > 0 {
-      if_same.fewest += part.rise_to(part.tangle.merged(i, j), limits.forecast, edit work_left)
-      if_different.fewest += part.rise_to(
-        part.tangle.separated(i, j),
-        limits.forecast,
-        edit work_left,
-      )
+      part.forecast(edit if_same, part.tangle.merged(i, j), limits.forecast, edit work_left)
+      part.forecast(edit if_different, part.tangle.separated(i, j), limits.forecast, edit work_left)
+    } else {
+      (if_same.is_exact, if_different.is_exact) = (false, false)
     }
 
     questions.push(Question { a, b, at_stake: sizes[i] + sizes[j], if_same, if_different })
@@ -126,12 +129,12 @@ fn questions_in(
   questions
 }
 
-// How far the fewest cats would rise if an answer left the part as `after`.
-fn Part.rise_to(self, after: Tangle, work: Int, edit work_left: Int) -> Int {
-  claim result >= 0
+// Raises the count's lower end to what it would be if an answer left the part as `after`.
+fn Part.forecast(self, edit count: Count, after: Tangle, work: Int, edit work_left: Int) {
+  claim count.fewest >= old count.fewest and count.most == old count.most
 
   var search = Search(work)
-  fewest = search.fewest(after)
+  count.fewest += max(search.fewest(after) - @fewest, 0)
+  count.is_exact = count.is_exact and search.is_exact
   work_left -= work - search.work_left
-  max(fewest - @fewest, 0)
 }

@@ -56,7 +56,7 @@ fn after(casebook: Casebook, question: Question, verdict: Verdict) -> Casebook {
 fn explore(casebook: Casebook) -> Count {
   outlook = outlook_of(casebook)
   cats = Catalog.of(Review.of(casebook)).cats.size
-  var reached = Count { fewest: cats, most: cats }
+  var reached = Count { fewest: cats, most: cats, is_exact: true }
   if outlook.questions.first() is some(question) {
     if_same = explore(after(casebook, question, :same))
     if_different = explore(after(casebook, question, :different))
@@ -64,10 +64,11 @@ fn explore(casebook: Casebook) -> Count {
     reached = Count {
       fewest: min(if_same.fewest, if_different.fewest),
       most: max(if_same.most, if_different.most),
+      is_exact: true,
     }
   }
 
-  expect outlook.count == reached and outlook.is_exact
+  expect outlook.count == reached
   reached
 }
 

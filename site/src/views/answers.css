@@ -2,7 +2,7 @@ ol, ul { margin: 0; padding: 0; list-style: none; outline: none }
 
 .entry {
   display: grid;
-  grid-template-columns: minmax(0, 1fr) 18rem 10.5rem;
+  grid-template-columns: minmax(0, 1fr) 20rem 10.5rem;
   align-items: center;
   gap: 0.5rem 1.25rem;
   margin: 0;
@@ -19,7 +19,7 @@ ol, ul { margin: 0; padding: 0; list-style: none; outline: none }
 .verdict { display: flex; align-items: center; gap: 0.25rem; color: var(--verdict); font-weight: 700 }
 .revise { display: flex; grid-column: -2; justify-content: end }
 
-.count-bar { display: grid; grid-template-columns: 1fr 5.25rem; align-items: center; gap: 0.6rem }
+.count-bar { display: grid; grid-template-columns: 1fr 7.5rem; align-items: center; gap: 0.6rem }
 .scale { display: flex; height: 1.1rem; border-radius: 0.3rem; background: var(--secondary) }
 .scale span { border-radius: inherit; background: #e0ac2b }
 
@@ -30,5 +30,6 @@ ol, ul { margin: 0; padding: 0; list-style: none; outline: none }
 
 @media (max-width: 40rem) {
   .about { grid-template-columns: 1.5rem 1fr; gap: 0.25rem }
+  .count-bar { grid-template-columns: 1fr 5.25rem }
   .position { grid-row: span 3; align-self: start }
 }

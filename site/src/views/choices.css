@@ -13,7 +13,7 @@
 
 .choice:hover { filter: brightness(1.12) }
 .choice span { display: grid; text-align: start; line-height: 1.25 }
-.choice small { color: inherit; font-weight: 400 }
+.choice small { color: inherit; font-weight: 400; white-space: normal }
 
 @media (max-width: 40rem) {
   .choice { gap: 0.4rem; padding-inline: 0.4rem; font-size: 0.95rem }

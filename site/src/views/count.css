@@ -1,6 +1,6 @@
 .banner { display: flex; flex-wrap: wrap; align-items: center; gap: 0.25rem 2rem }
 
-.count { margin: 0; font: 1.5rem/1.1 var(--font-heading); white-space: nowrap }
+.count { margin: 0; font: 1.5rem/1.1 var(--font-heading) }
 .count strong { color: var(--eyeshine); font-size: 3rem; font-variant-numeric: lining-nums }
 
 .tally { display: grid; flex: 1 1 22rem; gap: 0.3rem }

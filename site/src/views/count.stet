@@ -19,7 +19,7 @@ pub view CountBanner() {
   <div class="banner">
     <p class="count" role="status">
       <strong>{@count.label()}</strong>
-      if @count == Count { fewest: 1, most: 1 } { " cat" } else { " cats" }
+      if @count.most == 1 { " cat" } else { " cats" }
     </p>
     <div class="tally">
       if @heads <= most_heads {
@@ -45,7 +45,7 @@ fn progress(count: Count) -> Text {
     sentences.push("Before your answers: {desk.opening_count.label()}.")
   }
 
-  if not desk.outlook.is_exact {
+  if not count.is_exact {
     sentences.push("The groups are too tangled to search fully, so the true fewest may be higher.")
   }
 

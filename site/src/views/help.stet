@@ -18,8 +18,9 @@ pub view HelpDialog() {
       </li>
       <li>
         <b>"The count is a range, "</b>
-        "from the fewest cats to the most that the open questions could lead to. No answer to one of them widens it, unless the page then says that the groups are too tangled to search fully. "
-        "The lower figure on a button can be too low, where many groups are in question."
+        "from the fewest cats to the most that the open questions could lead to. "
+        "Where it says “about”, the groups are too tangled to search fully, and its lower end may be too low. "
+        "Otherwise no answer to one of those questions widens it."
       </li>
       <li>
         <b>"A cat can't be in two places at once. "</b>
