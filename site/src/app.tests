@@ -1,5 +1,5 @@
-import test_tabs { css, open_tab, wait }
-import ./steps { asked, count_on, say }
+import test_tabs { BrowserTab, css, open_tab, wait }
+import ./steps { asked, count_on, decide, say }
 
 with test_tabs
 
@@ -78,6 +78,26 @@ test "two tabs share one review, and neither can undo the other's work" {
   say(other, "Same cat")
   expect count_on(one) == "11 to 18 cats" and count_on(other) == "11 to 18 cats"
   expect one.is_disabled("Undo") and not other.is_disabled("Undo")
+}
+
+// Another tab answers a question while this one is frozen, and so doesn't hear of it. Returns what
+// that tab saved.
+fn answer_unheard(tab: BrowserTab) -> Text? {
+  other = open_tab("/", browser: "other")
+  decide(other, "S05", "S53", "different")
+  theirs = other.stored(:local, "casebook")
+  tab.store(:local, "casebook", theirs, is_heard: false)
+  theirs
+}
+
+test "a tab that missed another's answer doesn't erase it" {
+  tab = open_tab("/")
+  theirs = answer_unheard(tab)
+  say(tab, "Same cat")
+  expect tab.stored(:local, "casebook") == theirs and count_on(tab) == "11 to 19 cats"
+  expect tab.screen().contains("Another tab had changed this review")
+  say(tab, "Same cat")
+  expect count_on(tab) == "11 to 18 cats"
 }
 
 test "a saved review that contradicts itself isn't believed" {
