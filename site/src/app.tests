@@ -100,6 +100,17 @@ test "a tab that missed another's answer doesn't erase it" {
   expect count_on(tab) == "11 to 18 cats"
 }
 
+// app.stet claims that these three are the only ways to save.
+test "no change, Undo or Redo is saved over work that the tab hasn't seen" {
+  tab = open_tab("/")
+  for _ in 0..2 { say(tab, "Same cat") }
+  tab.click("Undo")
+  theirs = answer_unheard(tab)
+  say(tab, each("Different cats", "Undo", "Redo"))
+  expect tab.stored(:local, "casebook") == theirs and count_on(tab) == "11 to 19 cats"
+  expect tab.is_disabled("Undo") and tab.is_disabled("Redo")
+}
+
 test "a saved review that contradicts itself isn't believed" {
   tab = open_tab("/")
   say(tab, "Same cat")
