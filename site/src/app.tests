@@ -168,6 +168,13 @@ test "a browser that can't save says so" {
   tab.set_storage_full(true)
   say(tab, "Same cat")
   expect tab.screen().contains("couldn't be saved")
+
+  // The work carries on, and is all saved once there's room.
+  say(tab, "Same cat")
+  tab.set_storage_full(false)
+  say(tab, "Same cat")
+  tab.reload()
+  expect count_on(tab) == "10 to 16 cats"
 }
 
 test "no random session makes the page panic" {

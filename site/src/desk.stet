@@ -2,6 +2,7 @@
 import json
 import storage
 import extra/undo
+import widgets/toasts
 import ./casebook { Answer, Casebook, Standing }
 import ./catalog { Catalog }
 import ./history { as_it_was }
@@ -15,14 +16,17 @@ import ./sample
 // A double click, or a key that's held a moment too long, mustn't answer the next question unseen.
 const pause_after_answer = 400ms
 
+const storage_key = "casebook"
+
 live saved = storage.slot(
-  "casebook",
+  storage_key,
   Casebook(sample.survey()),
   from_text: read_casebook,
   on.outside_change: forget_work_in_hand(),
 )
 
 var history = undo.History<Checked>.new(max_steps: 200)
+var is_behind = false
 
 pub var refusal: Refusal? = none
 
@@ -59,8 +63,33 @@ fn forget_work_in_hand() {
   (@refusal, @comparing) = (none, none)
 }
 
-// Nothing else may write to the browser's storage, as app.stet claims.
-fn save(checked: Checked) { @saved.set(checked.casebook) }
+// Nothing else may write to the browser's storage, as app.stet claims. The slot's `change`
+// would also see another tab's save, but it can run a handler, which no claim here could follow.
+fn save(checked: Checked) {
+  claim before Storage.set { last has_missed_a_save() returned false }
+
+  if has_missed_a_save() { @is_behind = true } else { @saved.set(checked.casebook) }
+}
+
+// A tab that's frozen doesn't hear what the others save. But after a save of its own has failed,
+// it's the storage that's behind.
+fn has_missed_a_save() -> Bool {
+  latest = read_casebook(Storage.get(:local, storage_key) else "")
+  latest != @saved.found and not @saved.has_failed
+}
+
+task catch_up {
+  run while @is_behind
+
+  @saved.read_again()
+  forget_work_in_hand()
+  toasts.show(
+    "Another tab had changed this review, so your change wasn't made. This is the latest.",
+    kind: :warning,
+    duration: 15s,
+  )
+  @is_behind = false
+}
 
 // Every change comes through here. If it's refused, then nothing has changed.
 fn propose(proposed: Casebook, attempt: Answer? = none) {
