@@ -73,6 +73,16 @@ test "breaking one chain changes nothing while another still stands" {
   expect not tab.is_visible("Leave it as it was") and tab.stored(:local, "casebook") == before
 }
 
+test "a double click takes back one answer, though the next chain has its button in the same place" {
+  tab = open_tab("/")
+  decide(tab, "S05", "S53", "different")
+  decide(tab, "S05", "S10", "different")
+  decide(tab, "S05", "S40", "same")
+  tab.double_click("Take back answer 1")
+  expect count_on(tab) == "11 to 19 cats"
+  expect tab.is_visible("Your answer 2 says that S05 and S10 are different cats.")
+}
+
 test "a refusal is dropped if another tab changes the review" {
   tab = with_a_refusal()
   say(open_tab("/"), "Same cat")
