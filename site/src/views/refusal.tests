@@ -1,4 +1,4 @@
-import test_tabs { BrowserTab, css, open_tab }
+import test_tabs { BrowserTab, css, open_tab, wait }
 import ../steps { count_on, decide, say }
 
 with test_tabs
@@ -81,6 +81,33 @@ test "a double click takes back one answer, though the next chain has its button
   tab.double_click("Take back answer 1")
   expect count_on(tab) == "11 to 19 cats"
   expect tab.is_visible("Your answer 2 says that S05 and S10 are different cats.")
+}
+
+// Each has a second chain of the same shape behind the first. One is kept apart by two answers, and
+// the other is joined by two.
+const doubly_refused: List<List<(Text, Text, Text)>> = [
+  [("S05", "S53", "different"), ("S05", "S10", "different"), ("S05", "S40", "same")],
+  [("S17", "S10", "same"), ("S17", "S53", "same"), ("S17", "S40", "different")],
+]
+
+test "two quick presses on any way out of a refusal do just what one does" {
+  (answers, is_by_key) = (each(doubly_refused), each(false, true))
+  (once, twice) = (open_tab("/"), open_tab("/", browser: "other"))
+  for (a, b, verdict) in answers {
+    for tab in [once, twice] { decide(tab, a, b, verdict) }
+  }
+
+  way_out = each(once.texts(css(".ways-out button")))
+  once.click(way_out)
+  if is_by_key {
+    twice.press_in(way_out, "enter")
+    twice.press("enter")
+  } else {
+    twice.double_click(way_out)
+  }
+
+  wait(1s)
+  expect twice.stored(:local, "casebook") == once.stored(:local, "casebook")
 }
 
 test "a refusal is dropped if another tab changes the review" {
