@@ -52,7 +52,10 @@ view Page() {
       </tabs.Panel>
     </main>
     if desk.comparing is some((a, b)) { <CompareDialog a={a} b={b}/> }
-    if desk.refusal is some(refusal) { <RefusalDialog refusal={refusal}/> }
+    if desk.refusal is some(refusal) {
+      // Each chain gets new buttons, since Stet only drops the rest of a double click on a new one.
+      <RefusalDialog refusal={refusal} key={refusal.conflict}/>
+    }
     if screens.is_help_open { <HelpDialog/> }
     <OpenDialog/>
     <dialog.ConfirmDialog/>

@@ -1,4 +1,8 @@
+import json
 import test_tabs { BrowserTab, css, open_tab, wait }
+import ../casebook { Answer, Casebook }
+import ../helpers { different, same }
+import ../sample
 import ../steps { count_on, decide, say }
 
 with test_tabs
@@ -83,18 +87,19 @@ test "a double click takes back one answer, though the next chain has its button
   expect tab.is_visible("Your answer 2 says that S05 and S10 are different cats.")
 }
 
-// Each has a second chain of the same shape behind the first. One is kept apart by two answers, and
-// the other is joined by two.
-const doubly_refused: List<List<(Text, Text, Text)>> = [
-  [("S05", "S53", "different"), ("S05", "S10", "different"), ("S05", "S40", "same")],
-  [("S17", "S10", "same"), ("S17", "S53", "same"), ("S17", "S40", "different")],
+// Two answers, and one that they refuse by two chains of the same shape. The first is kept apart
+// twice, and the second is joined twice.
+const doubly_refused: List<(List<Answer>, Text, Text)> = [
+  ([different(4, 52), different(4, 9)], "S05", "same"),
+  ([same(16, 9), same(16, 52)], "S17", "different"),
 ]
 
 test "two quick presses on any way out of a refusal do just what one does" {
-  (answers, is_by_key) = (each(doubly_refused), each(false, true))
+  ((answers, id, verdict), is_by_key) = (each(doubly_refused), each(false, true))
   (once, twice) = (open_tab("/"), open_tab("/", browser: "other"))
-  for (a, b, verdict) in answers {
-    for tab in [once, twice] { decide(tab, a, b, verdict) }
+  for tab in [once, twice] {
+    tab.store(:local, "casebook", json.encode(Casebook { ..Casebook(sample.survey()), answers }))
+    decide(tab, id, "S40", verdict)
   }
 
   way_out = each(once.texts(css(".ways-out button")))
