@@ -49,6 +49,11 @@ test "a row with more cells than headings is refused, since its nicknames have s
     .starts_with("Row 2: it has more cells than there are headings.")
 }
 
+test "a row that has slid along is refused even if the last nickname is blank" {
+  expect problem_with("{header}S1,Gate,1,2,2026-05-03 21:14,black,white bib,Sooty,")
+    .starts_with("Row 2: it has more cells than there are headings.")
+}
+
 test "a sheet can have a thousand sightings, and no more" {
   rows = List.filled_by(1001, i => "S{i},Gate,1,2,2026-05-03 21:14,,,\n")
   expect problem_with(header + rows[..1000].join("")) == "none"
