@@ -54,6 +54,21 @@ test "a row that has slid along is refused even if the last nickname is blank" {
     .starts_with("Row 2: it has more cells than there are headings.")
 }
 
+// A spreadsheet pads every row to the width of the widest, and that includes the headings.
+test "however markings are separated, the nicknames are read as written or the row is refused" {
+  (markings, padding) = (each("black", "black;bib", "black,bib", "black,bib,socks"), each("", ",,"))
+  nicknames = PerVolunteer { first: each("Sooty", ""), second: each("Coal", "") }
+  row = "S1,Gate,1,2,2026-05-03 21:14,{markings},{nicknames.first},{nicknames.second}"
+  is_resaved = not nicknames.second.is_empty() and each(false, true)
+  widening = if is_resaved { ",".repeat(markings.split(',').list().size - 1) } else { "" }
+  survey = read("", "{header.trim()}{widening}{padding}\n{row}{padding}") catch _ {
+    expect markings.has(',')
+    return
+  }
+
+  expect survey.sightings[0].nicknames == nicknames
+}
+
 test "a sheet can have a thousand sightings, and no more" {
   rows = List.filled_by(1001, i => "S{i},Gate,1,2,2026-05-03 21:14,,,\n")
   expect problem_with(header + rows[..1000].join("")) == "none"
