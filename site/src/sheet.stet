@@ -18,9 +18,9 @@ pub fn read(title: Str, text: Str) -> Survey fails Problem {
   var seen = Seen {}, sightings = List<Sighting>()
   for index, row in rows {
     if index == 0 or row.all(cell => cell.is_empty()) { continue }
-    if row.size > header.size and row[header.size..].any(cell => not cell.is_empty()) {
+    if overruns(row, header) {
       fail Problem {
-        message: "Row {index + 1}: it has more cells than there are headings. Separate markings with semicolons.",
+        message: "Row {index + 1}: it has more cells than there are headings. Separate markings with semicolons, and put nothing after the last column.",
       }
     }
 
@@ -42,6 +42,13 @@ pub fn read(title: Str, text: Str) -> Survey fails Problem {
   sightings.sort_by(sighting => sighting.minute)
   volunteers = PerVolunteer { first: header[columns[6]], second: header[columns[7]] }
   Survey { title, volunteers, sightings }
+}
+
+// A stray separator slides the nicknames along. If the last one is blank, an empty cell too many is
+// the only sign of that.
+fn overruns(row: [Text], header: [Text]) -> Bool {
+  last_filled = row.find_last_where(cell => not cell.is_empty()) else return false
+  row.size > header.size or header[last_filled..].all(heading => heading.is_empty())
 }
 
 // Blank lines are kept, so that a row has the number that a spreadsheet shows beside it.

@@ -69,6 +69,10 @@ test "however markings are separated, the nicknames are read as written or the r
   expect survey.sightings[0].nicknames == nicknames
 }
 
+test "a first column with no heading, such as R's row numbers, is passed over" {
+  expect problem_with(",{header}1,S1,Gate,1,2,2026-05-03 21:14,black,Sooty,Coal") == "none"
+}
+
 test "a sheet can have a thousand sightings, and no more" {
   rows = List.filled_by(1001, i => "S{i},Gate,1,2,2026-05-03 21:14,,,\n")
   expect problem_with(header + rows[..1000].join("")) == "none"
