@@ -73,6 +73,14 @@ test "a first column with no heading, such as R's row numbers, is passed over" {
   expect problem_with(",{header}1,S1,Gate,1,2,2026-05-03 21:14,black,Sooty,Coal") == "none"
 }
 
+fn nickname_from(cell: Str) -> Text {
+  read("", "{header}S1,Gate,1,2,2026-05-03 21:14,,\"{cell}\",").sightings[0].nicknames.first
+}
+
+test "a long dash is no more a nickname than a short one" {
+  expect nickname_from("-") == "" and nickname_from("–") == ""
+}
+
 test "a sheet can have a thousand sightings, and no more" {
   rows = List.filled_by(1001, i => "S{i},Gate,1,2,2026-05-03 21:14,,,\n")
   expect problem_with(header + rows[..1000].join("")) == "none"
