@@ -81,6 +81,19 @@ test "a long dash is no more a nickname than a short one" {
   expect nickname_from("-") == "" and nickname_from("–") == ""
 }
 
+const marks: List<Text> = ["?", "？", "-", "–", "—", "−", ".", "…", "_", "/", "*", "(", ")", " "]
+
+test "marks alone are never a nickname, and they never make a real one blank" (picks: List<u8>) {
+  around = picks.map(pick => marks[Int(pick) % marks.size]).join("")
+  for word in ["", "Unknown", "unsure", "N/A", "NA"] {
+    expect nickname_from("{word}{around}") == ""
+  }
+
+  for name in ["Sooty", "7", "Ō", "🐈", "Unknown 2"] {
+    expect nickname_from("{name}{around}") == "{name}{around}".trim()
+  }
+}
+
 test "a sheet can have a thousand sightings, and no more" {
   rows = List.filled_by(1001, i => "S{i},Gate,1,2,2026-05-03 21:14,,,\n")
   expect problem_with(header + rows[..1000].join("")) == "none"
