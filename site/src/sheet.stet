@@ -135,8 +135,14 @@ fn Seen.camera(edit self, camera: Camera) -> Camera fails Problem {
 // nickname, that would make one cat of them all.
 fn spelling(edit known: Map<Text, Text>, nickname: Str) -> Text {
   key = unicode.name_key(nickname)
-  if key is "?" | "??" | "???" | "-" | "n/a" | "unknown" | "unsure" { return "" }
+  if unicode.split_where(key, is_mark).join("") is "" | "na" | "unknown" | "unsure" { return "" }
   known.get_or_insert(key, nickname)
+}
+
+// Punctuation, a space, or a sign such as minus. A picture of a cat is none of these.
+fn is_mark(character: Char) -> Bool {
+  category = unicode.category(character)
+  category.label.starts_with("P") or category is :space_separator | :math_symbol
 }
 
 fn read_meters(text: Str) -> Meters fails Problem {
