@@ -1,9 +1,14 @@
 import ./casebook { Answer }
-import ./helpers { review_of, same, seen }
+import ./helpers { casebook_of, review_of, same, seen }
+import ./review { Review }
 
 fn profiles(sightings: [Sighting], answers: [Answer] = []) -> List<Profile> {
   review = review_of(sightings, answers)
   profiles_of(review.casebook, Catalog.of(review))
+}
+
+fn names_in(casebook: Casebook) -> List<Text> {
+  profiles_of(casebook, Catalog.of(Review.of(casebook))).map(it => it.name)
 }
 
 test "a cat goes by what each volunteer called it most often" {
@@ -19,6 +24,15 @@ test "cats that would share a name are told apart by their first sightings" {
 
 test "a cat can't pass for the sightings that belong to none" {
   expect profiles([seen("Unassigned/"), seen("/")]).map(it => it.name) == ["Unassigned (S0)"]
+}
+
+test "moving one sighting of a named cat doesn't rename the cat that it joins" {
+  var casebook = casebook_of([seen("a/x"), seen("a/x"), seen("b/y"), seen("b/y")])
+  casebook.name_cat([0, 1], "Cloud")
+  casebook.name_cat([2, 3], "Smoky")
+  casebook.set_standing(0, :doubted)
+  casebook.answer(same(0, 2))
+  expect names_in(casebook) == ["Smoky", "Cloud"]
 }
 
 test "markings are counted over all of a cat's sightings" {
