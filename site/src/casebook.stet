@@ -121,8 +121,30 @@ pub fn Casebook.set_standing(edit self, sighting: Size, standing: Standing) {
   if standing is :unassigned { @answers.retain(answer => not answer.joins(sighting)) }
 }
 
+// No sighting of another cat has this name.
+spec fn is_own_name(casebook: Casebook, cat: [Size], name: Str) -> Bool {
+  every other, it in casebook.names {
+    if it == name and other < casebook.standings.size and casebook.is_assigned(other) {
+      cat.has(other)
+    }
+  }
+}
+
 // If two named cats have become one, it keeps the name of the one that was seen first.
 pub fn Casebook.name_of(self, cat: [Size]) -> Text? {
+  claim if result is some(shown) {
+    any sighting in cat { @names.get(sighting) == shown }
+  } else {
+    every sighting in cat { not @names.has(sighting) }
+  }
+
+  // A cat never loses a name of its own to one that another cat has too.
+  claim every sighting in cat {
+    if @names.get(sighting) is some(name) and is_own_name(self, cat, name) {
+      result is some(shown) and is_own_name(self, cat, shown)
+    }
+  }
+
   cat.filter_map(sighting => @names.get(sighting)).first()
 }
 
