@@ -130,7 +130,8 @@ spec fn is_own_name(casebook: Casebook, cat: [Size], name: Str) -> Bool {
   }
 }
 
-// If two named cats have become one, it keeps the name of the one that was seen first.
+// If two named cats have become one, it keeps the name of the one that was seen first. A name that
+// came with just some of another cat's sightings gives way.
 pub fn Casebook.name_of(self, cat: [Size]) -> Text? {
   claim if result is some(shown) {
     any sighting in cat { @names.get(sighting) == shown }
@@ -145,7 +146,11 @@ pub fn Casebook.name_of(self, cat: [Size]) -> Text? {
     }
   }
 
-  cat.filter_map(sighting => @names.get(sighting)).first()
+  names = cat.filter_map(sighting => @names.get(sighting))
+  elsewhere = @names.filter(
+    (other, _) => other < @standings.size and not cat.has(other) and @is_assigned(other)
+  )
+  names.first_where(name => not elsewhere.any((_, it) => it == name)) else names.first()
 }
 
 // With a blank name, the cat goes by its nicknames again.
