@@ -26,6 +26,12 @@ test "a cat can't pass for the sightings that belong to none" {
   expect profiles([seen("Unassigned/"), seen("/")]).map(it => it.name) == ["Unassigned (S0)"]
 }
 
+test "a cat can't be given the very name that tells two others apart" {
+  var casebook = casebook_of([seen("a/x"), seen("a/x", east: 9000), seen("b/y")])
+  casebook.name_cat([2], "a / x (S0)")
+  expect Set.of(names_in(casebook)).size == 3
+}
+
 test "moving one sighting of a named cat doesn't rename the cat that it joins" {
   var casebook = casebook_of([seen("a/x"), seen("a/x"), seen("b/y"), seen("b/y")])
   casebook.name_cat([0, 1], "Cloud")
