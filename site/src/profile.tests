@@ -32,6 +32,20 @@ test "a cat can't be given the very name that tells two others apart" {
   expect Set.of(names_in(casebook)).size == 3
 }
 
+const tricky_names: List<Text> = [
+  "Tom", "tom", "Tom (S0)", "tom (s1)", "Tom (S0) (S0)", "unassigned", "Unassigned (S1)",
+]
+
+// A spreadsheet's filters and counts take no notice of capitals.
+test "no two cats' names read alike, and each begins with what the ranger typed" (picks: [u8; 4]) {
+  typed = picks.map(pick => tricky_names[Int(pick) % tricky_names.size])
+  var casebook = casebook_of([seen("a/"), seen("b/"), seen("c/"), seen("d/")])
+  for cat, name in typed { casebook.name_cat([cat], name) }
+  names = names_in(casebook)
+  expect Set.of((names + [no_cat]).map(name => name.lower_ascii())).size == 5
+  for cat, name in typed { expect names[cat].starts_with(name) }
+}
+
 test "moving one sighting of a named cat doesn't rename the cat that it joins" {
   var casebook = casebook_of([seen("a/x"), seen("a/x"), seen("b/y"), seen("b/y")])
   casebook.name_cat([0, 1], "Cloud")
