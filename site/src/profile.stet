@@ -1,4 +1,5 @@
 // What the catalog says about each cat.
+import unicode
 import ./casebook { Casebook }
 import ./catalog { Catalog }
 import ./home_range { HomeRange }
@@ -27,14 +28,27 @@ pub fn profiles_of(casebook: Casebook, catalog: Catalog) -> List<Profile> {
   claim every i, profile in result { describes(profile, casebook, catalog.cats[i]) }
 
   var profiles = catalog.cats.map(members => profile_of(casebook, members))
-  names = tally(profiles.map(profile => profile.name) + [no_cat])
-  for edit profile in profiles {
-    if names.any(name => name.word == profile.name and name.count > 1) {
-      profile.name += " ({profile.sightings[0].id})"
+  names = told_apart(profiles)
+  for i, edit profile in profiles { profile.name = names[i] }
+  profiles
+}
+
+// The downloads know a cat by its name, so one that reads like another gets its first sighting's
+// id, until it doesn't.
+fn told_apart(profiles: [Profile]) -> List<Text> {
+  keys = (profiles.map(profile => profile.name) + [no_cat]).map(name => unicode.name_key(name))
+  var taken = Set.of(keys), names = List<Text>()
+  for i, profile in profiles {
+    var name = copy profile.name, is_alone = keys.count(it => it == keys[i]) == 1
+    while not is_alone {
+      name += " ({profile.sightings[0].id})"
+      is_alone = taken.add(unicode.name_key(name))
     }
+
+    names.push(name)
   }
 
-  profiles
+  names
 }
 
 spec fn describes(profile: Profile, casebook: Casebook, cat: [Size]) -> Bool {
