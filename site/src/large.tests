@@ -6,6 +6,7 @@ import ./casebook { Answer, Casebook, Verdict }
 import ./helpers { casebook_of, different, outlook_of, seen }
 import ./sheet
 import ./steps { count_on, open_file, say }
+import ./survey { max_sightings }
 import ./when
 
 // Each cat keeps to a few neighboring cameras. A volunteer gives a sighting the nickname of a
@@ -131,6 +132,17 @@ test "the largest survey can be answered, and every screen draws it" with test_t
   promised = tab.texts(css(".choice small"))[1]
   say(tab, "Different cats")
   expect "leaves {count_on(tab)}" == "{promised} cats"
+  for screen in ["Volunteers", "Catalog", "Answers", "Sightings"] { tab.click(screen) }
+}
+
+// Every pair of sightings is either an open question or a rejected journey, and half are each. So
+// this hangs any screen that goes through all of the one for each of the other.
+test "every screen draws the most crowded survey that there can be" with test_tabs {
+  set_time_limit(120s)
+  sightings = List.filled_by(max_sightings, i => seen("a/", east: i % 2 * 5000))
+  tab = open_tab("/")
+  open_file(tab, "Crowd.json", json.encode(casebook_of(sightings, [different(0, 2)])))
+  expect count_on(tab) == "3 to 1000 cats"
   for screen in ["Volunteers", "Catalog", "Answers", "Sightings"] { tab.click(screen) }
 }
 
