@@ -31,10 +31,9 @@ pub fn Grouping.new(size: Size) -> Grouping {
 
 pub fn Grouping.are_together(self, a: Size, b: Size) -> Bool { @labels[a] == @labels[b] }
 
-// Whether two pairs of sightings are of the same two groups, in either order.
-pub fn Grouping.are_parallel(self, one: (Size, Size), other: (Size, Size)) -> Bool {
-  (@are_together(one.0, other.0) and @are_together(one.1, other.1))
-    or (@are_together(one.0, other.1) and @are_together(one.1, other.0))
+// The labels of two sightings' groups, with the lower first.
+pub fn Grouping.groups_of(self, a: Size, b: Size) -> (Size, Size) {
+  (min(@labels[a], @labels[b]), max(@labels[a], @labels[b]))
 }
 
 // Whether joining the two sightings would bring together two different cats.
@@ -43,7 +42,7 @@ pub fn Grouping.are_apart(self, a: Size, b: Size) -> Bool {
   spec with_link = @joins + [Link { from: a, to: b, reason: :both_volunteers }]
   claim result == any apart in @aparts { are_connected(with_link, apart.from, apart.to) }
 
-  @aparts.any(link => @are_parallel((link.from, link.to), (a, b)))
+  @aparts.any(link => @groups_of(link.from, link.to) == @groups_of(a, b))
 }
 
 // Makes one group of two, or fails if that would bring together two different cats.

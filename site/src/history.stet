@@ -13,15 +13,16 @@ pub fn as_it_was(review: Review, answers: Size) -> Review {
 // The questions that were open at first, and that other answers have since decided.
 pub fn implied_answers(review: Review) -> List<Answer> {
   opening = as_it_was(review, 0)
+  (was, now) = (opening.grouping, review.grouping)
+  answered = Set.of(review.casebook.answers.map(answer => was.groups_of(answer.a, answer.b)))
+  apart = Set.of(now.aparts.map(link => now.groups_of(link.from, link.to)))
   var implied = List<Answer>()
   for question in Outlook.of(opening, Catalog.of(opening)).questions {
     (a, b) = (question.a, question.b)
-    was_answered =
-      review.casebook.answers.any(it => opening.grouping.are_parallel((it.a, it.b), (a, b)))
-    if was_answered { continue }
-    if review.grouping.are_together(a, b) {
+    if answered.has(was.groups_of(a, b)) { continue }
+    if now.are_together(a, b) {
       implied.push(Answer { a, b, verdict: :same })
-    } else if review.grouping.are_apart(a, b) {
+    } else if apart.has(now.groups_of(a, b)) {
       implied.push(Answer { a, b, verdict: :different })
     }
   }

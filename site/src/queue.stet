@@ -18,8 +18,9 @@ pub live current: Question? = @waiting.first_where(
 ) else @waiting.first()
 
 fn is_about(question: Question, pair: (Size, Size)) -> Bool {
+  grouping = desk.review.grouping
   max(pair.0, pair.1) < desk.survey.sightings.size
-    and desk.review.grouping.are_parallel((question.a, question.b), pair)
+    and grouping.groups_of(question.a, question.b) == grouping.groups_of(pair.0, pair.1)
 }
 
 pub fn answer(verdict: Verdict) {
