@@ -1,5 +1,6 @@
 import csv
 import test_tabs { BrowserTab, css, open_tab }
+import ../sample
 import ../steps { asked, count_on, decide, open_file, say }
 
 with test_tabs
@@ -112,4 +113,16 @@ test "every screen follows when Undo or another tab swaps the survey for a small
   open_file(other, "Bay.csv", bay)
   other.click("Replace it")
   expect count_on(tab) == "1 to 2 cats" and tab.count(css("dialog")) == 0
+}
+
+// Its questions are about the same rows as the sample's.
+fn another_survey() -> Text { sample.text.replace("Hokey Pokey", "Lamington") }
+
+test "a question that's put off in one survey doesn't hold back another's" {
+  tab = open_tab("/")
+  first = asked(tab)
+  open_file(tab, "Other.csv", another_survey())
+  tab.click("Ask me later")
+  tab.click("Undo")
+  expect asked(tab) == first
 }
