@@ -126,3 +126,17 @@ test "a question that's put off in one survey doesn't hold back another's" {
   tab.click("Undo")
   expect asked(tab) == first
 }
+
+test "however a survey comes up, it begins with its most consequential question" {
+  tab = open_tab("/")
+  open_file(tab, "Other.csv", another_survey())
+  tab.click("Undo")
+  tab.click(each(Text("Ask me later"), css(".up-next button", showing: "Pavlova")))
+  match each("Redo", "file", "another tab") {
+    "Redo" => tab.click("Redo")
+    "file" => open_file(tab, "Other.csv", another_survey())
+    else => open_file(open_tab("/"), "Other.csv", another_survey())
+  }
+
+  expect asked(tab) == ["Lamington / Socks", "Lamington / Stripes"]
+}
