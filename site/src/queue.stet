@@ -8,6 +8,13 @@ import ./outlook { Question }
 var postponed = List<(Size, Size)>()
 var picked: (Size, Size)? = none
 
+// Those positions mean nothing in another survey, which Undo or another tab can bring up.
+task follow_the_survey {
+  restart on desk.survey
+
+  start_afresh()
+}
+
 // The most consequential come first, apart from any that the ranger has put off.
 pub live waiting = desk.outlook.questions.sorted_by(question => {
   @postponed.find_last_where(pair => is_about(question, pair)) else -1
