@@ -20,3 +20,17 @@ test "the keyboard can find out where a camera is, when there are too many to na
   tab.focus("Rename a7 / b7")
   expect tab.texts(css(".camera text")) == ["700,0"]
 }
+
+test "each range that's picked out or in question has its cameras named, and no others are" {
+  tab = with_many_cameras()
+  expect tab.texts(css(".camera text")) == ["0,0", "100,0"]
+  tab.click("Catalog")
+  for i in 0..=most_names {
+    tab.focus("Rename a{i} / b{max(i, 1)}")
+    expect tab.texts(css(".camera text")) == ["{i * 100},0"]
+  }
+}
+
+test "a map with few cameras names them all" {
+  expect open_tab("/").count(css(".camera text")) == 13
+}
