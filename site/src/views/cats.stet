@@ -103,7 +103,7 @@ view Ranges(pointed_at: Size?) {
       </p>
     </hgroup>
     <Zoomable class="zoom" label="Map of the ranges">
-      <SurveyMap label="The range of each cat">
+      <SurveyMap label="The range of each cat" featured={@shown?.sightings else []}>
         for i, cat in desk.profiles {
           <RangeShape
             range={cat.range}

@@ -44,7 +44,7 @@ pub view PairMap(a: Size, b: Size) {
   live left = sightings_with(a)
   live right = sightings_with(b)
 
-  <SurveyMap label="The ranges of the two cats">
+  <SurveyMap label="The ranges of the two cats" featured={@left + @right}>
     <RangeShape class="left sided" range={HomeRange.around(@left.map(it => it.camera))}/>
     <RangeShape class="right sided" range={HomeRange.around(@right.map(it => it.camera))}/>
   </SurveyMap>

@@ -3,6 +3,7 @@ import ../desk
 import ../home_range { HomeRange, distance_label }
 import ../projection { Projection, height, width }
 import ../sample
+import ../survey { Sighting }
 import ./peninsula { Peninsula }
 
 // This is how many colors the style sheet has for `data-color`.
@@ -15,8 +16,9 @@ live cameras = desk.survey.cameras()
 pub live projection = Projection.fitting(@cameras)
 live is_sample = desk.survey == sample.survey()
 
-// `children` are drawn over the land and under the cameras.
-pub view SurveyMap(label: Str, children: view()) {
+// `children` are drawn over the land and under the cameras. The cameras of the `featured` sightings
+// are named even if the rest can't be.
+pub view SurveyMap(label: Str, featured: List<Sighting> = [], children: view()) {
   <svg class="map" viewBox="0 0 {width} {height}" role="img" aria-label={label}>
     if @is_sample { <Peninsula projection={@projection}/> }
     children()
@@ -24,7 +26,9 @@ pub view SurveyMap(label: Str, children: view()) {
       (x, y) = @projection.place(camera)
       <g class="camera" transform="translate({x} {y})">
         <circle r="4"><title>{camera.name}</title></circle>
-        if @cameras.size <= most_names { <text y="27">{camera.name}</text> }
+        if @cameras.size <= most_names or featured.any(it => it.camera.name == camera.name) {
+          <text y="27">{camera.name}</text>
+        }
       </g>
     }
     <ScaleBar/>
