@@ -23,6 +23,16 @@ import ./views/volunteers { Volunteers }
 claim never uses Storage.set except [desk.save]
 claim never uses desk.save except [desk.propose, desk.undo_change, desk.redo_change]
 
+// Each of these changes claims what it keeps, apart from `replace`. A new kind has to be listed
+// here, and should do the same.
+claim never uses desk.propose except [
+  desk.answer, desk.take_back, desk.set_top_speed, desk.set_standing, desk.name_cat,
+  desk.retry_without, desk.retry_doubting, desk.replace_if_untouched, desk.replace,
+]
+
+// `replace` keeps nothing, so the ranger is asked first.
+claim before desk.replace(_) { dialog.confirm returned true }
+
 view Page() {
   var listener = shortcuts.Listener()
 

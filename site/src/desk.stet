@@ -116,6 +116,15 @@ fn propose(proposed: Casebook, attempt: Answer? = none) {
 
 pub fn replace(other: Casebook) { propose(other) }
 
+// Returns false if the ranger has done any work on the survey that's open.
+pub fn replace_if_untouched(other: Casebook) -> Bool {
+  claim before propose(_, _) { @casebook.answers.is_empty() and @casebook.names.is_empty() }
+
+  if @casebook != Casebook(@survey) { return false }
+  propose(other)
+  true
+}
+
 // It's the same survey, and none of its answers is missing unless it `may_go`.
 spec fn keeps_work(was: Casebook, now: Casebook, may_go: fn(Answer) -> Bool) -> Bool {
   identical(now.survey, was.survey)

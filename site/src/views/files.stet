@@ -135,7 +135,7 @@ fn read(files: [File]) -> Casebook fails Problem {
 action start_over(casebook: Casebook) {
   skip if running
 
-  if desk.casebook != Casebook(desk.survey) {
+  if not desk.replace_if_untouched(casebook) {
     is_sure = await dialog.confirm(
       "Replace your work on {desk.survey.title}?",
       detail: "Undo can bring it back until you leave this page. To keep it for longer, first save the review as a file.",
@@ -143,9 +143,9 @@ action start_over(casebook: Casebook) {
       is_destructive: true,
     )
     if not is_sure { return }
+    desk.replace(casebook)
   }
 
-  desk.replace(casebook)
   queue.start_afresh()
   screens.show(:questions)
 }
