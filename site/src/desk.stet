@@ -125,10 +125,19 @@ pub fn replace_if_untouched(other: Casebook) -> Bool {
   true
 }
 
-// It's the same survey, and none of its answers is missing unless it `may_go`.
+// It's the same survey with the same names, and none of its answers is missing unless it `may_go`.
 spec fn keeps_work(was: Casebook, now: Casebook, may_go: fn(Answer) -> Bool) -> Bool {
   identical(now.survey, was.survey)
+    and now.names == was.names
     and every it in was.answers { now.answers.has(it) or may_go(it) }
+}
+
+spec fn keeps_settings(was: Casebook, now: Casebook) -> Bool {
+  now.standings == was.standings and now.top_speed == was.top_speed
+}
+
+spec fn changes_only_names(was: Casebook, now: Casebook) -> Bool {
+  identical(now.survey, was.survey) and now.answers == was.answers and keeps_settings(was, now)
 }
 
 pub action answer(given: Answer) {
@@ -141,6 +150,8 @@ pub action answer(given: Answer) {
       }
   }
 
+  claim before propose(proposed, _) { keeps_settings(@casebook, proposed) }
+
   var proposed = copy @casebook
   proposed.answer(given)
   propose(proposed, attempt: given)
@@ -152,6 +163,7 @@ pub action take_back(earlier: Answer) {
   skip if running
 
   claim before propose(proposed, _) { keeps_work(@casebook, proposed, it => it == earlier) }
+  claim before propose(proposed, _) { keeps_settings(@casebook, proposed) }
 
   var proposed = copy @casebook
   proposed.take_back(earlier)
@@ -176,7 +188,7 @@ pub fn set_standing(sighting: Size, standing: Standing) {
 }
 
 pub fn name_cat(cat: [Size], name: Str) {
-  claim before propose(proposed, _) { keeps_work(@casebook, proposed, _ => false) }
+  claim before propose(proposed, _) { changes_only_names(@casebook, proposed) }
 
   var proposed = copy @casebook
   proposed.name_cat(cat, name)
