@@ -72,6 +72,13 @@ test "answers can be undone and redone, and are there after a reload" {
   expect tab.has_text(css(".progress"), "Before your answers: 10 to 19.")
 }
 
+// A test can't kill its browser. This is the one area that Stet brings back after that.
+test "an answer is saved where it outlasts a crash" {
+  tab = open_tab("/")
+  say(tab, "Same cat")
+  expect tab.stored(:unsent, "casebook") is not none
+}
+
 test "two tabs share one review, and neither can undo the other's work" {
   (one, other) = (open_tab("/"), open_tab("/"))
   say(one, "Different cats")
