@@ -79,6 +79,21 @@ test "an answer is saved where it outlasts a crash" {
   expect tab.stored(:unsent, "casebook") is not none
 }
 
+test "a review that an earlier version saved is carried on, or is said to be unreadable" {
+  (earlier, tab) = (open_tab("/", browser: "earlier"), open_tab("/"))
+  say(earlier, "Different cats")
+  tab.store(:local, "casebook", "damaged")
+  tab.reload()
+  expect count_on(tab) == "10 to 19 cats" and tab.has_text(css(".alert"), "couldn't be read")
+
+  tab.store(:local, "casebook", earlier.stored(:unsent, "casebook"))
+  tab.reload()
+  expect count_on(tab) == "11 to 19 cats" and tab.count(css(".alert")) == 0
+  say(tab, "Same cat")
+  tab.reload()
+  expect count_on(tab) == "11 to 18 cats"
+}
+
 test "two tabs share one review, and neither can undo the other's work" {
   (one, other) = (open_tab("/"), open_tab("/"))
   say(one, "Different cats")
@@ -92,8 +107,8 @@ test "two tabs share one review, and neither can undo the other's work" {
 fn answer_unheard(tab: BrowserTab) -> Text? {
   other = open_tab("/", browser: "other")
   decide(other, "S05", "S53", "different")
-  theirs = other.stored(:local, "casebook")
-  tab.store(:local, "casebook", theirs, is_heard: false)
+  theirs = other.stored(:unsent, "casebook")
+  tab.store(:unsent, "casebook", theirs, is_heard: false)
   theirs
 }
 
@@ -101,7 +116,7 @@ test "a tab that missed another's answer doesn't erase it" {
   tab = open_tab("/")
   theirs = answer_unheard(tab)
   say(tab, "Same cat")
-  expect tab.stored(:local, "casebook") == theirs and count_on(tab) == "11 to 19 cats"
+  expect tab.stored(:unsent, "casebook") == theirs and count_on(tab) == "11 to 19 cats"
   expect tab.screen().contains("Another tab had changed this review")
   say(tab, "Same cat")
   expect count_on(tab) == "11 to 18 cats"
@@ -114,15 +129,15 @@ test "no change, Undo or Redo is saved over work that the tab hasn't seen" {
   tab.click("Undo")
   theirs = answer_unheard(tab)
   say(tab, each("Different cats", "Undo", "Redo"))
-  expect tab.stored(:local, "casebook") == theirs and count_on(tab) == "11 to 19 cats"
+  expect tab.stored(:unsent, "casebook") == theirs and count_on(tab) == "11 to 19 cats"
   expect tab.is_disabled("Undo") and tab.is_disabled("Redo")
 }
 
 test "a saved review that contradicts itself isn't believed" {
   tab = open_tab("/")
   say(tab, "Same cat")
-  saved = tab.stored(:local, "casebook") else panic("an answer is saved")
-  tab.store(:local, "casebook", saved.replace(`"a":28,"b":45`, `"a":14,"b":15`))
+  saved = tab.stored(:unsent, "casebook") else panic("an answer is saved")
+  tab.store(:unsent, "casebook", saved.replace(`"a":28,"b":45`, `"a":14,"b":15`))
   tab.reload()
   expect count_on(tab) == "10 to 19 cats"
   expect tab.has_text(css(".alert"), "couldn't be read")
@@ -131,14 +146,14 @@ test "a saved review that contradicts itself isn't believed" {
 test "a saved review that doesn't fit its survey isn't believed, and isn't erased" {
   tab = open_tab("/")
   say(tab, "Same cat")
-  saved = tab.stored(:local, "casebook") else panic("an answer is saved")
+  saved = tab.stored(:unsent, "casebook") else panic("an answer is saved")
   (right, wrong) = each((`"b":45`, `"b":54`), (`"standings":["as_sorted",`, `"standings":[`))
   damaged = saved.replace(right, wrong)
-  tab.store(:local, "casebook", damaged)
+  tab.store(:unsent, "casebook", damaged)
   tab.reload()
   expect count_on(tab) == "10 to 19 cats" and tab.has_text(css(".alert"), "couldn't be read")
   say(tab, "Different cats")
-  expect tab.stored(:local, "casebook.unread") == damaged
+  expect tab.stored(:unsent, "casebook.unread") == damaged
 }
 
 test "each sighting is shown with its camera and time, and sketched from its own markings" {

@@ -1,5 +1,6 @@
 // The page's state: one saved casebook, and all that follows from it.
 import json
+import page
 import storage
 import extra/undo
 import widgets/toasts
@@ -18,10 +19,23 @@ const pause_after_answer = 400ms
 
 const storage_key = "casebook"
 
+// Unlike `:local`, this area outlasts a crash.
+const storage_area = page.StorageArea.unsent
+
+// An earlier version saved to `:local`, so its review stands in until something is saved here.
+fn text_to_carry_on() -> Text? {
+  if Storage.get(storage_area, storage_key) is not none { return none }
+  Storage.get(:local, storage_key)
+}
+
+var earlier_text = text_to_carry_on()
+live earlier_casebook = read_casebook(@earlier_text else "")
+
 live saved = storage.slot(
   storage_key,
-  Casebook(sample.survey()),
+  @earlier_casebook else Casebook(sample.survey()),
   from_text: read_casebook,
+  area: storage_area,
   on.outside_change: forget_work_in_hand(),
 )
 
@@ -45,6 +59,7 @@ pub live can_compare = @survey.sightings.size >= 2
 pub live can_undo = @history.can_undo()
 pub live can_redo = @history.can_redo()
 pub live is_unreadable = @saved.is_unreadable
+  or (@saved.found is none and @earlier_text is not none and @earlier_casebook is none)
 
 // Saved text may have been edited by hand, so one that contradicts itself counts as unreadable.
 pub fn read_casebook(text: Str) -> Casebook? {
@@ -74,7 +89,7 @@ fn save(checked: Checked) {
 // A tab that's frozen doesn't hear what the others save. But after a save of its own has failed,
 // it's the storage that's behind.
 fn has_missed_a_save() -> Bool {
-  latest = read_casebook(Storage.get(:local, storage_key) else "")
+  latest = read_casebook(Storage.get(storage_area, storage_key) else "")
   latest != @saved.found and not @saved.has_failed
 }
 

@@ -58,9 +58,9 @@ test "a changed answer is refused if another contradicts it, and then the old on
   tab = open_tab("/")
   decide(tab, "S29", "S46", "different")
   decide(tab, "S28", "S48", "different")
-  before = tab.stored(:local, "casebook")
+  before = tab.stored(:unsent, "casebook")
   decide(tab, "S29", "S46", "same")
   expect tab.is_visible("Your answer 2 says that S28 and S48 are different cats.")
   tab.click("Leave it as it was")
-  expect tab.stored(:local, "casebook") == before
+  expect tab.stored(:unsent, "casebook") == before
 }

@@ -10,7 +10,7 @@ fn with_many_cameras() -> BrowserTab {
   sightings =
     List.filled_by(most_names + 1, i => seen("a{i}/b{max(i, 1)}", east: i * 100, minute: i * 60))
   tab = open_tab("/")
-  tab.store(:local, "casebook", json.encode(casebook_of(sightings)))
+  tab.store(:unsent, "casebook", json.encode(casebook_of(sightings)))
   tab
 }
 

@@ -70,11 +70,11 @@ test "breaking one chain changes nothing while another still stands" {
   decide(tab, "S05", "S53", "different")
   decide(tab, "S13", "S10", "different")
   decide(tab, "S05", "S40", "same")
-  before = tab.stored(:local, "casebook")
+  before = tab.stored(:unsent, "casebook")
   tab.click("Take back answer 1")
   expect tab.is_visible("Your answer 2 says that S13 and S10 are different cats.")
   tab.press("escape")
-  expect not tab.is_visible("Leave it as it was") and tab.stored(:local, "casebook") == before
+  expect not tab.is_visible("Leave it as it was") and tab.stored(:unsent, "casebook") == before
 }
 
 test "a double click takes back one answer, though the next chain has its button in the same place" {
@@ -98,7 +98,7 @@ test "two quick presses on any way out of a refusal do just what one does" {
   ((answers, id, verdict), is_by_key) = (each(doubly_refused), each(false, true))
   (once, twice) = (open_tab("/"), open_tab("/", browser: "other"))
   for tab in [once, twice] {
-    tab.store(:local, "casebook", json.encode(Casebook { ..Casebook(sample.survey()), answers }))
+    tab.store(:unsent, "casebook", json.encode(Casebook { ..Casebook(sample.survey()), answers }))
     decide(tab, id, "S40", verdict)
   }
 
@@ -112,7 +112,7 @@ test "two quick presses on any way out of a refusal do just what one does" {
   }
 
   wait(1s)
-  expect twice.stored(:local, "casebook") == once.stored(:local, "casebook")
+  expect twice.stored(:unsent, "casebook") == once.stored(:unsent, "casebook")
 }
 
 test "a refusal is dropped if another tab changes the review" {
@@ -126,12 +126,12 @@ test "Undo can't change the review under a refusal that's showing" {
   decide(tab, "S05", "S53", "different")
   decide(tab, "S13", "S10", "different")
   decide(tab, "S05", "S40", "same")
-  before = tab.stored(:local, "casebook")
+  before = tab.stored(:unsent, "casebook")
   tab.press("control+z")
 
   // The button that had the focus goes, as the other chain is drawn.
   tab.click("Take back answer 1")
   tab.press("control+z")
-  expect tab.stored(:local, "casebook") == before
+  expect tab.stored(:unsent, "casebook") == before
   expect tab.is_visible("Your answer 2 says that S13 and S10 are different cats.")
 }
