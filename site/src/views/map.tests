@@ -1,5 +1,5 @@
 import json
-import test_tabs { BrowserTab, css, open_tab }
+import test_tabs { BrowserTab, css, open_tab, wait }
 import ../helpers { casebook_of, seen }
 
 with test_tabs
@@ -33,4 +33,21 @@ test "each range that's picked out or in question has its cameras named, and no 
 
 test "a map with few cameras names them all" {
   expect open_tab("/").count(css(".camera text")) == 13
+}
+
+test "the cat with the focus stays picked out as the cards scroll under a resting mouse" {
+  tab = with_many_cameras()
+  tab.click("Catalog")
+  first = css(".cat:first-child")
+  expect tab.bounding_box(first).y > 0.0
+  for i in 0..=most_names {
+    tab.focus("Rename a{i} / b{max(i, 1)}")
+    wait(1s)
+    expect tab.texts(css(".camera text")) == ["{i * 100},0"]
+  }
+
+  // The page has scrolled, and moving the mouse takes over again.
+  expect tab.bounding_box(first).y < 0.0
+  tab.hover(first)
+  expect tab.texts(css(".camera text")) == ["0,0"]
 }
