@@ -12,26 +12,28 @@ import ./sketch { Sketch }
 
 pub view Cats() {
   // A cat is known here by its first sighting.
-  var pointed_at: Size? = none
+  var hovered: Size? = none
+  var focused: Size? = none
 
   <div class="with-sidebar">
     <section class="panel">
       <header><Heading/><Downloads/></header>
       <div class="cards">
         for i, cat in desk.profiles {
+          // A card that only scrolls under a resting mouse gets no pointermove.
           <Card
             cat={cat}
             data-color={i % color_count}
-            on.pointerenter={@pointed_at = cat.first}
-            on.pointerleave={@pointed_at = none}
-            on.focusin={@pointed_at = cat.first}
-            on.focusout={@pointed_at = none}
+            on.pointermove={@hovered = cat.first}
+            on.pointerleave={@hovered = none}
+            on.focusin={(@focused, @hovered) = (cat.first, none)}
+            on.focusout={@focused = none}
           />
         }
       </div>
     </section>
     <aside>
-      <Ranges pointed_at={@pointed_at}/>
+      <Ranges pointed_at={@hovered else @focused}/>
       <Unassigned/>
     </aside>
   </div>
