@@ -58,6 +58,7 @@ pub live opening_count = Count.of(as_it_was(@review, 0))
 pub live can_compare = @survey.sightings.size >= 2
 pub live can_undo = @history.can_undo()
 pub live can_redo = @history.can_redo()
+
 pub live is_unreadable = @saved.is_unreadable
   or (@saved.found is none and @earlier_text is not none and @earlier_casebook is none)
 
