@@ -1,5 +1,5 @@
 import test_tabs { BrowserTab, css, open_tab, wait }
-import ../steps { count_on, decide }
+import ../steps { count_on, decide, say }
 
 with test_tabs
 
@@ -53,4 +53,14 @@ test "a sighting's other answers still hold after one is taken back, and after a
   tab.reload()
   decide(tab, "S13", "S36", "same")
   expect tab.is_visible("Your answer 1 says that S05 and S22 are different cats.")
+}
+
+test "taking back an answer lowers the count again, even after a reload" {
+  tab = open_tab("/")
+  say(tab, "Different cats")
+  expect count_on(tab) == "11 to 19 cats"
+  tab.reload()
+  tab.click("Answers")
+  tab.click("Take back answer 1")
+  expect count_on(tab) == "10 to 19 cats"
 }

@@ -1,0 +1,44 @@
+// The page, on a survey that's too tangled to search fully.
+import test_tabs { BrowserTab, css, open_tab, wait }
+import ./steps { count_on, open_file, say }
+
+with test_tabs
+
+// An earlier version of the page saved this after 18 answers, so leave it as it is.
+const saved_review: Str = embed "fixtures/tangled-review.json"
+
+fn on_the_saved_review() -> BrowserTab {
+  tab = open_tab("/")
+  open_file(tab, "tangled-review.json", saved_review)
+  expect count_on(tab) == "4 to 78 cats" and tab.texts(css(".stamp b")) == ["X69", "X33"]
+  expect tab.texts(css(".choice small"))[1] == "leaves about 4 to 78"
+  tab
+}
+
+// Shows the Answers screen, and reads the count in the row of that answer.
+fn count_in_row(tab: BrowserTab, number: Size) -> Text {
+  tab.click("Answers")
+  tab.scroll_by(css(".start"), 0.0, 20_000.0)
+  wait(1s)
+  row = tab.texts(css(".given .position")).find("{number}") else panic("that row is showing")
+  tab.texts(css(".given strong"))[row]
+}
+
+test "an answer keeps the lower end, through Undo and Redo, a reload and a saved file" {
+  set_time_limit(120s)
+  tab = on_the_saved_review()
+  say(tab, "Different cats")
+  expect count_on(tab) == "about 4 to 78 cats"
+  tab.click("Undo")
+  expect count_on(tab) == "4 to 78 cats"
+  tab.click("Redo")
+  expect count_on(tab) == "about 4 to 78 cats"
+  tab.reload()
+  expect count_on(tab) == "about 4 to 78 cats"
+
+  tab.click("Survey")
+  tab.click("Save this review as a file")
+  other = open_tab("/", browser: "office")
+  open_file(other, "review.json", tab.downloads()[0].text())
+  expect count_on(other) == "about 4 to 78 cats" and count_in_row(other, 19) == "about 4 to 78"
+}
