@@ -1,7 +1,7 @@
 // Small surveys for the tests of the rules.
 import ./casebook { Answer, Casebook }
 import ./catalog { Catalog }
-import ./outlook { Outlook }
+import ./outlook { Outlook, WorkLimits }
 import ./review { Review }
 import ./survey { Camera, Meters, Minute, PerVolunteer, Sighting, Survey }
 
@@ -41,7 +41,14 @@ pub fn review_of(sightings: [Sighting], answers: [Answer] = []) -> Review {
   Review.of(casebook_of(sightings, answers))
 }
 
-pub fn outlook_of(casebook: Casebook) -> Outlook {
+pub fn outlook_of(casebook: Casebook, limits: WorkLimits = WorkLimits {}) -> Outlook {
   review = Review.of(casebook)
-  Outlook.of(review, Catalog.of(review))
+  Outlook.of(review, Catalog.of(review), limits: limits)
+}
+
+// What the page proposes when the ranger gives the answer.
+pub fn answered(casebook: Casebook, given: Answer, limits: WorkLimits = WorkLimits {}) -> Casebook {
+  var proposed = copy casebook
+  proposed.answer(given)
+  proposed
 }

@@ -3,7 +3,7 @@ import json
 import random
 import test_tabs { css, open_tab, wait }
 import ./casebook { Answer, Casebook, Verdict }
-import ./helpers { casebook_of, different, outlook_of, seen }
+import ./helpers { answered, casebook_of, different, outlook_of, seen }
 import ./sheet
 import ./steps { count_on, open_file, say }
 import ./survey { max_sightings }
@@ -67,15 +67,14 @@ test "a truthful ranger is never refused, and every forecast comes true" {
   expect outlook.count.doubt() == 0
 }
 
-// How often a button's lower end wasn't that of the count that followed, and how often the count's
-// lower end fell.
-data Shortfalls { misses: Int = 0, falls: Int = 0 }
+// How often a button's lower end wasn't that of the count that followed, and how often that count
+// said "about".
+data Shortfalls { misses: Int = 0, abouts: Int = 0 }
 
 // Answers every question by the toss of a coin, and checks what holds even if the work runs out.
 fn answer_at_random(text: Str, seed: u8) -> Shortfalls {
   var casebook = Casebook(sheet.read("", text)), rng = random.new(seed)
   var outlook = outlook_of(casebook), shortfalls = Shortfalls {}
-  var highest_floor = outlook.count.fewest
   while outlook.questions.first() is some(first) {
     (question, before) = (copy first, outlook.count)
     expect before.doubt() > 0
@@ -85,16 +84,15 @@ fn answer_at_random(text: Str, seed: u8) -> Shortfalls {
       (Verdict.different, question.if_different)
     }
 
-    casebook.answer(Answer { a: question.a, b: question.b, verdict })
+    casebook = answered(casebook, Answer { a: question.a, b: question.b, verdict })
     outlook = outlook_of(casebook)
     expect outlook.count.most == promised.most and promised.fewest <= promised.most
 
-    // No lower end was too high, so a count that's exact is at or above all the earlier ones.
-    highest_floor = max(highest_floor, max(before.fewest, promised.fewest))
-    expect not outlook.count.is_exact or outlook.count.fewest >= highest_floor
+    // The last count is exact, so this also shows that no lower end was above it.
+    expect outlook.count.fewest >= max(before.fewest, promised.fewest)
     expect not (promised.is_exact and outlook.count.is_exact) or promised == outlook.count
     if promised.fewest != outlook.count.fewest { shortfalls.misses += 1 }
-    if outlook.count.fewest < before.fewest { shortfalls.falls += 1 }
+    if not outlook.count.is_exact { shortfalls.abouts += 1 }
   }
 
   expect outlook.count.is_exact and outlook.count.doubt() == 0
@@ -109,7 +107,7 @@ test "with many blanks, every answer leaves what its button said, and none widen
 }
 
 test "no answer widens the count of 40 sightings, with a third of their nicknames blank" {
-  expect answer_at_random(noisy_sheet(40, 4, 3, percent_blank: 30, seed: 6), 6).falls == 0
+  _ = answer_at_random(noisy_sheet(40, 4, 3, percent_blank: 30, seed: 6), 6)
 }
 
 test "300 sightings with 15% unnamed keep their buttons' word too" {
@@ -121,7 +119,7 @@ test "300 sightings with 15% unnamed keep their buttons' word too" {
 test "where all the cats look alike, the work can run out, and what's promised then still holds" {
   set_time_limit(120s)
   shortfalls = answer_at_random(noisy_sheet(100, 12, 8, percent_blank: 15, alike: 12, seed: 4), 4)
-  expect shortfalls.misses > 0 and shortfalls.falls > 0
+  expect shortfalls.misses > 0 and shortfalls.abouts > 0
 }
 
 test "the largest survey can be answered, and every screen draws it" with test_tabs {

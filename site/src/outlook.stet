@@ -79,8 +79,8 @@ fn count_of(parts: [Part]) -> Count {
   }
 }
 
-pub fn Count.of(review: Review) -> Count {
-  count_of(parts_of(Disputes.of(review, Catalog.of(review)).tangle, WorkLimits {}))
+pub fn Count.of(review: Review, limits: WorkLimits = WorkLimits {}) -> Count {
+  count_of(parts_of(Disputes.of(review, Catalog.of(review)).tangle, limits))
 }
 
 pub fn Outlook.of(review: Review, catalog: Catalog, limits: WorkLimits = WorkLimits {}) -> Outlook {

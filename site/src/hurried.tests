@@ -1,0 +1,75 @@
+// Reviews whose searches are given so little work that they often run out. The truth is what a
+// search with enough work finds, which model.tests checks.
+import json
+import random
+import ./casebook { Answer, Casebook, Standing, Verdict }
+import ./catalog { Catalog }
+import ./helpers { answered, casebook_of, different, outlook_of, seen }
+import ./history { as_it_was }
+import ./outlook { Count, Outlook, WorkLimits }
+import ./review { Review }
+
+const knots = 2
+const knot_size = 5
+const size = knots * knot_size
+
+// Ana gave each knot one nickname, and Ben joined a few sightings, within a knot or across two. The
+// journeys that are rejected depend on the top speed. A knot begins with some of a ring of
+// "different" answers, since a whole ring is more cats than it seems.
+fn knotted(edit rng: random.Rng) -> Casebook {
+  sightings = List.filled_by(size, i => {
+    second = if rng.below(4) == 0 { "b{rng.below(4)}" } else { "" }
+    seen("a{i / knot_size}/{second}", east: rng.below(2) * 3000, minute: rng.below(20) * 60)
+  })
+
+  var casebook = casebook_of(sightings)
+  for a in 0..size {
+    b = a / knot_size * knot_size + (a + 1) % knot_size
+    if rng.below(8) > 0 and not Review.of(casebook).grouping.are_together(a, b) {
+      casebook.answer(different(a, b))
+    }
+  }
+
+  casebook
+}
+
+fn any_limits(edit rng: random.Rng) -> WorkLimits {
+  amounts = [0, 40, 80, 160, 10_000]
+  WorkLimits {
+    count: amounts[rng.below(4)],
+    forecast: amounts[rng.below(5)],
+    all_forecasts: amounts[rng.below(5)] * 4,
+  }
+}
+
+// The count in each row of the Answers screen, after the one from before any answer.
+fn rows_of(casebook: Casebook, limits: WorkLimits) -> List<Count> {
+  review = Review.of(casebook)
+  List.filled_by(casebook.answers.size + 1, n => Count.of(as_it_was(review, n), limits: limits))
+}
+
+test "no answer to an open question leaves less than the count or the button said" (seed: u16) {
+  var rng = random.new(seed), casebook = knotted(edit rng)
+  limits = any_limits(edit rng)
+  loop {
+    (before, rows) = (outlook_of(casebook, limits: limits), rows_of(casebook, limits))
+    if before.questions.is_empty() { return }
+    question = before.questions[rng.below(before.questions.size)]
+    verdict = Verdict.all[rng.below(2)]
+    promised = if verdict is :same { question.if_same } else { question.if_different }
+
+    // "Compare any two" can put the same question by any sighting of each cat, either way round.
+    catalog = Catalog.of(Review.of(casebook))
+    [a, b] = [question.b, question.a].map(sighting => {
+      cat = catalog.cats[catalog.cat_of(sighting) else panic("questions are about cats")]
+      cat[rng.below(cat.size)]
+    }) else panic("there are two")
+
+    casebook = answered(casebook, Answer { a, b, verdict }, limits: limits)
+    casebook.name_cat([a], "Cloud")
+    casebook = json.decode<Casebook>(json.encode(casebook))
+    count = outlook_of(casebook, limits: limits).count
+    expect count.fewest >= max(before.count.fewest, promised.fewest) and count.most == promised.most
+    expect rows_of(casebook, limits) == rows + [count]
+  }
+}
