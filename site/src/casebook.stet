@@ -1,6 +1,7 @@
 // A survey, and all that the ranger has decided about it. This is what's saved, and everything
 // else is worked out from it.
 import json { Json }
+import xxh
 import ./journey { TopSpeed, usual_top_speed }
 import ./survey { Survey }
 
@@ -39,14 +40,20 @@ pub type Standing =
 
 pub Standing is Json
 
+// A lower end that the count is known to have reached. `seal` is a checksum of that figure and of
+// all that it depends on, so the floor lapses if any of that changes, even by hand.
+pub data Floor is Json { fewest: Int, seal: u32 }
+
 // There's a standing for each sighting. A name that the ranger gives a cat is kept under each of
-// its sightings, so that it isn't lost when one of them is taken away.
+// its sightings, so that it isn't lost when one of them is taken away. A floor is kept under the
+// number of the answer that left it.
 pub data Casebook is Json {
   survey: Survey,
   top_speed: TopSpeed,
   standings: List<Standing>,
   answers: List<Answer>,
   names: Map<Size, Text> = Map(),
+  floors: Map<Size, Floor> = Map(),
 }
   where standings.size == survey.sightings.size,
     answers.all(answer => answer.a < standings.size and answer.b < standings.size)
@@ -94,12 +101,13 @@ pub fn Casebook.answer(edit self, answer: Answer) {
 
 pub fn Casebook.take_back(edit self, answer: Answer) {
   claim @answers == (old @answers).filter(earlier => earlier != answer)
-  claim identical(self, Casebook { ..old self, answers: @answers })
+  claim identical(self, Casebook { ..old self, answers: @answers, floors: @floors })
 
   // That answer goes, and no other does.
   claim every earlier in old @answers { @answers.has(earlier) == (earlier != answer) }
 
   @answers.retain(earlier => earlier != answer)
+  @drop_spare_floors()
 }
 
 // A sighting that's left unassigned can't hold a cat together, so the answers that joined it go.
@@ -112,13 +120,42 @@ pub fn Casebook.set_standing(edit self, sighting: Size, standing: Standing) {
 
   claim @answers
     == (old @answers).filter(earlier => standing is not :unassigned or not earlier.joins(sighting))
-  claim identical(self, Casebook { ..old self, standings: @standings, answers: @answers })
+  claim identical(self, Casebook {
+    ..old self,
+    standings: @standings,
+    answers: @answers,
+    floors: @floors,
+  })
 
   // What a sighting is different from is never forgotten.
   claim every earlier in old @answers { earlier.verdict is :same or @answers.has(earlier) }
 
   @standings[sighting] = standing
   if standing is :unassigned { @answers.retain(answer => not answer.joins(sighting)) }
+  @drop_spare_floors()
+}
+
+// A floor that's left over would make a casebook with no answers look as if it had been worked on.
+fn Casebook.drop_spare_floors(edit self) {
+  answers = @answers.size
+  @floors.retain((number, _) => number <= answers)
+}
+
+// The lower end that the last answer left, unless something has changed since.
+pub fn Casebook.floor(self) -> Int? {
+  floor = try @floors.get(@answers.size)
+  if floor.seal == @seal_on(floor.fewest) { floor.fewest } else { none }
+}
+
+pub fn Casebook.set_floor(edit self, fewest: Int) {
+  claim @floor() == fewest
+  claim identical(self, Casebook { ..old self, floors: @floors })
+
+  @floors[@answers.size] = Floor { fewest, seal: @seal_on(fewest) }
+}
+
+fn Casebook.seal_on(self, fewest: Int) -> u32 {
+  xxh.xxh32(json.encode((fewest, Casebook { ..self, names: Map(), floors: Map() })))
 }
 
 // No sighting of another cat has this name.
@@ -155,7 +192,7 @@ pub fn Casebook.name_of(self, cat: [Size]) -> Text? {
 
 // With a blank name, the cat goes by its nicknames again.
 pub fn Casebook.name_cat(edit self, cat: [Size], name: Str) {
-  claim identical(self, Casebook { ..old self, names: @names })
+  claim identical(self, Casebook { ..old self, names: @names }) and @floor() == old @floor()
   claim every other: Size {
     cat.has(other) or @names.get(other) == (old @names).get(other)
   }

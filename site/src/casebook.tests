@@ -1,5 +1,5 @@
 import json
-import ./helpers { casebook_of, different, same, seen }
+import ./helpers { answered, casebook_of, different, same, seen }
 
 test "a sighting that neither volunteer named is unassigned until it's matched" {
   var casebook = casebook_of([seen("a/"), seen("/"), seen("/x")])
@@ -37,6 +37,35 @@ test "taking back an answer keeps the others, even those of the same sighting an
   var casebook = casebook_of(List.filled(4, seen("a/")), answers)
   casebook.take_back(different(0, 2))
   expect casebook.answers == [different(0, 1), same(0, 3), different(3, 1)]
+}
+
+test "a floor lapses if the figure or what it depends on is edited in the saved text" {
+  var casebook = casebook_of(List.filled(3, seen("a/")), [different(0, 1)])
+  casebook.set_floor(2)
+  saved = json.encode(casebook)
+  expect json.decode<Casebook>(saved).floor() == 2
+  (was, now) = each(
+    (`"fewest":2`, `"fewest":3`),
+    (`"top_speed":5`, `"top_speed":6`),
+    (`"minute":0`, `"minute":1`),
+    (`"first":"a"`, `"first":"b"`),
+    (`"as_sorted"]`, `"unassigned"]`),
+    (`"different"`, `"same"`),
+  )
+  expect json.decode<Casebook>(saved.replace(was, now)).floor() is none
+}
+
+test "a casebook whose only answer has gone is as it began" {
+  fresh = casebook_of(List.filled(2, seen("a/")))
+  var casebook = answered(fresh, same(0, 1))
+  expect casebook.floor() == 1
+  if each(false, true) {
+    casebook.take_back(same(0, 1))
+  } else {
+    for standing in [Standing.unassigned, :as_sorted] { casebook.set_standing(0, standing) }
+  }
+
+  expect casebook == fresh
 }
 
 test "a casebook reads back as it was saved" (casebook: Casebook) {

@@ -167,10 +167,11 @@ pub action answer(given: Answer) {
   }
 
   claim before propose(proposed, _) { keeps_settings(@casebook, proposed) }
+  claim before propose(proposed, _) {
+    last Outlook.answered returned made and identical(made, proposed)
+  }
 
-  var proposed = copy @casebook
-  proposed.answer(given)
-  propose(proposed, attempt: given)
+  propose(@outlook.answered(@review, given), attempt: given)
   await sleep(pause_after_answer)
 }
 

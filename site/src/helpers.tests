@@ -48,7 +48,5 @@ pub fn outlook_of(casebook: Casebook, limits: WorkLimits = WorkLimits {}) -> Out
 
 // What the page proposes when the ranger gives the answer.
 pub fn answered(casebook: Casebook, given: Answer, limits: WorkLimits = WorkLimits {}) -> Casebook {
-  var proposed = copy casebook
-  proposed.answer(given)
-  proposed
+  outlook_of(casebook, limits: limits).answered(Review.of(casebook), given)
 }

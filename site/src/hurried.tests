@@ -73,3 +73,51 @@ test "no answer to an open question leaves less than the count or the button sai
     expect rows_of(casebook, limits) == rows + [count]
   }
 }
+
+// Half of the changes answer an open question, so that there are floors for the rest to upset.
+fn changed(casebook: Casebook, limits: WorkLimits, edit rng: random.Rng) -> Casebook {
+  (a, b, verdict) = (rng.below(size), rng.below(size), Verdict.all[rng.below(2)])
+  var proposed = copy casebook
+  match rng.below(10) {
+    0 => proposed = answered(casebook, Answer { a, b, verdict }, limits: limits)
+    1 => if rng.choice(casebook.answers) is some(it) {
+      proposed = answered(casebook, Answer { ..it, verdict: it.verdict.opposite() }, limits: limits)
+    }
+    2 => if rng.choice(casebook.answers) is some(it) { proposed.take_back(it) }
+    3 => proposed.set_standing(a, Standing.all[rng.below(3)])
+    4 => proposed.top_speed = [1, 5, 20][rng.below(3)]
+    else => if rng.choice(outlook_of(casebook, limits: limits).questions) is some(it) {
+      proposed = answered(casebook, Answer { a: it.a, b: it.b, verdict }, limits: limits)
+    }
+  }
+
+  _ = Review.of(proposed) catch _ { return casebook }
+  proposed
+}
+
+// Each count that the page shows, in the rows, at the top and on the buttons, beside the true one.
+fn shown_and_true(casebook: Casebook, limits: WorkLimits) -> List<(Count, Count)> {
+  afresh = Casebook { ..casebook, floors: Map() }
+  (shown, truth) = (outlook_of(casebook, limits: limits), outlook_of(afresh))
+  true_rows = rows_of(afresh, WorkLimits {})
+  var pairs: List<(Count, Count)> = [(shown.count, truth.count)]
+  for n, row in rows_of(casebook, limits) { pairs.push((row, true_rows[n])) }
+  for asked in shown.questions {
+    known = truth.questions.first_where(it => (it.a, it.b) == (asked.a, asked.b))
+      else panic("the same questions are asked")
+    pairs += [(asked.if_same, known.if_same), (asked.if_different, known.if_different)]
+  }
+
+  pairs
+}
+
+test "no lower end is above the true fewest, whatever has been changed" (seed: u16) {
+  var rng = random.new(seed), casebook = knotted(edit rng)
+  limits = any_limits(edit rng)
+  for _ in 0..12 {
+    casebook = changed(casebook, limits, edit rng)
+    for (shown, truth) in shown_and_true(casebook, limits) {
+      expect truth.is_exact and shown.fewest <= truth.fewest and shown.most == truth.most
+    }
+  }
+}

@@ -3,7 +3,8 @@ import json
 import random
 import test_tabs { css, open_tab, wait }
 import ./casebook { Answer, Casebook, Verdict }
-import ./helpers { answered, casebook_of, different, outlook_of, seen }
+import ./helpers { casebook_of, different, outlook_of, seen }
+import ./review { Review }
 import ./sheet
 import ./steps { count_on, open_file, say }
 import ./survey { max_sightings }
@@ -84,7 +85,8 @@ fn answer_at_random(text: Str, seed: u8) -> Shortfalls {
       (Verdict.different, question.if_different)
     }
 
-    casebook = answered(casebook, Answer { a: question.a, b: question.b, verdict })
+    casebook =
+      outlook.answered(Review.of(casebook), Answer { a: question.a, b: question.b, verdict })
     outlook = outlook_of(casebook)
     expect outlook.count.most == promised.most and promised.fewest <= promised.most
 

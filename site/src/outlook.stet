@@ -1,7 +1,9 @@
 // How many cats there could be, and which questions would do the most to narrow that.
+import ./casebook { Answer, Casebook, Verdict }
 import ./catalog { Catalog }
 import ./disputes { Disputes }
 import ./fewest { Search }
+import ./grouping { Grouping }
 import ./review { Review }
 import ./tangle { Tangle }
 
@@ -20,8 +22,37 @@ pub fn Count.label(self) -> Text {
   if @is_exact { "{@fewest} to {@most}" } else { "about {@fewest} to {@most}" }
 }
 
+// A search that gave up can fall short of what an earlier one found, so the count is held at the
+// floor that the last answer left.
+fn Count.held_up(self, casebook: Casebook) -> Count {
+  if not @is_exact and casebook.floor() is some(floor) { @at_least(floor) } else { self }
+}
+
+fn Count.at_least(self, floor: Int) -> Count { Count { ..self, fewest: max(@fewest, floor) } }
+
+spec fn respects_floor(count: Count, casebook: Casebook) -> Bool {
+  if not count.is_exact and casebook.floor() is some(floor) { count.fewest >= floor } else { true }
+}
+
 // Are sightings `a` and `b` the same cat? `at_stake` is how many sightings their two cats have.
 pub data Question { a: Size, b: Size, at_stake: Int, if_same: Count, if_different: Count }
+
+pub fn Question.leaves(self, verdict: Verdict) -> Count {
+  if verdict is :same { @if_same } else { @if_different }
+}
+
+// Any sighting of a cat can stand for it.
+pub fn Question.is_about(self, grouping: Grouping, a: Size, b: Size) -> Bool {
+  grouping.groups_of(@a, @b) == grouping.groups_of(a, b)
+}
+
+fn Question.at_least(self, floor: Int) -> Question {
+  Question {
+    ..self,
+    if_same: @if_same.at_least(floor),
+    if_different: @if_different.at_least(floor),
+  }
+}
 
 // A question comes sooner if its less helpful answer leaves less doubt. Ties go by its more
 // helpful answer, and then to the one with more sightings at stake.
@@ -57,6 +88,36 @@ pub fn Outlook.asks_about(self, cat: [Size]) -> Bool {
   @questions.any(question => cat.has(question.a) or cat.has(question.b))
 }
 
+// The review's casebook with the answer in it, and the floor that it leaves. An answer that repeats
+// or replaces another leaves none.
+pub fn Outlook.answered(self, review: Review, given: Answer) -> Casebook {
+  spec is_first = every it in review.casebook.answers { not it.is_about(given.a, given.b) }
+  spec asked = @questions.first_where(it => it.is_about(review.grouping, given.a, given.b))
+
+  // An answer to a question leaves the lower end that its button showed.
+  claim if is_first and asked is some(question) {
+    button = if given.verdict is :same { question.if_same } else { question.if_different }
+    result.floor() == button.fewest
+  }
+
+  var casebook = copy review.casebook
+  casebook.answer(given)
+  is_new = casebook.answers.size > review.casebook.answers.size
+  if is_new and @floor_after(review.grouping, given) is some(floor) { casebook.set_floor(floor) }
+  casebook
+}
+
+// An answer can only rule out some ways for the review to end, so a lower end stays true. But it's
+// none if the answer joins two groups that no question was going to.
+fn Outlook.floor_after(self, grouping: Grouping, given: Answer) -> Int? {
+  if @questions.first_where(it => it.is_about(grouping, given.a, given.b)) is some(question) {
+    return question.leaves(given.verdict).fewest
+  }
+
+  if given.verdict is :same and not grouping.are_together(given.a, given.b) { return none }
+  @count.fewest
+}
+
 // Some of the catalog's cats, which open questions connect, and the fewest that they could be.
 data Part { cats: List<Size>, tangle: Tangle, fewest: Int, is_exact: Bool }
 
@@ -80,7 +141,10 @@ fn count_of(parts: [Part]) -> Count {
 }
 
 pub fn Count.of(review: Review, limits: WorkLimits = WorkLimits {}) -> Count {
-  count_of(parts_of(Disputes.of(review, Catalog.of(review)).tangle, limits))
+  claim respects_floor(result, review.casebook)
+
+  parts = parts_of(Disputes.of(review, Catalog.of(review)).tangle, limits)
+  count_of(parts).held_up(review.casebook)
 }
 
 pub fn Outlook.of(review: Review, catalog: Catalog, limits: WorkLimits = WorkLimits {}) -> Outlook {
@@ -89,13 +153,18 @@ pub fn Outlook.of(review: Review, catalog: Catalog, limits: WorkLimits = WorkLim
   }
 
   // These hold even if the work runs out.
-  claim result.count.most == catalog.cats.size
+  claim result.count.most == catalog.cats.size and respects_floor(result.count, review.casebook)
   claim every question in result.questions { follows_from(result.count, question) }
 
   disputes = Disputes.of(review, catalog)
   parts = parts_of(disputes.tangle, limits)
-  count = count_of(parts)
-  var questions = parts.flat_map(part => questions_in(part, count, catalog, disputes, limits))
+  found = count_of(parts)
+  count = found.held_up(review.casebook)
+
+  // A forecast builds on what was found, and not on the floor, which may include its rise already.
+  var questions = parts
+    .flat_map(part => questions_in(part, found, catalog, disputes, limits))
+    .map(question => question.at_least(count.fewest))
   questions.sort_by(question => question.rank())
   Outlook { count, questions }
 }

@@ -25,9 +25,8 @@ pub live current: Question? = @waiting.first_where(
 ) else @waiting.first()
 
 fn is_about(question: Question, pair: (Size, Size)) -> Bool {
-  grouping = desk.review.grouping
   max(pair.0, pair.1) < desk.survey.sightings.size
-    and grouping.groups_of(question.a, question.b) == grouping.groups_of(pair.0, pair.1)
+    and question.is_about(desk.review.grouping, pair.0, pair.1)
 }
 
 pub fn answer(verdict: Verdict) {

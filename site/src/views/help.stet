@@ -20,7 +20,7 @@ pub view HelpDialog() {
         <b>"The count is a range, "</b>
         "from the fewest cats to the most that the open questions could lead to. "
         "Where it says “about”, the groups are too tangled to search fully, and its lower end may be too low. "
-        "Otherwise no answer to one of those questions widens it."
+        "No answer to one of those questions ever widens it."
       </li>
       <li>
         <b>"A cat can't be in two places at once. "</b>
