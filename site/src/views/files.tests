@@ -140,3 +140,21 @@ test "however a survey comes up, it begins with its most consequential question"
 
   expect asked(tab) == ["Lamington / Socks", "Lamington / Stripes"]
 }
+
+test "sightings that both volunteers weren't sure of are unassigned, and not one cat" {
+  word = each("not sure", "Don’t know", "No-ID", "NONE", "Nonesuch")
+  tab = open_tab("/")
+  open_file(
+    tab,
+    "Unsure.csv",
+    header + """
+      1,Gate,1000,1000,3/05/2026 21:14,black,{word},{word}
+      2,Gate,1000,1000,4/05/2026 21:14,ginger,{word},{word}
+      3,Gate,1000,1000,5/05/2026 21:14,tabby,{word},{word}
+      4,Gate,1000,1000,6/05/2026 21:14,black,Soot,Coal
+      """,
+  )
+  tab.click("Catalog")
+  expect (count_on(tab), tab.texts(css(".unassigned b")).join(" "))
+    == if word == "Nonesuch" { ("2 cats", "") } else { ("1 cat", "1 2 3") }
+}
