@@ -94,6 +94,30 @@ test "marks alone are never a nickname, and they never make a real one blank" (p
   }
 }
 
+// The picks choose which letters are capitals, and the marks that follow some of them.
+fn scrawled(word: Str, picks: [u8]) -> Text {
+  var text = ""
+  for letter in word.chars {
+    pick = Int(picks[text.size % picks.size])
+    text += if pick % 2 == 0 { "{letter}" } else { "{letter}".upper_ascii() }
+    if pick % 3 == 1 { text += marks[pick % marks.size] }
+  }
+
+  text
+}
+
+test "a word for not knowing is blank however it's written, and no other is" (picks: [u8; 16]) {
+  for word in [
+    "unknown", "unsure", "na", "none", "not sure", "don't know", "don’t know", "dont know",
+    "can't tell", "can’t tell", "unidentified", "no id", "null",
+  ] {
+    expect nickname_from(scrawled(word, picks)) == ""
+    for name in ["{word}y", "{word} 2", "o{word}", Text(word[1..])] {
+      expect nickname_from(scrawled(name, picks)) == scrawled(name, picks).trim()
+    }
+  }
+}
+
 test "a sheet can have a thousand sightings, and no more" {
   rows = List.filled_by(1001, i => "S{i},Gate,1,2,2026-05-03 21:14,,,\n")
   expect problem_with(header + rows[..1000].join("")) == "none"
