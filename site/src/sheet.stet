@@ -131,13 +131,23 @@ fn Seen.camera(edit self, camera: Camera) -> Camera fails Problem {
   known
 }
 
-// Volunteers often write a question mark or a dash for a cat that they can't place. Taken as a
-// nickname, that would make one cat of them all.
+pub const blank_words: List<Text> = [
+  "unknown", "unsure", "not sure", "don't know", "can't tell", "unidentified", "no ID", "none",
+  "null", "NA",
+]
+
+const bare_blank_words = blank_words.map(word => without_marks(unicode.name_key(word)))
+
+// Volunteers often write a question mark, a dash or one of the `blank_words` for a cat that they
+// can't place. Taken as a nickname, that would make one cat of them all.
 fn spelling(edit known: Map<Text, Text>, nickname: Str) -> Text {
   key = unicode.name_key(nickname)
-  if unicode.split_where(key, is_mark).join("") is "" | "na" | "unknown" | "unsure" { return "" }
+  bare = without_marks(key)
+  if bare.is_empty() or bare_blank_words.has(bare) { return "" }
   known.get_or_insert(key, nickname)
 }
+
+fn without_marks(text: Str) -> Text { unicode.split_where(text, is_mark).join("") }
 
 // Punctuation, a space, or a sign such as minus. A picture of a cat is none of these.
 fn is_mark(character: Char) -> Bool {

@@ -11,7 +11,7 @@ import ../queue
 import ../reports
 import ../sample
 import ../screens
-import ../sheet { Problem }
+import ../sheet { Problem, blank_words }
 import ../survey { max_sightings }
 
 // A sheet with the most sightings is far smaller than this.
@@ -75,6 +75,10 @@ pub view OpenDialog() {
         <dt>"Two more"</dt>
         <dd>
           "Each headed with a volunteer's name, for their nicknames. Leave it blank where they couldn't tell."
+        </dd>
+        <dt>"Also blank"</dt>
+        <dd>
+          "Marks alone, such as ? or a dash, and these words: {blank_words.join(", ")}. Any other word is a nickname."
         </dd>
       </dl>
       <uploads.DropZone class="empty" on.files={open(value)}>

@@ -158,3 +158,13 @@ test "sightings that both volunteers weren't sure of are unassigned, and not one
   expect (count_on(tab), tab.texts(css(".unassigned b")).join(" "))
     == if word == "Nonesuch" { ("2 cats", "") } else { ("1 cat", "1 2 3") }
 }
+
+test "the blank words are listed where a sheet is opened" {
+  tab = open_tab("/")
+  tab.click("Survey")
+  tab.click("Open your own…")
+  expect tab.has_text(
+    css(".open dl"),
+    "unknown, unsure, not sure, don't know, can't tell, unidentified, no ID, none, null, NA. Any other word is a nickname.",
+  )
+}
