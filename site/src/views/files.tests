@@ -168,3 +168,25 @@ test "the blank words are listed where a sheet is opened" {
     "unknown, unsure, not sure, don't know, can't tell, unidentified, no ID, none, null, NA. Any other word is a nickname.",
   )
 }
+
+// Both volunteers saw one cat at these two places, a minute apart.
+fn sheet_at(one: Str, other: Str) -> Text {
+  "{header}1,Gate,{one},3/05/2026 21:14,,Soot,Coal\n2,Hut,{other},3/05/2026 21:15,,Soot,Coal"
+}
+
+test "a sheet in degrees is refused, and changes nothing" {
+  tab = open_tab("/")
+  latitude = each("45.85", "-45.85")
+  open_file(tab, "Degrees.csv", sheet_at("170.71,{latitude}", "170.97,{latitude}"))
+  expect tab.texts(css(".open .alert")) == [
+    "The Eastings and Northings look like latitude and longitude. This page needs meters (NZTM), such as 1421380 and 4917340.",
+  ]
+  expect count_on(tab) == "10 to 19 cats" and tab.stored(:unsent, "casebook") is none
+}
+
+test "a sheet in meters opens, even if they're small or aren't whole" {
+  tab = open_tab("/")
+  (one, other) = each(("0,0", "100,0"), ("1421380.5,4917340.2", "1421400,4917340"))
+  open_file(tab, "Meters.csv", sheet_at(one, other))
+  expect count_on(tab) == "1 cat"
+}
