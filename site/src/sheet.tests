@@ -73,6 +73,31 @@ test "a first column with no heading, such as R's row numbers, is passed over" {
   expect problem_with(",{header}1,S1,Gate,1,2,2026-05-03 21:14,black,Sooty,Coal") == "none"
 }
 
+// Each is as it's written, whether it's from -180 to 180, and whether it's whole.
+const coordinates: List<(Text, Bool, Bool)> = [
+  ("0", true, true), ("45.0", true, true), ("180", true, true), ("-180", true, true),
+  ("170.71", true, false), ("-45.85", true, false), ("179.999", true, false), ("0.5", true, false),
+  ("180.01", false, false), ("-180.01", false, false), ("181", false, true),
+  ("1421380.5", false, false),
+]
+
+test "a sheet is taken for degrees just when all its places could be, and one isn't whole" (
+  first: (u8, u8),
+  others: List<(u8, u8)>,
+) {
+  var text = Text(header), used = List<(Text, Bool, Bool)>()
+  for row, picks in [first] + others[..min(2, others.size)] {
+    place = [picks.0, picks.1].map(pick => coordinates[Int(pick) % coordinates.size])
+    text += "S{row},C{row},{place[0].0},{place[1].0},2026-05-03 21:14,,,\n\n"
+    used += place
+  }
+
+  problem = problem_with(text)
+  is_in_degrees = used.all(it => it.1) and not used.all(it => it.2)
+  expect problem.contains("latitude and longitude") == is_in_degrees
+  expect (problem == "none") == not (is_in_degrees or used.any(it => it.0.starts_with("-")))
+}
+
 fn nickname_from(cell: Str) -> Text {
   read("", "{header}S1,Gate,1,2,2026-05-03 21:14,,\"{cell}\",").sightings[0].nicknames.first
 }
