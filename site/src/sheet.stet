@@ -14,6 +14,11 @@ pub fn read(title: Str, text: Str) -> Survey fails Problem {
   rows = rows_of(text)
   header = rows.first() else fail Problem { message: "The sheet is empty." }
   columns = find_columns(header)
+  if is_in_degrees(rows[1..], east: columns[2], north: columns[3]) {
+    fail Problem {
+      message: "The Eastings and Northings look like latitude and longitude. This page needs meters (NZTM), such as 1421380 and 4917340.",
+    }
+  }
 
   var seen = Seen {}, sightings = List<Sighting>()
   for index, row in rows {
@@ -42,6 +47,15 @@ pub fn read(title: Str, text: Str) -> Survey fails Problem {
   sightings.sort_by(sighting => sighting.minute)
   volunteers = PerVolunteer { first: header[columns[6]], second: header[columns[7]] }
   Survey { title, volunteers, sightings }
+}
+
+// Read as meters, degrees would put every camera in one place, and no journey would be too fast.
+// Small whole numbers are let through, since they could be meters from a point nearby.
+fn is_in_degrees(rows: [List<Text>], east: Size, north: Size) -> Bool {
+  numbers = rows
+    .flat_map(row => [east, north].filter_map(column => row.get(column)))
+    .filter_map(cell => cell.to_float())
+  numbers.all(it => it.abs() <= 180.0) and numbers.any(it => it != it.round())
 }
 
 // A stray separator slides the nicknames along. If the last one is blank, an empty cell too many is

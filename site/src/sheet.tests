@@ -12,13 +12,13 @@ test "columns are found by their headings, and rows are put in the order of thei
     "Bay",
     """
       \u{feff}Ana;time;MARKINGS;sighting;camera;northing;easting;Ben
-      Big Red;2/01/1970 0:00;"Ginger, white bib;ginger";late;Gate;20.6;10;?
+      Big Red;2/01/1970 0:00;"Ginger, white bib;ginger";late;Gate;220.6;10;?
 
-      big red ;1970-01-01 00:30;;early;gate;21;10
+      big red ;1970-01-01 00:30;;early;gate;221;10
       """,
   )
   expect survey.volunteers == PerVolunteer { first: "Ana", second: "Ben" }
-  camera = Camera { name: "Gate", east: 10, north: 21 }
+  camera = Camera { name: "Gate", east: 10, north: 221 }
   nicknames = PerVolunteer { first: "Big Red", second: "" }
   expect survey.sightings == [
     Sighting { id: "early", camera, minute: 30, markings: [], nicknames },
@@ -40,7 +40,7 @@ test "a bad row is refused, by the number that a spreadsheet gives it" {
   expect problem_with("{start},Gate") == "Row 4: the sighting has no name or number."
   expect problem_with("{start}S2,,1,2") == "Row 4: the sighting has no camera."
   expect problem_with("{start}S2,Gate,1,3").starts_with("Row 4: Gate was somewhere else")
-  expect problem_with("{start}S2,Hut,170.7,-45.8").starts_with("Row 4: “-45.8” isn't a grid")
+  expect problem_with("{start}S2,Hut,1421380,-45.8").starts_with("Row 4: “-45.8” isn't a grid")
   expect problem_with("{start}S2,Hut,1,2,dusk").starts_with("Row 4: “dusk” isn't a time")
 }
 
