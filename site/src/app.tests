@@ -156,6 +156,23 @@ test "a saved review that doesn't fit its survey isn't believed, and isn't erase
   expect tab.stored(:unsent, "casebook.unread") == damaged
 }
 
+fn download_unreadable(tab: BrowserTab) -> Text {
+  expect tab.has_text(css(".alert"), "couldn't be read")
+  tab.click("Download the saved text")
+  (tab.downloads().last() else panic("something was downloaded")).text()
+}
+
+test "a saved review that has been cut short can be downloaded as it is" {
+  tab = open_tab("/")
+  for _ in 0..2 { say(tab, "Same cat") }
+  expect not tab.is_visible("Download the saved text")
+  saved = tab.stored(:unsent, "casebook") else panic("an answer is saved")
+  cut = saved.first_bytes(saved.size - 5)
+  tab.store(:unsent, "casebook", cut)
+  tab.reload()
+  expect download_unreadable(tab) == cut
+}
+
 test "each sighting is shown with its camera and time, and sketched from its own markings" {
   tab = open_tab("/")
   expect tab.texts(css(".stamp span"))
