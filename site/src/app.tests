@@ -1,4 +1,8 @@
+import json
 import test_tabs { BrowserTab, css, open_tab, wait }
+import ./casebook { Casebook }
+import ./helpers { same }
+import ./sample
 import ./steps { asked, count_on, decide, say }
 
 with test_tabs
@@ -171,6 +175,33 @@ test "a saved review that has been cut short can be downloaded as it is" {
   tab.store(:unsent, "casebook", cut)
   tab.reload()
   expect download_unreadable(tab) == cut
+}
+
+test "wherever the warning comes from, its download is the text that couldn't be read" {
+  contradiction = json.encode(Casebook { ..Casebook(sample.survey()), answers: [same(14, 15)] })
+  text = each(contradiction, "\u{feff} Kōwhai 🐈\r\n", "")
+  tab = open_tab("/")
+  match each("this version", "an earlier version", "another tab", "since replaced") {
+    "this version" => {
+      tab.store(:local, "casebook", "older")
+      tab.store(:unsent, "casebook.unread", "older")
+      tab.store(:unsent, "casebook", text)
+      tab.reload()
+    }
+    "an earlier version" => {
+      tab.store(:local, "casebook", text)
+      tab.reload()
+    }
+    "another tab" => tab.store(:unsent, "casebook", text)
+    else => {
+      // Another tab has put the text aside and saved over it, while this one was frozen.
+      tab.store(:unsent, "casebook", text)
+      tab.store(:unsent, "casebook.unread", text, is_heard: false)
+      _ = answer_unheard(tab)
+    }
+  }
+
+  expect download_unreadable(tab) == text
 }
 
 test "each sighting is shown with its camera and time, and sketched from its own markings" {
