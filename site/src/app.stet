@@ -11,7 +11,7 @@ import ./views/answers { Answers }
 import ./views/cats { Cats }
 import ./views/compare { CompareDialog }
 import ./views/count { CountBanner }
-import ./views/files { OpenDialog, SurveyMenu }
+import ./views/files { OpenDialog, SurveyMenu, UnreadableWarning }
 import ./views/help { HelpDialog }
 import ./views/questions { Questions }
 import ./views/refusal { RefusalDialog }
@@ -45,11 +45,7 @@ view Page() {
   >
     <Masthead/>
     <main>
-      if desk.is_unreadable {
-        <p class="alert warning" role="alert">
-          "The review that this browser had saved couldn't be read, so this is the sample survey."
-        </p>
-      }
+      if desk.is_unreadable { <UnreadableWarning/> }
       <ScreenBar/>
       <tabs.Panel id="screens">
         match screens.showing {

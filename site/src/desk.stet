@@ -62,6 +62,13 @@ pub live can_redo = @history.can_redo()
 pub live is_unreadable = @saved.is_unreadable
   or (@saved.found is none and @earlier_text is not none and @earlier_casebook is none)
 
+// The text that `is_unreadable` is about. If another tab has saved since, unheard, then its slot has
+// put that text aside.
+pub fn unreadable_text() -> Text? {
+  stored = [storage_key, "{storage_key}.unread"].map(name => Storage.get(storage_area, name))
+  (stored + [@earlier_text]).filter_map(it => it).first_where(text => read_casebook(text) is none)
+}
+
 // Saved text may have been edited by hand, so one that contradicts itself counts as unreadable.
 pub fn read_casebook(text: Str) -> Casebook? {
   claim if result is some(found) { is_consistent(found) }

@@ -7,3 +7,6 @@ dt { color: inherit; font-weight: 700 }
 dd { color: var(--muted-foreground) }
 
 footer { display: flex; flex-wrap: wrap; justify-content: space-between; align-items: center }
+
+.unreadable { display: flex; flex-wrap: wrap; align-items: center; gap: 0.5rem 1rem }
+.unreadable p { flex: 1 1 20rem; margin: 0 }

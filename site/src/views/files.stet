@@ -57,6 +57,21 @@ pub view Downloads() {
   </div>
 }
 
+pub view UnreadableWarning() {
+  <div class="alert warning unreadable" role="alert">
+    <p>
+      "The review that this browser had saved couldn't be read, so this is the sample survey. "
+      "Download the saved text first, since this warning goes when you change anything."
+    </p>
+    <button
+      class="small"
+      on.click={if desk.unreadable_text() is some(text) { download("unreadable-review.json", text) }}
+    >
+      <Icon name={icons.download}/>"Download the saved text"
+    </button>
+  </div>
+}
+
 fn download(name: Str, text: Str) { Files.download(File([text], name)) }
 
 pub view OpenDialog() {
