@@ -65,7 +65,9 @@ pub view UnreadableWarning() {
     </p>
     <button
       class="small"
-      on.click={if desk.unreadable_text() is some(text) { download("unreadable-review.json", text) }}
+      on.click={
+        if desk.unreadable_text() is some(text) { download("unreadable-review.json", text) }
+      }
     >
       <Icon name={icons.download}/>"Download the saved text"
     </button>
@@ -96,6 +98,7 @@ pub view OpenDialog() {
           "Marks alone, such as ? or a dash, and these words: {blank_words.join(", ")}. Any other word is a nickname."
         </dd>
       </dl>
+      if @problem is some(message) { <p class="alert danger" role="alert">{message}</p> }
       <uploads.DropZone class="empty" on.files={open(value)}>
         <uploads.FileButton
           class="primary"
@@ -107,7 +110,6 @@ pub view OpenDialog() {
         </uploads.FileButton>
         "or drop it here"
       </uploads.DropZone>
-      if @problem is some(message) { <p class="alert danger" role="alert">{message}</p> }
       <footer>
         <button class="link" on.click={download("sample.csv", "\u{feff}{sample.text}")}>
           "Download the sample to copy"

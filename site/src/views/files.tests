@@ -184,6 +184,14 @@ test "a sheet in degrees is refused, and changes nothing" {
   expect count_on(tab) == "10 to 19 cats" and tab.stored(:unsent, "casebook") is none
 }
 
+test "the reason for refusing a sheet is in sight on a phone" {
+  tab = open_tab("/")
+  tab.resize(360, 740)
+  open_file(tab, "Degrees.csv", sheet_at("170.71,45.85", "170.97,45.85"))
+  (reason, frame) = (tab.bounding_box(css(".open .alert")), tab.bounding_box(css(".open")))
+  expect frame.y <= reason.y and reason.y + reason.height <= frame.y + frame.height
+}
+
 test "a sheet in meters opens, even if they're small or aren't whole" {
   tab = open_tab("/")
   (one, other) = each(("0,0", "100,0"), ("1421380.5,4917340.2", "1421400,4917340"))
