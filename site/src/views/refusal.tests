@@ -1,7 +1,7 @@
 import json
 import test_tabs { BrowserTab, css, open_tab, wait }
 import ../casebook { Answer, Casebook }
-import ../helpers { different, same }
+import ../helpers { casebook_of, different, same, seen }
 import ../sample
 import ../steps { count_on, decide, say }
 
@@ -53,6 +53,19 @@ test "an answer that needs an impossible journey is refused, and that can't be t
   )
   expect stops(tab) == ["S15", "S20", "S37", "S16"]
   expect tab.count(css(".apart button")) == 0
+}
+
+test "a journey that's barely too fast isn't said to be at the top speed" {
+  (meters, trip) = each(
+    (10_090, "10.1 km in 2 hours, or just over 5 km/h"),
+    (10_300, "10.3 km in 2 hours, or 5.1 km/h"),
+  )
+  tab = open_tab("/")
+  casebook = casebook_of([seen("a/x"), seen("b/y", east: meters, minute: 120)])
+  tab.store(:unsent, "casebook", json.encode(casebook))
+  decide(tab, "S0", "S1", "same")
+  expect tab.texts(css(".apart p"))
+    == ["No cat could get from S0 to S1: {trip}, where the top speed is 5 km/h."]
 }
 
 test "what both volunteers agreed on is only split once the ranger doubts it" {
