@@ -1,4 +1,7 @@
+import json
 import test_tabs { css, open_tab }
+import ../casebook { Casebook }
+import ../helpers { casebook_of, same, seen }
 import ../steps { count_on, decide }
 
 with test_tabs
@@ -28,6 +31,33 @@ test "the rejected journeys are listed and drawn, with who believed in them" {
   // With nothing against it, what both volunteers called Magpie and Tux is one cat again.
   tab.type(speed, "20 km/h")
   expect tab.is_visible("No journey is too fast at this speed.") and count_on(tab) == "7 to 17 cats"
+}
+
+// With the minute for rounding, the cat has 2 hours, so 2 m adds 0.001 km/h.
+test "wherever a journey is shown, only a rejected one reads as over the top speed" {
+  top_speed = each(1, 7, 19)
+  (extra, pace) = each(
+    (0, "{top_speed}.0"),
+    (1, "just over {top_speed}"),
+    (99, "just over {top_speed}"),
+    (101, "{top_speed}.1"),
+  )
+  casebook = casebook_of([seen("a/x"), seen("a/y", east: top_speed * 2000 + extra, minute: 119)])
+  tab = open_tab("/")
+  tab.store(:unsent, "casebook", json.encode(Casebook { ..casebook, top_speed }))
+  if extra == 0 {
+    expect tab.has_text(css(".journey"), ", or {pace} km/h.")
+    return
+  }
+
+  tab.click("Volunteers")
+  expect tab.has_text(css(".trip"), ", or {pace} km/h")
+
+  // This refusal is about a top speed that hasn't been set.
+  joined = Casebook { ..casebook, top_speed: 20, answers: [same(0, 1)] }
+  tab.store(:unsent, "casebook", json.encode(joined))
+  tab.type(speed, "{top_speed} km/h")
+  expect tab.has_text(css(".apart"), ", or {pace} km/h, where the top speed is {top_speed} km/h.")
 }
 
 test "a top speed that contradicts an answer is refused, and the field goes back" {
