@@ -2,7 +2,7 @@
 import ../desk
 import ../evidence { compare_markings, fastest_journey }
 import ../home_range { HomeRange, distance_label }
-import ../journey { meters_between, minutes_between, speed_needed }
+import ../journey { TopSpeed, is_too_fast, meters_between, minutes_between, speed_needed }
 import ../survey { Sighting }
 import ../when
 import ./map { RangeShape, SurveyMap }
@@ -50,7 +50,8 @@ pub view PairMap(a: Size, b: Size) {
   </SurveyMap>
   <p class="journey">
     if fastest_journey(@left, @right) is some((from, to)) {
-      "If they're one cat, its fastest trip between them was {from.id} to {to.id}: {trip(from, to)}."
+      fastest = trip(from, to, desk.casebook.top_speed)
+      "If they're one cat, its fastest trip between them was {from.id} to {to.id}: {fastest}."
     } else {
       "They were only ever seen in one place."
     }
@@ -58,9 +59,12 @@ pub view PairMap(a: Size, b: Size) {
 }
 
 // As in "4.2 km in 17 minutes, or 14.1 km/h".
-pub fn trip(from: Sighting, to: Sighting) -> Text {
+pub fn trip(from: Sighting, to: Sighting, top_speed: TopSpeed) -> Text {
   distance = distance_label(meters_between(from.camera, to.camera))
   speed = speed_needed(from, to)
-  pace = if speed < 0.1 { "under 0.1" } else { speed.to_fixed(1) }
+  var pace = if speed < 0.1 { "under 0.1" } else { speed.to_fixed(1) }
+
+  // A journey that's rejected can round down to the top speed, though never below it.
+  if pace == "{top_speed}.0" and is_too_fast(from, to, top_speed) { pace = "just over {top_speed}" }
   "{distance} in {when.span(minutes_between(from, to))}, or {pace} km/h"
 }

@@ -63,7 +63,7 @@ view Journey(link: Link) {
   <li>
     <button class="plain" on.click={desk.compare(link.from, link.to)}>
       <strong>"{from.id} at {from.camera.name} to {to.id} at {to.camera.name}"</strong>
-      <span class="trip">{trip(from, to)}</span>
+      <span class="trip">{trip(from, to, desk.casebook.top_speed)}</span>
       <small>
         if names.is_empty() {
           "Neither volunteer joined these."

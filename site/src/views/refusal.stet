@@ -69,8 +69,9 @@ fn title(attempt: Answer?) -> Text {
 fn why_apart(refusal: Refusal) -> Text {
   apart = refusal.conflict.apart
   (from, to) = (desk.survey.sightings[apart.from], desk.survey.sightings[apart.to])
+  top_speed = refusal.proposed.top_speed
   answer = answer_behind(refusal, apart)
-    else return "No cat could get from {from.id} to {to.id}: {trip(from, to)}, where the top speed is {refusal.proposed.top_speed} km/h."
+    else return "No cat could get from {from.id} to {to.id}: {trip(from, to, top_speed)}, where the top speed is {top_speed} km/h."
   source = if answer == refusal.attempt { "This answer" } else { "Your answer {number_of(answer)}" }
   "{source} says that {from.id} and {to.id} are different cats."
 }
