@@ -111,13 +111,16 @@ fn shown_and_true(casebook: Casebook, limits: WorkLimits) -> List<(Count, Count)
   pairs
 }
 
-test "no lower end is above the true fewest, whatever has been changed" (seed: u16) {
+test "after any change, no lower end is too high, and a count without “about” is exact" (
+  seed: u16,
+) {
   var rng = random.new(seed), casebook = knotted(edit rng)
   limits = any_limits(edit rng)
   for _ in 0..12 {
     casebook = changed(casebook, limits, edit rng)
     for (shown, truth) in shown_and_true(casebook, limits) {
       expect truth.is_exact and shown.fewest <= truth.fewest and shown.most == truth.most
+      expect shown.label().starts_with("about ") or shown.label() == truth.label()
     }
   }
 }

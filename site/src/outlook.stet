@@ -18,6 +18,8 @@ pub data Count { fewest: Int, most: Int, is_exact: Bool }
 pub fn Count.doubt(self) -> Int { @most - @fewest }
 
 pub fn Count.label(self) -> Text {
+  claim @is_exact or @fewest == @most or result.starts_with("about ")
+
   if @doubt() == 0 { return "{@most}" }
   if @is_exact { "{@fewest} to {@most}" } else { "about {@fewest} to {@most}" }
 }
@@ -74,11 +76,13 @@ spec fn may_come_before(first: Question, second: Question) -> Bool {
 }
 
 // "Same" takes one off the most cats and "different" takes none, and neither lowers the fewest.
+// A forecast builds on the count, so it's only exact if that is.
 spec fn follows_from(count: Count, question: Question) -> Bool {
   question.if_same.most == count.most - 1
     and question.if_different.most == count.most
     and question.if_same.fewest >= count.fewest
     and question.if_different.fewest >= count.fewest
+    and (count.is_exact or not (question.if_same.is_exact or question.if_different.is_exact))
 }
 
 pub data Outlook { count: Count, questions: List<Question> }
@@ -123,6 +127,7 @@ data Part { cats: List<Size>, tangle: Tangle, fewest: Int, is_exact: Bool }
 
 fn parts_of(whole: Tangle, limits: WorkLimits) -> List<Part> {
   claim result.sum(part => part.cats.size) == whole.size()
+  claim result.all(part => part.is_exact) == no_search_gave_up()
 
   whole.parts().map(cats => {
     tangle = whole.among(cats)
@@ -142,6 +147,7 @@ fn count_of(parts: [Part]) -> Count {
 
 pub fn Count.of(review: Review, limits: WorkLimits = WorkLimits {}) -> Count {
   claim respects_floor(result, review.casebook)
+  claim result.is_exact == no_search_gave_up()
 
   parts = parts_of(Disputes.of(review, Catalog.of(review)).tangle, limits)
   count_of(parts).held_up(review.casebook)
@@ -198,9 +204,14 @@ fn questions_in(
   questions
 }
 
+spec fn no_search_gave_up() -> Bool {
+  every Search.fewest(search, _) returned _ { search.is_exact }
+}
+
 // Raises the count's lower end to what it would be if an answer left the part as `after`.
 fn Part.forecast(self, edit count: Count, after: Tangle, work: Int, edit work_left: Int) {
   claim count.fewest >= old count.fewest and count.most == old count.most
+  claim count.is_exact == (old count.is_exact and no_search_gave_up())
 
   var search = Search(work)
   count.fewest += max(search.fewest(after) - @fewest, 0)

@@ -6,6 +6,7 @@ with test_tabs
 
 // An earlier version of the page saved this after 18 answers, so leave it as it is.
 const saved_review: Str = embed "fixtures/tangled-review.json"
+const sheet: Str = embed "fixtures/tangled.csv"
 
 fn on_the_saved_review() -> BrowserTab {
   tab = open_tab("/")
@@ -41,4 +42,19 @@ test "an answer keeps the lower end, through Undo and Redo, a reload and a saved
   other = open_tab("/", browser: "office")
   open_file(other, "review.json", tab.downloads()[0].text())
   expect count_on(other) == "about 4 to 78 cats" and count_in_row(other, 19) == "about 4 to 78"
+}
+
+test "the count from before any answer says “about” in both its places" {
+  tab = on_the_saved_review()
+  expect tab.has_text(css(".progress"), "Before your answers: about 2 to 90.")
+  tab.click("Answers")
+  expect tab.texts(css(".start strong")) == ["about 2 to 90"]
+}
+
+// Y1 and Y2 are a part of their own, which is easily searched. It's another that's too tangled.
+test "while the count says “about”, so do the buttons of a question that's simple in itself" {
+  tab = open_tab("/")
+  open_file(tab, "tangled.csv", sheet)
+  expect count_on(tab) == "about 3 to 92 cats" and tab.texts(css(".stamp b")) == ["Y1", "Y2"]
+  expect tab.texts(css(".choice small")) == ["leaves about 3 to 91", "leaves about 4 to 92"]
 }
