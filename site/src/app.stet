@@ -1,5 +1,6 @@
 // Reconciles two volunteers' groupings of camera sightings into one count of cats.
 import icons { Icon }
+import extra/undo
 import widgets/dialog
 import widgets/shortcuts
 import widgets/tabs
@@ -22,6 +23,9 @@ import ./views/volunteers { Volunteers }
 // change that was accepted, or a step of Undo or Redo.
 claim never uses Storage.set except [desk.save]
 claim never uses desk.save except [desk.propose, desk.undo_change, desk.redo_change]
+
+// Only a change adds a step of Undo.
+claim never uses undo.History.record except [desk.propose]
 
 // Each of these changes claims what it keeps, apart from `replace`. A new kind has to be listed
 // here, and should do the same.

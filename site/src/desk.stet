@@ -62,8 +62,8 @@ pub live can_redo = @history.can_redo()
 pub live is_unreadable = @saved.is_unreadable
   or (@saved.found is none and @earlier_text is not none and @earlier_casebook is none)
 
-// The text that `is_unreadable` is about. If another tab has saved since, unheard, then its slot has
-// put that text aside.
+// The text that `is_unreadable` is about. If another tab has saved since, unheard, then its slot
+// has put that text aside.
 pub fn unreadable_text() -> Text? {
   stored = [storage_key, "{storage_key}.unread"].map(name => Storage.get(storage_area, name))
   (stored + [@earlier_text]).filter_map(it => it).first_where(text => read_casebook(text) is none)
@@ -124,6 +124,11 @@ fn propose(proposed: Casebook, attempt: Answer? = none) {
 
   claim if not is_refused { save called or proposed == @casebook }
   claim before save(checked) { identical(checked.casebook, proposed) }
+
+  // Each change that's saved is one step of Undo, and nothing else is.
+  claim before save(_) { undo.History.record called }
+  claim after undo.History.record(_, _) returned _ { save called }
+  claim undo.History.record.calls.size <= 1
 
   accepted = Review.of(proposed) catch conflict {
     @refusal = Refusal(proposed, attempt, conflict)

@@ -1,0 +1,120 @@
+// Undo and Redo, for each kind of change that the page can make.
+import json
+import test_tabs { BrowserTab, css, open_tab, wait }
+import ./casebook { Casebook }
+import ./sample
+import ./steps { count_on, decide, open_file, say }
+
+with test_tabs
+
+fn rename(tab: BrowserTab, cat: Str, name: Str) {
+  tab.click("Catalog")
+  tab.click("Rename {cat}")
+  tab.type("New name", name)
+  tab.click("Save")
+}
+
+test "undoing a cat's name keeps the answer before it" {
+  tab = open_tab("/")
+  say(tab, "Different cats")
+  rename(tab, "Gingernut / Big Red", "Biscuit")
+  tab.click("Undo")
+  expect tab.texts(css(".cat h3"))[0] == "Gingernut / Big Red" and count_on(tab) == "11 to 19 cats"
+  tab.click("Redo")
+  expect tab.texts(css(".cat h3"))[0] == "Biscuit"
+}
+
+// Each of these can be made once the ones above it have been.
+type Change =
+  | open_a_sheet
+  | answer_a_question
+  | compare_two
+  | name_a_cat
+  | drop_the_name
+  | set_the_speed
+  | break_a_chain
+  | doubt_an_agreement
+  | reverse_an_answer
+  | take_back_an_answer
+  | doubt_a_sighting
+  | leave_it_unassigned
+  | put_it_back
+  | start_over
+
+fn make(tab: BrowserTab, change: Change) {
+  match change {
+    :open_a_sheet => open_file(tab, "Copy.csv", sample.text)
+    :answer_a_question => tab.click("Different cats")
+    :compare_two => decide(tab, "S05", "S53", "different")
+    :name_a_cat => rename(tab, "Gingernut / Big Red", "Biscuit")
+    :drop_the_name => rename(tab, "Biscuit", "")
+    :set_the_speed => {
+      tab.click("Volunteers")
+      tab.type("A cat's top speed between cameras", "6 km/h")
+    }
+    :break_a_chain => {
+      decide(tab, "S13", "S40", "same")
+      tab.click("Take back answer 2")
+    }
+    :doubt_an_agreement => {
+      decide(tab, "S24", "S51", "different")
+      tab.click("Doubt S51")
+    }
+    :reverse_an_answer => click_each(tab, ["Answers", "Reverse answer 1"])
+    :take_back_an_answer => tab.click("Take back answer 3")
+    :doubt_a_sighting => {
+      click_each(tab, ["Sightings", "Actions for S13", "Doubt the volunteers on this one"])
+    }
+    :leave_it_unassigned => click_each(tab, ["Actions for S13", "Leave it unassigned"])
+    :put_it_back => click_each(tab, ["Actions for S13", "Put it back as the volunteers had it"])
+    :start_over => click_each(tab, ["Survey", "Start this survey over", "Replace it"])
+  }
+
+  wait(1s)
+}
+
+fn click_each(tab: BrowserTab, labels: [Str]) {
+  for label in labels { tab.click(label) }
+}
+
+fn saved_in(tab: BrowserTab) -> Casebook {
+  json.decode<Casebook>(tab.stored(:unsent, "casebook") else panic("a change is saved"))
+}
+
+test "each kind of change is one step of Undo, and one of Redo" {
+  set_time_limit(120s)
+  tab = open_tab("/")
+  var versions: List<Casebook> = [Casebook(sample.survey())]
+  for change in Change.all {
+    make(tab, change)
+    expect saved_in(tab) != versions.last()
+    versions.push(saved_in(tab))
+  }
+
+  for version in reverse versions[..versions.size - 1] {
+    tab.click("Undo")
+    expect saved_in(tab) == version
+  }
+
+  expect tab.is_disabled("Undo")
+  for version in versions[1..] {
+    tab.click("Redo")
+    expect saved_in(tab) == version
+  }
+
+  expect tab.is_disabled("Redo")
+}
+
+test "what's refused, or changes nothing, is no step of Undo and leaves Redo as it was" {
+  tab = open_tab("/")
+  decide(tab, "S05", "S53", "different")
+  say(tab, "Same cat")
+  tab.click("Undo")
+  decide(tab, "S53", "S05", "different")
+  rename(tab, "Gingernut / Big Red", "")
+  decide(tab, "S20", "S37", "same")
+  click_each(tab, ["Leave it as it was", "Close", "Redo"])
+  expect count_on(tab) == "11 to 18 cats"
+  click_each(tab, ["Undo", "Undo"])
+  expect count_on(tab) == "10 to 19 cats" and tab.is_disabled("Undo")
+}
