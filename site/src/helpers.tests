@@ -7,13 +7,19 @@ import ./survey { Camera, Meters, Minute, PerVolunteer, Sighting, Survey }
 
 // The nicknames are written as "first/second". Unless they're given, the place and the time are
 // the same for every sighting.
-pub fn seen(nicknames: Str, east: Meters = 0, north: Meters = 0, minute: Minute = 0) -> Sighting {
+pub fn seen(
+  nicknames: Str,
+  east: Meters = 0,
+  north: Meters = 0,
+  minute: Minute = 0,
+  markings: List<Text> = [],
+) -> Sighting {
   (first, second) = nicknames.cut('/')
   Sighting {
     id: "",
     camera: Camera { name: "{east},{north}", east, north },
     minute,
-    markings: [],
+    markings,
     nicknames: PerVolunteer { first, second: second else "" },
   }
 }

@@ -4,6 +4,7 @@ import ./catalog { Catalog }
 import ./disputes { Disputes }
 import ./fewest { Search }
 import ./grouping { Grouping }
+import ./lookalikes { lookalikes_of }
 import ./review { Review }
 import ./tangle { Tangle }
 
@@ -85,7 +86,16 @@ spec fn follows_from(count: Count, question: Question) -> Bool {
     and (count.is_exact or not (question.if_same.is_exact or question.if_different.is_exact))
 }
 
-pub data Outlook { count: Count, questions: List<Question> }
+// `lookalikes` has a list for each of the catalog's cats, with the positions of others.
+pub data Outlook { count: Count, questions: List<Question>, lookalikes: List<List<Size>> }
+
+pub fn Outlook.pairs_to_check(self) -> Int { @lookalikes.sum(others => others.size) / 2 }
+
+pub fn Outlook.is_agreed(self) -> Bool {
+  claim result == (@questions.is_empty() and every others in @lookalikes { others.is_empty() })
+
+  @questions.is_empty() and @lookalikes.all(others => others.is_empty())
+}
 
 // Whether a question is open about the cat that has these sightings.
 pub fn Outlook.asks_about(self, cat: [Size]) -> Bool {
@@ -172,7 +182,8 @@ pub fn Outlook.of(review: Review, catalog: Catalog, limits: WorkLimits = WorkLim
     .flat_map(part => questions_in(part, found, catalog, disputes, limits))
     .map(question => question.at_least(count.fewest))
   questions.sort_by(question => question.rank())
-  Outlook { count, questions }
+  lookalikes = lookalikes_of(review.casebook.survey.sightings, catalog, disputes.tangle)
+  Outlook { count, questions, lookalikes }
 }
 
 // If the work runs out, the remaining questions are still asked. Their forecasts just assume that

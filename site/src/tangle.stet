@@ -14,6 +14,10 @@ pub fn Tangle.size(self) -> Size { @relations.size }
 
 pub fn Tangle.relation(self, a: Size, b: Size) -> Relation { @relations[a][b] }
 
+pub fn Tangle.has_open_pair(self, group: Size) -> Bool {
+  @relations[group].any(relation => relation is :open)
+}
+
 // Notes a relation, unless a stronger one is known.
 pub fn Tangle.relate(edit self, a: Size, b: Size, relation: Relation) {
   claim @size() == old @size()
