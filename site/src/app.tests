@@ -3,7 +3,7 @@ import test_tabs { BrowserTab, css, open_tab, wait }
 import ./casebook { Casebook }
 import ./helpers { same }
 import ./sample
-import ./steps { asked, count_on, decide, say }
+import ./steps { asked, count_on, decide, rule_out_lookalikes, say }
 
 with test_tabs
 
@@ -28,7 +28,9 @@ test "each answer narrows the count as its button says, until it's agreed" {
     expect "leaves {count_on(tab)}" == "{promised} cats"
   }
 
-  expect tab.is_visible("Agreed: {count_on(tab)}")
+  expect count_on(tab) == "13 cats" and tab.is_visible("12 pairs of lookalikes to check")
+  rule_out_lookalikes(tab)
+  expect tab.is_visible("Agreed: 13 cats")
   expect tab.count(css(".head.possible")) == 0 and tab.count(css(".head")) == 19
   expect tab.has_text(css(".finished"), "3 sightings are unassigned")
 }

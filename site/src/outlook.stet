@@ -91,15 +91,27 @@ pub data Outlook { count: Count, questions: List<Question>, lookalikes: List<Lis
 
 pub fn Outlook.pairs_to_check(self) -> Int { @lookalikes.sum(others => others.size) / 2 }
 
+// As in "2 pairs of lookalikes to check".
+pub fn Outlook.left_to_check(self) -> Text {
+  "{@pairs_to_check().with_noun("pair", "pairs")} of lookalikes to check"
+}
+
 pub fn Outlook.is_agreed(self) -> Bool {
   claim result == (@questions.is_empty() and every others in @lookalikes { others.is_empty() })
 
   @questions.is_empty() and @lookalikes.all(others => others.is_empty())
 }
 
-// Whether a question is open about the cat that has these sightings.
-pub fn Outlook.asks_about(self, cat: [Size]) -> Bool {
-  @questions.any(question => cat.has(question.a) or cat.has(question.b))
+pub table Status | label: Str {
+  in_question | "In question"
+  to_check | "To check"
+  agreed | "Agreed"
+}
+
+// The status of the cat at that position in the catalog, which has these sightings.
+pub fn Outlook.status_of(self, cat: Size, members: [Size]) -> Status {
+  if @questions.any(it => members.has(it.a) or members.has(it.b)) { return :in_question }
+  if @lookalikes[cat].is_empty() { :agreed } else { :to_check }
 }
 
 // The review's casebook with the answer in it, and the floor that it leaves. An answer that repeats

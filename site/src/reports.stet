@@ -14,11 +14,11 @@ pub fn cats_sheet(survey: Survey, profiles: [Profile], outlook: Outlook) -> Text
       "Markings", survey.volunteers.first, survey.volunteers.second,
     ],
   ]
-  for cat in profiles {
+  for position, cat in profiles {
     (first, last) = cat.first_and_last()
     var row: List<Text> = [
       cat.name,
-      if outlook.asks_about(cat.members) { "In question" } else { "Agreed" },
+      outlook.status_of(position, cat.members).label,
       "{cat.members.size}",
       when.in_full(first),
       when.in_full(last),

@@ -1,5 +1,5 @@
 // Steps and readings that the page's tests share.
-import test_tabs { BrowserTab, css, wait }
+import test_tabs { BrowserTab, css, open_tab, wait }
 
 pub fn count_on(tab: BrowserTab) -> Text { tab.texts(css(".count")).join("") }
 
@@ -36,6 +36,19 @@ pub fn answer_by_markings(tab: BrowserTab) {
   }
 }
 
+// Calls each two cats that are "To check" different, until none is.
+pub fn rule_out_lookalikes(tab: BrowserTab) {
+  tab.click("Catalog")
+  ids = tab.texts(css(".cat:has(.badge) .ids")).map(it => Text(it.cut(' ').0))
+  for i, id in ids {
+    for other in ids[..i] {
+      if tab.has_text(css(".progress"), "to check") { decide(tab, other, id, "different") }
+    }
+  }
+
+  tab.click("Questions")
+}
+
 pub fn open_file(tab: BrowserTab, name: Str, text: Str) {
   if not tab.is_visible("Open your own survey") {
     tab.click("Survey")
@@ -45,4 +58,12 @@ pub fn open_file(tab: BrowserTab, name: Str, text: Str) {
   tab.add_file(name, "text/plain", text.bytes)
   tab.drop_files(css(".drop-zone"), [name])
   wait(1s)
+}
+
+pub const strays: Str = embed "fixtures/strays.csv"
+
+pub fn on_a_sheet(text: Str) -> BrowserTab {
+  tab = open_tab("/")
+  open_file(tab, "survey.csv", text)
+  tab
 }

@@ -1,6 +1,7 @@
 // The catalog's screen, with a card for each cat and a map of their ranges.
 import extra/zoomable { Zoomable }
 import ../desk
+import ../outlook { Status }
 import ../profile { Profile, nicknames_in }
 import ../survey { Volunteer }
 import ../when
@@ -23,6 +24,7 @@ pub view Cats() {
           // A card that only scrolls under a resting mouse gets no pointermove.
           <Card
             cat={cat}
+            status={desk.outlook.status_of(i, cat.members)}
             data-color={i % color_count}
             on.pointermove={@hovered = cat.first}
             on.pointerleave={@hovered = none}
@@ -40,12 +42,12 @@ pub view Cats() {
 }
 
 view Heading() {
-  live open = desk.outlook.questions.size
+  live is_agreed = desk.outlook.is_agreed()
   live placed = desk.catalog.cats.sum(cat => cat.size)
 
   <hgroup>
     <h2>
-      if @open == 0 {
+      if @is_agreed {
         "The agreed catalog: {desk.profiles.size.with_noun("cat", "cats")}"
       } else {
         "The catalog so far: {desk.profiles.size} groups"
@@ -53,16 +55,16 @@ view Heading() {
     </h2>
     <p>
       "{@placed.with_noun("sighting is", "sightings are")} assigned, and {desk.catalog.unassigned.size} unassigned."
-      if @open > 0 { " Some of these groups may yet be the same cat." }
+      if not @is_agreed { " Some of these groups may yet be the same cat." }
     </p>
   </hgroup>
 }
 
-view Card(cat: Profile, ...article) {
+view Card(cat: Profile, status: Status, ...article) {
   <article class="cat" tabindex="-1" aria-label={cat.name} ...>
     <div class="portrait flashlit">
       <Sketch markings={cat.usual_markings()}/>
-      if desk.outlook.asks_about(cat.members) { <span class="badge warning">"In question"</span> }
+      if status is not :agreed { <span class="badge warning">{status.label}</span> }
     </div>
     <CatName cat={cat}/>
     <dl>

@@ -1,5 +1,5 @@
 import test_tabs { css, open_tab }
-import ../steps { answer_by_markings, decide }
+import ../steps { answer_by_markings, decide, rule_out_lookalikes }
 
 with test_tabs
 
@@ -8,6 +8,7 @@ fn card(name: Str, part: Str) -> Text { css(".cat[aria-label='{name}'] {part}") 
 test "the agreed catalog has every sighting once" {
   tab = open_tab("/")
   answer_by_markings(tab)
+  rule_out_lookalikes(tab)
   tab.click("See the catalog and each cat's range")
   cats = tab.texts(css(".cat .ids"))
   expect tab.is_visible("The agreed catalog: {cats.size} cats")

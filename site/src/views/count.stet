@@ -34,13 +34,13 @@ pub view CountBanner() {
 
 fn progress(count: Count) -> Text {
   var sentences = List<Text>()
-  if count.doubt() == 0 {
-    sentences.push("Agreed.")
-  } else {
+  if desk.outlook.is_agreed() { sentences.push("Agreed.") }
+  if not desk.outlook.questions.is_empty() {
     open = desk.outlook.questions.size.with_noun("open question", "open questions")
     sentences.push("At least {count.fewest}, and perhaps {count.doubt()} more. {open}.")
   }
 
+  if desk.outlook.pairs_to_check() > 0 { sentences.push("{desk.outlook.left_to_check()}.") }
   if count != desk.opening_count {
     sentences.push("Before your answers: {desk.opening_count.label()}.")
   }

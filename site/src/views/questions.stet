@@ -38,8 +38,10 @@ pub view Questions() {
         <UpNext/>
       </aside>
     </div>
-  } else {
+  } else if desk.outlook.is_agreed() {
     <Finished/>
+  } else {
+    <LookalikesLeft/>
   }
 }
 
@@ -71,6 +73,16 @@ view UpNext() {
 }
 
 fn name_of(sighting: Size) -> Text { desk.profile_of(sighting)?.name else "" }
+
+view LookalikesLeft() {
+  <section class="panel finished">
+    <h2>{desk.outlook.left_to_check()}</h2>
+    <p>
+      "No question is left. But a cat that was seen on just one or two dates may have been misnamed, "
+      "so check each against the cats that look like it."
+    </p>
+  </section>
+}
 
 view Finished() {
   live unassigned = desk.catalog.unassigned.size
