@@ -25,7 +25,8 @@ pub fn Disputes.of(review: Review, catalog: Catalog) -> Disputes {
   Disputes { tangle, witnesses }
 }
 
-fn owners(catalog: Catalog, count: Size) -> List<Size?> {
+// The position of each sighting's cat.
+pub fn owners(catalog: Catalog, count: Size) -> List<Size?> {
   var cat_of = List<Size?>.filled(count, none)
   for cat, members in catalog.cats {
     for sighting in members { cat_of[sighting] = cat }

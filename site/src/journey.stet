@@ -11,7 +11,7 @@ pub const usual_top_speed: TopSpeed = 5
 // No two places on the grid are this far apart.
 const longest_journey_meters = 15_000_000
 
-fn squared_meters(a: Camera, b: Camera) -> Int {
+pub fn squared_meters(a: Camera, b: Camera) -> Int {
   (across, up) = (a.east - b.east, a.north - b.north)
   across * across + up * up
 }
