@@ -99,6 +99,11 @@ pub fn Casebook.answer(edit self, answer: Answer) {
   @answers.push(answer)
 }
 
+// The casebook with only its first so many answers.
+pub fn Casebook.up_to(self, answers: Size) -> Casebook {
+  Casebook { ..self, answers: @answers[..answers] }
+}
+
 pub fn Casebook.take_back(edit self, answer: Answer) {
   claim @answers == (old @answers).filter(earlier => earlier != answer)
   claim identical(self, Casebook { ..old self, answers: @answers, floors: @floors })

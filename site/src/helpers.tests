@@ -1,6 +1,7 @@
 // Small surveys for the tests of the rules.
 import ./casebook { Answer, Casebook }
 import ./catalog { Catalog }
+import ./marks { with_marks }
 import ./outlook { Outlook, WorkLimits }
 import ./review { Review }
 import ./survey { Camera, Meters, Minute, PerVolunteer, Sighting, Survey }
@@ -55,4 +56,10 @@ pub fn outlook_of(casebook: Casebook, limits: WorkLimits = WorkLimits {}) -> Out
 // What the page proposes when the ranger gives the answer.
 pub fn answered(casebook: Casebook, given: Answer, limits: WorkLimits = WorkLimits {}) -> Casebook {
   outlook_of(casebook, limits: limits).answered(Review.of(casebook), given)
+}
+
+// What the page proposes when the ranger saves a lineup's marks.
+pub fn marked(casebook: Casebook, marks: [Answer], limits: WorkLimits = WorkLimits {}) -> Casebook {
+  review = Review.of(casebook)
+  with_marks(review, Catalog.of(review), outlook_of(casebook, limits: limits), marks, limits: limits)
 }

@@ -1,13 +1,22 @@
 // Looks back over the ranger's answers.
-import ./casebook { Answer, Casebook }
+import ./casebook { Answer }
 import ./catalog { Catalog }
-import ./outlook { Outlook }
+import ./outlook { Count, Outlook, WorkLimits }
 import ./review { Review }
 
 // The review with only its first so many answers.
 pub fn as_it_was(review: Review, answers: Size) -> Review {
-  casebook = Casebook { ..review.casebook, answers: review.casebook.answers[..answers] }
-  Review.of(casebook) catch _ { panic("leaving answers out can't make a contradiction") }
+  Review.of(review.casebook.up_to(answers)) catch _ { panic("leaving answers out can't make a contradiction") }
+}
+
+// The count in an answer's row on the Answers screen. A lineup is saved without searching every one
+// of its rows, so this search may find more than was known then. The next row's may not, so a row
+// is never shown above the next one's floor.
+pub fn count_in_row(review: Review, number: Size, limits: WorkLimits = WorkLimits {}) -> Count {
+  count = Count.of(as_it_was(review, number), limits: limits)
+  if number == review.casebook.answers.size { return count }
+  next = review.casebook.up_to(number + 1).floor() else return count
+  if count.fewest > next { Count { ..count, fewest: next, is_exact: false } } else { count }
 }
 
 // The questions that were open at first, and that other answers have since decided.

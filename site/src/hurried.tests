@@ -4,8 +4,9 @@ import json
 import random
 import ./casebook { Answer, Casebook, Standing, Verdict }
 import ./catalog { Catalog }
-import ./helpers { answered, casebook_of, different, outlook_of, seen }
-import ./history { as_it_was }
+import ./helpers { answered, casebook_of, different, marked, outlook_of, seen }
+import ./history { count_in_row }
+import ./lineup { candidates_of, lineups_of }
 import ./outlook { Count, Outlook, WorkLimits }
 import ./review { Review }
 
@@ -39,13 +40,14 @@ fn any_limits(edit rng: random.Rng) -> WorkLimits {
     count: amounts[rng.below(4)],
     forecast: amounts[rng.below(5)],
     all_forecasts: amounts[rng.below(5)] * 4,
+    all_marks: amounts[rng.below(5)],
   }
 }
 
 // The count in each row of the Answers screen, after the one from before any answer.
 fn rows_of(casebook: Casebook, limits: WorkLimits) -> List<Count> {
   review = Review.of(casebook)
-  List.filled_by(casebook.answers.size + 1, n => Count.of(as_it_was(review, n), limits: limits))
+  List.filled_by(casebook.answers.size + 1, n => count_in_row(review, n, limits: limits))
 }
 
 test "no answer to an open question leaves less than the count or the button said" (seed: u16) {
@@ -74,11 +76,48 @@ test "no answer to an open question leaves less than the count or the button sai
   }
 }
 
-// Half of the changes answer an open question, so that there are floors for the rest to upset.
+// Marks most of the candidates of some lineup. They may contradict each other.
+fn any_marks(casebook: Casebook, edit rng: random.Rng) -> List<Answer> {
+  (catalog, outlook) = (Catalog.of(Review.of(casebook)), outlook_of(casebook))
+  sightings = casebook.survey.sightings
+  lineup = rng.choice(lineups_of(sightings, catalog, outlook)) else return []
+  candidates_of(sightings, catalog, outlook, lineup.cat)
+    .filter(_ => rng.below(5) > 0)
+    .map(it => Answer {
+      a: it.ours,
+      b: it.theirs,
+      verdict: if rng.below(4) == 0 { :same } else { :different },
+    })
+}
+
+test "no lineup widens the count or a row, or leaves less than a button said" (seed: u16) {
+  var rng = random.new(seed), casebook = knotted(edit rng)
+  limits = any_limits(edit rng)
+  for _ in 0..8 {
+    (before, rows) = (outlook_of(casebook, limits: limits), rows_of(casebook, limits))
+    (grouping, marks) = (Review.of(casebook).grouping, any_marks(casebook, edit rng))
+    proposed = marked(casebook, marks, limits: limits)
+    _ = Review.of(proposed) catch _ { continue }
+    expect proposed.answers == casebook.answers + marks
+
+    casebook = json.decode<Casebook>(json.encode(proposed))
+    now = rows_of(casebook, limits)
+    expect now[..rows.size] == rows and now.last() == outlook_of(casebook, limits: limits).count
+    for i, mark in marks {
+      (above, row) = (now[rows.size + i - 1], now[rows.size + i])
+      asked = before.questions.first_where(it => it.is_about(grouping, mark.a, mark.b))
+        else panic("with no markings, there are no lookalikes")
+      expect row.fewest >= max(above.fewest, asked.leaves(mark.verdict).fewest)
+        and row.most <= above.most
+    }
+  }
+}
+
+// Most of the changes answer open questions, so that there are floors for the rest to upset.
 fn changed(casebook: Casebook, limits: WorkLimits, edit rng: random.Rng) -> Casebook {
   (a, b, verdict) = (rng.below(size), rng.below(size), Verdict.all[rng.below(2)])
   var proposed = copy casebook
-  match rng.below(10) {
+  match rng.below(12) {
     0 => proposed = answered(casebook, Answer { a, b, verdict }, limits: limits)
     1 => if rng.choice(casebook.answers) is some(it) {
       proposed = answered(casebook, Answer { ..it, verdict: it.verdict.opposite() }, limits: limits)
@@ -86,6 +125,7 @@ fn changed(casebook: Casebook, limits: WorkLimits, edit rng: random.Rng) -> Case
     2 => if rng.choice(casebook.answers) is some(it) { proposed.take_back(it) }
     3 => proposed.set_standing(a, Standing.all[rng.below(3)])
     4 => proposed.top_speed = [1, 5, 20][rng.below(3)]
+    5..=6 => proposed = marked(casebook, any_marks(casebook, edit rng), limits: limits)
     else => if rng.choice(outlook_of(casebook, limits: limits).questions) is some(it) {
       proposed = answered(casebook, Answer { a: it.a, b: it.b, verdict }, limits: limits)
     }
@@ -122,5 +162,15 @@ test "after any change, no lower end is too high, and a count without â€œaboutâ€
       expect truth.is_exact and shown.fewest <= truth.fewest and shown.most == truth.most
       expect shown.label().starts_with("about ") or shown.label() == truth.label()
     }
+  }
+}
+
+test "with enough work, each row of a lineup is exact" (seed: u16) {
+  var rng = random.new(seed), casebook = knotted(edit rng)
+  for _ in 0..4 {
+    proposed = marked(casebook, any_marks(casebook, edit rng))
+    _ = Review.of(proposed) catch _ { continue }
+    casebook = proposed
+    expect shown_and_true(casebook, WorkLimits {}).all(((shown, truth)) => shown == truth)
   }
 }

@@ -10,7 +10,12 @@ import ./tangle { Tangle }
 
 // These limits on a tangle's searches keep the page quick, however badly the volunteers disagree.
 // Tests lower them, to run out of work in a survey that's small enough to check.
-pub data WorkLimits { count: Int = 400_000, forecast: Int = 40_000, all_forecasts: Int = 2_000_000 }
+pub data WorkLimits {
+  count: Int = 400_000,
+  forecast: Int = 40_000,
+  all_forecasts: Int = 2_000_000,
+  all_marks: Int = 1_000_000,
+}
 
 // The fewest and the most cats that answering the open questions could lead to. Unless it
 // `is_exact`, a search gave up, and the true fewest may be higher.
@@ -87,7 +92,12 @@ spec fn follows_from(count: Count, question: Question) -> Bool {
 }
 
 // `lookalikes` has a list for each of the catalog's cats, with the positions of others.
-pub data Outlook { count: Count, questions: List<Question>, lookalikes: List<List<Size>> }
+pub data Outlook {
+  count: Count,
+  questions: List<Question>,
+  lookalikes: List<List<Size>>,
+  parts: List<Part>,
+}
 
 pub fn Outlook.pairs_to_check(self) -> Int { @lookalikes.sum(others => others.size) / 2 }
 
@@ -103,9 +113,9 @@ pub fn Outlook.is_agreed(self) -> Bool {
 }
 
 pub table Status | label: Str {
-  in_question | "In question"
-  to_check | "To check"
-  agreed | "Agreed"
+  in_question    | "In question"
+  to_check       | "To check"
+  agreed         | "Agreed"
 }
 
 // The status of the cat at that position in the catalog, which has these sightings.
@@ -129,23 +139,26 @@ pub fn Outlook.answered(self, review: Review, given: Answer) -> Casebook {
   var casebook = copy review.casebook
   casebook.answer(given)
   is_new = casebook.answers.size > review.casebook.answers.size
-  if is_new and @floor_after(review.grouping, given) is some(floor) { casebook.set_floor(floor) }
+  if is_new and floor_after(@count, @questions, review.grouping, given) is some(floor) {
+    casebook.set_floor(floor)
+  }
+
   casebook
 }
 
 // An answer can only rule out some ways for the review to end, so a lower end stays true. But it's
 // none if the answer joins two groups that no question was going to.
-fn Outlook.floor_after(self, grouping: Grouping, given: Answer) -> Int? {
-  if @questions.first_where(it => it.is_about(grouping, given.a, given.b)) is some(question) {
+pub fn floor_after(count: Count, questions: [Question], grouping: Grouping, given: Answer) -> Int? {
+  if questions.first_where(it => it.is_about(grouping, given.a, given.b)) is some(question) {
     return question.leaves(given.verdict).fewest
   }
 
   if given.verdict is :same and not grouping.are_together(given.a, given.b) { return none }
-  @count.fewest
+  count.fewest
 }
 
 // Some of the catalog's cats, which open questions connect, and the fewest that they could be.
-data Part { cats: List<Size>, tangle: Tangle, fewest: Int, is_exact: Bool }
+pub data Part { cats: List<Size>, tangle: Tangle, fewest: Int, is_exact: Bool }
 
 fn parts_of(whole: Tangle, limits: WorkLimits) -> List<Part> {
   claim result.sum(part => part.cats.size) == whole.size()
@@ -159,7 +172,7 @@ fn parts_of(whole: Tangle, limits: WorkLimits) -> List<Part> {
   })
 }
 
-fn count_of(parts: [Part]) -> Count {
+pub fn count_of(parts: [Part]) -> Count {
   Count {
     fewest: parts.sum(part => part.fewest),
     most: parts.sum(part => part.cats.size),
@@ -195,7 +208,7 @@ pub fn Outlook.of(review: Review, catalog: Catalog, limits: WorkLimits = WorkLim
     .map(question => question.at_least(count.fewest))
   questions.sort_by(question => question.rank())
   lookalikes = lookalikes_of(review.casebook.survey.sightings, catalog, disputes.tangle)
-  Outlook { count, questions, lookalikes }
+  Outlook { count, questions, lookalikes, parts }
 }
 
 // If the work runs out, the remaining questions are still asked. Their forecasts just assume that
@@ -232,7 +245,7 @@ spec fn no_search_gave_up() -> Bool {
 }
 
 // Raises the count's lower end to what it would be if an answer left the part as `after`.
-fn Part.forecast(self, edit count: Count, after: Tangle, work: Int, edit work_left: Int) {
+pub fn Part.forecast(self, edit count: Count, after: Tangle, work: Int, edit work_left: Int) {
   claim count.fewest >= old count.fewest and count.most == old count.most
   claim count.is_exact == (old count.is_exact and no_search_gave_up())
 

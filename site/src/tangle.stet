@@ -43,6 +43,25 @@ pub fn Tangle.merged(self, a: Size, b: Size) -> Tangle {
   tangle
 }
 
+// The tangle after several answers at once. The groups that are left keep their order.
+pub fn Tangle.decided(self, same: [(Size, Size)], different: [(Size, Size)]) -> Tangle {
+  var places = List<Size>.filled_by(@size(), group => group), size = @size()
+  for (a, b) in same {
+    (kept, dropped) = (min(places[a], places[b]), max(places[a], places[b]))
+    if kept == dropped { continue }
+    places = places.map(it => if it == dropped { kept } else if it > dropped { it - 1 } else { it })
+    size -= 1
+  }
+
+  var tangle = Tangle(size)
+  for a, row in @relations {
+    for b in a + 1..row.size { tangle.relate(places[a], places[b], row[b]) }
+  }
+
+  for (a, b) in different { tangle.relate(places[a], places[b], :apart) }
+  tangle
+}
+
 // The tangle among just these groups, which are numbered afresh.
 pub fn Tangle.among(self, groups: [Size]) -> Tangle {
   Tangle { relations: groups.map(a => groups.map(b => @relations[a][b])) }

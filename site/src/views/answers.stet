@@ -1,7 +1,7 @@
 // The screen that lists the ranger's answers, with the count that each one left.
 import ../casebook { Answer }
 import ../desk
-import ../history { as_it_was, implied_answers }
+import ../history { count_in_row, implied_answers }
 import ../outlook { Count }
 import ./choices { VerdictIcon }
 import ./pair { SightingLine }
@@ -33,7 +33,7 @@ pub view Answers() {
 }
 
 view Given(answer: Answer, number: Size) {
-  live count = Count.of(as_it_was(desk.review, min(number, desk.casebook.answers.size)))
+  live count = count_in_row(desk.review, min(number, desk.casebook.answers.size))
 
   <li class="entry">
     <About answer={answer} label="{number}"/>

@@ -1,0 +1,101 @@
+// Turns a lineup's marks into answers, each with a floor, so that none of their rows widens.
+import ./casebook { Answer, Casebook }
+import ./catalog { Catalog }
+import ./disputes { owners }
+import ./grouping { Grouping }
+import ./outlook { Outlook, Part, WorkLimits, count_of, floor_after }
+import ./review { Review }
+
+// The review's casebook with the marks as its latest answers. They may contradict it.
+pub fn with_marks(
+  review: Review,
+  catalog: Catalog,
+  outlook: Outlook,
+  marks: [Answer],
+  limits: WorkLimits = WorkLimits {},
+) -> Casebook {
+  var floors = promised_floors(outlook, review.grouping, marks)
+  cat_of = owners(catalog, review.grouping.labels.size)
+  raise_floors(edit floors, outlook.parts, cat_of, marks, limits)
+
+  var casebook = copy review.casebook
+  for i, mark in marks {
+    casebook.answers.push(mark)
+    if floors.get(i + 1) is some(floor) { casebook.set_floor(floor) }
+  }
+
+  casebook
+}
+
+// The count's lower end, and then what each mark would leave by itself, if that's higher. They stop
+// at a mark that overrules both volunteers.
+fn promised_floors(outlook: Outlook, grouping: Grouping, marks: [Answer]) -> List<Int> {
+  labels = grouping.labels
+  var is_marked = List.filled(labels.size, false)
+  for mark in marks { is_marked[labels[mark.a]] = true }
+  questions = outlook.questions.filter(it => is_marked[labels[it.a]] or is_marked[labels[it.b]])
+
+  var floors: List<Int> = [outlook.count.fewest]
+  for mark in marks {
+    floor = floor_after(outlook.count, questions, grouping, mark) else break
+    floors.push(max(floor, floors[floors.size - 1]))
+  }
+
+  floors
+}
+
+// Marks can rule out more together than alone. A search after each would take too long, so this
+// searches after the last, and then halfway between any two floors that differ.
+fn raise_floors(
+  edit floors: List<Int>,
+  parts: [Part],
+  cat_of: [Size?],
+  marks: [Answer],
+  limits: WorkLimits,
+) {
+  var work_left = limits.all_marks, spans = Deque<(Size, Size)>()
+  last = floors.size - 1
+  raise(edit floors, last, fewest_after(parts, cat_of, marks[..last], limits, edit work_left))
+  spans.push_back((0, last))
+  while work_left > 0 and spans.pop_front() is some((from, to)) {
+    if to - from < 2 or floors[from] == floors[to] { continue }
+    middle = (from + to) / 2
+    raise(edit floors, middle, fewest_after(parts, cat_of, marks[..middle], limits, edit work_left))
+    spans.push_back((from, middle))
+    spans.push_back((middle, to))
+  }
+}
+
+// A lower end stays true after the marks that follow it.
+fn raise(edit floors: List<Int>, from: Size, fewest: Int) {
+  for i in from..floors.size { floors[i] = max(floors[i], fewest) }
+}
+
+// Only the parts that the marks fall within are searched again.
+fn fewest_after(
+  parts: [Part],
+  cat_of: [Size?],
+  marks: [Answer],
+  limits: WorkLimits,
+  edit work_left: Int,
+) -> Int {
+  var count = count_of(parts)
+  for part in parts {
+    if part.cats.size == 1 { continue }
+    var same = List<(Size, Size)>(), different = List<(Size, Size)>()
+    for mark in marks {
+      pair = groups_in(part, cat_of, mark) else continue
+      if mark.verdict is :same { same.push(pair) } else { different.push(pair) }
+    }
+
+    if same.is_empty() and different.is_empty() { continue }
+    part.forecast(edit count, part.tangle.decided(same, different), limits.count, edit work_left)
+  }
+
+  count.fewest
+}
+
+// The two groups of the part that the mark is about.
+fn groups_in(part: Part, cat_of: [Size?], mark: Answer) -> (Size, Size)? {
+  (try part.cats.find(try cat_of[mark.a]), try part.cats.find(try cat_of[mark.b]))
+}
