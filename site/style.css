@@ -96,6 +96,12 @@ main [role="tabpanel"] { margin: 0; padding: 0 }
   h2 { font-size: 1.3rem }
 }
 
+/* A phone has no room for six tabs in a row. */
+@media (max-width: 30rem) {
+  .screen-bar { display: grid; grid-template-columns: repeat(3, 1fr); height: auto }
+  .screen-bar [role="tab"] { justify-content: center }
+}
+
 /* A patch of flax in a camera's flash, for a sketch to sit in. */
 .flashlit {
   background:

@@ -23,7 +23,7 @@ test "a misnamed stray keeps the count from being agreed, on every screen" {
   expect count_on(tab) == "4 cats"
   expect progress(tab) == "1 pair of lookalikes to check. Before your answers: 3 to 4."
   expect tab.texts(css("main h2")) == ["1 pair of lookalikes to check"]
-  for screen in ["Questions", "Volunteers", "Answers", "Sightings", "Catalog"] {
+  for screen in ["Questions", "Lineups", "Volunteers", "Answers", "Sightings", "Catalog"] {
     tab.click(screen)
     expect not tab.screen().lower_ascii().contains("agreed")
   }

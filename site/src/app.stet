@@ -14,6 +14,7 @@ import ./views/compare { CompareDialog }
 import ./views/count { CountBanner }
 import ./views/files { OpenDialog, SurveyMenu, UnreadableWarning }
 import ./views/help { HelpDialog }
+import ./views/lineups { Lineups }
 import ./views/questions { Questions }
 import ./views/refusal { RefusalDialog }
 import ./views/sightings { Sightings }
@@ -54,6 +55,7 @@ view Page() {
       <tabs.Panel id="screens">
         match screens.showing {
           :questions => <Questions/>
+          :lineups => <Lineups/>
           :volunteers => <Volunteers/>
           :catalog => <Cats/>
           :answers => <Answers/>

@@ -258,7 +258,7 @@ test "no screen is wider than a phone" {
   tab = open_tab("/")
   tab.resize(360, 740)
   say(tab, "Same cat")
-  for screen in ["Volunteers", "Catalog", "Answers", "Sightings", "Questions"] {
+  for screen in ["Lineups", "Volunteers", "Catalog", "Answers", "Sightings", "Questions"] {
     tab.click(screen)
     expect not tab.overflows_horizontally(css("html"))
     expect not tab.overflows_horizontally(css(".screen-bar"))

@@ -132,7 +132,7 @@ test "the largest survey can be answered, and every screen draws it" with test_t
   promised = tab.texts(css(".choice small"))[1]
   say(tab, "Different cats")
   expect "leaves {count_on(tab)}" == "{promised} cats"
-  for screen in ["Volunteers", "Catalog", "Answers", "Sightings"] { tab.click(screen) }
+  for screen in ["Lineups", "Volunteers", "Catalog", "Answers", "Sightings"] { tab.click(screen) }
 }
 
 // Every pair of sightings is either an open question or a rejected journey, and half are each. So
@@ -143,7 +143,7 @@ test "every screen draws the most crowded survey that there can be" with test_ta
   tab = open_tab("/")
   open_file(tab, "Crowd.json", json.encode(casebook_of(sightings, [different(0, 2)])))
   expect count_on(tab) == "3 to 1000 cats"
-  for screen in ["Volunteers", "Catalog", "Answers", "Sightings"] { tab.click(screen) }
+  for screen in ["Lineups", "Volunteers", "Catalog", "Answers", "Sightings"] { tab.click(screen) }
 }
 
 test "five groups in a ring are found to be three cats, even among 200 of one nickname" {

@@ -81,6 +81,7 @@ view LookalikesLeft() {
       "No question is left. But a cat that was seen on just one or two dates may have been misnamed, "
       "so check each against the cats that look like it."
     </p>
+    <button class="primary" on.click={screens.show(:lineups)}>"Check them in Lineups"</button>
   </section>
 }
 

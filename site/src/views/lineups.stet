@@ -1,0 +1,98 @@
+// The screen on which the ranger sees one cat beside all that could be it.
+import ../desk
+import ../home_range { distance_label }
+import ../journey { meters_between }
+import ../lineup { Candidate, Lineup }
+import ../marking
+import ../profile { Profile }
+import ./sketch { Sketch }
+
+pub view Lineups() {
+  if marking.current is some(lineup) {
+    <div class="lineups">
+      <Index/>
+      <section class="panel lineup" id="lineup" aria-label="Lineup" tabindex="-1">
+        <Subject lineup={lineup} cat={desk.profiles[lineup.cat]}/>
+        <ol class="candidates" key={lineup.cat}>
+          for candidate in marking.candidates row_height 92 {
+            <Row candidate={candidate}/>
+          }
+        </ol>
+      </section>
+    </div>
+  } else {
+    <section class="panel">
+      <h2>"Lineups"</h2>
+      <p class="empty">"No cat has an open question or a lookalike, so there are no lineups."</p>
+    </section>
+  }
+}
+
+view Index() {
+  <section class="panel index">
+    <h2>{marking.lineups.size.with_noun("lineup", "lineups")}</h2>
+    <ol id="lineups">
+      for lineup in marking.lineups row_height 48 {
+        <li>
+          <button
+            class="plain"
+            aria-current={if lineup == marking.current { "true" }}
+            on.click={marking.pick(lineup.cat)}
+          >
+            <span>{desk.profiles.get(lineup.cat)?.name else ""}</span>
+            <small>{how_many(lineup)}</small>
+          </button>
+        </li>
+      }
+    </ol>
+  </section>
+}
+
+fn how_many(lineup: Lineup) -> Text {
+  if lineup.is_in_question {
+    "{lineup.candidates.with_noun("candidate", "candidates")} in question"
+  } else {
+    "{lineup.candidates.with_noun("lookalike", "lookalikes")} to check"
+  }
+}
+
+view Subject(lineup: Lineup, cat: Profile) {
+  <div class="subject">
+    <div class="portrait flashlit"><Sketch markings={cat.usual_markings()}/></div>
+    <div class="facts">
+      <h2>{cat.name}</h2>
+      <p>"{sightings_of(cat)}, {how_many(lineup)}"</p>
+      <p class="noted">{cat.markings().map(it => it.word).join(", ")}</p>
+    </div>
+  </div>
+}
+
+view Row(candidate: Candidate) {
+  cat = desk.profiles.get(candidate.cat) else return
+  ours = desk.survey.sightings.get(candidate.ours) else return
+  theirs = desk.survey.sightings.get(candidate.theirs) else return
+
+  <li class="candidate">
+    <div class="portrait flashlit"><Sketch markings={cat.usual_markings()}/></div>
+    <div class="facts">
+      <h3>{cat.name}</h3>
+      <p class="whereabouts">"{sightings_of(cat)}, {distance(candidate)}"</p>
+      <p class="shared">{shared_markings(candidate)}</p>
+      <p class="judge">"Judge by " <b>{ours.id}</b> " and " <b>{theirs.id}</b></p>
+    </div>
+  </li>
+}
+
+fn sightings_of(cat: Profile) -> Text { cat.members.size.with_noun("sighting", "sightings") }
+
+fn shared_markings(candidate: Candidate) -> Text {
+  if candidate.shared.is_empty() { return "No shared markings" }
+  count = candidate.shared.size.with_noun("shared marking", "shared markings")
+  "{count}: {candidate.shared.join(", ")}"
+}
+
+fn distance(candidate: Candidate) -> Text {
+  (ours, theirs) = candidate.closest
+  if ours == theirs { return "a camera in common" }
+  "{distance_label(meters_between(ours, theirs))} away"
+}
