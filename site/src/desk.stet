@@ -8,9 +8,10 @@ import ./casebook { Answer, Casebook, Standing }
 import ./catalog { Catalog }
 import ./history { as_it_was }
 import ./journey { TopSpeed }
+import ./marks { with_marks }
 import ./outlook { Count, Outlook }
 import ./profile { Profile, profiles_of }
-import ./refusal { Refusal }
+import ./refusal { Attempt, Refusal }
 import ./review { Checked, Review, is_consistent }
 import ./sample
 
@@ -115,7 +116,7 @@ task catch_up {
 }
 
 // Every change comes through here. If it's refused, then nothing has changed.
-fn propose(proposed: Casebook, attempt: Answer? = none) {
+fn propose(proposed: Casebook, attempt: Attempt = :other) {
   spec is_refused = not is_consistent(proposed)
   claim if is_refused { save never called and identical(@history, old @history) }
   claim if is_refused {
@@ -183,8 +184,19 @@ pub action answer(given: Answer) {
     last Outlook.answered returned made and identical(made, proposed)
   }
 
-  propose(@outlook.answered(@review, given), attempt: given)
+  propose(@outlook.answered(@review, given), attempt: :answer(given))
   await sleep(pause_after_answer)
+}
+
+pub fn save_marks(marks: [Answer]) {
+  // Every mark is saved or none is, in their order, and every earlier answer stays as it was.
+  claim propose.calls.size <= 1
+  claim before propose(proposed, _) { proposed.answers == @casebook.answers + marks }
+  claim before propose(proposed, _) { keeps_work(@casebook, proposed, _ => false) }
+  claim before propose(proposed, _) { keeps_settings(@casebook, proposed) }
+
+  if marks.is_empty() { return }
+  propose(with_marks(@review, @catalog, @outlook, marks), attempt: :marks(marks))
 }
 
 // The next answer's button moves into this one's place, so this pauses too.

@@ -158,7 +158,7 @@ fn take_step(edit model: Model, edit casebook: Casebook, step: Step) {
     expect not expected.is_sound()
 
     // The page keys the chain's rows by their sightings, so it mustn't come to one twice.
-    chain = Refusal(proposed, none, conflict).conflict.chain
+    chain = Refusal(proposed, :other, conflict).conflict.chain
     stops = [conflict.apart.from] + chain.map(link => link.to)
     expect Set.of(stops).size == stops.size
     return

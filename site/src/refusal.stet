@@ -4,16 +4,27 @@ import ./chain { Link, is_unbroken }
 import ./grouping { Conflict }
 import ./review { is_contradiction, says_same }
 
-// `attempt` is the answer that was being given, if any.
+// What the ranger was doing: giving one answer, saving a lineup's marks, or something else.
+pub type Attempt = answer(Answer) | marks(List<Answer>) | other
+
+// Whether the answer is one of those that were being given, and so isn't saved.
+pub fn Attempt.gives(self, answer: Answer) -> Bool {
+  match self {
+    :answer(given) => given == answer
+    :marks(marks) => marks.has(answer)
+    :other => false
+  }
+}
+
 pub type Refusal {
   pub readonly proposed: Casebook,
-  pub readonly attempt: Answer?,
+  pub readonly attempt: Attempt,
   pub readonly conflict: Conflict,
 }
   // The page draws this chain as it is, so every step that the ranger sees is true.
   claim is_contradiction(@proposed, @conflict)
 
-pub fn Refusal.new(proposed: Casebook, attempt: Answer?, conflict: Conflict) -> Refusal {
+pub fn Refusal.new(proposed: Casebook, attempt: Attempt, conflict: Conflict) -> Refusal {
   proved require is_contradiction(proposed, conflict)
   claim identical(result.proposed, proposed) and result.attempt == attempt
 

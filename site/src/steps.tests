@@ -36,14 +36,12 @@ pub fn answer_by_markings(tab: BrowserTab) {
   }
 }
 
-// Calls each two cats that are "To check" different, until none is.
+// Once no question is left, calls every lookalike different.
 pub fn rule_out_lookalikes(tab: BrowserTab) {
-  tab.click("Catalog")
-  ids = tab.texts(css(".cat:has(.badge) .ids")).map(it => Text(it.cut(' ').0))
-  for i, id in ids {
-    for other in ids[..i] {
-      if tab.has_text(css(".progress"), "to check") { decide(tab, other, id, "different") }
-    }
+  tab.click("Check them in Lineups")
+  while tab.is_visible("The rest are different") {
+    tab.click("The rest are different")
+    say(tab, "Save these answers")
   }
 
   tab.click("Questions")

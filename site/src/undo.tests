@@ -29,6 +29,7 @@ type Change =
   | open_a_sheet
   | answer_a_question
   | compare_two
+  | save_a_lineup
   | name_a_cat
   | drop_the_name
   | set_the_speed
@@ -46,6 +47,7 @@ fn make(tab: BrowserTab, change: Change) {
     :open_a_sheet => open_file(tab, "Copy.csv", sample.text)
     :answer_a_question => tab.click("Different cats")
     :compare_two => decide(tab, "S05", "S53", "different")
+    :save_a_lineup => click_each(tab, ["Lineups", "The rest are different", "Save these answers"])
     :name_a_cat => rename(tab, "Gingernut / Big Red", "Biscuit")
     :drop_the_name => rename(tab, "Biscuit", "")
     :set_the_speed => {

@@ -47,6 +47,28 @@ h3 { font-size: 1.1rem }
 
 .candidate { padding-block: 0.5rem; border-bottom: 1px solid var(--border) }
 
+.marks { display: flex; gap: 0.4rem }
+.mark { color: var(--verdict) }
+.mark[aria-pressed="true"] { border-color: transparent; background: var(--verdict-fill); color: white }
+
+.actions {
+  position: sticky;
+  bottom: 0;
+  display: flex;
+  flex-wrap: wrap;
+  align-items: center;
+  gap: 0.4rem 0.75rem;
+  margin-top: -1px;
+  padding-block: 0.75rem;
+  border-top: 2px solid var(--border);
+  background: var(--card);
+}
+
+.marked { flex: 1; color: var(--muted-foreground); font-size: 0.875rem; text-align: end }
+
+/* A button that Tab comes to mustn't be left under the cat or the actions. */
+.mark { scroll-margin-block: 11rem 8rem }
+
 @media (max-width: 62rem) {
   .lineups { grid-template-columns: 100% }
   .index { position: static }
@@ -56,4 +78,10 @@ h3 { font-size: 1.1rem }
 @media (max-width: 40rem) {
   .subject { padding-block: 0.5rem }
   .subject .portrait, .portrait { height: 4rem }
+  .candidate { display: grid; grid-template-columns: auto minmax(0, 1fr) }
+  .marks { grid-column: 1 / -1 }
+  .mark { flex: 1 }
+  .actions { display: grid; grid-template-columns: 1fr 1fr; gap: 0.4rem; padding-block: 0.5rem }
+  .actions button { height: auto; min-height: 2.5rem; padding-inline: 0.25rem; font-size: 0.8rem; white-space: normal }
+  .marked { font-size: 0.8rem; line-height: 1.25; text-align: start }
 }

@@ -1,10 +1,12 @@
 // The screen on which the ranger sees one cat beside all that could be it.
+import ../casebook { Verdict }
 import ../desk
 import ../home_range { distance_label }
 import ../journey { meters_between }
 import ../lineup { Candidate, Lineup }
 import ../marking
 import ../profile { Profile }
+import ./choices { VerdictIcon }
 import ./sketch { Sketch }
 
 pub view Lineups() {
@@ -18,6 +20,7 @@ pub view Lineups() {
             <Row candidate={candidate}/>
           }
         </ol>
+        <Actions/>
       </section>
     </div>
   } else {
@@ -80,7 +83,40 @@ view Row(candidate: Candidate) {
       <p class="shared">{shared_markings(candidate)}</p>
       <p class="judge">"Judge by " <b>{ours.id}</b> " and " <b>{theirs.id}</b></p>
     </div>
+    <div class="marks" role="group" aria-label={cat.name}>
+      for verdict in Verdict.all {
+        <button
+          class="mark {verdict.name}"
+          aria-label="Mark {theirs.id} {verdict.name}"
+          aria-pressed={marking.is_marked(candidate.cat, verdict)}
+          on.click={marking.toggle(candidate.cat, verdict)}
+        >
+          <VerdictIcon verdict={verdict}/>
+          if verdict is :same { "Same" } else { "Different" }
+        </button>
+      }
+    </div>
   </li>
+}
+
+view Actions() {
+  live same = marking.marks.count(it => it.verdict is :same)
+  live unmarked = marking.candidates.size - marking.marks.size
+
+  <div class="actions">
+    <button disabled={@unmarked == 0} on.click={marking.mark_the_rest(:same)}>
+      "The rest are the same"
+    </button>
+    <button disabled={@unmarked == 0} on.click={marking.mark_the_rest(:different)}>
+      "The rest are different"
+    </button>
+    <p class="marked" role="status">
+      "{@same} same, {marking.marks.size - @same} different, {@unmarked} unmarked"
+    </p>
+    <button class="primary" disabled={marking.marks.is_empty()} on.click={marking.save()}>
+      "Save these answers"
+    </button>
+  </div>
 }
 
 fn sightings_of(cat: Profile) -> Text { cat.members.size.with_noun("sighting", "sightings") }

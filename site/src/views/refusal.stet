@@ -3,7 +3,7 @@ import widgets/dialog
 import ../casebook { Answer }
 import ../chain { Link }
 import ../desk
-import ../refusal { Refusal }
+import ../refusal { Attempt, Refusal }
 import ./choices { VerdictIcon }
 import ./clues { trip }
 import ./pair { SightingLine }
@@ -31,7 +31,11 @@ pub view RefusalDialog(refusal: Refusal) {
     </ol>
     <footer>
       <p class="muted">
-        "Nothing has changed. If one of these links is wrong, break it to go ahead."
+        if refusal.attempt is :marks(_) {
+          "Nothing was saved, and your marks are still there to correct. If another link is wrong, break it to save them all."
+        } else {
+          "Nothing has changed. If one of these links is wrong, break it to go ahead."
+        }
       </p>
       <button class="primary" autofocus on.click={desk.accept_refusal()}>
         "Leave it as it was"
@@ -48,7 +52,7 @@ view WaysOut(refusal: Refusal, link: Link) {
           "Doubt {id_of(sighting)}"
         </button>
       }
-    } else if answer_behind(refusal, link) is some(answer) and answer != refusal.attempt {
+    } else if answer_behind(refusal, link) is some(answer) and not refusal.attempt.gives(answer) {
       <button class="small" on.click={desk.retry_without(answer)}>
         "Take back answer {number_of(answer)}"
       </button>
@@ -56,8 +60,9 @@ view WaysOut(refusal: Refusal, link: Link) {
   </span>
 }
 
-fn title(attempt: Answer?) -> Text {
-  answer = attempt else return "That change would contradict your answers"
+fn title(attempt: Attempt) -> Text {
+  if attempt is :marks(_) { return "These marks can't all be right" }
+  :answer(answer) = attempt else return "That change would contradict your answers"
   both = "{id_of(answer.a)} and {id_of(answer.b)}"
   if answer.verdict is :same {
     "{both} can't be the same cat"
@@ -72,14 +77,18 @@ fn why_apart(refusal: Refusal) -> Text {
   top_speed = refusal.proposed.top_speed
   answer = answer_behind(refusal, apart)
     else return "No cat could get from {from.id} to {to.id}: {trip(from, to, top_speed)}, where the top speed is {top_speed} km/h."
-  source = if answer == refusal.attempt { "This answer" } else { "Your answer {number_of(answer)}" }
+  source = if refusal.attempt.gives(answer) { attempted(refusal.attempt) } else { "Your answer {number_of(answer)}" }
   "{source} says that {from.id} and {to.id} are different cats."
 }
 
 fn why_joined(refusal: Refusal, step: Link) -> Text {
   answer = answer_behind(refusal, step) else return "Both volunteers put these together"
-  if answer == refusal.attempt { return "This answer would join these" }
+  if refusal.attempt.gives(answer) { return "{attempted(refusal.attempt)} would join these" }
   "Your answer {number_of(answer)} joined these"
+}
+
+fn attempted(attempt: Attempt) -> Str {
+  if attempt is :marks(_) { "Your mark" } else { "This answer" }
 }
 
 fn answer_behind(refusal: Refusal, link: Link) -> Answer? {
@@ -88,7 +97,7 @@ fn answer_behind(refusal: Refusal, link: Link) -> Answer? {
 }
 
 fn is_attempt(refusal: Refusal, link: Link) -> Bool {
-  answer_behind(refusal, link) is some(answer) and answer == refusal.attempt
+  answer_behind(refusal, link) is some(answer) and refusal.attempt.gives(answer)
 }
 
 // The refused casebook may have dropped some answers, so they're numbered as in the saved one.
