@@ -149,17 +149,47 @@ fn Casebook.drop_spare_floors(edit self) {
 // The lower end that the last answer left, unless something has changed since.
 pub fn Casebook.floor(self) -> Int? {
   floor = try @floors.get(@answers.size)
-  if floor.seal == @seal_on(floor.fewest) { floor.fewest } else { none }
+  is_sealed =
+    floor.seal == seal_on(floor.fewest, @checksum()) or floor.seal == @earlier_seal_on(floor.fewest)
+  if is_sealed { floor.fewest } else { none }
 }
 
 pub fn Casebook.set_floor(edit self, fewest: Int) {
   claim @floor() == fewest
   claim identical(self, Casebook { ..old self, floors: @floors })
 
-  @floors[@answers.size] = Floor { fewest, seal: @seal_on(fewest) }
+  @floors[@answers.size] = Floor { fewest, seal: seal_on(fewest, @checksum()) }
 }
 
-fn Casebook.seal_on(self, fewest: Int) -> u32 {
+// Adds the answers after the others. The first ones leave these floors, and the rest leave none.
+pub fn Casebook.add_answers(edit self, answers: [Answer], floors: [Int]) {
+  var checksum = @checksum()
+  for i, answer in answers {
+    @answers.push(answer)
+    checksum = carried_over(checksum, answer)
+    if floors.get(i) is some(fewest) {
+      @floors[@answers.size] = Floor { fewest, seal: seal_on(fewest, checksum) }
+    }
+  }
+}
+
+// This covers all that a floor depends on. The answers come last, one by one, so that a lineup's
+// floors don't each have to go through the whole survey.
+fn Casebook.checksum(self) -> u32 {
+  var checksum =
+    xxh.xxh32(json.encode(Casebook { ..self, answers: [], names: Map(), floors: Map() }))
+  for answer in @answers { checksum = carried_over(checksum, answer) }
+  checksum
+}
+
+fn carried_over(checksum: u32, answer: Answer) -> u32 {
+  xxh.xxh32("{answer.a} {answer.b} {answer.verdict.name}", seed: checksum)
+}
+
+fn seal_on(fewest: Int, checksum: u32) -> u32 { xxh.xxh32("{fewest}", seed: checksum) }
+
+// Reviews that were saved before there were lineups have this seal.
+fn Casebook.earlier_seal_on(self, fewest: Int) -> u32 {
   xxh.xxh32(json.encode((fewest, Casebook { ..self, names: Map(), floors: Map() })))
 }
 

@@ -19,11 +19,7 @@ pub fn with_marks(
   raise_floors(edit floors, outlook.parts, cat_of, marks, limits)
 
   var casebook = copy review.casebook
-  for i, mark in marks {
-    casebook.answers.push(mark)
-    if floors.get(i + 1) is some(floor) { casebook.set_floor(floor) }
-  }
-
+  casebook.add_answers(marks, floors[1..])
   casebook
 }
 

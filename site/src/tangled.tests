@@ -1,5 +1,8 @@
 // The page, on a survey that's too tangled to search fully.
+import json
 import test_tabs { BrowserTab, css, open_tab, wait }
+import ./casebook { Casebook, Floor }
+import ./helpers { different }
 import ./steps { count_on, open_file, say }
 
 with test_tabs
@@ -42,6 +45,40 @@ test "an answer keeps the lower end, through Undo and Redo, a reload and a saved
   other = open_tab("/", browser: "office")
   open_file(other, "review.json", tab.downloads()[0].text())
   expect count_on(other) == "about 4 to 78 cats" and count_in_row(other, 19) == "about 4 to 78"
+}
+
+// This is what the version before lineups saved, after "Different cats" on the saved review.
+test "a floor that an earlier version sealed still holds the count" {
+  var casebook = json.decode<Casebook>(saved_review)
+  casebook.answer(different(69, 33))
+  tab = open_tab("/")
+  (fewest, count) = each((4, "about 4 to 78 cats"), (5, "about 3 to 78 cats"))
+  casebook.floors[19] = Floor { fewest, seal: 3_522_933_631 }
+  open_file(tab, "review.json", json.encode(casebook))
+  expect count_on(tab) == count
+}
+
+test "a lineup keeps the lower end, in the count and in each row, through a reload" {
+  set_time_limit(120s)
+  tab = on_the_saved_review()
+  tab.click("Lineups")
+  tab.click("The rest are different")
+  say(tab, "Save these answers")
+  (count, rows) = (count_on(tab), last_rows(tab, 16))
+  lower_ends =
+    rows.map(row => row.replace("about ", "").cut(' ').0.to_int() else panic("it's a number"))
+  expect lower_ends[0] >= 4 and lower_ends.is_sorted() and rows.all(row => row.ends_with(" to 78"))
+  expect count == "{rows[15]} cats" and tab.texts(css(".given .position")).last() == "34"
+  tab.reload()
+  expect count_on(tab) == count and last_rows(tab, 16) == rows
+}
+
+fn last_rows(tab: BrowserTab, count: Size) -> List<Text> {
+  tab.resize(1280, 1400)
+  tab.click("Answers")
+  tab.scroll_by(css(".start"), 0.0, 20_000.0)
+  wait(1s)
+  tab.texts(css(".given strong")).last_items(count)
 }
 
 test "the count from before any answer says “about” in both its places" {
