@@ -8,7 +8,7 @@ import ./casebook { Answer, Casebook, Standing }
 import ./catalog { Catalog }
 import ./history { as_it_was }
 import ./journey { TopSpeed }
-import ./marks { with_marks }
+import ./marks { with_marks, with_new_floors }
 import ./outlook { Count, Outlook }
 import ./profile { Profile, profiles_of }
 import ./refusal { Attempt, Refusal }
@@ -256,10 +256,18 @@ pub fn retry_without(earlier: Answer) {
     @refusal is some(refused) and keeps_work(refused.proposed, proposed, it => it == earlier)
   }
 
+  // A mark can't be the link that's broken, so a lineup still saves them all or none.
+  claim before propose(proposed, _) {
+    @refusal is some(refused) and every it in refused.proposed.answers {
+      proposed.answers.has(it) or not refused.attempt.gives(it)
+    }
+  }
+
   refused = @refusal else return
+  if refused.attempt.gives(earlier) { return }
   var proposed = copy refused.proposed
   proposed.take_back(earlier)
-  propose(proposed, attempt: refused.attempt)
+  propose(ready_to_retry(proposed, refused.attempt), attempt: refused.attempt)
 }
 
 pub fn retry_doubting(sighting: Size) {
@@ -270,7 +278,13 @@ pub fn retry_doubting(sighting: Size) {
   refused = @refusal else return
   var proposed = copy refused.proposed
   proposed.set_standing(sighting, :doubted)
-  propose(proposed, attempt: refused.attempt)
+  propose(ready_to_retry(proposed, refused.attempt), attempt: refused.attempt)
+}
+
+fn ready_to_retry(proposed: Casebook, attempt: Attempt) -> Casebook {
+  claim identical(result, Casebook { ..proposed, floors: result.floors })
+
+  if attempt is :marks(marks) { with_new_floors(proposed, marks.size) } else { proposed }
 }
 
 pub fn undo_change() {

@@ -7,6 +7,7 @@ import ./catalog { Catalog }
 import ./helpers { answered, casebook_of, different, marked, outlook_of, seen }
 import ./history { count_in_row }
 import ./lineup { candidates_of, lineups_of }
+import ./marks { with_new_floors }
 import ./outlook { Count, Outlook, WorkLimits }
 import ./review { Review }
 
@@ -110,6 +111,28 @@ test "no lineup widens the count or a row, or leaves less than a button said" (s
       expect row.fewest >= max(above.fewest, asked.leaves(mark.verdict).fewest)
         and row.most <= above.most
     }
+  }
+}
+
+test "a lineup that goes ahead by breaking a link has true rows, and none of them widens" (
+  seed: u16,
+) {
+  var rng = random.new(seed), casebook = knotted(edit rng)
+  limits = any_limits(edit rng)
+  for _ in 0..4 {
+    marks = any_marks(casebook, edit rng)
+    var proposed = marked(casebook, marks, limits: limits)
+    if rng.below(4) > 0 and rng.choice(casebook.answers) is some(earlier) {
+      proposed.take_back(earlier)
+    } else {
+      proposed.set_standing(rng.below(size), :doubted)
+    }
+
+    proposed = with_new_floors(proposed, marks.size, limits: limits)
+    _ = Review.of(proposed) catch _ { continue }
+    casebook = proposed
+    expect rows_of(casebook, limits).last_items(marks.size + 1).is_sorted_by(row => row.fewest)
+    expect shown_and_true(casebook, limits).all(((shown, truth)) => shown.fewest <= truth.fewest)
   }
 }
 

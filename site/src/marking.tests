@@ -1,5 +1,7 @@
 // Marking a lineup's candidates, and saving the marks.
+import json
 import test_tabs { BrowserTab, css, open_tab, wait }
+import ./helpers { casebook_of, different, same, seen }
 import ./steps { count_on, decide, on_a_sheet, say, strays }
 
 with test_tabs
@@ -140,6 +142,29 @@ test "taking back a link of the chain saves every mark, in the same step of Undo
   expect answers(tab) == ["S05", "same", "S53", "S05", "same", "S22"]
   tab.click("Undo")
   expect count_on(tab) == "11 to 19 cats" and answers(tab) == ["S53", "different", "S22"]
+}
+
+// S0 is asked about S1 and S2. S1 is with S3 by an answer, and so with S4, which isn't S2.
+test "a chain tells marks from answers and agreements, and doubting one of those saves every mark" {
+  sightings = ["a/x", "a/", "/x", "b/y", "b/y"].map(it => seen(it))
+  casebook = casebook_of(sightings, [same(1, 3), different(4, 2)])
+  tab = open_tab("/")
+  tab.store(:unsent, "casebook", json.encode(casebook))
+  tab.click("Lineups")
+  tab.click("The rest are the same")
+  say(tab, "Save these answers")
+  expect tab.texts(css(".chain .why")) == [
+    "Both volunteers put these together",
+    "Your answer 1 joined these",
+    "Your mark would join these",
+    "Your mark would join these",
+  ]
+
+  say(tab, "Doubt S4")
+  expect tab.count(css("dialog")) == 0 and count_on(tab) == "2 cats"
+  expect answers(tab)[6..] == ["S0", "same", "S1", "S0", "same", "S2"]
+  tab.click("Undo")
+  expect tab.stored(:unsent, "casebook") == json.encode(casebook)
 }
 
 test "either mark on the last lookalikes agrees the count, until it's taken back" {

@@ -23,6 +23,21 @@ pub fn with_marks(
   casebook
 }
 
+// The casebook's last answers are these many marks. Breaking a link to let them through has made
+// their floors lapse, so they get new ones.
+pub fn with_new_floors(casebook: Casebook, marks: Size, limits: WorkLimits = WorkLimits {}) -> Casebook {
+  claim identical(result, Casebook { ..casebook, floors: result.floors })
+
+  earlier = casebook.answers.size - marks
+  review = Review.of(casebook.up_to(earlier)) catch _ { panic("breaking a link can't make a contradiction") }
+  catalog = Catalog.of(review)
+
+  // The ranger never saw this review's buttons, so they needn't be worked out.
+  outlook = Outlook.of(review, catalog, limits: WorkLimits { ..limits, all_forecasts: 0 })
+  floors = with_marks(review, catalog, outlook, casebook.answers[earlier..], limits: limits).floors
+  Casebook { ..casebook, floors }
+}
+
 // The count's lower end, and then what each mark would leave by itself, if that's higher. They stop
 // at a mark that overrules both volunteers.
 fn promised_floors(outlook: Outlook, grouping: Grouping, marks: [Answer]) -> List<Int> {
