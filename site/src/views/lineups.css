@@ -26,6 +26,7 @@ li, p { margin: 0 }
 .index [aria-current] small { font-weight: 400 }
 
 .lineup { gap: 0; padding-block: 0; outline: none }
+#lineup-top { scroll-margin-bottom: 20rem }
 .subject, .candidate { display: flex; align-items: center; gap: 0.5rem 0.9rem }
 .portrait { flex: none; height: 4.5rem; padding: 0.2rem 0.4rem; border-radius: 0.6rem }
 .facts { flex: 1; min-width: 0; font-size: 0.875rem; line-height: 1.35 }

@@ -10,17 +10,30 @@ import ./choices { VerdictIcon }
 import ./sketch { Sketch }
 
 pub view Lineups() {
+  // The ranger may have scrolled a long way down the last lineup.
+  task go_to_the_top {
+    restart on desk.casebook, marking.current?.cat
+
+    lineup = marking.current else return
+    Window.reveal_row("lineups", "{lineup.cat}")
+    Window.scroll_into_view("lineup-top")
+  }
+
   if marking.current is some(lineup) {
     <div class="lineups">
       <Index/>
-      <section class="panel lineup" id="lineup" aria-label="Lineup" tabindex="-1">
+      <section class="panel lineup" aria-label="Lineup" tabindex="-1">
+        <div id="lineup-top"></div>
         <Subject lineup={lineup} cat={desk.profiles[lineup.cat]}/>
-        <ol class="candidates" key={lineup.cat}>
-          for candidate in marking.candidates row_height 92 {
-            <Row candidate={candidate}/>
-          }
-        </ol>
-        <Actions/>
+        // Saving replaces its button, so the focus goes to the section and isn't lost.
+        <div key={(lineup.cat, desk.casebook.answers.size)}>
+          <ol class="candidates">
+            for candidate in marking.candidates row_height 96 {
+              <Row candidate={candidate}/>
+            }
+          </ol>
+          <Actions/>
+        </div>
       </section>
     </div>
   } else {
