@@ -2,3 +2,4 @@
 .help > :global(*) { margin: 0 }
 ul { display: grid; gap: 0.4rem; padding-left: 1.1rem }
 li { margin: 0 }
+h2 { outline: none }

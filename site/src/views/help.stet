@@ -6,7 +6,7 @@ import ../screens
 
 pub view HelpDialog() {
   <dialog.Dialog class="help" aria-label="How it works" on.close={screens.show_help(false)}>
-    <h2>"How it works"</h2>
+    <h2 tabindex="-1" autofocus>"How it works"</h2>
     <p>
       "Two volunteers have each sorted the same camera sightings into cats, under their own nicknames. "
       "You're the ranger, and you settle their differences."
@@ -29,6 +29,24 @@ pub view HelpDialog() {
       <li>
         <b>"Different stays different. "</b>
         "An answer that would join two different cats, even through others, is refused, and you're shown the chain."
+      </li>
+      <li>
+        <b>"Strays are checked against their lookalikes. "</b>
+        "A stray is a cat seen on just one or two dates, and may have been misnamed. "
+        "A stray and another cat are lookalikes if they share a marking, neither has an open question, and no answer or journey keeps them apart. "
+        "They don't change the range, but both are “To check”, and the count is only agreed once no question and no lookalikes are left. "
+        "Calling them the same overrules both volunteers. Cats with no marking in common, or with no stray among them, aren't offered."
+      </li>
+      <li>
+        <b>"A lineup shows one cat beside all that could be it: "</b>
+        "the cats that it has a question with, or else its lookalikes, with the most shared markings first and then the nearest. "
+        "Mark each Same or Different, or leave it. “The rest” marks just those that you've left. "
+        "Marks change nothing until you save them, and go if the review changes or you pick another lineup."
+      </li>
+      <li>
+        <b>"A lineup saves every mark or none. "</b>
+        "Each becomes an answer that you can reverse or take back alone, and one Undo takes back the whole save. "
+        "If the marks contradict anything, you're shown the chain. Correct them, or break another link to save them all."
       </li>
     </ul>
     <p class="muted">

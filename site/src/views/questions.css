@@ -19,7 +19,7 @@
 .finished { justify-items: center; padding-block: 2.5rem; text-align: center }
 .finished h2 { font-size: 2rem }
 
-.lineup { display: flex; flex-wrap: wrap; justify-content: center; gap: 0.75rem; margin-block: 0.5rem }
-.lineup figure { width: 9rem; margin: 0 }
-.lineup div { display: flex; justify-content: center; height: 8rem; padding-top: 0.4rem; border-radius: 0.6rem }
-.lineup figcaption { margin-top: 0.25rem; color: inherit; font-size: 0.85rem; text-align: center }
+.gallery { display: flex; flex-wrap: wrap; justify-content: center; gap: 0.75rem; margin-block: 0.5rem }
+.gallery figure { width: 9rem; margin: 0 }
+.gallery div { display: flex; justify-content: center; height: 8rem; padding-top: 0.4rem; border-radius: 0.6rem }
+.gallery figcaption { margin-top: 0.25rem; color: inherit; font-size: 0.85rem; text-align: center }

@@ -8,7 +8,7 @@ import ./pair { Opinions, SideBySide }
 import ./sketch { Sketch }
 
 const most_listed = 6
-const most_in_lineup = 28
+const most_in_gallery = 28
 
 pub view Questions() {
   if queue.current is some(question) {
@@ -96,8 +96,8 @@ view Finished() {
         " {@unassigned.with_noun("sighting is", "sightings are")} unassigned, and not in the count."
       }
     </p>
-    <div class="lineup">
-      for cat in desk.profiles[..min(most_in_lineup, desk.profiles.size)] {
+    <div class="gallery">
+      for cat in desk.profiles[..min(most_in_gallery, desk.profiles.size)] {
         <figure>
           <div class="flashlit"><Sketch markings={cat.usual_markings()}/></div>
           <figcaption>{cat.name}</figcaption>
