@@ -31,8 +31,16 @@ claim never uses undo.History.record except [desk.propose]
 // Each of these changes claims what it keeps, apart from `replace`. A new kind has to be listed
 // here, and should do the same.
 claim never uses desk.propose except [
-  desk.answer, desk.save_marks, desk.take_back, desk.set_top_speed, desk.set_standing, desk.name_cat,
-  desk.retry_without, desk.retry_doubting, desk.replace_if_untouched, desk.replace,
+  desk.answer,
+  desk.save_marks,
+  desk.take_back,
+  desk.set_top_speed,
+  desk.set_standing,
+  desk.name_cat,
+  desk.retry_without,
+  desk.retry_doubting,
+  desk.replace_if_untouched,
+  desk.replace,
 ]
 
 // `replace` keeps nothing, so the ranger is asked first.

@@ -163,8 +163,27 @@ pub fn Casebook.set_floor(edit self, fewest: Int) {
 
 // Adds the answers after the others. The first ones leave these floors, and the rest leave none.
 pub fn Casebook.add_answers(edit self, answers: [Answer], floors: [Int]) {
-  var checksum = @checksum()
+  require answers.all(answer => answer.a < @standings.size and answer.b < @standings.size)
+  spec earlier = old @answers.size
+  claim identical(self, Casebook { ..old self, answers: @answers, floors: @floors })
+  claim @answers == old @answers + answers
+  claim every i in 0..min(answers.size, floors.size) {
+    @up_to(earlier + i + 1).floor() == floors[i]
+  }
+
+  start = @survey_checksum()
+  var checksum = checksum_of(start, @answers)
   for i, answer in answers {
+    invariant identical(self, Casebook { ..old self, answers: @answers, floors: @floors })
+    invariant @answers == old @answers + answers[..i]
+      and checksum == carried_over_all(start, @answers)
+    invariant every done in 0..min(i, floors.size) {
+      @floors.get(earlier + done + 1) == Floor {
+        fewest: floors[done],
+        seal: seal_on(floors[done], carried_over_all(start, @answers[..earlier + done + 1])),
+      }
+    }
+
     @answers.push(answer)
     checksum = carried_over(checksum, answer)
     if floors.get(i) is some(fewest) {
@@ -175,11 +194,28 @@ pub fn Casebook.add_answers(edit self, answers: [Answer], floors: [Int]) {
 
 // This covers all that a floor depends on. The answers come last, one by one, so that a lineup's
 // floors don't each have to go through the whole survey.
-fn Casebook.checksum(self) -> u32 {
-  var checksum =
-    xxh.xxh32(json.encode(Casebook { ..self, answers: [], names: Map(), floors: Map() }))
-  for answer in @answers { checksum = carried_over(checksum, answer) }
+fn Casebook.checksum(self) -> u32 { checksum_of(@survey_checksum(), @answers) }
+
+fn Casebook.survey_checksum(self) -> u32 {
+  xxh.xxh32(json.encode(Casebook { ..self, answers: [], names: Map(), floors: Map() }))
+}
+
+fn checksum_of(start: u32, answers: [Answer]) -> u32 {
+  claim result == carried_over_all(start, answers)
+
+  var checksum = start
+  for i, answer in answers {
+    invariant checksum == carried_over_all(start, answers[..i])
+
+    checksum = carried_over(checksum, answer)
+  }
+
   checksum
+}
+
+spec fn carried_over_all(start: u32, answers: [Answer]) -> u32 {
+  last = answers.last() else return start
+  carried_over(carried_over_all(start, answers[..answers.size - 1]), last)
 }
 
 fn carried_over(checksum: u32, answer: Answer) -> u32 {

@@ -61,5 +61,11 @@ pub fn answered(casebook: Casebook, given: Answer, limits: WorkLimits = WorkLimi
 // What the page proposes when the ranger saves a lineup's marks.
 pub fn marked(casebook: Casebook, marks: [Answer], limits: WorkLimits = WorkLimits {}) -> Casebook {
   review = Review.of(casebook)
-  with_marks(review, Catalog.of(review), outlook_of(casebook, limits: limits), marks, limits: limits)
+  with_marks(
+    review,
+    Catalog.of(review),
+    outlook_of(casebook, limits: limits),
+    marks,
+    limits: limits,
+  )
 }

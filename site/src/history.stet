@@ -6,13 +6,28 @@ import ./review { Review }
 
 // The review with only its first so many answers.
 pub fn as_it_was(review: Review, answers: Size) -> Review {
-  Review.of(review.casebook.up_to(answers)) catch _ { panic("leaving answers out can't make a contradiction") }
+  Review.of(review.casebook.up_to(answers)) catch _ {
+    panic("leaving answers out can't make a contradiction")
+  }
 }
 
 // The count in an answer's row on the Answers screen. A lineup is saved without searching every one
 // of its rows, so this search may find more than was known then. The next row's may not, so a row
 // is never shown above the next one's floor.
 pub fn count_in_row(review: Review, number: Size, limits: WorkLimits = WorkLimits {}) -> Count {
+  spec casebook = review.casebook
+
+  // A row isn't above the next one's floor, and one that says "about" isn't below its own, unless
+  // that's higher still.
+  claim if number < casebook.answers.size and casebook.up_to(number + 1).floor() is some(next) {
+    result.fewest <= next
+  }
+
+  claim if not result.is_exact and casebook.up_to(number).floor() is some(floor) {
+    result.fewest >= floor
+      or (number < casebook.answers.size and casebook.up_to(number + 1).floor() == result.fewest)
+  }
+
   count = Count.of(as_it_was(review, number), limits: limits)
   if number == review.casebook.answers.size { return count }
   next = review.casebook.up_to(number + 1).floor() else return count

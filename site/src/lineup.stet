@@ -30,7 +30,9 @@ pub fn lineups_of(sightings: [Sighting], catalog: Catalog, outlook: Outlook) -> 
   for cat, members in catalog.cats {
     questions = members.sum(member => asked[member])
     candidates = if questions > 0 { questions } else { outlook.lookalikes[cat].size }
-    if candidates > 0 { lineups.push(Lineup { cat, is_in_question: questions > 0, candidates }) }
+    if candidates > 0 {
+      lineups.push(Lineup { cat, is_in_question: questions > 0, candidates })
+    }
   }
 
   seen_from = catalog.cats.map(members => first_seen(sightings, members))
@@ -95,5 +97,6 @@ fn closest_cameras(sightings: [Sighting], one: [Size], other: [Size]) -> (Camera
     (ours, theirs) = (sightings[a].camera, sightings[b].camera)
     (squared_meters(ours, theirs), ours != theirs)
   }) else panic("a cat has a sighting")
+
   (sightings[a].camera, sightings[b].camera)
 }

@@ -1,6 +1,7 @@
 // Marking a lineup's candidates, and saving the marks.
 import json
 import test_tabs { BrowserTab, css, open_tab, wait }
+import ./casebook { Casebook }
 import ./helpers { casebook_of, different, same, seen }
 import ./steps { count_on, decide, on_a_sheet, say, strays }
 
@@ -19,6 +20,12 @@ fn pressed(tab: BrowserTab) -> List<Text> { tab.texts(css(".mark[aria-pressed=tr
 fn answers(tab: BrowserTab) -> List<Text> {
   tab.click("Answers")
   tab.texts(css(".given :is(b, .verdict)"))
+}
+
+// The floors that are saved under these answers.
+fn floors_in(tab: BrowserTab, numbers: [Size]) -> List<Int> {
+  saved = json.decode<Casebook>(tab.stored(:unsent, "casebook") else panic("a change is saved"))
+  numbers.filter_map(number => saved.up_to(number).floor())
 }
 
 fn progress(tab: BrowserTab) -> Text { tab.texts(css(".progress")).join("") }
@@ -140,6 +147,7 @@ test "taking back a link of the chain saves every mark, in the same step of Undo
   say(tab, "Take back answer 1")
   expect count_on(tab) == "10 to 17 cats" and pressed(tab).is_empty()
   expect answers(tab) == ["S05", "same", "S53", "S05", "same", "S22"]
+  expect floors_in(tab, [1, 2]) == [10, 10]
   tab.click("Undo")
   expect count_on(tab) == "11 to 19 cats" and answers(tab) == ["S53", "different", "S22"]
 }
@@ -163,6 +171,7 @@ test "a chain tells marks from answers and agreements, and doubting one of those
   say(tab, "Doubt S4")
   expect tab.count(css("dialog")) == 0 and count_on(tab) == "2 cats"
   expect answers(tab)[6..] == ["S0", "same", "S1", "S0", "same", "S2"]
+  expect floors_in(tab, [3, 4]) == [2, 2]
   tab.click("Undo")
   expect tab.stored(:unsent, "casebook") == json.encode(casebook)
 }

@@ -14,6 +14,14 @@ pub fn with_marks(
   marks: [Answer],
   limits: WorkLimits = WorkLimits {},
 ) -> Casebook {
+  claim identical(result, Casebook {
+    ..review.casebook,
+    answers: result.answers,
+    floors: result.floors,
+  })
+
+  claim result.answers == review.casebook.answers + marks
+
   var floors = promised_floors(outlook, review.grouping, marks)
   cat_of = owners(catalog, review.grouping.labels.size)
   raise_floors(edit floors, outlook.parts, cat_of, marks, limits)
@@ -23,13 +31,51 @@ pub fn with_marks(
   casebook
 }
 
+// Each mark on an open question leaves a floor, which is below neither the count nor the one
+// before.
+pub proof fn floors_never_fall(
+  review: Review,
+  catalog: Catalog,
+  outlook: Outlook,
+  marks: [Answer],
+  limits: WorkLimits,
+) {
+  require are_asked(outlook, review.grouping, marks)
+
+  spec earlier = review.casebook.answers.size
+  claim if with_marks(review, catalog, outlook, marks, limits: limits) returns saved {
+    every i in 0..marks.size {
+      saved.up_to(earlier + i + 1).floor() is some(floor)
+        and floor >= outlook.count.fewest
+        and (i == 0 or (saved.up_to(earlier + i).floor() is some(before) and floor >= before))
+    }
+  }
+}
+
+spec fn are_asked(outlook: Outlook, grouping: Grouping, marks: [Answer]) -> Bool {
+  every mark in marks {
+    any it in outlook.questions { it.is_about(grouping, mark.a, mark.b) }
+  }
+}
+
+spec fn rise_from(lowest: Int, floors: [Int]) -> Bool {
+  every i, floor in floors { floor >= lowest and (i == 0 or floor >= floors[i - 1]) }
+}
+
 // The casebook's last answers are these many marks. Breaking a link to let them through has made
 // their floors lapse, so they get new ones.
-pub fn with_new_floors(casebook: Casebook, marks: Size, limits: WorkLimits = WorkLimits {}) -> Casebook {
+pub fn with_new_floors(
+  casebook: Casebook,
+  marks: Size,
+  limits: WorkLimits = WorkLimits {},
+) -> Casebook {
   claim identical(result, Casebook { ..casebook, floors: result.floors })
 
   earlier = casebook.answers.size - marks
-  review = Review.of(casebook.up_to(earlier)) catch _ { panic("breaking a link can't make a contradiction") }
+  review = Review.of(casebook.up_to(earlier)) catch _ {
+    panic("breaking a link can't make a contradiction")
+  }
+
   catalog = Catalog.of(review)
 
   // The ranger never saw this review's buttons, so they needn't be worked out.
@@ -41,6 +87,9 @@ pub fn with_new_floors(casebook: Casebook, marks: Size, limits: WorkLimits = Wor
 // The count's lower end, and then what each mark would leave by itself, if that's higher. They stop
 // at a mark that overrules both volunteers.
 fn promised_floors(outlook: Outlook, grouping: Grouping, marks: [Answer]) -> List<Int> {
+  claim rise_from(outlook.count.fewest, result)
+  claim if are_asked(outlook, grouping, marks) { result.size == marks.size + 1 }
+
   labels = grouping.labels
   var is_marked = List.filled(labels.size, false)
   for mark in marks { is_marked[labels[mark.a]] = true }
@@ -64,6 +113,11 @@ fn raise_floors(
   marks: [Answer],
   limits: WorkLimits,
 ) {
+  claim floors.size == old floors.size
+  claim every lowest: Int {
+    if rise_from(lowest, old floors) { rise_from(lowest, floors) }
+  }
+
   var work_left = limits.all_marks, spans = Deque<(Size, Size)>()
   last = floors.size - 1
   raise(edit floors, last, fewest_after(parts, cat_of, marks[..last], limits, edit work_left))
@@ -79,6 +133,11 @@ fn raise_floors(
 
 // A lower end stays true after the marks that follow it.
 fn raise(edit floors: List<Int>, from: Size, fewest: Int) {
+  claim floors.size == old floors.size
+  claim every i, was in old floors {
+    floors[i] == if i < from { was } else { max(was, fewest) }
+  }
+
   for i in from..floors.size { floors[i] = max(floors[i], fewest) }
 }
 

@@ -120,6 +120,11 @@ pub table Status | label: Str {
 
 // The status of the cat at that position in the catalog, which has these sightings.
 pub fn Outlook.status_of(self, cat: Size, members: [Size]) -> Status {
+  require cat < @lookalikes.size
+  claim (result is :agreed)
+    == (@lookalikes[cat].is_empty()
+      and every it in @questions { not members.has(it.a) and not members.has(it.b) })
+
   if @questions.any(it => members.has(it.a) or members.has(it.b)) { return :in_question }
   if @lookalikes[cat].is_empty() { :agreed } else { :to_check }
 }

@@ -2,7 +2,7 @@
 
 pub table Screen | title: Str {
   questions      | "Questions"
-  lineups | "Lineups"
+  lineups        | "Lineups"
   volunteers     | "Volunteers"
   catalog        | "Catalog"
   answers        | "Answers"

@@ -77,7 +77,12 @@ fn why_apart(refusal: Refusal) -> Text {
   top_speed = refusal.proposed.top_speed
   answer = answer_behind(refusal, apart)
     else return "No cat could get from {from.id} to {to.id}: {trip(from, to, top_speed)}, where the top speed is {top_speed} km/h."
-  source = if refusal.attempt.gives(answer) { attempted(refusal.attempt) } else { "Your answer {number_of(answer)}" }
+  source = if refusal.attempt.gives(answer) {
+    attempted(refusal.attempt)
+  } else {
+    "Your answer {number_of(answer)}"
+  }
+
   "{source} says that {from.id} and {to.id} are different cats."
 }
 
