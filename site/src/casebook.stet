@@ -174,7 +174,6 @@ pub fn Casebook.add_answers(edit self, answers: [Answer], floors: [Int]) {
   start = @survey_checksum()
   var checksum = checksum_of(start, @answers)
   for i, answer in answers {
-    invariant identical(self, Casebook { ..old self, answers: @answers, floors: @floors })
     invariant @answers == old @answers + answers[..i]
       and checksum == carried_over_all(start, @answers)
     invariant every done in 0..min(i, floors.size) {
@@ -204,11 +203,7 @@ fn checksum_of(start: u32, answers: [Answer]) -> u32 {
   claim result == carried_over_all(start, answers)
 
   var checksum = start
-  for i, answer in answers {
-    invariant checksum == carried_over_all(start, answers[..i])
-
-    checksum = carried_over(checksum, answer)
-  }
+  for answer in answers { checksum = carried_over(checksum, answer) }
 
   checksum
 }
