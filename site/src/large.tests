@@ -3,7 +3,10 @@ import json
 import random
 import test_tabs { css, open_tab, wait }
 import ./casebook { Answer, Casebook, Verdict }
-import ./helpers { casebook_of, different, outlook_of, seen }
+import ./catalog { Catalog }
+import ./helpers { casebook_of, different, marked, outlook_of, seen }
+import ./history { count_in_row }
+import ./lineup { candidates_of, lineups_of }
 import ./review { Review }
 import ./sheet
 import ./steps { count_on, open_file, say }
@@ -124,6 +127,36 @@ test "where all the cats look alike, the work can run out, and what's promised t
   expect shortfalls.misses > 0 and shortfalls.abouts > 0
 }
 
+test "where the work runs out, no lineup widens the count or a row" {
+  set_time_limit(120s)
+  text = noisy_sheet(300, 12, 4, percent_blank: 15, alike: 12, seed: 4)
+  var casebook = Casebook(sheet.read("", text)), outlook = outlook_of(casebook), abouts = 0
+  while not outlook.questions.is_empty() {
+    (sightings, catalog) = (copy casebook.survey.sightings, Catalog.of(Review.of(casebook)))
+    first = lineups_of(sightings, catalog, outlook)[0]
+    marks = candidates_of(sightings, catalog, outlook, first.cat).map(it => {
+      is_same = true_cat(casebook, it.ours) == true_cat(casebook, it.theirs)
+      Answer { a: it.ours, b: it.theirs, verdict: if is_same { :same } else { :different } }
+    })
+
+    var above = outlook.count
+    earlier = casebook.answers.size
+    casebook = marked(casebook, marks)
+    review = Review.of(casebook)
+    for number in earlier..=casebook.answers.size {
+      row = count_in_row(review, number)
+      expect above.fewest <= row.fewest and row.most <= above.most
+      if not row.is_exact { abouts += 1 }
+      above = row
+    }
+
+    outlook = outlook_of(casebook)
+    expect outlook.count == above
+  }
+
+  expect abouts > 0
+}
+
 test "the largest survey can be answered, and every screen draws it" with test_tabs {
   set_time_limit(120s)
   tab = open_tab("/")
@@ -144,6 +177,18 @@ test "every screen draws the most crowded survey that there can be" with test_ta
   open_file(tab, "Crowd.json", json.encode(casebook_of(sightings, [different(0, 2)])))
   expect count_on(tab) == "3 to 1000 cats"
   for screen in ["Lineups", "Volunteers", "Catalog", "Answers", "Sightings"] { tab.click(screen) }
+}
+
+test "the longest lineup that there can be is saved whole" with test_tabs {
+  set_time_limit(120s)
+  sightings = List.filled_by(max_sightings, i => seen("a{i}/", markings: ["tabby"]))
+  tab = open_tab("/")
+  open_file(tab, "Strays.json", json.encode(casebook_of(sightings)))
+  expect tab.is_visible("499,500 pairs of lookalikes to check")
+  tab.click("Lineups")
+  tab.click("The rest are the same")
+  say(tab, "Save these answers")
+  expect count_on(tab) == "1 cat" and tab.has_text(css(".progress"), "Agreed.")
 }
 
 test "five groups in a ring are found to be three cats, even among 200 of one nickname" {
