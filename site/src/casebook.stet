@@ -2,8 +2,9 @@
 // else is worked out from it.
 import json { Json }
 import xxh
+import ./clocks { Correction, Corrections, are_possible }
 import ./journey { TopSpeed, usual_top_speed }
-import ./survey { Survey }
+import ./survey { Minute, Sighting, Survey }
 
 pub table Verdict | label: Str {
   same            | "Same cat"
@@ -47,6 +48,9 @@ pub data Floor is Json { fewest: Int, seal: u32 }
 // There's a standing for each sighting. A name that the ranger gives a cat is kept under each of
 // its sightings, so that it isn't lost when one of them is taken away. A floor is kept under the
 // number of the answer that left it.
+//
+// `survey` stays as the sheet had it, so a correction moves no sighting from its position. For the
+// times that the page goes by, use `sighting` or `corrected`.
 pub data Casebook is Json {
   survey: Survey,
   top_speed: TopSpeed,
@@ -54,12 +58,15 @@ pub data Casebook is Json {
   answers: List<Answer>,
   names: Map<Size, Text> = Map(),
   floors: Map<Size, Floor> = Map(),
+  corrections: Corrections = Map(),
 }
   where standings.size == survey.sightings.size,
-    answers.all(answer => answer.a < standings.size and answer.b < standings.size)
+    answers.all(answer => answer.a < standings.size and answer.b < standings.size),
+    are_possible(corrections, survey.sightings)
 
 pub fn Casebook.new(take survey: Survey) -> Casebook {
   claim identical(result.survey, survey) and result.answers.is_empty()
+  claim result.corrections.is_empty()
   claim every position, sighting in survey.sightings {
     is_blank = sighting.nicknames.first.is_empty() and sighting.nicknames.second.is_empty()
     result.standings[position] == if is_blank { Standing.unassigned } else { :as_sorted }
@@ -68,6 +75,35 @@ pub fn Casebook.new(take survey: Survey) -> Casebook {
   standings =
     survey.sightings.map(it => if it.is_named() { Standing.as_sorted } else { :unassigned })
   Casebook { survey, top_speed: usual_top_speed, standings, answers: [] }
+}
+
+// The sheet's time for the sighting, moved by its own camera's correction.
+pub fn Casebook.time_of(self, position: Size) -> Minute {
+  on_sheet = @survey.sightings[position]
+  on_sheet.minute + (@corrections.get(on_sheet.camera.name) else 0)
+}
+
+pub fn Casebook.sighting(self, position: Size) -> Sighting {
+  Sighting { ..@survey.sightings[position], minute: @time_of(position) }
+}
+
+// The survey with the corrected times. Each sighting is where it was.
+pub fn Casebook.corrected(self) -> Survey {
+  Survey { ..@survey, sightings: List.filled_by(@survey.sightings.size, it => @sighting(it)) }
+}
+
+// Returns false, and changes nothing, if that would give a time that no sheet could have.
+pub fn Casebook.correct_clock(edit self, camera: Str, correction: Correction) -> Bool {
+  var corrections = copy @corrections
+  if correction == 0 {
+    _ = corrections.swap_remove(camera)
+  } else {
+    corrections[camera] = correction
+  }
+
+  if not are_possible(corrections, @survey.sightings) { return false }
+  @corrections = corrections
+  true
 }
 
 pub fn Casebook.is_assigned(self, sighting: Size) -> Bool {
@@ -195,8 +231,21 @@ pub fn Casebook.add_answers(edit self, answers: [Answer], floors: [Int]) {
 // floors don't each have to go through the whole survey.
 fn Casebook.checksum(self) -> u32 { checksum_of(@survey_checksum(), @answers) }
 
-fn Casebook.survey_checksum(self) -> u32 {
-  xxh.xxh32(json.encode(Casebook { ..self, answers: [], names: Map(), floors: Map() }))
+fn Casebook.survey_checksum(self) -> u32 { xxh.xxh32(json.encode(@sealed([]))) }
+
+// What a seal is a checksum of. Any change to these fields would make every saved floor lapse, so
+// the corrections come in by way of the survey's times.
+data Sealed is Json {
+  survey: Survey,
+  top_speed: TopSpeed,
+  standings: List<Standing>,
+  answers: List<Answer>,
+  names: Map<Size, Text> = Map(),
+  floors: Map<Size, Floor> = Map(),
+}
+
+fn Casebook.sealed(self, answers: [Answer]) -> Sealed {
+  Sealed { survey: @corrected(), top_speed: @top_speed, standings: @standings, answers }
 }
 
 fn checksum_of(start: u32, answers: [Answer]) -> u32 {
@@ -221,7 +270,7 @@ fn seal_on(fewest: Int, checksum: u32) -> u32 { xxh.xxh32("{fewest}", seed: chec
 
 // Reviews that were saved before there were lineups have this seal.
 fn Casebook.earlier_seal_on(self, fewest: Int) -> u32 {
-  xxh.xxh32(json.encode((fewest, Casebook { ..self, names: Map(), floors: Map() })))
+  xxh.xxh32(json.encode((fewest, @sealed(@answers))))
 }
 
 // No sighting of another cat has this name.

@@ -48,6 +48,7 @@ test "a floor lapses if the figure or what it depends on is edited in the saved 
     (`"fewest":2`, `"fewest":3`),
     (`"top_speed":5`, `"top_speed":6`),
     (`"minute":0`, `"minute":1`),
+    (`"corrections":{}`, `"corrections":{"0,0":1}`),
     (`"first":"a"`, `"first":"b"`),
     (`"as_sorted"]`, `"unassigned"]`),
     (`"different"`, `"same"`),

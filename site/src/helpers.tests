@@ -1,6 +1,7 @@
 // Small surveys for the tests of the rules.
 import ./casebook { Answer, Casebook }
 import ./catalog { Catalog }
+import ./clocks { Correction }
 import ./marks { with_marks }
 import ./outlook { Outlook, WorkLimits }
 import ./review { Review }
@@ -42,6 +43,13 @@ pub fn casebook_of(sightings: [Sighting], answers: [Answer] = []) -> Casebook {
   var casebook = Casebook(survey_of(sightings))
   for answer in answers { casebook.answer(answer) }
   casebook
+}
+
+// The camera of a sighting that's `seen` is named for its place, as in "3000,0".
+pub fn with_correction(casebook: Casebook, camera: Str, correction: Correction) -> Casebook {
+  var corrected = copy casebook
+  expect corrected.correct_clock(camera, correction)
+  corrected
 }
 
 pub fn review_of(sightings: [Sighting], answers: [Answer] = []) -> Review {

@@ -47,14 +47,15 @@ test "an answer keeps the lower end, through Undo and Redo, a reload and a saved
   expect count_on(other) == "about 4 to 78 cats" and count_in_row(other, 19) == "about 4 to 78"
 }
 
-// This is what the version before lineups saved, after "Different cats" on the saved review.
+// These are the seals of the versions before lineups and before corrections, after "Different cats"
+// on the saved review.
 test "a floor that an earlier version sealed still holds the count" {
   var casebook = json.decode<Casebook>(saved_review)
   casebook.answer(different(69, 33))
   tab = open_tab("/")
   (fewest, count) = each((4, "about 4 to 78 cats"), (5, "about 3 to 78 cats"))
-  casebook.floors[19] = Floor { fewest, seal: 3_522_933_631 }
-  open_file(tab, "review.json", json.encode(casebook))
+  casebook.floors[19] = Floor { fewest, seal: each(3_522_933_631, 3_258_468_263) }
+  open_file(tab, "review.json", json.encode(casebook).replace(`,"corrections":{}`, ""))
   expect count_on(tab) == count
 }
 

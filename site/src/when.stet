@@ -2,6 +2,9 @@
 import time
 import ./survey { Minute }
 
+// The last minute of the year 9999. No later time can be read, and none before 1970.
+pub const latest: Minute = 4_223_371_679
+
 // Reads "2026-05-03 21:14", or "3/05/2026 21:14" with the day first, as a spreadsheet in New
 // Zealand saves it. Any seconds are dropped.
 pub fn read(text: Str) -> Minute? {

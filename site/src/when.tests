@@ -10,6 +10,9 @@ expect read("3/05/26 21:14") is none
 expect read("3/05/2026 9:14 pm") is none
 expect read("1969-12-31 23:59") is none
 
+expect read("9999-12-31 23:59") == latest
+expect read("10000-01-01 00:00") is none and read("1/01/10000 0:00") is none
+
 expect [5, 1505, 50_000].map(last => days(0, last))
   == ["1 Jan 1970", "1–2 Jan 1970", "1 Jan 1970 to 4 Feb 1970"]
 
