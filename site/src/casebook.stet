@@ -92,6 +92,13 @@ pub fn Casebook.corrected(self) -> Survey {
   Survey { ..@survey, sightings: List.filled_by(@survey.sightings.size, it => @sighting(it)) }
 }
 
+// The sightings' positions, with the earliest first. A sheet is put in order as it's read, so only a
+// correction can change that.
+pub fn Casebook.in_time_order(self) -> List<Size> {
+  positions = List<Size>.filled_by(@survey.sightings.size, it => it)
+  if @corrections.is_empty() { positions } else { positions.sorted_by(it => @time_of(it)) }
+}
+
 // Returns false, and changes nothing, if that would give a time that no sheet could have.
 pub fn Casebook.correct_clock(edit self, camera: Str, correction: Correction) -> Bool {
   var corrections = copy @corrections

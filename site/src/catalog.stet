@@ -1,7 +1,6 @@
 // The cats as the review has them so far, and the sightings that belong to none.
 import ./chain { are_connected }
-import ./journey { is_out_of_reach }
-import ./review { Review, are_agreed }
+import ./review { Review, are_agreed, is_impossible }
 
 // Each cat is a list of the positions of its sightings.
 pub type Catalog { pub readonly cats: List<List<Size>>, pub readonly unassigned: List<Size> }
@@ -53,7 +52,7 @@ pub fn Catalog.of(review: Review) -> Catalog {
   claim every cat in result.cats {
     every a in cat {
       every b in cat {
-        not is_out_of_reach(sightings[a], sightings[b], casebook.top_speed)
+        not is_impossible(casebook, a, b)
       }
     }
   }

@@ -4,7 +4,7 @@ import json
 import random
 import ./casebook { Answer, Casebook, Standing, Verdict }
 import ./catalog { Catalog }
-import ./helpers { answered, casebook_of, different, marked, outlook_of, seen }
+import ./helpers { answered, casebook_of, different, marked, outlook_of, seen, with_correction }
 import ./history { count_in_row }
 import ./lineup { candidates_of, lineups_of }
 import ./marks { with_new_floors }
@@ -140,7 +140,7 @@ test "a lineup that goes ahead by breaking a link has true rows, and none of the
 fn changed(casebook: Casebook, limits: WorkLimits, edit rng: random.Rng) -> Casebook {
   (a, b, verdict) = (rng.below(size), rng.below(size), Verdict.all[rng.below(2)])
   var proposed = copy casebook
-  match rng.below(12) {
+  match rng.below(13) {
     0 => proposed = answered(casebook, Answer { a, b, verdict }, limits: limits)
     1 => if rng.choice(casebook.answers) is some(it) {
       proposed = answered(casebook, Answer { ..it, verdict: it.verdict.opposite() }, limits: limits)
@@ -149,6 +149,7 @@ fn changed(casebook: Casebook, limits: WorkLimits, edit rng: random.Rng) -> Case
     3 => proposed.set_standing(a, Standing.all[rng.below(3)])
     4 => proposed.top_speed = [1, 5, 20][rng.below(3)]
     5..=6 => proposed = marked(casebook, any_marks(casebook, edit rng), limits: limits)
+    7 => proposed = with_correction(casebook, "3000,0", [0, 30, 1440][rng.below(3)])
     else => if rng.choice(outlook_of(casebook, limits: limits).questions) is some(it) {
       proposed = answered(casebook, Answer { a: it.a, b: it.b, verdict }, limits: limits)
     }

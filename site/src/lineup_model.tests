@@ -3,7 +3,7 @@
 import random
 import ./casebook { Answer, Casebook, Standing, Verdict }
 import ./catalog { Catalog }
-import ./helpers { casebook_of, outlook_of, seen }
+import ./helpers { casebook_of, outlook_of, seen, with_correction }
 import ./lineup { Lineup, candidates_of, lineups_of }
 import ./review { Review }
 import ./survey { Sighting }
@@ -15,7 +15,12 @@ data Model { casebook: Casebook, cats: List<List<Size>>, questions: List<(Size, 
 data Shown { cat: Size, ours: Size, theirs: Size, shared: List<Text>, meters: Int }
 
 fn Model.sightings(self, cat: Size) -> List<Sighting> {
-  @cats[cat].map(it => @casebook.survey.sightings[it])
+  @cats[cat].map(it => Sighting { ..@casebook.survey.sightings[it], minute: @minute(it) })
+}
+
+fn Model.minute(self, position: Size) -> Int {
+  on_sheet = @casebook.survey.sightings[position]
+  on_sheet.minute + (@casebook.corrections.get(on_sheet.camera.name) else 0)
 }
 
 fn Model.positions(self) -> List<Size> { List.filled_by(@cats.size, cat => cat) }
@@ -61,7 +66,7 @@ fn Model.are_lookalikes(self, a: Size, b: Size) -> Bool {
 }
 
 fn Model.in_time_order(self, cat: Size) -> List<Size> {
-  @cats[cat].sorted_by(it => @casebook.survey.sightings[it].minute)
+  @cats[cat].sorted().sorted_by(it => @minute(it))
 }
 
 fn Model.clearest(self, cat: Size) -> Size {
@@ -72,7 +77,7 @@ fn Model.clearest(self, cat: Size) -> Size {
 fn Model.by_first_seen(self) -> List<Size> {
   @positions()
     .sorted_by(cat => @in_time_order(cat)[0])
-    .sorted_by(cat => @casebook.survey.sightings[@in_time_order(cat)[0]].minute)
+    .sorted_by(cat => @minute(@in_time_order(cat)[0]))
 }
 
 fn Model.candidates(self, cat: Size) -> List<Shown> {
@@ -99,9 +104,10 @@ fn Model.lineups(self) -> List<Lineup> {
   all.filter(it => it.is_in_question) + all.filter(it => not it.is_in_question)
 }
 
-// The volunteers mostly agree. The sightings are out of order, and close to midnight.
+// The volunteers mostly agree. The sightings are out of order, and close to midnight, which
+// a correction may take them across.
 fn any_casebook(edit rng: random.Rng) -> Casebook {
-  casebook_of(List.filled_by(14, _ => {
+  fresh = casebook_of(List.filled_by(14, _ => {
     cat = rng.below(5)
     second = ["b{cat}", "b{cat}", "b{cat}", "b{rng.below(5)}", ""][rng.below(5)]
     seen(
@@ -111,12 +117,14 @@ fn any_casebook(edit rng: random.Rng) -> Casebook {
       markings: markings.filter(_ => rng.below(4) == 0),
     )
   }))
+
+  with_correction(fresh, "0,0", [0, 0, -1, 1, 1440][rng.below(5)])
 }
 
 test "after any change, the lookalikes and the lineups are the model's" (seed: u16) {
   var rng = random.new(seed), casebook = any_casebook(edit rng)
   for _ in 0..16 {
-    (sightings, catalog) = (casebook.survey.sightings, Catalog.of(Review.of(casebook)))
+    (sightings, catalog) = (casebook.corrected().sightings, Catalog.of(Review.of(casebook)))
     outlook = outlook_of(casebook)
     model = Model {
       casebook,

@@ -19,8 +19,16 @@ type Step =
   | take_back(u8)
   | set_standing(Position, Standing)
   | set_top_speed(Few)
+  | correct_clock(Position, Few)
 
-data Model { rows: List<Row>, top_speed: Int, standings: List<Standing>, answers: List<Answer> }
+// `behind` has how many minutes the clock at each place was behind.
+data Model {
+  rows: List<Row>,
+  top_speed: Int,
+  standings: List<Standing>,
+  answers: List<Answer>,
+  behind: [Int; 4] = [0; 4],
+}
 
 fn Model.new(rows: [Row]) -> Model {
   standings = rows.map(row => if row.first == 3 and row.second == 3 {
@@ -41,10 +49,12 @@ fn Model.volunteers_for(self, a: Size, b: Size) -> Int {
   [(one.first, other.first), (one.second, other.second)].count(((x, y)) => x == y and x != 3)
 }
 
+fn Model.minute(self, a: Size) -> Int { @rows[a].hour * 60 + @behind[@rows[a].place] }
+
 // The places are 3 km apart, in a line.
 fn Model.is_too_fast(self, a: Size, b: Size) -> Bool {
   kilometers = (@rows[a].place - @rows[b].place).abs() * 3
-  minutes = (@rows[a].hour - @rows[b].hour).abs() * 60 + 1
+  minutes = (@minute(a) - @minute(b)).abs() + 1
   kilometers * 60 > @top_speed * minutes
 }
 
@@ -152,6 +162,13 @@ fn take_step(edit model: Model, edit casebook: Casebook, step: Step) {
       expected.top_speed = [1, 3, 5, 20][choice]
       proposed.top_speed = expected.top_speed
     }
+    :correct_clock(a, choice) => {
+      (place, behind) = (model.rows[a].place, [-60, 0, 35, 60][choice])
+      expected.behind[place] = behind
+      is_possible = every it in 0..size { expected.minute(it) >= 0 }
+      expect proposed.correct_clock("{place * 3000},0", behind) == is_possible
+      if not is_possible { expected = model }
+    }
   }
 
   _ = Review.of(proposed) catch conflict {
@@ -172,7 +189,9 @@ test "every change leaves the model's cats and questions" (rows: [Row; size], st
   var model = Model(rows), casebook = casebook_from(rows)
   for step in steps {
     take_step(edit model, edit casebook, step)
-    expect casebook.answers == model.answers
+    expect casebook.answers == model.answers and casebook.standings == model.standings
+    expect casebook.corrected().sightings.map(it => it.minute)
+      == List.filled_by(size, a => model.minute(a))
     expect Catalog.of(Review.of(casebook)).cats == model.cats()
 
     // There's one question for each two cats that have an undecided pair, and it shows such a pair.

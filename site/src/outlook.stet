@@ -212,7 +212,7 @@ pub fn Outlook.of(review: Review, catalog: Catalog, limits: WorkLimits = WorkLim
     .flat_map(part => questions_in(part, found, catalog, disputes, limits))
     .map(question => question.at_least(count.fewest))
   questions.sort_by(question => question.rank())
-  lookalikes = lookalikes_of(review.casebook.survey.sightings, catalog, disputes.tangle)
+  lookalikes = lookalikes_of(review.casebook.corrected().sightings, catalog, disputes.tangle)
   Outlook { count, questions, lookalikes, parts }
 }
 

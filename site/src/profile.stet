@@ -54,11 +54,11 @@ fn told_apart(profiles: [Profile]) -> List<Text> {
 spec fn describes(profile: Profile, casebook: Casebook, cat: [Size]) -> Bool {
   profile.members == cat
     and profile.sightings.size == cat.size
-    and every i, member in cat { profile.sightings[i] == casebook.survey.sightings[member] }
+    and every i, member in cat { profile.sightings[i] == casebook.sighting(member) }
 }
 
 fn profile_of(casebook: Casebook, members: [Size]) -> Profile {
-  sightings = members.map(member => casebook.survey.sightings[member])
+  sightings = members.map(member => casebook.sighting(member))
   Profile {
     first: members[0],
     name: casebook.name_of(members) else usual_name(sightings),

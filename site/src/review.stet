@@ -18,22 +18,27 @@ pub type Review { pub readonly casebook: Casebook, pub readonly grouping: Groupi
 
 // Every pair of sightings whose journey is too fast is kept apart.
 pub spec fn keeps_journeys(casebook: Casebook, grouping: Grouping) -> Bool {
-  lists_journeys(casebook, grouping.aparts, casebook.survey.sightings.size)
+  lists_journeys(casebook, grouping.aparts)
 }
 
-spec fn lists_journeys(casebook: Casebook, links: [Link], count: Size) -> Bool {
-  every to in 0..count {
-    every from in 0..to { lists_journey(casebook, links, from, to) }
+spec fn lists_journeys(casebook: Casebook, links: [Link]) -> Bool {
+  every a in 0..casebook.survey.sightings.size {
+    every b in 0..casebook.survey.sightings.size { lists_journey(casebook, links, a, b) }
   }
 }
 
-spec fn lists_journey(casebook: Casebook, links: [Link], from: Size, to: Size) -> Bool {
-  sightings = casebook.survey.sightings
-  if is_out_of_reach(sightings[from], sightings[to], casebook.top_speed) {
-    links.has(Link { from, to, reason: :too_fast })
+spec fn lists_journey(casebook: Casebook, links: [Link], a: Size, b: Size) -> Bool {
+  if is_impossible(casebook, a, b) {
+    links.has(Link { from: a, to: b, reason: :too_fast })
+      or links.has(Link { from: b, to: a, reason: :too_fast })
   } else {
     true
   }
+}
+
+// By their corrected times, no cat could get from one of these sightings to the other.
+pub spec fn is_impossible(casebook: Casebook, a: Size, b: Size) -> Bool {
+  is_out_of_reach(casebook.sighting(a), casebook.sighting(b), casebook.top_speed)
 }
 
 // Each of the first so many answers is in force.
@@ -65,10 +70,10 @@ spec fn have_same_nicknames(a: Sighting, b: Sighting) -> Bool {
 // The volunteers' word is taken for a sighting, unless the ranger has doubted it or left it
 // unassigned, or they agreed on an impossible journey to or from it.
 spec fn is_taken_on_trust(casebook: Casebook, position: Size) -> Bool {
-  sighting = casebook.survey.sightings[position]
-  casebook.standings[position] is :as_sorted and every other in casebook.survey.sightings {
-    not (have_same_nicknames(sighting, other)
-      and is_out_of_reach(sighting, other, casebook.top_speed))
+  sightings = casebook.survey.sightings
+  casebook.standings[position] is :as_sorted and every other in 0..sightings.size {
+    not (have_same_nicknames(sightings[position], sightings[other])
+      and is_impossible(casebook, position, other))
   }
 }
 
@@ -94,14 +99,13 @@ pub spec fn says_same(casebook: Casebook, link: Link) -> Bool {
 }
 
 spec fn says_different(casebook: Casebook, link: Link) -> Bool {
-  a = casebook.survey.sightings.get(link.from) else return false
-  b = casebook.survey.sightings.get(link.to) else return false
+  if max(link.from, link.to) >= casebook.survey.sightings.size { return false }
   match link.reason {
     :both_volunteers => false
     :answer(n) => casebook.answers.get(n) is some(answer)
       and answer.verdict is :different
       and answer.is_about(link.from, link.to)
-    :too_fast => is_out_of_reach(a, b, casebook.top_speed)
+    :too_fast => is_impossible(casebook, link.from, link.to)
   }
 }
 
@@ -172,20 +176,18 @@ pub fn Review.checked(self) -> Checked {
 }
 
 spec fn lists_just_journeys(casebook: Casebook, links: [Link]) -> Bool {
-  lists_journeys(casebook, links, casebook.survey.sightings.size)
+  lists_journeys(casebook, links)
     and every link in links { link.reason is :too_fast and says_different(casebook, link) }
 }
 
+// Each runs from its earlier sighting to its later one.
 fn impossible_journeys(casebook: Casebook) -> List<Link> {
   claim lists_just_journeys(casebook, result)
 
-  sightings = casebook.survey.sightings
+  (sightings, order) = (casebook.corrected().sightings, casebook.in_time_order())
   var links = List<Link>()
-  for to in 0..sightings.size {
-    for from in 0..to {
-      invariant lists_journeys(casebook, links, to)
-      invariant every earlier in 0..from { lists_journey(casebook, links, earlier, to) }
-
+  for later, to in order {
+    for from in order[..later] {
       if is_too_fast(sightings[from], sightings[to], casebook.top_speed) {
         links.push(Link { from, to, reason: :too_fast })
       }
@@ -232,7 +234,7 @@ fn trusted_sightings(casebook: Casebook, too_fast: [Link]) -> List<Bool> {
   prove every position, it in is_trusted {
     every other in 0..sightings.size {
       if it and have_same_nicknames(sightings[position], sightings[other]) {
-        not is_out_of_reach(sightings[position], sightings[other], casebook.top_speed)
+        not is_impossible(casebook, position, other)
       }
     }
   }
