@@ -2,7 +2,8 @@
 import ./chain { are_connected }
 import ./review { Review, are_agreed, is_impossible }
 
-// Each cat is a list of the positions of its sightings.
+// Each cat is a list of the positions of its sightings. The earliest sighting comes first, and so
+// does the cat that was seen first.
 pub type Catalog { pub readonly cats: List<List<Size>>, pub readonly unassigned: List<Size> }
 
 pub fn Catalog.of(review: Review) -> Catalog {
@@ -51,18 +52,17 @@ pub fn Catalog.of(review: Review) -> Catalog {
   // No cat has to travel too fast.
   claim every cat in result.cats {
     every a in cat {
-      every b in cat {
-        not is_impossible(casebook, a, b)
-      }
+      every b in cat { not is_impossible(casebook, a, b) }
     }
   }
 
   labels = review.grouping.labels
   var cats = List<List<Size>>(), unassigned = List<Size>()
-  for sighting, label in labels {
+  order = review.casebook.in_time_order()
+  for at, sighting in order {
     invariant every cat in cats {
       not cat.is_empty()
-        and every member in cat { member < sighting and labels[member] == labels[cat[0]] }
+        and every member in cat { order[..at].has(member) and labels[member] == labels[cat[0]] }
     }
 
     invariant every later in 0..cats.size {
@@ -71,15 +71,15 @@ pub fn Catalog.of(review: Review) -> Catalog {
 
     invariant every other in 0..labels.size {
       cats.sum(cat => cat.count_of(other))
-        == if other < sighting and casebook.is_assigned(other) { 1 } else { 0 }
+        == if casebook.is_assigned(other) { order[..at].count_of(other) } else { 0 }
     }
 
     invariant every other in 0..labels.size {
       unassigned.count_of(other)
-        == if other < sighting and not casebook.is_assigned(other) { 1 } else { 0 }
+        == if casebook.is_assigned(other) { 0 } else { order[..at].count_of(other) }
     }
 
-    invariant every other in 0..sighting {
+    invariant every other in order[..at] {
       if casebook.is_assigned(other) {
         any cat in cats { cat.has(other) }
       }
@@ -87,7 +87,7 @@ pub fn Catalog.of(review: Review) -> Catalog {
 
     if not review.casebook.is_assigned(sighting) {
       unassigned.push(sighting)
-    } else if cats.find_where(cat => labels[cat[0]] == label) is some(found) {
+    } else if cats.find_where(cat => labels[cat[0]] == labels[sighting]) is some(found) {
       cats[found].push(sighting)
     } else {
       cats.push([sighting])

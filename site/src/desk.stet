@@ -50,6 +50,7 @@ pub var comparing: (Size, Size)? = none
 
 pub live casebook = @saved.value
 pub live survey = @casebook.survey
+pub live time_order = @casebook.in_time_order()
 pub live review = Review.of(@casebook) catch _ { panic("a contradiction is never saved or loaded") }
 pub live catalog = Catalog.of(@review)
 pub live profiles = profiles_of(@casebook, @catalog)

@@ -14,7 +14,7 @@ pub fn Disputes.of(review: Review, catalog: Catalog) -> Disputes {
 
   sightings = review.casebook.survey.sightings
   cat_of = owners(catalog, sightings.size)
-  witnesses = best_witnesses(sightings, cat_of)
+  witnesses = best_witnesses(sightings, review.casebook.in_time_order(), cat_of)
 
   var tangle = Tangle(catalog.cats.size)
   for (a, b), _ in witnesses { tangle.relate(a, b, :open) }
@@ -36,9 +36,9 @@ pub fn owners(catalog: Catalog, count: Size) -> List<Size?> {
 }
 
 // The sightings with the most markings noted are the easiest to judge by.
-fn best_witnesses(sightings: [Sighting], cat_of: [Size?]) -> Map<(Size, Size), (Size, Size)> {
+fn best_witnesses(sightings: [Sighting], order: [Size], cat_of: [Size?]) -> Map<(Size, Size), (Size, Size)> {
   var witnesses = Map<(Size, Size), (Size, Size)>()
-  for (a, b) in joined_pairs(sightings) {
+  for (a, b) in joined_pairs(sightings, order) {
     (some(cat_a), some(cat_b)) = (cat_of[a], cat_of[b]) else continue
     if cat_a == cat_b { continue }
     (cats, pair) = if cat_a < cat_b { ((cat_a, cat_b), (a, b)) } else { ((cat_b, cat_a), (b, a)) }
@@ -54,12 +54,12 @@ fn detail(sightings: [Sighting], pair: (Size, Size)) -> Int {
 }
 
 // Each two sightings that a volunteer gave the same nickname.
-fn joined_pairs(sightings: [Sighting]) -> List<(Size, Size)> {
+fn joined_pairs(sightings: [Sighting], order: [Size]) -> List<(Size, Size)> {
   var pairs = List<(Size, Size)>()
   for volunteer in Volunteer.all {
     var so_far = Map<Text, List<Size>>()
-    for later, sighting in sightings {
-      nickname = sighting.nicknames.of(volunteer)
+    for later in order {
+      nickname = sightings[later].nicknames.of(volunteer)
       if nickname.is_empty() { continue }
       edit namesakes = so_far.get_or_insert(nickname, [])
       for earlier in namesakes { pairs.push((earlier, later)) }

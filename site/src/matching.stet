@@ -9,16 +9,17 @@ pub data Cluster { key first: Size, members: List<Size>, sightings: List<Sightin
 // A nickname of one volunteer's, whose sightings the other sorted into several `parts`.
 pub data Split { joiner: Volunteer, nickname: Text, parts: List<Tally> }
 
-// A sighting that neither volunteer named is in no cluster.
-pub fn clusters_of(survey: Survey) -> List<Cluster> {
+// A sighting that neither volunteer named is in no cluster. `order` has the positions of the
+// sightings, with the earliest first.
+pub fn clusters_of(survey: Survey, order: [Size]) -> List<Cluster> {
   var is_taken = survey.sightings.map(sighting => not sighting.is_named())
   var clusters = List<Cluster>()
-  for first in 0..survey.sightings.size {
+  for first in order {
     if is_taken[first] { continue }
 
     // Walking again from where the first walk ended lays a row of overlaps out from one end.
-    far_end = walk_from(first, survey.sightings).last() else panic("a walk has its start")
-    members = walk_from(far_end, survey.sightings)
+    far_end = walk_from(first, survey.sightings, order).last() else panic("a walk has its start")
+    members = walk_from(far_end, survey.sightings, order)
     for member in members { is_taken[member] = true }
     clusters.push(Cluster { first, members, sightings: members.map(it => survey.sightings[it]) })
   }
@@ -27,13 +28,13 @@ pub fn clusters_of(survey: Survey) -> List<Cluster> {
 }
 
 // The sightings that shared nicknames lead to, with the nearest first.
-fn walk_from(start: Size, sightings: [Sighting]) -> List<Size> {
+fn walk_from(start: Size, sightings: [Sighting], order: [Size]) -> List<Size> {
   var reached: List<Size> = [start], visited = 0
   var is_reached = List.filled_by(sightings.size, position => position == start)
   while visited < reached.size {
     here = sightings[reached[visited]]
-    for position, other in sightings {
-      if not is_reached[position] and Volunteer.all.any(it => it.joins(here, other)) {
+    for position in order {
+      if not is_reached[position] and Volunteer.all.any(it => it.joins(here, sightings[position])) {
         is_reached[position] = true
         reached.push(position)
       }

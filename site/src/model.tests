@@ -97,8 +97,13 @@ fn Model.is_counted(self, a: Size) -> Bool {
 
 fn Model.cats(self) -> List<List<Size>> {
   leaders = @leaders()
-  counted = List<Size>.filled_by(size, a => a).filter(a => @is_counted(a))
-  counted.filter(a => leaders[a] == a).map(a => counted.filter(b => leaders[b] == a))
+  var counted = List<Size>.filled_by(size, a => a).filter(a => @is_counted(a))
+
+  // The rows may be out of order, as a saved review's can be, and stay so until a clock is
+  // corrected.
+  if @behind != [0; 4] { counted.sort_by(a => @minute(a)) }
+  cats = counted.map(a => counted.filter(b => leaders[b] == leaders[a]))
+  Set.of(cats).keys()
 }
 
 fn Model.answered(self, a: Size, b: Size, verdict: Verdict) -> Model {

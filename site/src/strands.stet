@@ -22,9 +22,10 @@ pub fn spacing(cluster: Cluster) -> F64 {
 pub fn Column.of(cluster: Cluster, volunteer: Volunteer) -> Column {
   across = cluster.column(volunteer.other()).map(it => it.word)
   nicknames = cluster.sightings.map(sighting => sighting.nicknames)
-  order = List<Size>
-    .filled_by(nicknames.size, i => i)
-    .sorted_by(i => (across.find(nicknames[i].of(volunteer.other())) else 0, cluster.members[i]))
+  order = List<Size>.filled_by(nicknames.size, i => i).sorted_by(i => {
+    other_end = across.find(nicknames[i].of(volunteer.other())) else 0
+    (other_end, cluster.sightings[i].minute, cluster.members[i])
+  })
 
   var boxes = List<NameBox>(), ends = List.filled(nicknames.size, 0.0), top = 0.0
   for name in cluster.column(volunteer) {
