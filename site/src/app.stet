@@ -35,6 +35,7 @@ claim never uses desk.propose except [
   desk.save_marks,
   desk.take_back,
   desk.set_top_speed,
+  desk.correct_clock,
   desk.set_standing,
   desk.name_cat,
   desk.retry_without,

@@ -17,3 +17,25 @@ pub fn are_possible(corrections: Corrections, sightings: [Sighting]) -> Bool {
     0 <= sighting.minute + correction <= when.latest
   })
 }
+
+pub type Minutes = Int where 0 <= it <= max_minutes
+
+// Reads "1440" or "1,440". A comma anywhere else may be a decimal point.
+pub fn read_minutes(typed: Str) -> Minutes? {
+  text = typed.trim()
+  minutes = try Minutes.of(try text.replace(",", "").parse_digits(10))
+  if text.has(',') and text != minutes.with_commas() { none } else { minutes }
+}
+
+// Which way a clock was wrong.
+pub type Direction = behind | ahead
+
+pub fn Direction.correction(self, minutes: Minutes) -> Correction {
+  if self is :behind { minutes } else { -minutes }
+}
+
+// As in "Lighthouse: 60 minutes behind".
+pub fn describe(camera: Str, correction: Correction) -> Text {
+  direction = if correction < 0 { Direction.ahead } else { :behind }
+  "{camera}: {correction.abs().with_noun("minute", "minutes")} {direction.name}"
+}

@@ -37,3 +37,14 @@ test "a floor lapses while a clock is other than it was" {
   changed = with_correction(casebook, "0,0", each(0, 59))
   expect changed.floor() is none and with_correction(changed, "0,0", 60).floor() == 2
 }
+
+expect ["0", " 60 ", "060", "1440", "1,440"].filter_map(read_minutes) == [0, 60, 60, 1440, 1440]
+
+test "only a whole number from 0 to 1,440 is read as minutes" {
+  typed =
+    each("", " ", "1441", "1,441", "-5", "1.5", "1,5", "1,44", ",", "1e3", "1:00", "9".repeat(30))
+  expect read_minutes(typed) is none
+}
+
+expect [describe("Gate", 1), describe("Hut", -1440)]
+  == ["Gate: 1 minute behind", "Hut: 1,440 minutes ahead"]

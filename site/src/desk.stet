@@ -6,6 +6,7 @@ import extra/undo
 import widgets/toasts
 import ./casebook { Answer, Casebook, Standing }
 import ./catalog { Catalog }
+import ./clocks { Correction }
 import ./history { as_it_was }
 import ./journey { TopSpeed }
 import ./marks { with_marks, with_new_floors }
@@ -49,7 +50,9 @@ pub var refusal: Refusal? = none
 pub var comparing: (Size, Size)? = none
 
 pub live casebook = @saved.value
-pub live survey = @casebook.survey
+
+// The screens go by this, which has the corrected times. The casebook has the sheet's.
+pub live survey = @casebook.corrected()
 pub live time_order = @casebook.in_time_order()
 pub live review = Review.of(@casebook) catch _ { panic("a contradiction is never saved or loaded") }
 pub live catalog = Catalog.of(@review)
@@ -150,7 +153,7 @@ pub fn replace(other: Casebook) { propose(other) }
 pub fn replace_if_untouched(other: Casebook) -> Bool {
   claim before propose(_, _) { @casebook.answers.is_empty() and @casebook.names.is_empty() }
 
-  if @casebook != Casebook(@survey) { return false }
+  if @casebook != Casebook(@casebook.survey) { return false }
   propose(other)
   true
 }
@@ -217,6 +220,14 @@ pub fn set_top_speed(top_speed: TopSpeed) {
   claim before propose(proposed, _) { keeps_work(@casebook, proposed, _ => false) }
 
   propose(Casebook { ..@casebook, top_speed })
+}
+
+// Returns false if that would give a time that no sheet could have.
+pub fn correct_clock(camera: Str, correction: Correction) -> Bool {
+  var proposed = copy @casebook
+  if not proposed.correct_clock(camera, correction) { return false }
+  propose(proposed)
+  true
 }
 
 pub fn set_standing(sighting: Size, standing: Standing) {

@@ -10,7 +10,7 @@ var picked: (Size, Size)? = none
 
 // Those positions mean nothing in another survey, which Undo or another tab can bring up.
 task follow_the_survey {
-  restart on desk.survey
+  restart on desk.casebook.survey
 
   start_afresh()
 }

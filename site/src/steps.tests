@@ -47,6 +47,15 @@ pub fn rule_out_lookalikes(tab: BrowserTab) {
   tab.click("Questions")
 }
 
+// The direction is "behind" or "ahead".
+pub fn correct(tab: BrowserTab, camera: Str, minutes: Str, direction: Str) {
+  tab.click("Volunteers")
+  tab.type("Camera", camera)
+  tab.type("Minutes", minutes)
+  tab.type("Behind or ahead", direction)
+  tab.click("Set the correction")
+}
+
 pub fn open_file(tab: BrowserTab, name: Str, text: Str) {
   if not tab.is_visible("Open your own survey") {
     tab.click("Survey")

@@ -3,7 +3,7 @@ import json
 import test_tabs { BrowserTab, css, open_tab, wait }
 import ./casebook { Casebook }
 import ./sample
-import ./steps { count_on, decide, open_file, say }
+import ./steps { correct, count_on, decide, open_file, say }
 
 with test_tabs
 
@@ -33,6 +33,9 @@ type Change =
   | name_a_cat
   | drop_the_name
   | set_the_speed
+  | correct_a_clock
+  | correct_another
+  | remove_a_correction
   | break_a_chain
   | doubt_an_agreement
   | reverse_an_answer
@@ -54,6 +57,9 @@ fn make(tab: BrowserTab, change: Change) {
       tab.click("Volunteers")
       tab.type("A cat's top speed between cameras", "6 km/h")
     }
+    :correct_a_clock => correct(tab, "Tītī Slope", "1440", "behind")
+    :correct_another => correct(tab, "Lighthouse", "5", "ahead")
+    :remove_a_correction => tab.click("Remove the correction for Lighthouse")
     :break_a_chain => {
       decide(tab, "S13", "S40", "same")
       tab.click("Take back answer 2")

@@ -29,7 +29,7 @@ pub view SurveyMenu() {
     <menus.MenuItem on.click={download("review.json", json.encode(desk.casebook))}>
       "Save this review as a file"
     </menus.MenuItem>
-    <menus.MenuItem on.click={start_over(Casebook(desk.survey))}>
+    <menus.MenuItem on.click={start_over(Casebook(desk.casebook.survey))}>
       "Start this survey over"
     </menus.MenuItem>
     <menus.MenuItem on.click={start_over(Casebook(sample.survey()))}>

@@ -3,6 +3,7 @@ import ../chain { Link }
 import ../desk
 import ../journey { highest_top_speed }
 import ../survey { Volunteer }
+import ./clocks { Clocks }
 import ./clues { trip }
 import ./map { SurveyMap }
 
@@ -31,6 +32,7 @@ pub view Journeys() {
       </p>
     </hgroup>
     <SpeedChoice/>
+    <Clocks/>
     <SurveyMap label="The rejected journeys">
       for link in @rejected[..min(most_listed, @rejected.size)] key (link.from, link.to) {
         cameras = [link.from, link.to].map(end => desk.survey.sightings[end].camera)

@@ -14,7 +14,7 @@ const most_names = 30
 
 live cameras = desk.survey.cameras()
 pub live projection = Projection.fitting(@cameras)
-live is_sample = desk.survey == sample.survey()
+live is_sample = desk.casebook.survey == sample.survey()
 
 // `children` are drawn over the land and under the cameras. The cameras of the `featured` sightings
 // are named even if the rest can't be.

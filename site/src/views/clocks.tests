@@ -1,0 +1,139 @@
+import test_tabs { BrowserTab, css, open_tab }
+import ../steps { asked, correct, count_on, decide, on_a_sheet, open_file, strays }
+
+with test_tabs
+
+fn listed(tab: BrowserTab) -> List<Text> { tab.texts(css(".correction span")) }
+
+fn progress(tab: BrowserTab) -> Text { tab.texts(css(".progress")).join("") }
+
+fn problems(tab: BrowserTab) -> List<Text> { tab.texts(css(".clocks .alert")) }
+
+// The corrected time of a sighting, as Compare shows it.
+fn time_of(tab: BrowserTab, id: Str) -> Text {
+  tab.click("Compare any two")
+  tab.type("Left sighting", id)
+  tab.press_in("Left sighting", "enter")
+  time = tab.texts(css(".compare .stamp span"))[1]
+  tab.click("Close")
+  time
+}
+
+test "a clock that missed daylight saving is put right, and its journey is no longer too fast" {
+  tab = open_tab("/")
+  correct(tab, "Lighthouse", "60", "behind")
+  expect listed(tab) == ["Lighthouse: 60 minutes behind"] and count_on(tab) == "9 to 17 cats"
+  expect progress(tab) == "At least 9, and perhaps 8 more. 11 open questions."
+  expect tab.texts(css(".journeys strong"))
+    == ["S15 at Woolshed to S16 at Tītī Slope", "S31 at Woolshed to S32 at Penguin Beach"]
+  expect tab.count(css(".land")) == 1
+  tab.click("Catalog")
+  expect tab.texts(css(".cat[aria-label='Magpie / Tux'] .ids")) == ["S38 S41 S42 S44 S50"]
+}
+
+test "a new correction replaces the old, the same one is no step of Undo, and 0 removes it" {
+  tab = open_tab("/")
+  correct(tab, "Lighthouse", "55", "behind")
+  expect count_on(tab) == "10 to 19 cats"
+  expect tab.texts(css(".journeys strong"))[0] == "S41 at Fence Line to S42 at Lighthouse"
+  expect tab.texts(css(".journeys .trip"))[0] == "6.3 km in 74 minutes, or 5.1 km/h"
+  for _ in 0..2 {
+    correct(tab, "Lighthouse", "56", "behind")
+    expect count_on(tab) == "9 to 17 cats" and time_of(tab, "S42") == "22 May 2026, 02:27"
+    expect listed(tab) == ["Lighthouse: 56 minutes behind"]
+  }
+
+  tab.click("Undo")
+  expect listed(tab) == ["Lighthouse: 55 minutes behind"]
+  correct(tab, "Lighthouse", "0", "behind")
+  expect listed(tab).is_empty() and time_of(tab, "S42") == "22 May 2026, 01:31"
+}
+
+test "corrections outlast a reload and are in a saved review, and starting over drops them" {
+  both: List<Text> = ["Fence Line: 30 minutes ahead", "Lighthouse: 30 minutes behind"]
+  tab = open_tab("/")
+  correct(tab, "Fence Line", "30", "ahead")
+  expect count_on(tab) == "10 to 19 cats"
+  correct(tab, "Lighthouse", "30", "behind")
+  expect count_on(tab) == "9 to 17 cats" and listed(tab) == both
+  tab.reload()
+  tab.click("Volunteers")
+  expect count_on(tab) == "9 to 17 cats" and listed(tab) == both
+
+  for label in ["Survey", "Save this review as a file", "Survey", "Start this survey over"] {
+    tab.click(label)
+  }
+
+  for label in ["Replace it", "Volunteers"] { tab.click(label) }
+  expect count_on(tab) == "10 to 19 cats" and listed(tab).is_empty()
+  expect time_of(tab, "S41") == "22 May 2026, 01:12"
+
+  open_file(tab, "review.json", tab.downloads()[0].text())
+  tab.click("Volunteers")
+  expect count_on(tab) == "9 to 17 cats" and listed(tab) == both
+  tab.click("Remove the correction for Lighthouse")
+  expect count_on(tab) == "10 to 19 cats" and listed(tab) == both[..1]
+  expect tab.is_focused(css(".clocks")) and time_of(tab, "S41") == "22 May 2026, 00:42"
+}
+
+test "a correction that takes a sighting past midnight can leave its cat no stray" {
+  tab = on_a_sheet(strays.replace("2026-05-03 21:00", "2026-05-02 23:00"))
+  decide(tab, "U1", "X1", "different")
+  expect progress(tab).starts_with("2 pairs of lookalikes to check.")
+  correct(tab, "Gate", "59", "behind")
+  expect progress(tab).starts_with("2 pairs of lookalikes to check.")
+  correct(tab, "Gate", "60", "behind")
+  expect progress(tab).starts_with("1 pair of lookalikes to check.")
+  expect time_of(tab, "T3") == "3 May 2026, 00:00"
+}
+
+test "minutes that aren't a whole number from 0 to 1,440 get a message, and change nothing" {
+  tab = open_tab("/")
+  correct(tab, "Lighthouse", each("1441", "-5", "1.5", ""), "behind")
+  expect problems(tab) == ["The minutes have to be a whole number from 0 to 1,440."]
+  expect tab.is_disabled("Undo") and listed(tab).is_empty()
+  correct(tab, "Lighthouse", "0", "behind")
+  expect problems(tab).is_empty() and tab.is_disabled("Undo")
+}
+
+test "a correction that gives a time no sheet could have gets a message, and changes nothing" {
+  (id, was, time, direction, furthest) = each(
+    ("T1", "2026-05-01 21:00", "1970-01-01 00:30", "ahead", "1 Jan 1970, 00:00"),
+    ("G1", "2026-05-07 21:00", "9999-12-31 23:29", "behind", "31 Dec 9999, 23:59"),
+  )
+  tab = on_a_sheet(strays.replace(was, time))
+  saved = tab.stored(:unsent, "casebook")
+  correct(tab, "Gate", "31", direction)
+  expect problems(tab)
+    == ["That would put a sighting at Gate before 1970 or after 9999, which no sheet could."]
+  expect tab.stored(:unsent, "casebook") == saved
+  correct(tab, "Gate", "30", direction)
+  expect problems(tab).is_empty() and time_of(tab, id) == furthest
+}
+
+test "a question that was put off stays put off through a correction" {
+  tab = open_tab("/")
+  tab.click("Ask me later")
+  next = asked(tab)
+  correct(tab, "Lighthouse", "1", "behind")
+  tab.click("Questions")
+  expect asked(tab) == next
+}
+
+test "two tabs share their corrections, and the form follows to another survey" {
+  (one, other) = (open_tab("/"), open_tab("/"))
+  correct(one, "Lighthouse", "30", "behind")
+  correct(other, "Fence Line", "30", "ahead")
+  expect listed(one).size == 2 and listed(other) == listed(one)
+  open_file(other, "strays.csv", strays)
+  other.click("Replace it")
+  one.click("Set the correction")
+  expect listed(one) == ["Gate: 30 minutes behind"]
+}
+
+test "typing a camera's first letter picks it, and isn't taken for a shortcut" {
+  tab = on_a_sheet(strays.replace("Hut", "Creek").replace("Gate", "Bay"))
+  tab.click("Volunteers")
+  tab.press_in("Camera", "c")
+  expect tab.count(css("dialog")) == 0 and tab.value("Camera") == "Creek"
+}
