@@ -96,7 +96,7 @@ view Masthead() {
           label="Compare any two"
           icon={icons.columns_2}
           disabled={not desk.can_compare}
-          on.click={desk.compare_with_any(0)}
+          on.click={desk.compare_any_two()}
         />
         <Tool
           label="Undo"

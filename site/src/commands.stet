@@ -29,7 +29,7 @@ pub fn run(command: Action) {
     :same => queue.answer(:same)
     :different => queue.answer(:different)
     :later => queue.postpone()
-    :compare => desk.compare_with_any(0)
+    :compare => desk.compare_any_two()
     :undo => desk.undo_change()
     :redo => desk.redo_change()
     :help => screens.show_help(true)

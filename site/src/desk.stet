@@ -252,9 +252,11 @@ pub fn compare(a: Size, b: Size) { @comparing = (a, b) }
 
 // The ranger picks the other sighting afterward.
 pub fn compare_with_any(sighting: Size) {
-  if @can_compare {
-    compare(sighting, if sighting == 0 { 1 } else { 0 })
-  }
+  if @time_order.first_where(it => it != sighting) is some(other) { compare(sighting, other) }
+}
+
+pub fn compare_any_two() {
+  if @time_order.first() is some(first) { compare_with_any(first) }
 }
 
 pub fn stop_comparing() { @comparing = none }

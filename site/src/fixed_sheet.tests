@@ -1,6 +1,8 @@
 // Correcting a clock has to give what fixing the sheet would, down to the order of every list. The
 // fixed sheet has no corrections, so it goes through none of their code.
+import csv
 import random
+import test_tabs { BrowserTab, css, open_tab }
 import ./casebook { Answer, Casebook, Verdict }
 import ./catalog { Catalog }
 import ./helpers { casebook_of, outlook_of, seen, with_correction }
@@ -9,8 +11,11 @@ import ./matching { clusters_of }
 import ./profile { profiles_of }
 import ./reports
 import ./review { Review }
+import ./sample
+import ./steps { correct, on_a_sheet, open_file, say }
 import ./strands { Column }
 import ./survey { Survey }
+import ./when
 
 const size = 12
 
@@ -84,4 +89,46 @@ fn answer_the_first(edit casebook: Casebook, verdict: Verdict) -> Bool {
   casebook.answer(Answer { a: question.a, b: question.b, verdict })
   casebook.name_cat([question.b], "Cat {casebook.answers.size}")
   true
+}
+
+// What each screen shows, apart from the corrections themselves and the sheet's times.
+fn readings(tab: BrowserTab) -> List<Text> {
+  tab.click("Questions")
+  say(tab, "Same cat")
+  var readings = List<Text>()
+  for screen in ["Questions", "Lineups", "Answers", "Catalog"] {
+    tab.click(screen)
+    readings.push(tab.screen())
+  }
+
+  tab.click("Download the sightings")
+  readings += csv.rows(tab.downloads()[0].text(), ',').map(row => row[..6].join(","))
+  tab.click("Volunteers")
+  readings += tab.texts(css(".cluster, .journeys li"))
+  tab.click("Sightings")
+  readings += tab.texts(css("tbody td:not(:nth-child(2))"))
+  tab.click("Compare any two")
+  readings += tab.texts(css(".compare .stamp"))
+  tab.type("Left sighting", "black")
+  readings + tab.texts(css("[role=option]"))
+}
+
+test "every screen reads as it would with a fixed sheet" with test_tabs {
+  set_time_limit(120s)
+  behind = Map.of([("Old Quarry", -1440), ("Lighthouse", -40), ("Trig Point", 1440)], it => it)
+  var rows = csv.rows(sample.text, ',')
+  for edit row in rows[1..] {
+    minute = when.read(row[4]) else panic("the sample has times")
+    row[4] = when.in_full(minute + (behind.get(row[1]) else 0))
+  }
+
+  corrected = on_a_sheet(sample.text)
+  for camera, minutes in behind {
+    correct(corrected, camera, "{minutes.abs()}", if minutes > 0 { "behind" } else { "ahead" })
+  }
+
+  expect corrected.is_visible("S42 at Lighthouse to S41 at Fence Line")
+  fixed = open_tab("/", browser: "office")
+  open_file(fixed, "survey.csv", rows.map(row => row.join(",")).join("\n"))
+  expect readings(corrected) == readings(fixed)
 }

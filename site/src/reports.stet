@@ -1,5 +1,6 @@
 // The catalog as spreadsheets, to pass on to others.
 import csv
+import ./casebook { Casebook }
 import ./outlook { Outlook }
 import ./profile { Profile, nicknames_in, no_cat }
 import ./survey { Survey, Volunteer }
@@ -38,9 +39,10 @@ pub fn cats_sheet(survey: Survey, profiles: [Profile], outlook: Outlook) -> Text
 }
 
 // A row for each sighting, with its cat.
-pub fn sightings_sheet(survey: Survey, profiles: [Profile]) -> Text {
-  var rows: List<List<Text>> = [["Sighting", "Cat", "Camera", "Easting", "Northing", "Time"]]
-  for position, sighting in survey.sightings {
+pub fn sightings_sheet(casebook: Casebook, profiles: [Profile]) -> Text {
+  var rows: List<List<Text>> = [["Sighting", "Cat", "Camera", "Easting", "Northing", "Time", "Time on the sheet"]]
+  for position in casebook.in_time_order() {
+    sighting = casebook.sighting(position)
     cat = profiles.first_where(it => it.members.has(position))?.name else no_cat
     camera = sighting.camera
     rows.push([
@@ -50,6 +52,7 @@ pub fn sightings_sheet(survey: Survey, profiles: [Profile]) -> Text {
       "{camera.east}",
       "{camera.north}",
       when.in_full(sighting.minute),
+      when.in_full(casebook.survey.sightings[position].minute),
     ])
   }
 

@@ -7,7 +7,8 @@ import ./marks { with_marks }
 import ./outlook { Outlook }
 import ./review { Review }
 import ./sheet
-import ./steps { count_on, on_a_sheet, say }
+import ./steps { correct, count_on, on_a_sheet, say }
+import ./when
 
 const season: Str = embed "fixtures/season.csv"
 
@@ -35,6 +36,22 @@ test "a truthful ranger agrees the season at its 30 cats, in 55 lineups" {
     casebook = with_marks(review, catalog, outlook, marks)
     saved += 1
   }
+}
+
+test "a season with one camera an hour out is put right by its correction" with test_tabs {
+  set_time_limit(120s)
+  lines = season.lines().map(line => {
+    if not line.contains(",Cam 2.5,") { return Text(line) }
+    time = line.split(',').list()[4]
+    line.replace(time, when.in_full((when.read(time) else panic("the season has times")) + 60))
+  })
+
+  tab = on_a_sheet(lines.join("\n"))
+  expect count_on(tab).ends_with(" to 340 cats")
+  expect tab.has_text(css(".progress"), " 2,139 open questions.")
+  correct(tab, "Cam 2.5", "60", "ahead")
+  expect count_on(tab).ends_with(" to 338 cats")
+  expect tab.has_text(css(".progress"), " 2,035 open questions.")
 }
 
 fn is_in_view(tab: BrowserTab, target: Str, height: F64) -> Bool {

@@ -50,7 +50,7 @@ pub const max_sightings = 1000
 pub data Survey is Json { title: Text, volunteers: PerVolunteer, sightings: List<Sighting> }
   where sightings.size <= max_sightings
 
-// Each camera that saw something, once.
+// Each camera that saw something, once, in the order that they first did.
 pub fn Survey.cameras(self) -> List<Camera> {
-  Map.of(@sightings, sighting => (sighting.camera.name, sighting.camera)).values()
+  Map.of(@sightings.sorted_by(it => it.minute), it => (it.camera.name, it.camera)).values()
 }

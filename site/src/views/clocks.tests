@@ -76,6 +76,30 @@ test "corrections outlast a reload and are in a saved review, and starting over 
   expect tab.is_focused(css(".clocks")) and time_of(tab, "S41") == "22 May 2026, 00:42"
 }
 
+test "answers and names stay with their sightings when a correction changes their order" {
+  tab = open_tab("/")
+  decide(tab, "S03", "S46", "same")
+  decide(tab, "S02", "S25", "different")
+  expect count_on(tab) == "10 to 18 cats"
+  for label in ["Catalog", "Rename Hokey Pokey / Stripes"] { tab.click(label) }
+  tab.type("New name", "Biscuit")
+  for label in ["Save", "Lineups"] { tab.click(label) }
+  expect tab.texts(css(".subject h2")) == ["Biscuit"]
+
+  correct(tab, "Tītī Slope", "1,440", "behind")
+  expect count_on(tab) == "9 to 18 cats"
+  expect progress(tab).ends_with(" 12 open questions. Before your answers: 9 to 19.")
+  tab.click("Sightings")
+  expect tab.texts(css("tbody td:first-child"))[..5] == ["S01", "S02", "S04", "S05", "S03"]
+  tab.click("Answers")
+  expect tab.texts(css(".given b, .given .verdict"))
+    == ["S03", "same", "S46", "S02", "different", "S25"]
+  tab.click("Catalog")
+  expect tab.texts(css(".cat[aria-label='Biscuit'] .ids")) == ["S03 S30 S33 S46 S48"]
+  tab.click("Lineups")
+  expect tab.texts(css(".subject h2")) == ["Pumice / Earl Grey"]
+}
+
 test "a correction that takes a sighting past midnight can leave its cat no stray" {
   tab = on_a_sheet(strays.replace("2026-05-03 21:00", "2026-05-02 23:00"))
   decide(tab, "U1", "X1", "different")

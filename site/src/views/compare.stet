@@ -61,7 +61,8 @@ view Picker(label: Str, on.pick: Size) {
 fn matching(typed: Str) -> List<Size> {
   sightings = desk.survey.sightings
   var found = List<Size>()
-  for position, it in sightings {
+  for position in desk.time_order {
+    it = sightings[position]
     words = [it.id, it.camera.name, it.nicknames.first, it.nicknames.second] + it.markings
     if text_search.contains(words.join(" "), typed.trim()) { found.push(position) }
   }

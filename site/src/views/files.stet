@@ -50,7 +50,7 @@ pub view Downloads() {
     <button
       class="small"
       aria-label="Download the sightings"
-      on.click={download("sightings.csv", reports.sightings_sheet(desk.survey, desk.profiles))}
+      on.click={download("sightings.csv", reports.sightings_sheet(desk.casebook, desk.profiles))}
     >
       <Icon name={icons.download}/>"Sightings"
     </button>

@@ -1,7 +1,7 @@
 import csv
 import test_tabs { BrowserTab, css, open_tab }
 import ../sample
-import ../steps { asked, count_on, decide, open_file, say }
+import ../steps { asked, correct, count_on, decide, open_file, say }
 
 with test_tabs
 
@@ -45,9 +45,25 @@ test "a survey of one's own is opened, answered and downloaded" {
     .starts_with("Coal / Bibs,Agreed,3,2026-05-03 21:14,2026-05-05 02:00,6.0,500,")
   tab.click("Download the sightings")
   expect downloaded_rows(tab)[3..] == [
-    "3,Coal / Bibs,Creek,1000,1300,2026-05-05 02:00",
-    "4,Unassigned,Gate,1000,1000,2026-05-06 02:00",
+    "3,Coal / Bibs,Creek,1000,1300,2026-05-05 02:00,2026-05-05 02:00",
+    "4,Unassigned,Gate,1000,1000,2026-05-06 02:00,2026-05-06 02:00",
   ]
+}
+
+test "both downloads have the corrected times, and the sightings' has the sheet's too" {
+  tab = open_tab("/")
+  correct(tab, "Lighthouse", "60", "behind")
+  tab.click("Catalog")
+  tab.click("Download the sightings")
+  rows = downloaded_rows(tab)
+  expect rows[0].ends_with(",Northing,Time,Time on the sheet")
+  expect rows[41..43] == [
+    "S41,Magpie / Tux,Fence Line,1420620,4916310,2026-05-22 01:12,2026-05-22 01:12",
+    "S42,Magpie / Tux,Lighthouse,1426380,4918940,2026-05-22 02:31,2026-05-22 01:31",
+  ]
+  tab.click("Download the cats")
+  expect downloaded_rows(tab)[4]
+    .starts_with("Pavlova / Patchwork,In question,4,2026-05-04 01:34,2026-05-31 03:49,")
 }
 
 test "a file that can't be read says why, and changes nothing" {

@@ -9,10 +9,12 @@ import ../desk
 import ../profile { no_cat }
 import ../when
 
+// `on_sheet` is empty unless the time has been corrected.
 data Row {
   position: Size,
   id: Text,
   time: Text,
+  on_sheet: Text,
   camera: Text,
   markings: Text,
   first: Text,
@@ -22,14 +24,16 @@ data Row {
 
 Row is fields.Fields
 
-live rows = List.filled_by(desk.survey.sightings.size, position => row_for(position))
+live rows = desk.time_order.map(position => row_for(position))
 
 fn row_for(position: Size) -> Row {
   sighting = desk.survey.sightings[position]
+  on_sheet = desk.casebook.survey.sightings[position].minute
   Row {
     position,
     id: sighting.id,
     time: when.in_full(sighting.minute),
+    on_sheet: if on_sheet == sighting.minute { "" } else { when.in_full(on_sheet) },
     camera: sighting.camera.name,
     markings: sighting.markings.join(", "),
     first: sighting.nicknames.first,
@@ -41,7 +45,7 @@ fn row_for(position: Size) -> Row {
 pub view Sightings() {
   live columns = [
     data_table.column("id", "Sighting"),
-    data_table.column("time", "Time"),
+    data_table.column("time", "Time", also_shows: ["on_sheet"]),
     data_table.column("camera", "Camera", filter: true),
     data_table.column("markings", "Markings", cell_class: "wrap"),
     data_table.column("first", desk.survey.volunteers.first),
@@ -56,12 +60,22 @@ pub view Sightings() {
       view cell(row, field) {
         match field {
           "actions" => <Actions position={row.position} id={row.id}/>
+          "time" => <TimeCell row={row}/>
           "cat" => <CatCell row={row}/>
           else => "{@table.cell_text(row, field)}"
         }
       }
     </DataTable>
   </section>
+}
+
+view TimeCell(row: Row) {
+  <span class="time-cell">
+    {row.time}
+    if not row.on_sheet.is_empty() {
+      " " <small class="muted">"{row.on_sheet} on the sheet"</small>
+    }
+  </span>
 }
 
 view CatCell(row: Row) {

@@ -1,5 +1,5 @@
-import test_tabs { BrowserTab, css, open_tab }
-import ../steps { count_on, decide }
+import test_tabs { BrowserTab, css, open_tab, wait }
+import ../steps { correct, count_on, decide }
 
 with test_tabs
 
@@ -28,6 +28,19 @@ test "a row has what was noted, both nicknames and the cat" {
     "Gingernut / Big Red",
   ]
   expect cat_in_row(tab, 17) == "Unassigned"
+}
+
+test "a corrected time has the sheet's beside it, and can be found by either" {
+  tab = open_tab("/")
+  correct(tab, "Tītī Slope", "1440", "behind")
+  tab.click("Sightings")
+  expect tab.texts(css(".time-cell"))[3..5]
+    == ["2026-05-04 03:47", "2026-05-04 20:10 2026-05-03 20:10 on the sheet"]
+  tab.type(css("input[type=search]"), each("05-04 20:10", "05-03 20:10"))
+  wait(1s)
+  expect tab.texts(css("tbody td:first-child")) == ["S03"]
+  act_on(tab, "S03", "Leave it unassigned")
+  expect cat_in_row(tab, 1) == "Unassigned"
 }
 
 test "leaving a sighting unassigned takes it out of the count, with the answer that joined it" {

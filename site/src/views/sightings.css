@@ -1,0 +1,1 @@
+.time-cell small { display: block }
