@@ -161,3 +161,50 @@ test "typing a camera's first letter picks it, and isn't taken for a shortcut" {
   tab.press_in("Camera", "c")
   expect tab.count(css("dialog")) == 0 and tab.value("Camera") == "Creek"
 }
+
+test "a correction that contradicts an answer is refused, with the times that it would give" {
+  tab = open_tab("/")
+  correct(tab, "Woolshed", "120", "ahead")
+  decide(tab, "S15", "S16", "same")
+  saved = tab.stored(:unsent, "casebook")
+  correct(tab, "Woolshed", "30", "behind")
+  expect tab.is_visible(
+    "No cat could get from S16 to S15: 4.2 km in 13 minutes, or 18.1 km/h, where the top speed is 5 km/h."
+  )
+  expect tab.texts(css(".chain .stop small"))
+    == ["Tītī Slope, 9 May 2026, 22:58", "Woolshed, 9 May 2026, 23:11"]
+  expect tab.has_text(
+    css(".refusal footer"),
+    "These are the times as that change would leave them.",
+  )
+  tab.click("Leave it as it was")
+  expect tab.stored(:unsent, "casebook") == saved
+
+  // Breaking a link goes ahead with the correction, in one step of Undo.
+  tab.click("Set the correction")
+  tab.click("Take back answer 1")
+  expect listed(tab) == ["Woolshed: 30 minutes behind"]
+  tab.click("Undo")
+  expect tab.stored(:unsent, "casebook") == saved
+}
+
+test "a correction can't be removed while an answer depends on it" {
+  tab = open_tab("/")
+  correct(tab, "Woolshed", "120", "ahead")
+  decide(tab, "S15", "S16", "same")
+  tab.click("Remove the correction for Woolshed")
+  expect tab.has_text(css(".apart"), "from S15 to S16: 4.2 km in 17 minutes, or 14.1 km/h,")
+  tab.click("Leave it as it was")
+  expect listed(tab) == ["Woolshed: 120 minutes ahead"]
+}
+
+test "a correction that would restore an agreement against an answer is refused too" {
+  tab = open_tab("/")
+  decide(tab, "S42", "S50", "different")
+  correct(tab, "Lighthouse", "60", "behind")
+  expect tab.is_visible("Your answer 1 says that S42 and S50 are different cats.")
+  tab.click("Doubt S42")
+  expect listed(tab) == ["Lighthouse: 60 minutes behind"]
+  tab.click("Catalog")
+  expect tab.texts(css(".cat .ids")).has("S38 S41 S44 S50")
+}

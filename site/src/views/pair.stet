@@ -1,7 +1,7 @@
 // Two sightings side by side, with what's known about each.
 import ../desk
 import ../profile { no_cat, usual_name }
-import ../survey { Volunteer }
+import ../survey { Sighting, Volunteer }
 import ../when
 import ./sketch { Sketch }
 
@@ -57,9 +57,9 @@ fn describe(markings: [Text]) -> Text {
 }
 
 // A sighting in one line, with a small sketch and what the volunteers called it.
-pub view SightingLine(position: Size) {
-  sighting = desk.survey.sightings[position]
+pub view SightingLine(position: Size) { <Line sighting={desk.survey.sightings[position]}/> }
 
+pub view Line(sighting: Sighting) {
   <span class="line">
     <span class="thumb flashlit"><Sketch markings={sighting.markings}/></span>
     <span class="words">

@@ -6,7 +6,7 @@ import ../desk
 import ../refusal { Attempt, Refusal }
 import ./choices { VerdictIcon }
 import ./clues { trip }
-import ./pair { SightingLine }
+import ./pair { Line }
 
 pub view RefusalDialog(refusal: Refusal) {
   apart = refusal.conflict.apart
@@ -20,17 +20,20 @@ pub view RefusalDialog(refusal: Refusal) {
     </div>
     <p>"But this chain would make them one cat:"</p>
     <ol class="chain">
-      <li class="stop"><SightingLine position={apart.from}/></li>
+      <li class="stop"><Line sighting={refusal.proposed.sighting(apart.from)}/></li>
       for step in refusal.conflict.chain key step.to {
         <li class="step same" class.attempted={is_attempt(refusal, step)}>
           <span class="why">{why_joined(refusal, step)}</span>
           <WaysOut refusal={refusal} link={step}/>
         </li>
-        <li class="stop"><SightingLine position={step.to}/></li>
+        <li class="stop"><Line sighting={refusal.proposed.sighting(step.to)}/></li>
       }
     </ol>
     <footer>
       <p class="muted">
+        if refusal.proposed.corrections != desk.casebook.corrections {
+          "These are the times as that change would leave them. "
+        }
         if refusal.attempt is :marks(_) {
           "Nothing was saved, and your marks are still there to correct. If another link is wrong, break it to save them all."
         } else {
@@ -73,7 +76,7 @@ fn title(attempt: Attempt) -> Text {
 
 fn why_apart(refusal: Refusal) -> Text {
   apart = refusal.conflict.apart
-  (from, to) = (desk.survey.sightings[apart.from], desk.survey.sightings[apart.to])
+  (from, to) = (refusal.proposed.sighting(apart.from), refusal.proposed.sighting(apart.to))
   top_speed = refusal.proposed.top_speed
   answer = answer_behind(refusal, apart)
     else return "No cat could get from {from.id} to {to.id}: {trip(from, to, top_speed)}, where the top speed is {top_speed} km/h."
