@@ -27,6 +27,14 @@ pub view HelpDialog() {
         "Sightings that are too far apart for the time between them are different cats."
       </li>
       <li>
+        <b>"A camera's clock can be corrected, "</b>
+        "beside the top speed on Volunteers. Say how many minutes it was behind or ahead, up to a day. "
+        "Behind makes all its sightings later, and ahead makes them earlier. "
+        "A camera has one correction for the whole survey, counted from the sheet's times. A new one replaces it, and 0 removes it. "
+        "The page and its downloads then go by the corrected times, and Sightings has the sheet's too. "
+        "Your answers, doubts and names stay with their sightings, so a correction that would contradict an answer is refused."
+      </li>
+      <li>
         <b>"Different stays different. "</b>
         "An answer that would join two different cats, even through others, is refused, and you're shown the chain."
       </li>
