@@ -5,6 +5,7 @@ import xxh
 import ./clocks { Correction, Corrections, are_possible }
 import ./journey { TopSpeed, usual_top_speed }
 import ./survey { Minute, Sighting, Survey }
+import ./when
 
 pub table Verdict | label: Str {
   same            | "Same cat"
@@ -79,28 +80,74 @@ pub fn Casebook.new(take survey: Survey) -> Casebook {
 
 // The sheet's time for the sighting, moved by its own camera's correction.
 pub fn Casebook.time_of(self, position: Size) -> Minute {
+  require position < @survey.sightings.size
+  spec was = @survey.sightings[position]
+  claim result == match @corrections.get(was.camera.name) {
+    some(correction) => was.minute + correction
+    none => was.minute
+  }
+
+  // No sighting strays by more than a day, or to a time that no sheet could have.
+  claim (result - was.minute).abs() <= 1440 and (result == was.minute or result <= when.latest)
+  claim never panics
+
   on_sheet = @survey.sightings[position]
   on_sheet.minute + (@corrections.get(on_sheet.camera.name) else 0)
 }
 
 pub fn Casebook.sighting(self, position: Size) -> Sighting {
+  require position < @survey.sightings.size
+
   Sighting { ..@survey.sightings[position], minute: @time_of(position) }
 }
 
 // The survey with the corrected times. Each sighting is where it was.
 pub fn Casebook.corrected(self) -> Survey {
+  claim result.sightings.size == @survey.sightings.size
+  claim every position, it in result.sightings { it == @sighting(position) }
+
   Survey { ..@survey, sightings: List.filled_by(@survey.sightings.size, it => @sighting(it)) }
 }
 
-// The sightings' positions, with the earliest first. A sheet is put in order as it's read, so only a
-// correction can change that.
+// The sightings' positions, with the earliest first. A sheet is put in order as it's read, so only
+// a correction can change that.
 pub fn Casebook.in_time_order(self) -> List<Size> {
+  spec size = @survey.sightings.size
+  claim every it in result { it < size }
+  claim every position in 0..size { result.count_of(position) == 1 }
+  claim if @corrections.is_empty() {
+    every i, it in result { it == i }
+  } else {
+    every i in 1..result.size { @time_of(result[i - 1]) <= @time_of(result[i]) }
+  }
+
   positions = List<Size>.filled_by(@survey.sightings.size, it => it)
   if @corrections.is_empty() { positions } else { positions.sorted_by(it => @time_of(it)) }
 }
 
+// That camera's sightings are counted from the sheet's times, and no other sighting moves.
+pub spec fn moves_one_camera(was: Casebook, now: Casebook, camera: Str, correction: Int) -> Bool {
+  every position, it in was.survey.sightings {
+    now.time_of(position)
+      == if it.camera.name == camera { it.minute + correction } else { was.time_of(position) }
+  }
+}
+
 // Returns false, and changes nothing, if that would give a time that no sheet could have.
 pub fn Casebook.correct_clock(edit self, camera: Str, correction: Correction) -> Bool {
+  spec sightings = old @survey.sightings
+  claim result
+    == (correction == 0 or every it in sightings {
+      it.camera.name != camera or 0 <= it.minute + correction <= when.latest
+    })
+
+  claim if not result { identical(self, old self) }
+  claim if result { @corrections.has(camera) == (correction != 0) }
+  claim if result { moves_one_camera(old self, self, camera, correction) }
+
+  // The sheet stays as it was, and so does every answer, doubt and name on its sightings.
+  claim identical(self, Casebook { ..old self, corrections: @corrections })
+
   var corrections = copy @corrections
   if correction == 0 {
     _ = corrections.swap_remove(camera)

@@ -94,6 +94,21 @@ pub fn Catalog.of(review: Review) -> Catalog {
     }
   }
 
+  prove every sighting in 0..labels.size { order.has(sighting) }
+  prove every a in 0..labels.size {
+    every b in 0..labels.size {
+      if casebook.is_assigned(a) and casebook.is_assigned(b) and labels[a] == labels[b] {
+        any cat in cats { cat.has(a) and cat.has(b) }
+      }
+    }
+  }
+
+  prove every a in 0..labels.size {
+    every b in 0..labels.size {
+      if labels[a] == labels[b] { not is_impossible(casebook, a, b) }
+    }
+  }
+
   Catalog { cats, unassigned }
 }
 

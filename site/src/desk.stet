@@ -4,7 +4,7 @@ import page
 import storage
 import extra/undo
 import widgets/toasts
-import ./casebook { Answer, Casebook, Standing }
+import ./casebook { Answer, Casebook, Standing, moves_one_camera }
 import ./catalog { Catalog }
 import ./clocks { Correction }
 import ./history { as_it_was }
@@ -158,9 +158,11 @@ pub fn replace_if_untouched(other: Casebook) -> Bool {
   true
 }
 
-// It's the same survey with the same names, and none of its answers is missing unless it `may_go`.
+// It's the same survey with the same times and names, and none of its answers is missing unless it
+// `may_go`.
 spec fn keeps_work(was: Casebook, now: Casebook, may_go: fn(Answer) -> Bool) -> Bool {
   identical(now.survey, was.survey)
+    and now.corrections == was.corrections
     and now.names == was.names
     and every it in was.answers { now.answers.has(it) or may_go(it) }
 }
@@ -170,7 +172,17 @@ spec fn keeps_settings(was: Casebook, now: Casebook) -> Bool {
 }
 
 spec fn changes_only_names(was: Casebook, now: Casebook) -> Bool {
-  identical(now.survey, was.survey) and now.answers == was.answers and keeps_settings(was, now)
+  identical(now.survey, was.survey)
+    and now.corrections == was.corrections
+    and now.answers == was.answers
+    and keeps_settings(was, now)
+}
+
+spec fn changes_only_clocks(was: Casebook, now: Casebook) -> Bool {
+  identical(now.survey, was.survey)
+    and now.answers == was.answers
+    and now.names == was.names
+    and keeps_settings(was, now)
 }
 
 pub action answer(given: Answer) {
@@ -224,6 +236,11 @@ pub fn set_top_speed(top_speed: TopSpeed) {
 
 // Returns false if that would give a time that no sheet could have.
 pub fn correct_clock(camera: Str, correction: Correction) -> Bool {
+  // Every answer, doubt and name stays with its sightings, and only that camera's times move.
+  claim before propose(proposed, _) { changes_only_clocks(@casebook, proposed) }
+  claim before propose(proposed, _) { moves_one_camera(@casebook, proposed, camera, correction) }
+  claim propose.calls.size == if result { 1 } else { 0 }
+
   var proposed = copy @casebook
   if not proposed.correct_clock(camera, correction) { return false }
   propose(proposed)

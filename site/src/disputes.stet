@@ -36,7 +36,11 @@ pub fn owners(catalog: Catalog, count: Size) -> List<Size?> {
 }
 
 // The sightings with the most markings noted are the easiest to judge by.
-fn best_witnesses(sightings: [Sighting], order: [Size], cat_of: [Size?]) -> Map<(Size, Size), (Size, Size)> {
+fn best_witnesses(
+  sightings: [Sighting],
+  order: [Size],
+  cat_of: [Size?],
+) -> Map<(Size, Size), (Size, Size)> {
   var witnesses = Map<(Size, Size), (Size, Size)>()
   for (a, b) in joined_pairs(sightings, order) {
     (some(cat_a), some(cat_b)) = (cat_of[a], cat_of[b]) else continue

@@ -40,7 +40,9 @@ pub fn cats_sheet(survey: Survey, profiles: [Profile], outlook: Outlook) -> Text
 
 // A row for each sighting, with its cat.
 pub fn sightings_sheet(casebook: Casebook, profiles: [Profile]) -> Text {
-  var rows: List<List<Text>> = [["Sighting", "Cat", "Camera", "Easting", "Northing", "Time", "Time on the sheet"]]
+  var rows: List<List<Text>> = [
+    ["Sighting", "Cat", "Camera", "Easting", "Northing", "Time", "Time on the sheet"],
+  ]
   for position in casebook.in_time_order() {
     sighting = casebook.sighting(position)
     cat = profiles.first_where(it => it.members.has(position))?.name else no_cat

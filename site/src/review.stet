@@ -187,7 +187,19 @@ fn impossible_journeys(casebook: Casebook) -> List<Link> {
   (sightings, order) = (casebook.corrected().sightings, casebook.in_time_order())
   var links = List<Link>()
   for later, to in order {
-    for from in order[..later] {
+    invariant every a in order[..later] {
+      every b in order[..later] { lists_journey(casebook, links, a, b) }
+    }
+
+    for at, from in order[..later] {
+      invariant every a in order[..later] {
+        every b in order[..later] { lists_journey(casebook, links, a, b) }
+      }
+
+      invariant every a in order[..at] {
+        lists_journey(casebook, links, a, to) and lists_journey(casebook, links, to, a)
+      }
+
       if is_too_fast(sightings[from], sightings[to], casebook.top_speed) {
         links.push(Link { from, to, reason: :too_fast })
       }

@@ -10,7 +10,8 @@ import ./map { color_count }
 
 pub view Volunteers() {
   live names = desk.survey.volunteers
-  live clusters = clusters_of(desk.survey, desk.time_order).sorted_by(cluster => -cluster.splits().size)
+  live clusters =
+    clusters_of(desk.survey, desk.time_order).sorted_by(cluster => -cluster.splits().size)
 
   <div class="with-sidebar">
     <section class="panel">
