@@ -152,6 +152,7 @@ pub fn replace(other: Casebook) { propose(other) }
 // Returns false if the ranger has done any work on the survey that's open.
 pub fn replace_if_untouched(other: Casebook) -> Bool {
   claim before propose(_, _) { @casebook.answers.is_empty() and @casebook.names.is_empty() }
+  claim before propose(_, _) { @casebook.corrections.is_empty() }
 
   if @casebook != Casebook(@casebook.survey) { return false }
   propose(other)
@@ -240,6 +241,7 @@ pub fn correct_clock(camera: Str, correction: Correction) -> Bool {
   claim before propose(proposed, _) { changes_only_clocks(@casebook, proposed) }
   claim before propose(proposed, _) { moves_one_camera(@casebook, proposed, camera, correction) }
   claim propose.calls.size == if result { 1 } else { 0 }
+  claim result or Casebook.correct_clock returned false
 
   var proposed = copy @casebook
   if not proposed.correct_clock(camera, correction) { return false }
