@@ -40,3 +40,65 @@ All of it was on the built site, in Chromium.
 - **Doing things twice:** double clicks on answers and on a correction's Remove, and the keys under the menu and the dialogs.
 - **Saving:** two tabs, a frozen tab, full storage, damaged storage, and killing the browser.
 - **Size:** season.csv, and six harder versions of it with up to 140,131 open questions. Answers and saves took under half a second. The slowest step was Undo on the Answers screen, at 3.4 seconds.
+
+## 9 January 2027, a second review, at 42a4481
+
+This looked where the first didn't, mostly at what the screens draw and say. Four bugs were found. None puts a sighting in the wrong cat by itself. The code hasn't changed since the first review, so its bug still stands.
+
+### Bug 1: a tabby or a black cat can be drawn pure white
+
+**Input.** In strays.csv, give T1 and T3 the markings "tabby; white belly", and T2 "grey tabby; white belly". Look at Tom / Rex in the Catalog. Or give the sample's S01 "white feet; black", and look at it in Compare.
+
+**The right answer** is a tabby, and a black cat. Every row names the coat, and these are the pictures that the ranger judges by.
+
+**What it did.** Both are white all over. So are "white belly; tabby" and "white chin; grey", and "black stripes; ginger" is black all over. "black; white feet" is black, so the same two markings in another order look like another cat. A Catalog card has no markings in words to set the picture right.
+
+### Bug 2: an extra space in a nickname makes two cats with the same name
+
+**Input.** In the sample's S01, type Callum's "Big Red" with two spaces between the words.
+
+**The right answer** is one nickname, as it is with other capitals or a space at the end, and so "10 to 19". Failing that, the two cats need names that can be told apart, since README.md says that no two read alike.
+
+**What it did.** The count is "10 to 20". Two cats are both shown as "Gingernut / Big Red", with no sighting's number after either. Volunteers says "Callum split Aroha's Gingernut into Big Red and Big Red", and Compare says "Callum called them Big Red and Big Red". No screen that was looked at shows the space.
+
+### Bug 3: a very large review is saved as a file that the page won't open
+
+**Input.** A sheet of 400 sightings at one camera, three hours apart, each "tabby" with its own two nicknames. In every lineup, choose "The rest are different" and save, until it's "400 cats. Agreed." Save the review as a file, and open that file.
+
+**The right answer** is the same review. The sheet is well within the limit of 1,000 sightings, and no limit on answers is given.
+
+**What it did.** It refused its own 6.5 MB file: "That file is too large to be a survey." The browser's storage had filled at the 227th lineup, with a warning, so the file was the only whole copy. A reload lost 15,051 answers. This takes about 60,000 answers, so few rangers will meet it. A survey of 500 cats with 52,757 answers did open.
+
+### Bug 4: Volunteers says "Settled" about two cats that are still in question
+
+**Input.** Open this, and say in Compare that A and C are the same, and that B and D are.
+
+    Sighting,Camera,Easting,Northing,Time,Markings,Ana,Ben
+    A,Gate,1500000,5000000,2026-05-01 21:00,tabby,Tom,Rex
+    B,Gate,1500000,5000000,2026-05-02 21:00,tabby,Tom,Bo
+    C,Gate,1500000,5000000,2026-05-03 21:00,tabby,Una,Max
+    D,Gate,1500000,5000000,2026-05-04 21:00,tabby,Una,Sid
+
+**The right answer** is an open question beside Una, as there is beside Tom. Ana joined C and D, and nothing has decided them (rule 5).
+
+**What it did.** Una's row says "Settled: 2 cats", while the count is "1 to 2". Answering the one question "same" turns it into "Settled: 1 cat".
+
+### For the owner to decide
+
+Each of these was seen, and README.md warns of none of them.
+
+1. **Replaced work can be lost while the page is still open.** The dialog says "Undo can bring it back until you leave this page." With two tabs open, replace a review in one, and give an answer in the other. Undo is now off in the first, with no message, and the second can't go back that far. Should the dialog say so?
+2. **Compare can answer about another pair than the one in its boxes.** In the sample, type S05, Tab, S22, Tab, and choose "Same cat". The boxes read S05 and S22, but it joins S01 and S02, and the count is "9 to 18". The pictures did show S01 and S02, since it takes Enter or a click in the list to pick a sighting.
+3. **Dates with the month first are misread if no day is past the 12th.** Two sightings 5 km apart, at 5/1/2026 23:55 and 5/2/2026 0:05, are read as a month apart and not ten minutes, so it's "1 cat. Agreed." for two cats. The dialog does ask for the day first.
+4. **A cat that's "Agreed" can still be merged.** In strays.csv, the cats' download has Tom / Rex as "Agreed". Say that U1 and X1 are different, and it's "To check". That follows rule 12, but a reader of an unfinished catalog would take the row as final.
+
+### What was tried
+
+All of it was on the built site, in Chromium.
+
+- **Random clicks and keys on every screen,** about 15,000 in 77 sessions, with Undo and Redo across five surveys of 1 to 89 sightings. Nothing panicked, and each of 690 checks against a newly opened tab matched. The driver stopped 21 sessions early, by leaving a menu open.
+- **Going through to "Agreed" by lineups,** with 1,000 sightings of 200 cats and of 500. The saves that were sampled took under half a second, and Undo under one.
+- **The ranges** of 179 cats on a grid, with cameras in a line and in one place. All the areas and widths matched a separate calculation.
+- **Five time zones and languages,** with times in the hours when daylight saving starts and ends. The Catalog and both downloads were the same in each.
+- **Keys** that were held down, pressed with Ctrl or Alt, or typed in a field. Undo at its limit of 200, and a refused change of speed.
+- **Blocked storage,** which gets a warning, a phone's width in dark mode, and more odd sheets and times.
