@@ -1,7 +1,7 @@
 import csv
 import test_tabs { BrowserTab, css, open_tab }
 import ../sample
-import ../steps { asked, correct, count_on, decide, open_file, say }
+import ../steps { asked, correct, count_on, decide, open_file, say, strays }
 
 with test_tabs
 
@@ -213,4 +213,30 @@ test "a sheet in meters opens, even if they're small or aren't whole" {
   (one, other) = each(("0,0", "100,0"), ("1421380.5,4917340.2", "1421400,4917340"))
   open_file(tab, "Meters.csv", sheet_at(one, other))
   expect count_on(tab) == "1 cat"
+}
+
+// The markings of strays.csv's T2, which is in row 3.
+fn with_markings_of_t2(cell: Str) -> Text {
+  strays.replace("05-02 21:00,tabby; white bib", "05-02 21:00,{cell}")
+}
+
+test "a sheet with a line break inside a quoted cell is refused, and changes nothing" {
+  sheet = each(
+    with_markings_of_t2(`"`).replace("05-06 21:00,tabby", `05-06 21:00,"`),
+    strays.replace("bib,Tom,Rex", `bib,Tom,"`),
+    with_markings_of_t2("\"tabby;\nwhite bib\""),
+  )
+  tab = open_tab("/")
+  open_file(tab, "strays.csv", sheet)
+  expect count_on(tab) == "10 to 19 cats" and tab.stored(:unsent, "casebook") is none
+  expect tab.texts(css(".open .alert")) == [
+    `Row 3: a quoted cell starts here and runs past a line break. A ditto mark (") can cause this, so write each cell out in full, on one line.`,
+  ]
+}
+
+test "a quoted cell on one line is read" {
+  tab = open_tab("/")
+  open_file(tab, "strays.csv", with_markings_of_t2(`"tabby, white bib"`))
+  expect tab.is_visible("strays: 8 sightings, sorted separately by Ana and Ben")
+  expect count_on(tab) == "3 to 4 cats"
 }
