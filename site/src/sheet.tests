@@ -69,6 +69,53 @@ test "however markings are separated, the nicknames are read as written or the r
   expect survey.sightings[0].nicknames == nicknames
 }
 
+// The ways that a cell gets typed. The last three leave a quote open at the end of a line.
+table Typed   | cell: Str {
+  plain       | "tabby"
+  blank       | ""
+  quoted      | `"tabby, ""big""; bib"`
+  ditto       | `"`
+  half_quoted | `"tabby`
+  wrapped     | "\"tabby\nbib\""
+}
+
+// Each row has one cell that's typed like that, under Markings or either volunteer.
+type TypedRows = List<(Typed, u8)> where 1 <= it.size <= 8
+
+test "every row is one sighting, or else the first row that leaves a quote open is named" (
+  rows: TypedRows,
+  style: u8,
+) {
+  (separator, ending) = ([",", ";", "\t"][Int(style) % 3], ["\n", "\r\n", "\r"][Int(style) / 3 % 3])
+  var text = header.trim().replace(",", separator) + ending
+  for i, (typed, column) in rows {
+    var cells: List<Text> = ["S{i}", "Gate", "1", "2", "2026-05-03 21:14", "black", "Tom", "Rex"]
+    cells[5 + Int(column) % 3] = typed.cell
+    text += cells.join(separator) + ending
+  }
+
+  if rows.find_where(row => row.0 is :ditto | :half_quoted | :wrapped) is some(first) {
+    expect problem_with(text).starts_with("Row {first + 2}: ")
+    expect problem_with(text).contains("ditto mark")
+  } else {
+    expect read("", text).sightings.map(it => it.id) == List.filled_by(rows.size, i => "S{i}")
+  }
+}
+
+// Several quotes in one row may pair up, so this doesn't say which sheets open.
+test "wherever quotes are typed, a sheet that opens has lost no row" (places: List<(u8, u8)>) {
+  var rows = List.filled_by(
+    4,
+    i => "S{i},Gate,1,2,2026-05-03 21:14,black,Tom,Rex".split(',').map(it => Text(it)),
+  )
+  for (row, column) in places[..min(4, places.size)] {
+    rows[Int(row) % 4][5 + Int(column) % 3] = `"`
+  }
+
+  survey = read("", header + rows.map(row => row.join(",")).join("\n")) catch _ { return }
+  expect survey.sightings.map(it => it.id) == ["S0", "S1", "S2", "S3"]
+}
+
 test "a first column with no heading, such as R's row numbers, is passed over" {
   expect problem_with(",{header}1,S1,Gate,1,2,2026-05-03 21:14,black,Sooty,Coal") == "none"
 }
