@@ -67,6 +67,12 @@ fn overruns(row: [Text], header: [Text]) -> Bool {
 
 // Blank lines are kept, so that a row has the number that a spreadsheet shows beside it.
 fn rows_of(text: Str) -> List<List<Text>> fails Problem {
+  if lines_of(text).find_where(leaves_a_quote_open) is some(index) {
+    fail Problem {
+      message: "Row {index + 1}: a quoted cell starts here and runs past a line break. A ditto mark (\") can cause this, so write each cell out in full, on one line.",
+    }
+  }
+
   separator = csv.guess_separator(text)
   repaired = csv.repair(text, separator)
   var reader = csv.reader_with_blank_lines(repaired, separator), rows = List<List<Text>>()
@@ -75,6 +81,24 @@ fn rows_of(text: Str) -> List<List<Text>> fails Problem {
   }
 
   rows
+}
+
+// A CSV file's lines can end in any of these ways.
+fn lines_of(text: Str) -> List<Text> {
+  plain = text.replace("\r\r\n", "\n").replace("\r\n", "\n").replace("\r", "\n")
+  plain.lines().map(line => Text(line))
+}
+
+const separators: List<csv.Separator> = [',', ';', '\t', '|']
+
+// CSV lets such a cell run on to the next quote, so two ditto marks would swallow the rows between
+// them. That also spoils the guess at the separator, so each is tried. A wrong one can't turn down
+// a good line, whose quotes come in pairs.
+fn leaves_a_quote_open(line: Text) -> Bool {
+  line.has('"') and separators.any(separator => {
+    _ = csv.rows(line, separator) catch error { return error.kind is :unclosed_quote }
+    false
+  })
 }
 
 // Returns where each of the `headings` is, and then the two other columns, which are the

@@ -102,6 +102,19 @@ test "every row is one sighting, or else the first row that leaves a quote open 
   }
 }
 
+test "an open quote is named even if it makes the sheet look as if semicolons separate it" {
+  row = "Gate,1,2,2026-05-03 21:14"
+  quoted = `"tabby, ""big""; bib"`
+  expect problem_with("{header}S1,{row},\"tabby,,\nS2,{row},{quoted},,\nS3,{row},{quoted},,\n")
+    .starts_with("Row 2: a quoted cell starts here")
+}
+
+test "an open quote is named by its row, among the headings or after a blank line" {
+  ending = each("\n", "\r\n", "\r", "\r\r\n")
+  expect problem_with("Sighting;\"Camera\n(name)\";Easting{ending}").starts_with("Row 1: a quoted")
+  expect problem_with("{header.trim()}{ending}{ending}S1,\"{ending}").starts_with("Row 3: a quoted")
+}
+
 // Several quotes in one row may pair up, so this doesn't say which sheets open.
 test "wherever quotes are typed, a sheet that opens has lost no row" (places: List<(u8, u8)>) {
   var rows = List.filled_by(
