@@ -47,6 +47,20 @@ pub fn rule_out_lookalikes(tab: BrowserTab) {
   tab.click("Questions")
 }
 
+pub fn rename(tab: BrowserTab, cat: Str, name: Str) {
+  tab.click("Catalog")
+  tab.click("Rename {cat}")
+  tab.type("New name", name)
+  tab.click("Save")
+}
+
+// Each cat in the Catalog, with its sightings, as in "Tom / Rex: T1 T2 T3".
+pub fn cats_on(tab: BrowserTab) -> List<Text> {
+  tab.click("Catalog")
+  (names, ids) = (tab.texts(css(".cat h3")), tab.texts(css(".cat .ids")))
+  List.filled_by(names.size, i => "{names[i]}: {ids[i]}")
+}
+
 // The direction is "behind" or "ahead".
 pub fn correct(tab: BrowserTab, camera: Str, minutes: Str, direction: Str) {
   tab.click("Volunteers")

@@ -3,16 +3,9 @@ import json
 import test_tabs { BrowserTab, css, open_tab, wait }
 import ./casebook { Casebook }
 import ./sample
-import ./steps { correct, count_on, decide, open_file, say }
+import ./steps { correct, count_on, decide, open_file, rename, say }
 
 with test_tabs
-
-fn rename(tab: BrowserTab, cat: Str, name: Str) {
-  tab.click("Catalog")
-  tab.click("Rename {cat}")
-  tab.type("New name", name)
-  tab.click("Save")
-}
 
 test "undoing a cat's name keeps the answer before it" {
   tab = open_tab("/")
