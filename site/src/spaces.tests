@@ -1,6 +1,12 @@
 // A run of spaces counts as one, in a sheet and in a cat's name.
+import random
 import test_tabs { BrowserTab, css, open_tab }
+import ./catalog { Catalog }
+import ./helpers { casebook_of, seen }
+import ./profile { profiles_of }
+import ./review { Review }
 import ./sample
+import ./sheet
 import ./steps { cats_on, count_on, on_a_sheet, open_file, rename, strays }
 
 // An earlier version of the page saved this, from the sample with two spaces in S01's "Big Red". So
@@ -56,4 +62,63 @@ test "a saved review keeps its cells and cats, and their names are told apart" w
   expect cats_on(tab).filter(it => it.starts_with("Gingernut"))
     == ["Gingernut / Big Red (S01): S01", "Gingernut / Big Red (S15): S15 S20 S26 S52"]
   expect (tab.stored(:unsent, "casebook") else "").contains(`"Big  Red"`)
+}
+
+const spaces: List<Text> = [
+  " ",
+  "\t",
+  "\u{a0}",
+  "\u{2003}",
+  "\u{2009}",
+  "\u{200b}",
+  "\u{202f}",
+  "\u{3000}",
+  "\u{feff}",
+]
+
+// Each space becomes a run of one to three, of any kinds.
+fn respaced(text: Str, edit rng: random.Rng) -> Text {
+  var result = ""
+  for i, part in text.split(' ').list() {
+    if i > 0 {
+      for _ in 0..=rng.below(3) { result += spaces[rng.below(spaces.size)] }
+    }
+
+    result += part
+  }
+
+  result
+}
+
+test "however its cells are spaced, a sheet reads the same" (seed: u16) {
+  var rng = random.new(seed)
+
+  // This puts a space in the ids and the headings too, and at the ends of cells.
+  text = sample.text.replace("\nS", "\nNo. ").replace("Aroha", "Aroha T").replace(",", " , ")
+  expect sheet.read("", respaced(text, edit rng)) == sheet.read("", text)
+}
+
+test "however a cat's name is spaced, it's the same name" (seed: u16) {
+  var rng = random.new(seed)
+  for (typed, name) in [(" Old Tom Cat ", some("Old Tom Cat")), (" ", none)] {
+    var casebook = casebook_of([seen("a/x")])
+    casebook.name_cat([0], respaced(typed, edit rng))
+    expect casebook.name_of([0]) == name
+  }
+}
+
+test "no two cats' names read alike, however a saved review spaced them" (seed: u16) {
+  var rng = random.new(seed)
+  var casebook = casebook_of([seen("Old  Tom/"), seen("b/"), seen("c/"), seen("d/")])
+  for cat in 1..4 {
+    casebook.names[cat] =
+      respaced(["Old Tom", "Old Tom (S0)", "Old Tom (S1)", "Unassigned "][rng.below(4)], edit rng)
+  }
+
+  var as_read = Set<Text>.of(["Unassigned"])
+  for cat in profiles_of(casebook, Catalog.of(Review.of(casebook))) {
+    var name = copy cat.name
+    for space in spaces { name = name.replace(space, " ") }
+    expect as_read.add(name.words().list().join(" "))
+  }
 }
