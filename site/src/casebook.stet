@@ -4,6 +4,7 @@ import json { Json }
 import xxh
 import ./clocks { Correction, Corrections, are_possible }
 import ./journey { TopSpeed, usual_top_speed }
+import ./spacing { single_spaced }
 import ./survey { Minute, Sighting, Survey }
 import ./when
 
@@ -366,9 +367,10 @@ pub fn Casebook.name_cat(edit self, cat: [Size], name: Str) {
     cat.has(other) or @names.get(other) == (old @names).get(other)
   }
 
-  claim every sighting in cat { @names.has(sighting) == not name.is_blank() }
+  claim every sighting in cat { @names.has(sighting) == not single_spaced(name).is_empty() }
 
+  kept = single_spaced(name)
   for sighting in cat {
-    if name.is_blank() { _ = @names.swap_remove(sighting) } else { @names[sighting] = name.trim() }
+    if kept.is_empty() { _ = @names.swap_remove(sighting) } else { @names[sighting] = kept }
   }
 }

@@ -1,8 +1,8 @@
 // What the catalog says about each cat.
-import unicode
 import ./casebook { Casebook }
 import ./catalog { Catalog }
 import ./home_range { HomeRange }
+import ./spacing { key_of }
 import ./survey { Minute, Sighting, Volunteer }
 
 // A word, and how many sightings have it.
@@ -36,13 +36,13 @@ pub fn profiles_of(casebook: Casebook, catalog: Catalog) -> List<Profile> {
 // The downloads know a cat by its name, so one that reads like another gets its first sighting's
 // id, until it doesn't.
 fn told_apart(profiles: [Profile]) -> List<Text> {
-  keys = (profiles.map(profile => profile.name) + [no_cat]).map(name => unicode.name_key(name))
+  keys = (profiles.map(profile => profile.name) + [no_cat]).map(name => key_of(name))
   var taken = Set.of(keys), names = List<Text>()
   for i, profile in profiles {
     var name = copy profile.name, is_alone = keys.count(it => it == keys[i]) == 1
     while not is_alone {
       name += " ({profile.sightings[0].id})"
-      is_alone = taken.add(unicode.name_key(name))
+      is_alone = taken.add(key_of(name))
     }
 
     names.push(name)

@@ -1,6 +1,7 @@
 // Reads a survey from a spreadsheet that has a row for each sighting.
 import csv
 import unicode
+import ./spacing { key_of, single_spaced }
 import ./survey { Camera, Meters, PerVolunteer, Sighting, Survey, max_sightings }
 import ./when
 
@@ -67,17 +68,18 @@ fn overruns(row: [Text], header: [Text]) -> Bool {
 
 // Blank lines are kept, so that a row has the number that a spreadsheet shows beside it.
 fn rows_of(text: Str) -> List<List<Text>> fails Problem {
-  if lines_of(text).find_where(leaves_a_quote_open) is some(index) {
+  lines = lines_of(text)
+  if lines.find_where(leaves_a_quote_open) is some(index) {
     fail Problem {
       message: "Row {index + 1}: a quoted cell starts here and runs past a line break. A ditto mark (\") can cause this, so write each cell out in full, on one line.",
     }
   }
 
-  separator = csv.guess_separator(text)
+  separator = separator_among(lines.first() else "") else csv.guess_separator(text)
   repaired = csv.repair(text, separator)
   var reader = csv.reader_with_blank_lines(repaired, separator), rows = List<List<Text>>()
   while reader.next() catch error { fail Problem { message: "That isn't a CSV file: {error}." } } {
-    rows.push(reader.row.map(cell => Text(unicode.trim(cell))))
+    rows.push(reader.row.map(cell => single_spaced(cell)))
   }
 
   rows
@@ -89,10 +91,15 @@ fn lines_of(text: Str) -> List<Text> {
   plain.lines().map(line => Text(line))
 }
 
-const separators: List<csv.Separator> = [',', ';', '\t', '|']
+const separators: List<csv.Separator> = [',', ';', '|', '\t']
+
+// A guess could take the tabs inside cells for separators, so this goes by the first heading.
+fn separator_among(header: Str) -> csv.Separator? {
+  separators.first_where(it => header.split(it).any(cell => key_of(cell) == key_of(headings[0])))
+}
 
 // CSV lets such a cell run on to the next quote, so two ditto marks would swallow the rows between
-// them. That also spoils the guess at the separator, so each is tried. A wrong one can't turn down
+// them. That can also hide which separator it has, so each is tried. A wrong one can't turn down
 // a good line, whose quotes come in pairs.
 fn leaves_a_quote_open(line: Text) -> Bool {
   line.has('"') and separators.any(separator => {

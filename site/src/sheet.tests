@@ -129,6 +129,11 @@ test "wherever quotes are typed, a sheet that opens has lost no row" (places: Li
   expect survey.sightings.map(it => it.id) == ["S0", "S1", "S2", "S3"]
 }
 
+test "tabs in the cells don't make a sheet tab-separated" {
+  text = "{header}S1,Gate,1,2,2026-05-03 21:14,black,Sooty,Coal"
+  expect read("", text.replace(",", "\t,\t")) == read("", text)
+}
+
 test "a first column with no heading, such as R's row numbers, is passed over" {
   expect problem_with(",{header}1,S1,Gate,1,2,2026-05-03 21:14,black,Sooty,Coal") == "none"
 }
@@ -175,7 +180,7 @@ test "marks alone are never a nickname, and they never make a real one blank" (p
   }
 
   for name in ["Sooty", "7", "Ō", "🐈", "Unknown 2"] {
-    expect nickname_from("{name}{around}") == "{name}{around}".trim()
+    expect nickname_from("{name}{around}") == "{name}{around}".words().list().join(" ")
   }
 }
 
@@ -198,7 +203,7 @@ test "a word for not knowing is blank however it's written, and no other is" (pi
   ] {
     expect nickname_from(scrawled(word, picks)) == ""
     for name in ["{word}y", "{word} 2", "o{word}", Text(word[1..])] {
-      expect nickname_from(scrawled(name, picks)) == scrawled(name, picks).trim()
+      expect nickname_from(scrawled(name, picks)) == scrawled(name, picks).words().list().join(" ")
     }
   }
 }
