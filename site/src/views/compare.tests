@@ -1,4 +1,4 @@
-import test_tabs { css, open_tab, wait }
+import test_tabs { BrowserTab, css, open_tab, wait }
 import ../steps { compare, count_on, decide }
 
 with test_tabs
@@ -63,4 +63,56 @@ test "a changed answer is refused if another contradicts it, and then the old on
   expect tab.is_visible("Your answer 2 says that S28 and S48 are different cats.")
   tab.click("Leave it as it was")
   expect tab.stored(:unsent, "casebook") == before
+}
+
+fn on_compare() -> BrowserTab {
+  tab = open_tab("/")
+  tab.click("Compare any two")
+  tab
+}
+
+fn pictured(tab: BrowserTab) -> List<Text> { tab.texts(css(".compare .stamp b")) }
+
+fn choose(tab: BrowserTab, verdict: Str) {
+  tab.click(css(".compare .choice.{verdict}"))
+  wait(1s)
+}
+
+fn answers(tab: BrowserTab) -> List<Text> {
+  tab.click("Answers")
+  tab.texts(css(".given :is(b, .verdict)"))
+}
+
+test "Tab picks the sighting whose number has been typed in full" {
+  tab = on_compare()
+  tab.type("Left sighting", "S05")
+  tab.press("tab")
+  expect tab.is_focused("Right sighting")
+  tab.type("Right sighting", "S22")
+  tab.press("tab")
+  expect pictured(tab) == ["S05", "S22"]
+  choose(tab, "same")
+  expect count_on(tab) == "10 to 18 cats" and answers(tab) == ["S05", "same", "S22"]
+}
+
+test "no answer is taken while a box has text that hasn't picked a sighting, and it says why" {
+  tab = on_compare()
+  tab.type("Left sighting", "S99")
+  tab.press("tab")
+  for verdict in ["same", "different"] { choose(tab, verdict) }
+  expect tab.stored(:unsent, "casebook") is none and tab.is_disabled("Undo")
+  expect tab.is_visible(
+    "What's typed on the left hasn't picked a sighting. To answer, pick one from the list or empty the box."
+  )
+  tab.type("Left sighting", "")
+  tab.press("tab")
+  choose(tab, "different")
+  expect answers(tab) == ["S01", "different", "S02"]
+}
+
+test "typing a number and going straight to an answer doesn't answer about the pictured pair" {
+  tab = on_compare()
+  tab.type(each("Left sighting", "Right sighting"), "S05")
+  choose(tab, "same")
+  expect tab.stored(:unsent, "casebook") is none and pictured(tab) == ["S01", "S02"]
 }
