@@ -1,3 +1,4 @@
+import random
 import test_tabs { BrowserTab, css, open_tab, wait }
 import ../steps { compare, count_on, decide }
 
@@ -115,4 +116,42 @@ test "typing a number and going straight to an answer doesn't answer about the p
   tab.type(each("Left sighting", "Right sighting"), "S05")
   choose(tab, "same")
   expect tab.stored(:unsent, "casebook") is none and pictured(tab) == ["S01", "S02"]
+}
+
+// Each is what's typed in a box, and the sighting that it's the whole number of.
+const entries: List<(Text, Text?)> = [
+  ("S05", "S05"), ("s22", "S22"), (" S10\u{a0}", "S10"), ("S02", "S02"), ("S01", "S01"),
+  ("S0", none), ("grey", none), ("S99", none), ("", none),
+]
+
+const boxes: List<Text> = ["Left sighting", "Right sighting"]
+
+test "an answer is about the pictured pair, and is taken just when both boxes are empty" (
+  seed: u16,
+) {
+  set_time_limit(120s)
+  var rng = random.new(seed)
+  tab = on_compare()
+  for _ in 0..6 {
+    (side, (typed, id)) = (rng.below(2), entries[rng.below(entries.size)])
+    (key, before) = (["tab", "shift+tab", "enter", "left"][rng.below(4)], pictured(tab))
+    tab.type(boxes[side], typed)
+    tab.press(key)
+    if id is some(number) and key != "left" {
+      expect pictured(tab)[side] == number and tab.value(boxes[side]) == ""
+    } else if key != "enter" {
+      expect pictured(tab) == before and tab.value(boxes[side]) == typed
+    }
+
+    (pair, verdict) = (pictured(tab), ["same", "different"][rng.below(2)])
+    is_clear = boxes.all(box => tab.value(box) == "")
+    tab.press_in(css(".compare .choice.{verdict}"), "enter")
+    wait(1s)
+    expect tab.is_enabled("Undo") == is_clear
+    if is_clear {
+      expect answers(tab) == [pair[0], verdict, pair[1]]
+      tab.click("Undo")
+      tab.click("Compare any two")
+    }
+  }
 }
