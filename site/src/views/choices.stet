@@ -3,7 +3,7 @@ import icons { Icon }
 import ../casebook { Verdict }
 import ../outlook { Count }
 
-pub view Choices(if_same: Count? = none, if_different: Count? = none, on.choose: Verdict) {
+pub view Choices(if_same: Count? = none, if_different: Count? = none, is_held: Bool = false, on.choose: Verdict) {
   <div class="choices">
     for verdict in Verdict.all {
       leads_to = if verdict is :same { if_same } else { if_different }
@@ -11,6 +11,7 @@ pub view Choices(if_same: Count? = none, if_different: Count? = none, on.choose:
         class="choice {verdict.name}"
         aria-label={verdict.label}
         aria-describedby={if leads_to is not none { "if-{verdict.name}" }}
+        aria-disabled={is_held}
         on.click={on.choose(verdict)}
       >
         <VerdictIcon verdict={verdict}/>

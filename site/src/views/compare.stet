@@ -4,6 +4,7 @@ import widgets/combobox
 import widgets/dialog
 import ../casebook { Answer }
 import ../desk
+import ../spacing { key_of, single_spaced }
 import ./choices { Choices }
 import ./clues { MarkingBars }
 import ./pair { Opinions, SideBySide, SightingLine }
@@ -11,6 +12,10 @@ import ./pair { Opinions, SideBySide, SightingLine }
 const most_offered = 60
 
 pub view CompareDialog(a: Size, b: Size) {
+  var left = ""
+  var right = ""
+  live obstacle = reason_to_wait(@left, @right)
+
   <dialog.Dialog
     class="compare"
     aria-label="Compare two sightings"
@@ -25,21 +30,43 @@ pub view CompareDialog(a: Size, b: Size) {
     </header>
     <div class="pickers">
       // Picking the one that's already on the other side swaps them.
-      <Picker label="Left sighting" on.pick={desk.compare(value, if value == b { a } else { b })}/>
-      <Picker label="Right sighting" on.pick={desk.compare(if value == a { b } else { a }, value)}/>
+      <Picker
+        label="Left sighting"
+        typed={edit @left}
+        on.pick={desk.compare(value, if value == b { a } else { b })}
+      />
+      <Picker
+        label="Right sighting"
+        typed={edit @right}
+        on.pick={desk.compare(if value == a { b } else { a }, value)}
+      />
     </div>
     <SideBySide a={a} b={b} key={(a, b)}/>
-    <p class="standing">{standing_of(a, b)}</p>
-    <Choices on.choose={desk.answer(Answer { a, b, verdict: value })}/>
+    <p class="standing" role="status">{@obstacle else standing_of(a, b)}</p>
+    <Choices
+      is_held={@obstacle is not none}
+      on.choose={if @obstacle is none { desk.answer(Answer { a, b, verdict: value }) }}
+    />
     <MarkingBars a={a} b={b}/>
   </dialog.Dialog>
 }
 
-view Picker(label: Str, on.pick: Size) {
-  var typed = ""
+// A pick empties the box.
+view Picker(label: Str, edit typed: Text, on.pick: Size) {
   live found = matching(@typed)
 
-  <div>
+  fn pick(position: Size) {
+    @typed = ""
+    on.pick(position)
+  }
+
+  <div
+    on.keydown={
+      if event.key == "Tab" and @found.first() is some(first) and is_numbered(first, @typed) {
+        pick(first)
+      }
+    }
+  >
     <combobox.Combobox
       aria-label={label}
       placeholder="Find a sighting"
@@ -47,10 +74,7 @@ view Picker(label: Str, on.pick: Size) {
       text={@typed}
       options={@found[..min(most_offered, @found.size)]}
       on.input={@typed = value}
-      on.pick={
-        @typed = ""
-        on.pick(value)
-      }
+      on.pick={pick(value)}
     >
       view row(position) { <SightingLine position={position}/> }
     </combobox.Combobox>
@@ -59,15 +83,26 @@ view Picker(label: Str, on.pick: Size) {
 
 // The sighting with just that number comes first, so that "S1" doesn't pick S10.
 fn matching(typed: Str) -> List<Size> {
-  sightings = desk.survey.sightings
+  (sightings, query) = (desk.survey.sightings, single_spaced(typed))
   var found = List<Size>()
   for position in desk.time_order {
     it = sightings[position]
     words = [it.id, it.camera.name, it.nicknames.first, it.nicknames.second] + it.markings
-    if text_search.contains(words.join(" "), typed.trim()) { found.push(position) }
+    if text_search.contains(single_spaced(words.join(" ")), query) { found.push(position) }
   }
 
-  found.sorted_by(position => not sightings[position].id.equals_no_case_ascii(typed.trim()))
+  found.sorted_by(position => not is_numbered(position, typed))
+}
+
+fn is_numbered(position: Size, typed: Str) -> Bool {
+  key_of(desk.survey.sightings[position].id) == key_of(typed)
+}
+
+// Text that's still in a box may name another sighting than the one in the picture.
+fn reason_to_wait(left: Str, right: Str) -> Text? {
+  (side, _) =
+    try [("left", left), ("right", right)].first_where(it => not single_spaced(it.1).is_empty())
+  "What's typed on the {side} hasn't picked a sighting. To answer, pick one from the list or empty the box."
 }
 
 fn standing_of(a: Size, b: Size) -> Str {

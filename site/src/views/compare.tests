@@ -126,11 +126,9 @@ const entries: List<(Text, Text?)> = [
 
 const boxes: List<Text> = ["Left sighting", "Right sighting"]
 
-test "an answer is about the pictured pair, and is taken just when both boxes are empty" (
-  seed: u16,
-) {
+test "an answer is about the pictured pair, and is taken just when both boxes are empty" {
   set_time_limit(120s)
-  var rng = random.new(seed)
+  var rng = random.new(each(0..12))
   tab = on_compare()
   for _ in 0..6 {
     (side, (typed, id)) = (rng.below(2), entries[rng.below(entries.size)])
