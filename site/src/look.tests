@@ -1,4 +1,8 @@
+import random
 import test_tabs { css, open_tab }
+import ./catalog { Catalog }
+import ./helpers { review_of, seen }
+import ./profile { profiles_of }
 import ./steps { on_a_sheet, strays }
 
 expect Look.of(["white bib", "dark tabby", "torn ear"])
@@ -47,4 +51,63 @@ test "the sample's cats are drawn in their coats" with test_tabs {
       .join(" ")
       .replace("sketch ", "")
     == "ginger black tabby tortoiseshell grey ginger black black grey tabby tortoiseshell white grey tabby black tabby black black black"
+}
+
+// What a marking says of the coat, worked out by hand. It's firm if it ends in a coat's name.
+table Note      | marking: Str             | coat: Coat     | is_firm: Bool {
+  black         | "black"                  | :black         | true
+  tuxedo        | "tuxedo"                 | :black         | true
+  dark_grey     | "dark grey"              | :grey          | true
+  grey_tabby    | "grey tabby"             | :grey          | true
+  ginger        | "ginger"                 | :ginger        | true
+  tabby         | "tabby"                  | :tabby         | true
+  tortie        | "tortie"                 | :tortoiseshell | true
+  white         | "white"                  | :white         | true
+  black_stripes | "black stripes"          | :black         | false
+  socked_tabby  | "tabby with white socks" | :tabby         | false
+  white_belly   | "white belly"            | :unknown       | false
+  white_feet    | "white feet"             | :unknown       | false
+  white_bib     | "white bib"              | :unknown       | false
+  torn_ear      | "torn ear"               | :unknown       | false
+  not_black     | "not black"              | :unknown       | false
+}
+
+// A cat has up to three sightings here, so a marking that's noted once is drawn.
+type Notes = List<List<Note>> where 1 <= it.size <= 3
+
+fn markings_in(notes: [Note]) -> List<Text> {
+  Note.all.filter(it => notes.has(it)).map(it => Text(it.marking))
+}
+
+fn portrait_of(markings: [List<Text>]) -> Look {
+  review = review_of(markings.map(it => seen("a/x", markings: it)))
+  Look.of(profiles_of(review.casebook, Catalog.of(review))[0].usual_markings())
+}
+
+test "the order of the markings never changes a sighting's picture, or a cat's" (
+  notes: Notes,
+  seed: u16,
+) {
+  var rng = random.new(seed)
+  markings = notes.map(it => markings_in(it))
+  var shuffled = copy markings
+  for i, edit it in shuffled {
+    rng.shuffle(edit it)
+    expect look_of(it.join("; ")) == look_of(markings[i].join("; "))
+  }
+
+  rng.shuffle(edit shuffled)
+  expect portrait_of(shuffled) == portrait_of(markings)
+}
+
+test "a cat's coat is from a firm marking if it has one, and then from the one noted most" (
+  notes: Notes,
+) {
+  var left = Note.all.filter(note => note.coat is not :unknown and notes.any(it => it.has(note)))
+  if left.any(it => it.is_firm) { left.retain(it => it.is_firm) }
+  most = left.map(note => notes.count(it => it.has(note))).max()
+  left.retain(note => notes.count(it => it.has(note)) == most)
+  in_order = [Coat.black, :grey, :ginger, :tabby, :tortoiseshell, :white]
+  expect portrait_of(notes.map(it => markings_in(it))).coat
+    == (in_order.first_where(coat => left.any(it => it.coat == coat)) else :unknown)
 }
