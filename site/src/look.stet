@@ -1,17 +1,32 @@
 // How to sketch a cat, going by the words in its markings.
+import ./profile { Tally }
 
+// Of two coats that tie, the earlier one here is drawn.
 pub type Coat = black | grey | ginger | tabby | tortoiseshell | white | unknown
 
 pub type Mark = bib | socks | blaze | tail_tip | ringed_tail | kinked_tail | notched_ear
 
 pub data Look { coat: Coat, marks: List<Mark> }
 
-// The first marking that names a coat decides it. Words that aren't known just aren't drawn.
-pub fn Look.of(markings: [Text]) -> Look {
-  present = markings.filter(it => not it.starts_with("no ") and not it.starts_with("not "))
-  var marks = present.filter_map(marking => mark_in(marking))
-  if present.has("tuxedo") { marks.extend([Mark.bib, Mark.socks]) }
-  Look { coat: present.filter_map(marking => coat_in(marking)).first() else :unknown, marks }
+// Words that aren't known just aren't drawn.
+pub fn Look.of(markings: [Tally]) -> Look {
+  present =
+    markings.filter(it => not it.word.starts_with("no ") and not it.word.starts_with("not "))
+  var marks = present.filter_map(it => mark_in(it.word))
+  if present.any(it => it.word == "tuxedo") { marks.extend([Mark.bib, Mark.socks]) }
+  best = present.filter_map(it => hint_in(it)).max_by(it => (it.is_firm, it.count, -Int(it.coat)))
+  Look { coat: best?.coat else :unknown, marks: Mark.all.filter(mark => marks.has(mark)) }
+}
+
+// A hint is firm if its marking ends in a coat's name, as "dark grey" does. Any other, such as
+// "black stripes", may be about just a part of the cat.
+data Hint { coat: Coat, is_firm: Bool, count: Int }
+
+fn hint_in(marking: Tally) -> Hint? {
+  coat = try coat_in(marking.word)
+  is_firm = coat_named(try marking.word.words().list().last()) is not none
+  if coat is :white and not is_firm { return none }
+  Hint { coat, is_firm, count: marking.count }
 }
 
 fn coat_in(marking: Str) -> Coat? {

@@ -2,17 +2,17 @@ import random
 import test_tabs { css, open_tab }
 import ./catalog { Catalog }
 import ./helpers { review_of, seen }
-import ./profile { profiles_of }
+import ./profile { profiles_of, tally }
 import ./steps { on_a_sheet, strays }
 
-expect Look.of(["white bib", "dark tabby", "torn ear"])
+expect look_of("white bib; dark tabby; torn ear")
   == Look { coat: :tabby, marks: [:bib, :notched_ear] }
 
-expect Look.of(["black paws", "no white bib", "not ginger"]) == Look { coat: :unknown, marks: [] }
-expect Look.of(["tuxedo"]) == Look { coat: :black, marks: [:bib, :socks] }
+expect look_of("black paws; no white bib; not ginger") == Look { coat: :unknown, marks: [] }
+expect look_of("tuxedo") == Look { coat: :black, marks: [:bib, :socks] }
 
 // The look of a sighting with this under Markings.
-fn look_of(cell: Str) -> Look { Look.of(cell.split_text("; ").map(it => Text(it))) }
+fn look_of(cell: Str) -> Look { Look.of(tally(cell.split_text("; ").map(it => Text(it)))) }
 
 fn coat_of_cell(cell: Str) -> Coat { look_of(cell).coat }
 

@@ -84,8 +84,8 @@ pub fn Profile.markings(self) -> List<Tally> {
 }
 
 // A marking that was noted in under a third of the sightings may have been a trick of the light.
-pub fn Profile.usual_markings(self) -> List<Text> {
-  @markings().filter(it => it.count * 3 >= @members.size).map(it => it.word)
+pub fn Profile.usual_markings(self) -> List<Tally> {
+  @markings().filter(it => it.count * 3 >= @members.size)
 }
 
 pub fn Profile.first_and_last(self) -> (Minute, Minute) {

@@ -1,6 +1,6 @@
 // Two sightings side by side, with what's known about each.
 import ../desk
-import ../profile { no_cat, usual_name }
+import ../profile { no_cat, tally, usual_name }
 import ../survey { Sighting, Volunteer }
 import ../when
 import ./sketch { Sketch }
@@ -35,7 +35,7 @@ view Side(position: Size, side: Literal) {
 
   <figure class="side {side}">
     <div class="frame flashlit">
-      <Sketch markings={@sighting.markings}/>
+      <Sketch markings={tally(@sighting.markings)}/>
       <p class="stamp">
         <span><b>{@sighting.id}</b> " {@sighting.camera.name}"</span>
         <span>{when.day_and_time(@sighting.minute)}</span>
@@ -61,7 +61,7 @@ pub view SightingLine(position: Size) { <Line sighting={desk.survey.sightings[po
 
 pub view Line(sighting: Sighting) {
   <span class="line">
-    <span class="thumb flashlit"><Sketch markings={sighting.markings}/></span>
+    <span class="thumb flashlit"><Sketch markings={tally(sighting.markings)}/></span>
     <span class="words">
       <span><b>{sighting.id}</b> " {usual_name([sighting])}"</span>
       <small>"{sighting.camera.name}, {when.day_and_time(sighting.minute)}"</small>

@@ -1,7 +1,8 @@
 // A cat that's drawn from its noted markings. The style sheet colors it by its coat.
 import ../look { Look }
+import ../profile { Tally }
 
-pub view Sketch(markings: List<Text>) {
+pub view Sketch(markings: List<Tally>) {
   live look = Look.of(markings)
 
   <svg class="sketch {@look.coat.name}" viewBox="20 4 184 184" aria-hidden="true">
