@@ -1,5 +1,10 @@
 // Which name a cat goes by, once two named cats have become one.
+import random
 import test_tabs { BrowserTab, css, open_tab }
+import ./casebook { Casebook, Standing }
+import ./catalog { Catalog }
+import ./helpers { casebook_of, different, same, seen, with_correction }
+import ./review { Review }
 import ./steps { cats_on, correct, decide, on_a_sheet, rename, say }
 
 // Ash was first seen on 6 May, and Smoky on 12 May. S05, of 4 May, is neither yet.
@@ -105,4 +110,84 @@ test "it's also the same if a speed, a clock or an end to a doubt joins them" wi
 
 fn choose_for_b(tab: BrowserTab, choice: Str) {
   for label in ["Sightings", "Actions for B", choice] { tab.click(label) }
+}
+
+// What the page saves for that change. It's none if the change is refused.
+fn saved_for(was: Casebook, proposed: Casebook) -> Casebook? {
+  _ = Review.of(proposed) catch _ { return none }
+  proposed
+}
+
+fn cats_in(casebook: Casebook) -> List<List<Size>> { Catalog.of(Review.of(casebook)).cats }
+
+fn names_in(casebook: Casebook) -> List<Text?> { cats_in(casebook).map(it => casebook.name_of(it)) }
+
+// The names on the other cats' sightings.
+fn names_outside(casebook: Casebook, cat: [Size]) -> List<Text> {
+  others = cats_in(casebook).flat_map(it => it).filter(it => not cat.has(it))
+  others.sorted().filter_map(it => casebook.names.get(it))
+}
+
+const size = 8
+
+// Some of these sightings tie, and some are too far apart at a low speed.
+fn any_casebook(edit rng: random.Rng) -> Casebook {
+  sightings = List.filled_by(
+    size,
+    _ => seen("{rng.below(6)}/x", east: rng.below(2) * 1500, minute: 1440 + rng.below(12) * 30),
+  )
+
+  casebook_of(sightings.sorted_by(it => it.minute))
+}
+
+fn any_change(was: Casebook, edit rng: random.Rng) -> Casebook {
+  var now = copy was
+  (a, b, c) = (rng.below(size), rng.below(size), rng.below(size))
+  match rng.below(12) {
+    0..=3 => if cats_in(was).first_where(it => it.has(a)) is some(cat) {
+      now.name_cat(cat, ["", "Ash", "Bo", "Cloud", "Dot", "Elm", "Fern", "Gus"][rng.below(8)])
+    }
+    4..=5 => now.answer(same(a, b))
+    6 => now.add_answers([same(a, b), same(a, c)], [])
+    7 => now.answer(different(a, b))
+    8 => if was.answers.get(a % 3) is some(earlier) { now.take_back(earlier) }
+    9 => now.set_standing(a, Standing.all[rng.below(3)])
+    10 => now.top_speed = 1 + rng.below(5)
+    else => now = with_correction(was, "0,0", (rng.below(5) - 2) * 60)
+  }
+
+  now
+}
+
+// Rule 9, for a cat that's made of whole cats of the earlier catalog.
+fn expect_rule_9(was: Casebook, now: Casebook, cat: [Size]) {
+  joined = cats_in(was).filter(earlier => earlier.all(it => cat.has(it)))
+  if joined.sum(it => it.size) != cat.size { return }
+  shown = joined.filter_map(earlier => was.name_of(earlier))
+  outside = names_outside(now, cat)
+  if shown.size == 1 and outside != names_outside(was, cat) { return }
+  if shown.first_where(name => not outside.has(name)) is some(own) {
+    expect now.name_of(cat) == own
+  } else if cat.filter_map(it => now.names.get(it)).all(name => outside.has(name)) {
+    expect now.name_of(cat) == shown.first()
+  }
+}
+
+test "after any change, a cat has the name of the first named cat that went into it" (seed: u16) {
+  var rng = random.new(seed), was = any_casebook(edit rng)
+  for _ in 0..40 {
+    now = saved_for(was, any_change(was, edit rng)) else continue
+    if now.names == was.names {
+      for cat in cats_in(now) { expect_rule_9(was, now, cat) }
+    }
+
+    // Taking a new answer straight back leaves every cat with the name that it had.
+    if now.answers.size == was.answers.size + 1 {
+      expect saved_for(now, now.up_to(was.answers.size)).map(it => names_in(it)) == names_in(was)
+    }
+
+    // Changing nothing is no step of Undo.
+    expect saved_for(now, now) == now
+    was = now
+  }
 }
