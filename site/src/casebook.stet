@@ -48,8 +48,9 @@ pub Standing is Json
 pub data Floor is Json { fewest: Int, seal: u32 }
 
 // There's a standing for each sighting. A name that the ranger gives a cat is kept under each of
-// its sightings, so that it isn't lost when one of them is taken away. A floor is kept under the
-// number of the answer that left it.
+// its sightings, so that it isn't lost when one of them is taken away. Where a cat has several
+// names, `name_order` has its named sightings, beginning with those whose name prevails. A
+// floor is kept under the number of the answer that left it.
 //
 // `survey` stays as the sheet had it, so a correction moves no sighting from its position. For the
 // times that the page goes by, use `sighting` or `corrected`.
@@ -61,6 +62,7 @@ pub data Casebook is Json {
   names: Map<Size, Text> = Map(),
   floors: Map<Size, Floor> = Map(),
   corrections: Corrections = Map(),
+  name_order: List<Size> = [],
 }
   where standings.size == survey.sightings.size,
     answers.all(answer => answer.a < standings.size and answer.b < standings.size),
@@ -337,8 +339,7 @@ spec fn is_own_name(casebook: Casebook, cat: [Size], name: Str) -> Bool {
   }
 }
 
-// If two named cats have become one, it keeps the name of the one that was seen first. A name that
-// came with just some of another cat's sightings gives way.
+// If named cats have become one, it goes by the name that prevailed then.
 pub fn Casebook.name_of(self, cat: [Size]) -> Text? {
   claim if result is some(shown) {
     any sighting in cat { @names.get(sighting) == shown }
@@ -353,7 +354,25 @@ pub fn Casebook.name_of(self, cat: [Size]) -> Text? {
     }
   }
 
-  names = cat.filter_map(sighting => @names.get(sighting))
+  @choose_name(cat, @named_in(cat).filter_map(sighting => @names.get(sighting)))
+}
+
+// The cat's named sightings, as `name_order` has them, and then any others with the earliest first.
+pub fn Casebook.named_in(self, cat: [Size]) -> List<Size> {
+  claim every it in result { cat.has(it) }
+  claim every it in cat { not @names.has(it) or result.has(it) }
+
+  sightings = @name_order.filter(it => cat.has(it)) + cat.filter(it => not @name_order.has(it))
+  sightings.filter(it => @names.has(it))
+}
+
+// The first of these names, but one that another cat has too gives way.
+pub fn Casebook.choose_name(self, cat: [Size], names: [Text]) -> Text? {
+  claim if result is some(shown) { names.has(shown) } else { names.is_empty() }
+  claim every name in names {
+    if is_own_name(self, cat, name) { result is some(shown) and is_own_name(self, cat, shown) }
+  }
+
   elsewhere = @names.filter(
     (other, _) => other < @standings.size and not cat.has(other) and @is_assigned(other)
   )

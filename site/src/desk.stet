@@ -10,6 +10,7 @@ import ./clocks { Correction }
 import ./history { as_it_was }
 import ./journey { TopSpeed }
 import ./marks { with_marks, with_new_floors }
+import ./naming { with_names_settled }
 import ./outlook { Count, Outlook }
 import ./profile { Profile, profiles_of }
 import ./refusal { Attempt, Refusal }
@@ -119,8 +120,9 @@ task catch_up {
   @is_behind = false
 }
 
-// Every change comes through here. If it's refused, then nothing has changed.
-fn propose(proposed: Casebook, attempt: Attempt = :other) {
+// Every change comes through here. If it's refused, then nothing has changed. Most kinds can join
+// two named cats, so this settles their names, but a review that's opened has its own.
+fn propose(proposed: Casebook, attempt: Attempt = :other, is_opened: Bool = false) {
   spec is_refused = not is_consistent(proposed)
   claim if is_refused { save never called and identical(@history, old @history) }
   claim if is_refused {
@@ -128,7 +130,14 @@ fn propose(proposed: Casebook, attempt: Attempt = :other) {
   }
 
   claim if not is_refused { save called or proposed == @casebook }
-  claim before save(checked) { identical(checked.casebook, proposed) }
+  claim before save(checked) {
+    name_order = if is_opened { proposed.name_order } else { checked.casebook.name_order }
+    identical(checked.casebook, Casebook { ..proposed, name_order })
+  }
+
+  claim before save(checked) {
+    is_opened or (last with_names_settled returned settled and identical(settled, checked))
+  }
 
   // Each change that's saved is one step of Undo, and nothing else is.
   claim before save(_) { undo.History.record called }
@@ -143,11 +152,13 @@ fn propose(proposed: Casebook, attempt: Attempt = :other) {
   (@refusal, @comparing) = (none, none)
   if proposed != @casebook {
     @history.record(@review.checked())
-    save(accepted.checked())
+    save(
+      if is_opened { accepted.checked() } else { with_names_settled(@casebook, @catalog, accepted) }
+    )
   }
 }
 
-pub fn replace(other: Casebook) { propose(other) }
+pub fn replace(other: Casebook) { propose(other, is_opened: true) }
 
 // Returns false if the ranger has done any work on the survey that's open.
 pub fn replace_if_untouched(other: Casebook) -> Bool {
@@ -155,7 +166,7 @@ pub fn replace_if_untouched(other: Casebook) -> Bool {
   claim before propose(_, _) { @casebook.corrections.is_empty() }
 
   if @casebook != Casebook(@casebook.survey) { return false }
-  propose(other)
+  propose(other, is_opened: true)
   true
 }
 

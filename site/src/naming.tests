@@ -1,11 +1,12 @@
 // Which name a cat goes by, once two named cats have become one.
+import json
 import random
 import test_tabs { BrowserTab, css, open_tab }
 import ./casebook { Casebook, Standing }
 import ./catalog { Catalog }
 import ./helpers { casebook_of, different, same, seen, with_correction }
 import ./review { Review }
-import ./steps { cats_on, correct, decide, on_a_sheet, rename, say }
+import ./steps { cats_on, correct, decide, on_a_sheet, open_file, rename, say }
 
 // Ash was first seen on 6 May, and Smoky on 12 May. S05, of 4 May, is neither yet.
 fn with_smoky_and_ash() -> BrowserTab {
@@ -114,8 +115,8 @@ fn choose_for_b(tab: BrowserTab, choice: Str) {
 
 // What the page saves for that change. It's none if the change is refused.
 fn saved_for(was: Casebook, proposed: Casebook) -> Casebook? {
-  _ = Review.of(proposed) catch _ { return none }
-  proposed
+  review = Review.of(proposed) catch _ { return none }
+  with_names_settled(was, Catalog.of(Review.of(was)), review).casebook
 }
 
 fn cats_in(casebook: Casebook) -> List<List<Size>> { Catalog.of(Review.of(casebook)).cats }
@@ -186,8 +187,75 @@ test "after any change, a cat has the name of the first named cat that went into
       expect saved_for(now, now.up_to(was.answers.size)).map(it => names_in(it)) == names_in(was)
     }
 
-    // Changing nothing is no step of Undo.
+    // Names that are settled stay so.
     expect saved_for(now, now) == now
     was = now
   }
+}
+
+// Smoky is 0, 2 and 3, and only got 0 after it was named. Ash is 1 and 4.
+fn smoky_with_ash() -> Casebook {
+  var casebook = casebook_of(["a/x", "b/y", "c/z", "c/z", "b/y"].map(it => seen(it)))
+  casebook.name_cat([2, 3], "Smoky")
+  casebook.name_cat([1, 4], "Ash")
+  casebook.answer(same(0, 2))
+  var proposed = copy casebook
+  proposed.answer(same(2, 4))
+  saved_for(casebook, proposed) else panic("nothing keeps them apart")
+}
+
+fn with_standing(was: Casebook, sighting: Size, standing: Standing) -> Casebook {
+  var proposed = copy was
+  proposed.set_standing(sighting, standing)
+  saved_for(was, proposed) else panic("nothing keeps them apart")
+}
+
+test "leaving a sighting unassigned and putting it back doesn't rename its cat" {
+  (merged, sighting) = (smoky_with_ash(), each(1, 3))
+  without = with_standing(merged, sighting, :unassigned)
+  expect names_in(without) == [some("Smoky")]
+  back = with_standing(without, sighting, :as_sorted)
+  expect names_in(back) == [some("Smoky")]
+
+  // The sighting that came back can hold the name alone.
+  var proposed = copy back
+  proposed.answers += [same(0, 3), same(3, 1)]
+  proposed.set_standing(2, :unassigned)
+  expect saved_for(back, proposed).map(it => names_in(it)) == [some("Smoky")]
+}
+
+test "correcting a clock doesn't rename a cat that has two names" {
+  var was = casebook_of([seen("a/", minute: 100), seen("b/", east: 1, minute: 110)])
+  for sighting, name in ["Bo", "Cloud"] { was.name_cat([sighting], name) }
+  was.set_standing(1, each(Standing.as_sorted, :unassigned))
+  var proposed = copy was
+  proposed.answer(same(0, 1))
+  merged = saved_for(was, proposed) else panic("nothing keeps them apart")
+  expect saved_for(merged, with_correction(merged, "1,0", -60)).map(it => names_in(it))
+    == [some("Bo")]
+}
+
+test "a name that once prevailed doesn't come back over a newer one" {
+  was = with_standing(smoky_with_ash(), 3, :unassigned)
+  var renamed = copy was
+  renamed.name_cat([0, 1, 2, 4], "Biscuit")
+  saved = saved_for(was, renamed) else panic("a name is never refused")
+  expect names_in(with_standing(saved, 3, :as_sorted)) == [some("Biscuit")]
+}
+
+test "taking back an answer restores the names, even if other cats have them too" {
+  var was = casebook_of(["a/", "b/", "c/", "d/"].map(it => seen(it)), [same(1, 2)])
+  for sighting, name in ["Bo", "Elm", "Bo", "Elm"] { was.name_cat([sighting], name) }
+  var proposed = copy was
+  proposed.answer(same(0, 1))
+  merged = saved_for(was, proposed) else panic("nothing keeps them apart")
+  expect saved_for(merged, merged.up_to(1)).map(it => names_in(it)) == names_in(was)
+}
+
+test "a review that's opened keeps the names that it was saved with" with test_tabs {
+  merged = smoky_with_ash()
+  (saved, name) = each((merged, "Smoky"), (Casebook { ..merged, name_order: [] }, "Ash"))
+  tab = open_tab("/")
+  open_file(tab, "review.json", json.encode(saved))
+  expect cats_on(tab) == ["{name}: S0 S1 S2 S3 S4"]
 }

@@ -175,6 +175,12 @@ pub fn Review.checked(self) -> Checked {
   Checked { casebook: @casebook }
 }
 
+pub fn Checked.with_name_order(self, take name_order: List<Size>) -> Checked {
+  claim identical(result.casebook, Casebook { ..@casebook, name_order })
+
+  Checked { casebook: Casebook { ..@casebook, name_order } }
+}
+
 spec fn lists_just_journeys(casebook: Casebook, links: [Link]) -> Bool {
   lists_journeys(casebook, links)
     and every link in links { link.reason is :too_fast and says_different(casebook, link) }

@@ -3,7 +3,12 @@ import icons { Icon }
 import ../casebook { Verdict }
 import ../outlook { Count }
 
-pub view Choices(if_same: Count? = none, if_different: Count? = none, is_held: Bool = false, on.choose: Verdict) {
+pub view Choices(
+  if_same: Count? = none,
+  if_different: Count? = none,
+  is_held: Bool = false,
+  on.choose: Verdict,
+) {
   <div class="choices">
     for verdict in Verdict.all {
       leads_to = if verdict is :same { if_same } else { if_different }
