@@ -235,6 +235,20 @@ test "the keys answer a question only while it's showing, and a held key answers
   expect count_on(tab) == "10 to 19 cats"
 }
 
+test "the keys put a question off, answer the next, undo and redo that, and open Compare" {
+  tab = open_tab("/")
+  tab.press("l")
+  expect asked(tab) == ["Tiger / Stripes", "Hokey Pokey / Stripes"]
+  tab.press("s")
+  expect count_on(tab) == "10 to 18 cats"
+  tab.press("control+z")
+  expect count_on(tab) == "10 to 19 cats"
+  tab.press("control+shift+z")
+  expect count_on(tab) == "10 to 18 cats"
+  tab.press("c")
+  expect tab.texts(css(".compare .stamp b")) == ["S01", "S02"]
+}
+
 test "a browser that can't save says so" {
   tab = open_tab("/")
   tab.set_storage_full(true)

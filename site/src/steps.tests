@@ -70,13 +70,13 @@ pub fn correct(tab: BrowserTab, camera: Str, minutes: Str, direction: Str) {
   tab.click("Set the correction")
 }
 
-pub fn open_file(tab: BrowserTab, name: Str, text: Str) {
+pub fn open_file(tab: BrowserTab, name: Str, contents: [u8]) {
   if not tab.is_visible("Open your own survey") {
     tab.click("Survey")
     tab.click("Open your own…")
   }
 
-  tab.add_file(name, "text/plain", text.bytes)
+  tab.add_file(name, "text/plain", contents)
   tab.drop_files(css(".drop-zone"), [name])
   wait(1s)
 }

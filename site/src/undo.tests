@@ -3,7 +3,7 @@ import json
 import test_tabs { BrowserTab, css, open_tab, wait }
 import ./casebook { Casebook }
 import ./sample
-import ./steps { correct, count_on, decide, open_file, rename, say }
+import ./steps { correct, count_on, decide, on_a_sheet, open_file, rename, say, strays }
 
 with test_tabs
 
@@ -118,4 +118,19 @@ test "what's refused, or changes nothing, is no step of Undo and leaves Redo as 
   expect count_on(tab) == "11 to 18 cats"
   click_each(tab, ["Undo", "Undo"])
   expect count_on(tab) == "10 to 19 cats" and tab.is_disabled("Undo")
+}
+
+test "Undo goes back 200 steps, and no further" {
+  set_time_limit(120s)
+  speed = "A cat's top speed between cameras"
+  tab = on_a_sheet(strays)
+  tab.click("Volunteers")
+  tab.type(speed, "6 km/h")
+  for turn in 0..200 { tab.type(speed, "{7 + turn % 2} km/h") }
+  for _ in 0..200 {
+    expect tab.is_enabled("Undo")
+    tab.click("Undo")
+  }
+
+  expect tab.is_disabled("Undo") and tab.value(speed) == "6"
 }

@@ -1,5 +1,5 @@
 import test_tabs { css, open_tab }
-import ../steps { answer_by_markings, decide, rule_out_lookalikes }
+import ../steps { answer_by_markings, decide, on_a_sheet, rule_out_lookalikes, strays }
 
 with test_tabs
 
@@ -40,6 +40,14 @@ test "a cat's card has its range, cameras, dates and both volunteers' nicknames"
   expect tab.attribute(css(".picked .edge"), "d") == "M239 158L358 196L423 91Z"
   color = tab.attribute(card("Kohu / Earl Grey", ""), "data-color")
   expect color is not none and tab.attribute(css(".picked"), "data-color") == color
+}
+
+test "a cat that was seen once has one place and one date, and none need be unassigned" {
+  tab = on_a_sheet(strays)
+  tab.click("Catalog")
+  expect tab.texts(card("Gus / Red", "dd"))
+    == ["one place only", "Gate", "once, on 7 May 2026", "Gus", "Red"]
+  expect tab.is_visible("Every sighting belongs to a cat.")
 }
 
 test "a name lasts through a merge, and can be dropped or left unsaved" {

@@ -1,7 +1,7 @@
 import csv
 import test_tabs { BrowserTab, css, open_tab }
 import ../sample
-import ../steps { asked, correct, count_on, decide, open_file, say, strays }
+import ../steps { asked, correct, count_on, decide, on_a_sheet, open_file, say, strays }
 
 with test_tabs
 
@@ -239,4 +239,39 @@ test "a quoted cell on one line is read" {
   open_file(tab, "strays.csv", with_markings_of_t2(`"tabby, white bib"`))
   expect tab.is_visible("strays: 8 sightings, sorted separately by Ana and Ben")
   expect count_on(tab) == "3 to 4 cats"
+}
+
+test "a sheet can have bars between its cells" {
+  expect count_on(on_a_sheet(strays.replace(",", "|"))) == "3 to 4 cats"
+}
+
+// Why the file isn't opened. The sample has to be left as it was.
+fn refusal_of(contents: [u8]) -> Text {
+  tab = open_tab("/")
+  open_file(tab, "strays.csv", contents)
+  expect count_on(tab) == "10 to 19 cats" and tab.stored(:unsent, "casebook") is none
+  tab.texts(css(".open .alert")).join("")
+}
+
+test "a file of over 5 MB is refused" {
+  set_time_limit(120s)
+  expect refusal_of(strays + "\n".repeat(5_000_001 - strays.size))
+    == "That file is too large to be a survey."
+}
+
+test "a file that isn't UTF-8 is refused" {
+  expect refusal_of(strays.bytes.replace("Gate", concat(["G", [0xe2], "te"])))
+    == "That isn't a text file. In a spreadsheet, save it as CSV UTF-8."
+}
+
+test "a quote in the middle of a cell is refused, with its line" {
+  reason = refusal_of(with_markings_of_t2(`2" scar`))
+  expect reason.starts_with("That isn't a CSV file") and reason.contains("line 3")
+}
+
+test "the sample that's downloaded to copy opens as the sample" {
+  tab = on_a_sheet(strays)
+  for label in ["Survey", "Open your own…", "Download the sample to copy"] { tab.click(label) }
+  open_file(tab, "sample.csv", last_download(tab))
+  expect count_on(tab) == "10 to 19 cats"
 }

@@ -2,7 +2,7 @@ import json
 import test_tabs { css, open_tab }
 import ../casebook { Casebook }
 import ../helpers { casebook_of, same, seen }
-import ../steps { count_on, decide }
+import ../steps { count_on, decide, on_a_sheet, strays }
 
 with test_tabs
 
@@ -73,4 +73,17 @@ test "a top speed that contradicts an answer is refused, and the field goes back
   tab.type(speed, "5 km/h")
   tab.click("Take back answer 1")
   expect tab.value(speed) == "5" and count_on(tab) == "10 to 19 cats"
+}
+
+// Each of the four sightings at Gate is too far from each of the four at Hut.
+test "twelve journeys are listed until all are asked for, and the map never draws more" {
+  var sheet = Text(strays)
+  for day in 2..=8 { sheet = sheet.replace("2026-05-0{day}", "2026-05-01") }
+  tab = on_a_sheet(sheet)
+  expect count_on(tab) == "3 to 4 cats"
+  tab.click("Volunteers")
+  expect tab.count(css(".journeys li")) == 12 and tab.count(css(".rejected")) == 12
+  tab.click("Show all 16")
+  expect tab.count(css(".journeys li")) == 16 and tab.count(css(".rejected")) == 12
+  expect not tab.is_visible("Show all 16")
 }

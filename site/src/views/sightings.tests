@@ -68,3 +68,17 @@ test "a doubted sighting becomes a question, and can't go back against its answe
   expect tab.is_visible("Your answer 1 says that S21 and S51 are different cats.")
   expect count_on(tab) == "11 to 20 cats"
 }
+
+test "a sighting can be compared with another, though neither volunteer could place it" {
+  tab = on_the_table()
+  act_on(tab, "S17", "Compare with another")
+  expect tab.texts(css(".compare .stamp b")) == ["S17", "S01"]
+  expect tab.texts(css(".compare .opinions")) == [
+    "Aroha couldn't place S17, and called S01 Gingernut. Callum couldn't place S17, and called S01 Big Red.",
+  ]
+
+  tab.type("Right sighting", "S47")
+  tab.press_in("Right sighting", "enter")
+  expect tab.texts(css(".compare .opinions"))
+    == ["Aroha couldn't place either. Callum couldn't place either."]
+}

@@ -1,4 +1,4 @@
-import test_tabs { css, open_tab }
+import test_tabs { BrowserTab, css, open_tab }
 import ../steps { asked, decide }
 
 with test_tabs
@@ -46,4 +46,17 @@ test "a strand runs from the box of one nickname to that of the other" {
   torties = ".cluster:nth-of-type(5)"
   expect tab.texts(css("{torties} .names li")) == ["Pavlova 4", "Not placed 1", "Patchwork 5"]
   expect tab.attribute(css("{torties} [data-color='1']"), "d") == "M0 56C50 56 50 53 100 53"
+}
+
+// What's said in the row that has both nicknames.
+fn findings_for(tab: BrowserTab, first: Str, second: Str) -> List<Text> {
+  tab.texts(css(".cluster:has([title='{first}']):has([title='{second}']) .findings li"))
+}
+
+test "a row says when the volunteers agree, and when no one cat could be all of it" {
+  tab = open_tab("/")
+  tab.click("Volunteers")
+  expect findings_for(tab, "Jandal", "Ghost") == ["They sorted these alike."]
+  expect findings_for(tab, "Magpie", "Tux")
+    == ["They sorted these alike.", "One cat would have to travel too fast to be all of these."]
 }
