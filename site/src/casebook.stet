@@ -1,8 +1,8 @@
 // A survey, and all that the ranger has decided about it. This is what's saved, and everything
 // else is worked out from it.
 import json { Json }
-import xxh
 import ./clocks { Correction, Corrections, are_possible }
+import ./floors { floor_of }
 import ./journey { TopSpeed, usual_top_speed }
 import ./spacing { single_spaced }
 import ./survey { Minute, Sighting, Survey }
@@ -43,8 +43,8 @@ pub type Standing =
 
 pub Standing is Json
 
-// A lower end that the count is known to have reached. `seal` is a checksum of that figure and of
-// all that it depends on, so the floor lapses if any of that changes, even by hand.
+// A lower end that the count is known to have reached. It may have lapsed, so read one by way of
+// floors.stet, which checks its `seal`.
 pub data Floor is Json { fewest: Int, seal: u32 }
 
 // There's a standing for each sighting. A name that the ranger gives a cat is kept under each of
@@ -239,97 +239,6 @@ fn Casebook.drop_spare_floors(edit self) {
   @floors.retain((number, _) => number <= answers)
 }
 
-// The lower end that the last answer left, unless something has changed since.
-pub fn Casebook.floor(self) -> Int? {
-  floor = try @floors.get(@answers.size)
-  is_sealed =
-    floor.seal == seal_on(floor.fewest, @checksum()) or floor.seal == @earlier_seal_on(floor.fewest)
-  if is_sealed { floor.fewest } else { none }
-}
-
-pub fn Casebook.set_floor(edit self, fewest: Int) {
-  claim @floor() == fewest
-  claim identical(self, Casebook { ..old self, floors: @floors })
-
-  @floors[@answers.size] = Floor { fewest, seal: seal_on(fewest, @checksum()) }
-}
-
-// Adds the answers after the others. The first ones leave these floors, and the rest leave none.
-pub fn Casebook.add_answers(edit self, answers: [Answer], floors: [Int]) {
-  require answers.all(answer => answer.a < @standings.size and answer.b < @standings.size)
-  spec earlier = old @answers.size
-  claim identical(self, Casebook { ..old self, answers: @answers, floors: @floors })
-  claim @answers == old @answers + answers
-  claim every i in 0..min(answers.size, floors.size) {
-    @up_to(earlier + i + 1).floor() == floors[i]
-  }
-
-  start = @survey_checksum()
-  var checksum = checksum_of(start, @answers)
-  for i, answer in answers {
-    invariant @answers == old @answers + answers[..i]
-      and checksum == carried_over_all(start, @answers)
-    invariant every done in 0..min(i, floors.size) {
-      @floors.get(earlier + done + 1) == Floor {
-        fewest: floors[done],
-        seal: seal_on(floors[done], carried_over_all(start, @answers[..earlier + done + 1])),
-      }
-    }
-
-    @answers.push(answer)
-    checksum = carried_over(checksum, answer)
-    if floors.get(i) is some(fewest) {
-      @floors[@answers.size] = Floor { fewest, seal: seal_on(fewest, checksum) }
-    }
-  }
-}
-
-// This covers all that a floor depends on. The answers come last, one by one, so that a lineup's
-// floors don't each have to go through the whole survey.
-fn Casebook.checksum(self) -> u32 { checksum_of(@survey_checksum(), @answers) }
-
-fn Casebook.survey_checksum(self) -> u32 { xxh.xxh32(json.encode(@sealed([]))) }
-
-// What a seal is a checksum of. Any change to these fields would make every saved floor lapse, so
-// the corrections come in by way of the survey's times.
-data Sealed is Json {
-  survey: Survey,
-  top_speed: TopSpeed,
-  standings: List<Standing>,
-  answers: List<Answer>,
-  names: Map<Size, Text> = Map(),
-  floors: Map<Size, Floor> = Map(),
-}
-
-fn Casebook.sealed(self, answers: [Answer]) -> Sealed {
-  Sealed { survey: @corrected(), top_speed: @top_speed, standings: @standings, answers }
-}
-
-fn checksum_of(start: u32, answers: [Answer]) -> u32 {
-  claim result == carried_over_all(start, answers)
-
-  var checksum = start
-  for answer in answers { checksum = carried_over(checksum, answer) }
-
-  checksum
-}
-
-spec fn carried_over_all(start: u32, answers: [Answer]) -> u32 {
-  last = answers.last() else return start
-  carried_over(carried_over_all(start, answers[..answers.size - 1]), last)
-}
-
-fn carried_over(checksum: u32, answer: Answer) -> u32 {
-  xxh.xxh32("{answer.a} {answer.b} {answer.verdict.name}", seed: checksum)
-}
-
-fn seal_on(fewest: Int, checksum: u32) -> u32 { xxh.xxh32("{fewest}", seed: checksum) }
-
-// Reviews that were saved before there were lineups have this seal.
-fn Casebook.earlier_seal_on(self, fewest: Int) -> u32 {
-  xxh.xxh32(json.encode((fewest, @sealed(@answers))))
-}
-
 // No sighting of another cat has this name.
 spec fn is_own_name(casebook: Casebook, cat: [Size], name: Str) -> Bool {
   every other, it in casebook.names {
@@ -381,7 +290,8 @@ pub fn Casebook.choose_name(self, cat: [Size], names: [Text]) -> Text? {
 
 // With a blank name, the cat goes by its nicknames again.
 pub fn Casebook.name_cat(edit self, cat: [Size], name: Str) {
-  claim identical(self, Casebook { ..old self, names: @names }) and @floor() == old @floor()
+  claim identical(self, Casebook { ..old self, names: @names })
+    and floor_of(self) == floor_of(old self)
   claim every other: Size {
     cat.has(other) or @names.get(other) == (old @names).get(other)
   }

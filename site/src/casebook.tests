@@ -39,47 +39,10 @@ test "taking back an answer keeps the others, even those of the same sighting an
   expect casebook.answers == [different(0, 1), same(0, 3), different(3, 1)]
 }
 
-test "a floor lapses if the figure or what it depends on is edited in the saved text" {
-  var casebook = casebook_of(List.filled(3, seen("a/")), [different(0, 1)])
-  casebook.set_floor(2)
-  saved = json.encode(casebook)
-  expect json.decode<Casebook>(saved).floor() == 2
-  (was, now) = each(
-    (`"fewest":2`, `"fewest":3`),
-    (`"top_speed":5`, `"top_speed":6`),
-    (`"minute":0`, `"minute":1`),
-    (`"corrections":{}`, `"corrections":{"0,0":1}`),
-    (`"first":"a"`, `"first":"b"`),
-    (`"as_sorted"]`, `"unassigned"]`),
-    (`"different"`, `"same"`),
-    (`"a":0`, `"a":2`),
-    (`"b":1`, `"b":2`),
-  )
-  expect json.decode<Casebook>(saved.replace(was, now)).floor() is none
-}
-
-test "answers that are added together have the floors that they'd have one at a time" {
-  var together = casebook_of(List.filled(4, seen("a/")), [different(2, 3)]), singly = copy together
-  together.add_answers([different(0, 1), same(0, 2), different(0, 3)], [2, 3])
-  for (answer, floor) in [(different(0, 1), 2), (same(0, 2), 3)] {
-    singly.answer(answer)
-    singly.set_floor(floor)
-  }
-
-  singly.answer(different(0, 3))
-  expect together == singly
-
-  // The last floor depends on the earlier answers, and on their order.
-  var edited = together.up_to(3)
-  expect edited.floor() == 3
-  edited.answers.swap(0, 1)
-  expect edited.floor() is none
-}
-
 test "a casebook whose only answer has gone is as it began" {
   fresh = casebook_of(List.filled(2, seen("a/")))
   var casebook = answered(fresh, same(0, 1))
-  expect casebook.floor() == 1
+  expect floor_of(casebook) == 1
   if each(false, true) {
     casebook.take_back(same(0, 1))
   } else {

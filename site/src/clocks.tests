@@ -1,6 +1,6 @@
 import json
 import ./casebook { Casebook }
-import ./helpers { casebook_of, different, seen, with_correction }
+import ./helpers { casebook_of, seen, with_correction }
 
 fn two_cameras() -> Casebook {
   casebook_of([seen("a/", minute: 100), seen("a/", east: 9, minute: 130), seen("a/", minute: 160)])
@@ -28,14 +28,6 @@ test "saved text with a correction that couldn't have been set is unreadable" {
   saved = json.encode(with_correction(two_cameras(), "0,0", -100))
   expect times_in(json.decode<Casebook>(saved)) == [0, 130, 60]
   expect json.try_decode<Casebook>(saved.replace("-100", each("-101", "1441", "1.5"))) is none
-}
-
-test "a floor lapses while a clock is other than it was" {
-  var casebook = with_correction(two_cameras(), "0,0", 60)
-  casebook.answer(different(0, 1))
-  casebook.set_floor(2)
-  changed = with_correction(casebook, "0,0", each(0, 59))
-  expect changed.floor() is none and with_correction(changed, "0,0", 60).floor() == 2
 }
 
 expect ["0", " 60 ", "060", "1440", "1,440"].filter_map(read_minutes) == [0, 60, 60, 1440, 1440]

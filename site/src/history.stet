@@ -1,6 +1,7 @@
 // Looks back over the ranger's answers.
 import ./casebook { Answer }
 import ./catalog { Catalog }
+import ./floors { floor_of }
 import ./outlook { Count, Outlook, WorkLimits }
 import ./review { Review }
 
@@ -19,18 +20,18 @@ pub fn count_in_row(review: Review, number: Size, limits: WorkLimits = WorkLimit
 
   // A row isn't above the next one's floor, and one that says "about" isn't below its own, unless
   // that's higher still.
-  claim if number < casebook.answers.size and casebook.up_to(number + 1).floor() is some(next) {
+  claim if number < casebook.answers.size and floor_of(casebook.up_to(number + 1)) is some(next) {
     result.fewest <= next
   }
 
-  claim if not result.is_exact and casebook.up_to(number).floor() is some(floor) {
+  claim if not result.is_exact and floor_of(casebook.up_to(number)) is some(floor) {
     result.fewest >= floor
-      or (number < casebook.answers.size and casebook.up_to(number + 1).floor() == result.fewest)
+      or (number < casebook.answers.size and floor_of(casebook.up_to(number + 1)) == result.fewest)
   }
 
   count = Count.of(as_it_was(review, number), limits: limits)
   if number == review.casebook.answers.size { return count }
-  next = review.casebook.up_to(number + 1).floor() else return count
+  next = floor_of(review.casebook.up_to(number + 1)) else return count
   if count.fewest > next { Count { ..count, fewest: next, is_exact: false } } else { count }
 }
 

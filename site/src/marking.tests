@@ -2,6 +2,7 @@
 import json
 import test_tabs { BrowserTab, css, open_tab, wait }
 import ./casebook { Casebook }
+import ./floors { floor_of }
 import ./helpers { casebook_of, different, same, seen }
 import ./steps { count_on, decide, on_a_sheet, say, strays }
 
@@ -25,7 +26,7 @@ fn answers(tab: BrowserTab) -> List<Text> {
 // The floors that are saved under these answers.
 fn floors_in(tab: BrowserTab, numbers: [Size]) -> List<Int> {
   saved = json.decode<Casebook>(tab.stored(:unsent, "casebook") else panic("a change is saved"))
-  numbers.filter_map(number => saved.up_to(number).floor())
+  numbers.filter_map(number => floor_of(saved.up_to(number)))
 }
 
 fn progress(tab: BrowserTab) -> Text { tab.texts(css(".progress")).join("") }

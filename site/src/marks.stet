@@ -2,6 +2,7 @@
 import ./casebook { Answer, Casebook }
 import ./catalog { Catalog }
 import ./disputes { owners }
+import ./floors { add_answers, floor_of }
 import ./grouping { Grouping }
 import ./outlook { Outlook, Part, WorkLimits, count_of, floor_after }
 import ./review { Review }
@@ -27,7 +28,7 @@ pub fn with_marks(
   raise_floors(edit floors, outlook.parts, cat_of, marks, limits)
 
   var casebook = copy review.casebook
-  casebook.add_answers(marks, floors[1..])
+  add_answers(edit casebook, marks, floors[1..])
   casebook
 }
 
@@ -45,9 +46,9 @@ pub proof fn floors_never_fall(
   spec earlier = review.casebook.answers.size
   claim if with_marks(review, catalog, outlook, marks, limits: limits) returns saved {
     every i in 0..marks.size {
-      saved.up_to(earlier + i + 1).floor() is some(floor)
+      floor_of(saved.up_to(earlier + i + 1)) is some(floor)
         and floor >= outlook.count.fewest
-        and (i == 0 or (saved.up_to(earlier + i).floor() is some(before) and floor >= before))
+        and (i == 0 or (floor_of(saved.up_to(earlier + i)) is some(before) and floor >= before))
     }
   }
 }

@@ -34,5 +34,5 @@ test "“same” about lookalikes lowers both ends, and leaves no floor from the
   casebook = casebook_of(["a/w", "b/x", "c/y", "d/z"].map(it => seen(it, markings: ["tabby"])))
   saved = marked(casebook, [different(0, 1), same(0, 2), different(0, 3)])
   expect rows(saved) == ["4", "3", "3"] and outlook_of(saved).pairs_to_check() == 1
-  expect [1, 2, 3].map(number => saved.up_to(number).floor()) == [4, none, none]
+  expect [1, 2, 3].map(number => floor_of(saved.up_to(number))) == [4, none, none]
 }

@@ -4,6 +4,7 @@ import random
 import test_tabs { BrowserTab, css, open_tab }
 import ./casebook { Casebook, Standing }
 import ./catalog { Catalog }
+import ./floors { add_answers }
 import ./helpers { casebook_of, different, same, seen, with_correction }
 import ./review { Review }
 import ./steps { cats_on, correct, decide, on_a_sheet, open_file, rename, say }
@@ -149,7 +150,7 @@ fn any_change(was: Casebook, edit rng: random.Rng) -> Casebook {
       now.name_cat(cat, ["", "Ash", "Bo", "Cloud", "Dot", "Elm", "Fern", "Gus"][rng.below(8)])
     }
     4..=5 => now.answer(same(a, b))
-    6 => now.add_answers([same(a, b), same(a, c)], [])
+    6 => add_answers(edit now, [same(a, b), same(a, c)], [])
     7 => now.answer(different(a, b))
     8 => if was.answers.get(a % 3) is some(earlier) { now.take_back(earlier) }
     9 => now.set_standing(a, Standing.all[rng.below(3)])

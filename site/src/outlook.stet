@@ -3,6 +3,7 @@ import ./casebook { Answer, Casebook, Verdict }
 import ./catalog { Catalog }
 import ./disputes { Disputes }
 import ./fewest { Search }
+import ./floors { floor_of, set_floor }
 import ./grouping { Grouping }
 import ./lookalikes { lookalikes_of }
 import ./review { Review }
@@ -33,13 +34,17 @@ pub fn Count.label(self) -> Text {
 // A search that gave up can fall short of what an earlier one found, so the count is held at the
 // floor that the last answer left.
 fn Count.held_up(self, casebook: Casebook) -> Count {
-  if not @is_exact and casebook.floor() is some(floor) { @at_least(floor) } else { self }
+  if not @is_exact and floor_of(casebook) is some(floor) { @at_least(floor) } else { self }
 }
 
 fn Count.at_least(self, floor: Int) -> Count { Count { ..self, fewest: max(@fewest, floor) } }
 
 spec fn respects_floor(count: Count, casebook: Casebook) -> Bool {
-  if not count.is_exact and casebook.floor() is some(floor) { count.fewest >= floor } else { true }
+  if not count.is_exact and floor_of(casebook) is some(floor) {
+    count.fewest >= floor
+  } else {
+    true
+  }
 }
 
 // Are sightings `a` and `b` the same cat? `at_stake` is how many sightings their two cats have.
@@ -138,14 +143,14 @@ pub fn Outlook.answered(self, review: Review, given: Answer) -> Casebook {
   // An answer to a question leaves the lower end that its button showed.
   claim if is_first and asked is some(question) {
     button = if given.verdict is :same { question.if_same } else { question.if_different }
-    result.floor() == button.fewest
+    floor_of(result) == button.fewest
   }
 
   var casebook = copy review.casebook
   casebook.answer(given)
   is_new = casebook.answers.size > review.casebook.answers.size
   if is_new and floor_after(@count, @questions, review.grouping, given) is some(floor) {
-    casebook.set_floor(floor)
+    set_floor(edit casebook, floor)
   }
 
   casebook

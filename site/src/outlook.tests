@@ -47,9 +47,9 @@ test "a question shows the best described sightings that a volunteer joined" {
 
 test "an answer that overrules both volunteers, or reverses another, leaves no floor" {
   casebook = casebook_of([seen("a/x"), seen("a/y"), seen("b/z")], [different(0, 1)])
-  expect answered(casebook, different(0, 2)).floor() == 3
-  expect answered(casebook, same(0, 2)).floor() is none
-  expect answered(casebook, same(0, 1)).floor() is none
+  expect floor_of(answered(casebook, different(0, 2))) == 3
+  expect floor_of(answered(casebook, same(0, 2))) is none
+  expect floor_of(answered(casebook, same(0, 1))) is none
   expect answered(casebook, different(1, 0)) == casebook
 }
 
