@@ -1,7 +1,7 @@
 // What a ranger would weigh in deciding whether two sets of sightings are one cat.
 import ./journey { speed_needed }
-import ./profile { tally }
 import ./survey { Sighting }
+import ./tally { tally }
 
 // How many sightings on each side have a marking.
 pub data Noted { key marking: Text, left: Int, right: Int }

@@ -1,5 +1,5 @@
 // How to sketch a cat, going by the words in its markings.
-import ./profile { Tally }
+import ./tally { Tally }
 
 // Of two coats that tie, the earlier one here is drawn.
 pub type Coat = black | grey | ginger | tabby | tortoiseshell | white | unknown

@@ -2,8 +2,9 @@ import random
 import test_tabs { css, open_tab }
 import ./catalog { Catalog }
 import ./helpers { review_of, seen }
-import ./profile { profiles_of, tally }
+import ./profile { profiles_of }
 import ./steps { on_a_sheet, strays }
+import ./tally { tally }
 
 expect look_of("white bib; dark tabby; torn ear")
   == Look { coat: :tabby, marks: [:bib, :notched_ear] }

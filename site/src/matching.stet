@@ -1,6 +1,6 @@
 // Matches one volunteer's nicknames with the other's, by the sightings that they share.
-import ./profile { Tally, nicknames_in, tally }
 import ./survey { Sighting, Survey, Volunteer }
+import ./tally { Tally, nicknames_in, tally }
 
 // Sightings that nicknames connect, directly or not. They're in an order that keeps each nickname
 // near those that it overlaps.

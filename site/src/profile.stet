@@ -4,9 +4,7 @@ import ./catalog { Catalog }
 import ./home_range { HomeRange }
 import ./spacing { key_of }
 import ./survey { Minute, Sighting, Volunteer }
-
-// A word, and how many sightings have it.
-pub data Tally { key word: Text, count: Int }
+import ./tally { Tally, nicknames_in, tally }
 
 // `members` has the positions of the cat's `sightings` in the survey. `first` is the first of them,
 // which stays the same while other cats come and go.
@@ -74,11 +72,6 @@ pub fn usual_name(sightings: [Sighting]) -> Text {
   if names.is_empty() { "Unnamed" } else { names.join(" / ") }
 }
 
-pub fn nicknames_in(sightings: [Sighting], volunteer: Volunteer) -> List<Tally> {
-  nicknames = sightings.map(sighting => Text(sighting.nicknames.of(volunteer)))
-  tally(nicknames.filter(nickname => not nickname.is_empty()))
-}
-
 pub fn Profile.markings(self) -> List<Tally> {
   tally(@sightings.flat_map(sighting => sighting.markings))
 }
@@ -95,11 +88,4 @@ pub fn Profile.first_and_last(self) -> (Minute, Minute) {
 
 pub fn Profile.cameras(self) -> List<Tally> {
   tally(@sightings.map(sighting => sighting.camera.name))
-}
-
-// The commonest word comes first, and words that tie stay in the order that they first came.
-pub fn tally(words: [Text]) -> List<Tally> {
-  var counts = Map<Text, Int>()
-  for word in words { counts.get_or_insert(word, 0) += 1 }
-  counts.map((word, count) => Tally { word, count }).sorted_by(it => -it.count)
 }

@@ -2,8 +2,9 @@
 import csv
 import ./casebook { Casebook }
 import ./outlook { Outlook }
-import ./profile { Profile, nicknames_in, no_cat }
+import ./profile { Profile, no_cat }
 import ./survey { Survey, Volunteer }
+import ./tally { nicknames_in }
 import ./when
 
 // A row for each cat. Its status tells a reader of an unfinished catalog which rows may yet merge.

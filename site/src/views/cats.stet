@@ -2,8 +2,9 @@
 import extra/zoomable { Zoomable }
 import ../desk
 import ../outlook { Status }
-import ../profile { Profile, nicknames_in }
+import ../profile { Profile }
 import ../survey { Volunteer }
+import ../tally { nicknames_in }
 import ../when
 import ./cat_name { CatName }
 import ./files { Downloads }

@@ -1,7 +1,8 @@
 // Two sightings side by side, with what's known about each.
 import ../desk
-import ../profile { no_cat, tally, usual_name }
+import ../profile { no_cat, usual_name }
 import ../survey { Sighting, Volunteer }
+import ../tally { tally }
 import ../when
 import ./sketch { Sketch }
 

@@ -1,6 +1,6 @@
 // A cat that's drawn from its noted markings. The style sheet colors it by its coat.
 import ../look { Look }
-import ../profile { Tally }
+import ../tally { Tally }
 
 pub view Sketch(markings: List<Tally>) {
   live look = Look.of(markings)
