@@ -2,9 +2,7 @@
 // else is worked out from it.
 import json { Json }
 import ./clocks { Correction, Corrections, are_possible }
-import ./floors { floor_of }
 import ./journey { TopSpeed, usual_top_speed }
-import ./spacing { single_spaced }
 import ./survey { Minute, Sighting, Survey }
 import ./when
 
@@ -47,10 +45,8 @@ pub Standing is Json
 // floors.stet, which checks its `seal`.
 pub data Floor is Json { fewest: Int, seal: u32 }
 
-// There's a standing for each sighting. A name that the ranger gives a cat is kept under each of
-// its sightings, so that it isn't lost when one of them is taken away. Where a cat has several
-// names, `name_order` has its named sightings, beginning with those whose name prevails. A
-// floor is kept under the number of the answer that left it.
+// There's a standing for each sighting. A floor is kept under the number of the answer that left
+// it, and naming.stet explains `names` and `name_order`.
 //
 // `survey` stays as the sheet had it, so a correction moves no sighting from its position. For the
 // times that the page goes by, use `sighting` or `corrected`.
@@ -237,69 +233,4 @@ pub fn Casebook.set_standing(edit self, sighting: Size, standing: Standing) {
 fn Casebook.drop_spare_floors(edit self) {
   answers = @answers.size
   @floors.retain((number, _) => number <= answers)
-}
-
-// No sighting of another cat has this name.
-spec fn is_own_name(casebook: Casebook, cat: [Size], name: Str) -> Bool {
-  every other, it in casebook.names {
-    if it == name and other < casebook.standings.size and casebook.is_assigned(other) {
-      cat.has(other)
-    }
-  }
-}
-
-// If named cats have become one, it goes by the name that prevailed then.
-pub fn Casebook.name_of(self, cat: [Size]) -> Text? {
-  claim if result is some(shown) {
-    any sighting in cat { @names.get(sighting) == shown }
-  } else {
-    every sighting in cat { not @names.has(sighting) }
-  }
-
-  // A cat never loses a name of its own to one that another cat has too.
-  claim every sighting in cat {
-    if @names.get(sighting) is some(name) and is_own_name(self, cat, name) {
-      result is some(shown) and is_own_name(self, cat, shown)
-    }
-  }
-
-  @choose_name(cat, @named_in(cat).filter_map(sighting => @names.get(sighting)))
-}
-
-// The cat's named sightings, as `name_order` has them, and then any others with the earliest first.
-pub fn Casebook.named_in(self, cat: [Size]) -> List<Size> {
-  claim every it in result { cat.has(it) }
-  claim every it in cat { not @names.has(it) or result.has(it) }
-
-  sightings = @name_order.filter(it => cat.has(it)) + cat.filter(it => not @name_order.has(it))
-  sightings.filter(it => @names.has(it))
-}
-
-// The first of these names, but one that another cat has too gives way.
-pub fn Casebook.choose_name(self, cat: [Size], names: [Text]) -> Text? {
-  claim if result is some(shown) { names.has(shown) } else { names.is_empty() }
-  claim every name in names {
-    if is_own_name(self, cat, name) { result is some(shown) and is_own_name(self, cat, shown) }
-  }
-
-  elsewhere = @names.filter(
-    (other, _) => other < @standings.size and not cat.has(other) and @is_assigned(other)
-  )
-  names.first_where(name => not elsewhere.any((_, it) => it == name)) else names.first()
-}
-
-// With a blank name, the cat goes by its nicknames again.
-pub fn Casebook.name_cat(edit self, cat: [Size], name: Str) {
-  claim identical(self, Casebook { ..old self, names: @names })
-    and floor_of(self) == floor_of(old self)
-  claim every other: Size {
-    cat.has(other) or @names.get(other) == (old @names).get(other)
-  }
-
-  claim every sighting in cat { @names.has(sighting) == not single_spaced(name).is_empty() }
-
-  kept = single_spaced(name)
-  for sighting in cat {
-    if kept.is_empty() { _ = @names.swap_remove(sighting) } else { @names[sighting] = kept }
-  }
 }

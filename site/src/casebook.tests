@@ -1,4 +1,5 @@
 import json
+import ./floors { floor_of }
 import ./helpers { answered, casebook_of, different, same, seen }
 
 test "a sighting that neither volunteer named is unassigned until it's matched" {
@@ -24,12 +25,6 @@ test "leaving a sighting unassigned takes back its joins, and keeps what it's di
   var casebook = casebook_of([seen("a/x"), seen("a/y"), seen("a/z")], [same(0, 1), different(1, 2)])
   casebook.set_standing(1, :unassigned)
   expect casebook.answers == [different(1, 2)]
-}
-
-test "a cat keeps its name when its first sighting is taken away" {
-  var casebook = casebook_of([seen("a/x"), seen("a/x")])
-  casebook.name_cat([0, 1], "Cloud")
-  expect casebook.name_of([1]) == "Cloud"
 }
 
 test "taking back an answer keeps the others, even those of the same sighting and verdict" {

@@ -274,7 +274,7 @@ pub fn name_cat(cat: [Size], name: Str) {
   claim before propose(proposed, _) { changes_only_names(@casebook, proposed) }
 
   var proposed = copy @casebook
-  proposed.name_cat(cat, name)
+  naming.name_cat(edit proposed, cat, name)
   propose(proposed)
 }
 

@@ -8,6 +8,7 @@ import ./catalog { Catalog }
 import ./helpers { casebook_of, outlook_of, seen, with_correction }
 import ./lineup { candidates_of, lineups_of }
 import ./matching { clusters_of }
+import ./naming { name_cat }
 import ./profile { profiles_of }
 import ./reports
 import ./review { Review }
@@ -87,7 +88,7 @@ test "corrected clocks give the cats, journeys, questions and lineups of a fixed
 fn answer_the_first(edit casebook: Casebook, verdict: Verdict) -> Bool {
   question = outlook_of(casebook).questions.first() else return false
   casebook.answer(Answer { a: question.a, b: question.b, verdict })
-  casebook.name_cat([question.b], "Cat {casebook.answers.size}")
+  name_cat(edit casebook, [question.b], "Cat {casebook.answers.size}")
   true
 }
 

@@ -8,7 +8,8 @@ import ./helpers { answered, casebook_of, different, marked, outlook_of, seen, w
 import ./history { count_in_row }
 import ./lineup { candidates_of, lineups_of }
 import ./marks { with_new_floors }
-import ./outlook { Count, Outlook, WorkLimits }
+import ./naming { name_cat }
+import ./outlook { Count, WorkLimits }
 import ./review { Review }
 
 const knots = 2
@@ -69,7 +70,7 @@ test "no answer to an open question leaves less than the count or the button sai
     }) else panic("there are two")
 
     casebook = answered(casebook, Answer { a, b, verdict }, limits: limits)
-    casebook.name_cat([a], "Cloud")
+    name_cat(edit casebook, [a], "Cloud")
     casebook = json.decode<Casebook>(json.encode(casebook))
     count = outlook_of(casebook, limits: limits).count
     expect count.fewest >= max(before.count.fewest, promised.fewest) and count.most == promised.most

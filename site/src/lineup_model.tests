@@ -1,7 +1,7 @@
 // A slow, plain model of rules 12 to 15 in README.md. It starts from the cats and the questions,
 // which model.tests checks, and calls none of the code for lookalikes or lineups.
 import random
-import ./casebook { Answer, Casebook, Standing, Verdict }
+import ./casebook { Answer, Casebook, Verdict }
 import ./catalog { Catalog }
 import ./helpers { casebook_of, outlook_of, seen, with_correction }
 import ./lineup { Lineup, candidates_of, lineups_of }

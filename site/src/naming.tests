@@ -1,4 +1,3 @@
-// Which name a cat goes by, once two named cats have become one.
 import json
 import random
 import test_tabs { BrowserTab, css, open_tab }
@@ -6,8 +5,63 @@ import ./casebook { Casebook, Standing }
 import ./catalog { Catalog }
 import ./floors { add_answers }
 import ./helpers { casebook_of, different, same, seen, with_correction }
+import ./profile { profiles_of }
 import ./review { Review }
 import ./steps { cats_on, correct, decide, on_a_sheet, open_file, rename, say }
+
+fn names_shown_in(casebook: Casebook) -> List<Text> {
+  profiles_of(casebook, Catalog.of(Review.of(casebook))).map(it => it.name)
+}
+
+test "a cat goes by what each volunteer called it most often" {
+  sightings = [seen("a/x"), seen("a/y"), seen("a/y"), seen("/z"), seen("/"), seen("/")]
+  expect names_shown_in(casebook_of(sightings, [same(0, 1), same(4, 5)]))
+    == ["a / y", "z", "Unnamed"]
+}
+
+test "cats that would share a name are told apart by their first sightings" {
+  expect names_shown_in(casebook_of([seen("a/x"), seen("a/x", east: 9000)]))
+    == ["a / x (S0)", "a / x (S1)"]
+}
+
+test "a cat can't pass for the sightings that belong to none" {
+  expect names_shown_in(casebook_of([seen("Unassigned/"), seen("/")])) == ["Unassigned (S0)"]
+}
+
+test "a cat can't be given the very name that tells two others apart" {
+  var casebook = casebook_of([seen("a/x"), seen("a/x", east: 9000), seen("b/y")])
+  name_cat(edit casebook, [2], "a / x (S0)")
+  expect Set.of(names_shown_in(casebook)).size == 3
+}
+
+const tricky_names: List<Text> = [
+  "Tom", "tom", "Tom (S0)", "tom (s1)", "Tom (S0) (S0)", "unassigned", "Unassigned (S1)",
+]
+
+// A spreadsheet's filters and counts take no notice of capitals.
+test "no two cats' names read alike, and each begins with what the ranger typed" (picks: [u8; 4]) {
+  typed = picks.map(pick => tricky_names[Int(pick) % tricky_names.size])
+  var casebook = casebook_of([seen("a/"), seen("b/"), seen("c/"), seen("d/")])
+  for cat, name in typed { name_cat(edit casebook, [cat], name) }
+  names = names_shown_in(casebook)
+  expect Set.of((names + [no_cat]).map(name => name.lower_ascii())).size == 5
+  for cat, name in typed { expect names[cat].starts_with(name) }
+}
+
+test "moving one sighting of a named cat doesn't rename the cat that it joins" {
+  var casebook = casebook_of([seen("a/x"), seen("a/x"), seen("b/y"), seen("b/y")])
+  name_cat(edit casebook, [0, 1], "Cloud")
+  name_cat(edit casebook, [2, 3], "Smoky")
+  casebook.set_standing(0, :doubted)
+  casebook.answer(same(0, 2))
+  expect names_shown_in(casebook) == ["Smoky", "Cloud"]
+}
+
+test "a cat keeps its name when its first sighting is taken away" {
+  var casebook = casebook_of([seen("a/x"), seen("a/x")])
+  name_cat(edit casebook, [0, 1], "Cloud")
+  expect given_name(casebook, [1]) == "Cloud"
+}
 
 // Ash was first seen on 6 May, and Smoky on 12 May. S05, of 4 May, is neither yet.
 fn with_smoky_and_ash() -> BrowserTab {
@@ -122,7 +176,9 @@ fn saved_for(was: Casebook, proposed: Casebook) -> Casebook? {
 
 fn cats_in(casebook: Casebook) -> List<List<Size>> { Catalog.of(Review.of(casebook)).cats }
 
-fn names_in(casebook: Casebook) -> List<Text?> { cats_in(casebook).map(it => casebook.name_of(it)) }
+fn names_given_in(casebook: Casebook) -> List<Text?> {
+  cats_in(casebook).map(it => given_name(casebook, it))
+}
 
 // The names on the other cats' sightings.
 fn names_outside(casebook: Casebook, cat: [Size]) -> List<Text> {
@@ -147,7 +203,7 @@ fn any_change(was: Casebook, edit rng: random.Rng) -> Casebook {
   (a, b, c) = (rng.below(size), rng.below(size), rng.below(size))
   match rng.below(12) {
     0..=3 => if cats_in(was).first_where(it => it.has(a)) is some(cat) {
-      now.name_cat(cat, ["", "Ash", "Bo", "Cloud", "Dot", "Elm", "Fern", "Gus"][rng.below(8)])
+      name_cat(edit now, cat, ["", "Ash", "Bo", "Cloud", "Dot", "Elm", "Fern", "Gus"][rng.below(8)])
     }
     4..=5 => now.answer(same(a, b))
     6 => add_answers(edit now, [same(a, b), same(a, c)], [])
@@ -165,13 +221,13 @@ fn any_change(was: Casebook, edit rng: random.Rng) -> Casebook {
 fn expect_rule_9(was: Casebook, now: Casebook, cat: [Size]) {
   joined = cats_in(was).filter(earlier => earlier.all(it => cat.has(it)))
   if joined.sum(it => it.size) != cat.size { return }
-  shown = joined.filter_map(earlier => was.name_of(earlier))
+  shown = joined.filter_map(earlier => given_name(was, earlier))
   outside = names_outside(now, cat)
   if shown.size == 1 and outside != names_outside(was, cat) { return }
   if shown.first_where(name => not outside.has(name)) is some(own) {
-    expect now.name_of(cat) == own
+    expect given_name(now, cat) == own
   } else if cat.filter_map(it => now.names.get(it)).all(name => outside.has(name)) {
-    expect now.name_of(cat) == shown.first()
+    expect given_name(now, cat) == shown.first()
   }
 }
 
@@ -185,7 +241,8 @@ test "after any change, a cat has the name of the first named cat that went into
 
     // Taking a new answer straight back leaves every cat with the name that it had.
     if now.answers.size == was.answers.size + 1 {
-      expect saved_for(now, now.up_to(was.answers.size)).map(it => names_in(it)) == names_in(was)
+      expect saved_for(now, now.up_to(was.answers.size)).map(it => names_given_in(it))
+        == names_given_in(was)
     }
 
     // Names that are settled stay so.
@@ -197,8 +254,8 @@ test "after any change, a cat has the name of the first named cat that went into
 // Smoky is 0, 2 and 3, and only got 0 after it was named. Ash is 1 and 4.
 fn smoky_with_ash() -> Casebook {
   var casebook = casebook_of(["a/x", "b/y", "c/z", "c/z", "b/y"].map(it => seen(it)))
-  casebook.name_cat([2, 3], "Smoky")
-  casebook.name_cat([1, 4], "Ash")
+  name_cat(edit casebook, [2, 3], "Smoky")
+  name_cat(edit casebook, [1, 4], "Ash")
   casebook.answer(same(0, 2))
   var proposed = copy casebook
   proposed.answer(same(2, 4))
@@ -214,43 +271,43 @@ fn with_standing(was: Casebook, sighting: Size, standing: Standing) -> Casebook 
 test "leaving a sighting unassigned and putting it back doesn't rename its cat" {
   (merged, sighting) = (smoky_with_ash(), each(1, 3))
   without = with_standing(merged, sighting, :unassigned)
-  expect names_in(without) == [some("Smoky")]
+  expect names_given_in(without) == [some("Smoky")]
   back = with_standing(without, sighting, :as_sorted)
-  expect names_in(back) == [some("Smoky")]
+  expect names_given_in(back) == [some("Smoky")]
 
   // The sighting that came back can hold the name alone.
   var proposed = copy back
   proposed.answers += [same(0, 3), same(3, 1)]
   proposed.set_standing(2, :unassigned)
-  expect saved_for(back, proposed).map(it => names_in(it)) == [some("Smoky")]
+  expect saved_for(back, proposed).map(it => names_given_in(it)) == [some("Smoky")]
 }
 
 test "correcting a clock doesn't rename a cat that has two names" {
   var was = casebook_of([seen("a/", minute: 100), seen("b/", east: 1, minute: 110)])
-  for sighting, name in ["Bo", "Cloud"] { was.name_cat([sighting], name) }
+  for sighting, name in ["Bo", "Cloud"] { name_cat(edit was, [sighting], name) }
   was.set_standing(1, each(Standing.as_sorted, :unassigned))
   var proposed = copy was
   proposed.answer(same(0, 1))
   merged = saved_for(was, proposed) else panic("nothing keeps them apart")
-  expect saved_for(merged, with_correction(merged, "1,0", -60)).map(it => names_in(it))
+  expect saved_for(merged, with_correction(merged, "1,0", -60)).map(it => names_given_in(it))
     == [some("Bo")]
 }
 
 test "a name that once prevailed doesn't come back over a newer one" {
   was = with_standing(smoky_with_ash(), 3, :unassigned)
   var renamed = copy was
-  renamed.name_cat([0, 1, 2, 4], "Biscuit")
+  name_cat(edit renamed, [0, 1, 2, 4], "Biscuit")
   saved = saved_for(was, renamed) else panic("a name is never refused")
-  expect names_in(with_standing(saved, 3, :as_sorted)) == [some("Biscuit")]
+  expect names_given_in(with_standing(saved, 3, :as_sorted)) == [some("Biscuit")]
 }
 
 test "taking back an answer restores the names, even if other cats have them too" {
   var was = casebook_of(["a/", "b/", "c/", "d/"].map(it => seen(it)), [same(1, 2)])
-  for sighting, name in ["Bo", "Elm", "Bo", "Elm"] { was.name_cat([sighting], name) }
+  for sighting, name in ["Bo", "Elm", "Bo", "Elm"] { name_cat(edit was, [sighting], name) }
   var proposed = copy was
   proposed.answer(same(0, 1))
   merged = saved_for(was, proposed) else panic("nothing keeps them apart")
-  expect saved_for(merged, merged.up_to(1)).map(it => names_in(it)) == names_in(was)
+  expect saved_for(merged, merged.up_to(1)).map(it => names_given_in(it)) == names_given_in(was)
 }
 
 test "a review that's opened keeps the names that it was saved with" with test_tabs {

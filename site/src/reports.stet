@@ -1,8 +1,9 @@
 // The catalog as spreadsheets, to pass on to others.
 import csv
 import ./casebook { Casebook }
+import ./naming { no_cat }
 import ./outlook { Outlook }
-import ./profile { Profile, no_cat }
+import ./profile { Profile }
 import ./survey { Survey, Volunteer }
 import ./tally { nicknames_in }
 import ./when

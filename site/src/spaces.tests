@@ -3,6 +3,7 @@ import random
 import test_tabs { BrowserTab, css, open_tab }
 import ./catalog { Catalog }
 import ./helpers { casebook_of, seen }
+import ./naming { given_name, name_cat }
 import ./profile { profiles_of }
 import ./review { Review }
 import ./sample
@@ -102,8 +103,8 @@ test "however a cat's name is spaced, it's the same name" (seed: u16) {
   var rng = random.new(seed)
   for (typed, name) in [(" Old Tom Cat ", some("Old Tom Cat")), (" ", none)] {
     var casebook = casebook_of([seen("a/x")])
-    casebook.name_cat([0], respaced(typed, edit rng))
-    expect casebook.name_of([0]) == name
+    name_cat(edit casebook, [0], respaced(typed, edit rng))
+    expect given_name(casebook, [0]) == name
   }
 }
 

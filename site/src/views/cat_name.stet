@@ -1,6 +1,7 @@
 // A cat's name, which the ranger can change.
 import icons { Icon }
 import ../desk
+import ../naming { given_name }
 import ../profile { Profile }
 
 pub view CatName(cat: Profile) {
@@ -29,7 +30,7 @@ pub view CatName(cat: Profile) {
       <button
         class="ghost icon small"
         aria-label="Rename {cat.name}"
-        on.click={@draft = desk.casebook.name_of(cat.members) else ""}
+        on.click={@draft = given_name(desk.casebook, cat.members) else ""}
       >
         <Icon name={icons.pencil}/>
       </button>

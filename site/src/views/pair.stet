@@ -1,6 +1,6 @@
 // Two sightings side by side, with what's known about each.
 import ../desk
-import ../profile { no_cat, usual_name }
+import ../naming { no_cat, usual_name }
 import ../survey { Sighting, Volunteer }
 import ../tally { tally }
 import ../when

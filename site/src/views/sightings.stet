@@ -6,7 +6,7 @@ import widgets/menus
 import widgets/toasts
 import ../casebook { Standing }
 import ../desk
-import ../profile { no_cat }
+import ../naming { no_cat }
 import ../when
 
 // `on_sheet` is empty unless the time has been corrected.
