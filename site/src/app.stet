@@ -5,8 +5,11 @@ import widgets/dialog
 import widgets/shortcuts
 import widgets/tabs
 import widgets/toasts
+import ./changes
 import ./commands
+import ./comparison
 import ./desk
+import ./saving
 import ./screens { Screen }
 import ./views/answers { Answers }
 import ./views/cats { Cats }
@@ -22,30 +25,30 @@ import ./views/volunteers { Volunteers }
 
 // The page only saves by way of `save`, whose argument can't have a contradiction. It saves a
 // change that was accepted, or a step of Undo or Redo.
-claim never uses Storage.set except [desk.save]
-claim never uses desk.save except [desk.propose, desk.undo_change, desk.redo_change]
+claim never uses Storage.set except [saving.save]
+claim never uses saving.save except [changes.propose, changes.undo_change, changes.redo_change]
 
 // Only a change adds a step of Undo.
-claim never uses undo.History.record except [desk.propose]
+claim never uses undo.History.record except [changes.propose]
 
 // Each of these changes claims what it keeps, apart from `replace`. A new kind has to be listed
 // here, and should do the same.
-claim never uses desk.propose except [
-  desk.answer,
-  desk.save_marks,
-  desk.take_back,
-  desk.set_top_speed,
-  desk.correct_clock,
-  desk.set_standing,
-  desk.name_cat,
-  desk.retry_without,
-  desk.retry_doubting,
-  desk.replace_if_untouched,
-  desk.replace,
+claim never uses changes.propose except [
+  changes.answer,
+  changes.save_marks,
+  changes.take_back,
+  changes.set_top_speed,
+  changes.correct_clock,
+  changes.set_standing,
+  changes.name_cat,
+  changes.retry_without,
+  changes.retry_doubting,
+  changes.replace_if_untouched,
+  changes.replace,
 ]
 
 // `replace` keeps nothing, so the ranger is asked first.
-claim before desk.replace(_) { dialog.confirm returned true }
+claim before changes.replace(_) { dialog.confirm returned true }
 
 view Page() {
   var listener = shortcuts.Listener()
@@ -59,7 +62,7 @@ view Page() {
   >
     <Masthead/>
     <main>
-      if desk.is_unreadable { <UnreadableWarning/> }
+      if saving.is_unreadable { <UnreadableWarning/> }
       <ScreenBar/>
       <tabs.Panel id="screens">
         match screens.showing {
@@ -72,8 +75,8 @@ view Page() {
         }
       </tabs.Panel>
     </main>
-    if desk.comparing is some((a, b)) { <CompareDialog a={a} b={b}/> }
-    if desk.refusal is some(refusal) {
+    if comparison.pair is some((a, b)) { <CompareDialog a={a} b={b}/> }
+    if changes.refusal is some(refusal) {
       // Each chain gets new buttons, since Stet only drops the rest of a double click on a new one.
       <RefusalDialog refusal={refusal} key={refusal.conflict}/>
     }
@@ -95,20 +98,20 @@ view Masthead() {
         <Tool
           label="Compare any two"
           icon={icons.columns_2}
-          disabled={not desk.can_compare}
-          on.click={desk.compare_any_two()}
+          disabled={not comparison.is_possible}
+          on.click={comparison.show_any_two()}
         />
         <Tool
           label="Undo"
           icon={icons.undo_2}
-          disabled={not desk.can_undo}
-          on.click={desk.undo_change()}
+          disabled={not changes.can_undo}
+          on.click={changes.undo_change()}
         />
         <Tool
           label="Redo"
           icon={icons.redo_2}
-          disabled={not desk.can_redo}
-          on.click={desk.redo_change()}
+          disabled={not changes.can_redo}
+          on.click={changes.redo_change()}
         />
         <Tool label="How it works" icon={icons.info} on.click={screens.show_help(true)}/>
         <SurveyMenu/>

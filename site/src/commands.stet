@@ -1,6 +1,7 @@
 // What the keyboard can do.
 import widgets/shortcuts
-import ./desk
+import ./changes
+import ./comparison
 import ./queue
 import ./screens
 
@@ -29,9 +30,9 @@ pub fn run(command: Action) {
     :same => queue.answer(:same)
     :different => queue.answer(:different)
     :later => queue.postpone()
-    :compare => desk.compare_any_two()
-    :undo => desk.undo_change()
-    :redo => desk.redo_change()
+    :compare => comparison.show_any_two()
+    :undo => changes.undo_change()
+    :redo => changes.redo_change()
     :help => screens.show_help(true)
   }
 }

@@ -1,5 +1,6 @@
 // The lineup that the ranger is looking at, and the marks that haven't been saved yet.
 import ./casebook { Answer, Verdict }
+import ./changes
 import ./desk
 import ./lineup { Candidate, Lineup, candidates_of, lineups_of }
 
@@ -45,4 +46,4 @@ pub fn mark_the_rest(verdict: Verdict) {
   }
 }
 
-pub fn save() { desk.save_marks(@marks) }
+pub fn save() { changes.save_marks(@marks) }

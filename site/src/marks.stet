@@ -33,7 +33,7 @@ pub fn with_marks(
 }
 
 // Each mark on an open question leaves a floor, which is below neither the count nor the one
-// before. A claim on `with_marks` would say the same, but the proofs in desk.stet can't read it.
+// before. A claim on `with_marks` would say the same, but the proofs in changes.stet can't read it.
 pub proof fn floors_never_fall(
   review: Review,
   catalog: Catalog,

@@ -1,5 +1,6 @@
 // The order in which the ranger is asked the open questions.
 import ./casebook { Answer, Verdict }
+import ./changes
 import ./desk
 import ./outlook { Question }
 
@@ -30,9 +31,9 @@ fn is_about(question: Question, pair: (Size, Size)) -> Bool {
 }
 
 pub fn answer(verdict: Verdict) {
-  if desk.answer.running { return }
+  if changes.answer.running { return }
   question = copy (@current else return)
-  desk.answer(Answer { a: question.a, b: question.b, verdict })
+  changes.answer(Answer { a: question.a, b: question.b, verdict })
   @picked = none
 }
 

@@ -1,5 +1,6 @@
 // The screen that lists the ranger's answers, with the count that each one left.
 import ../casebook { Answer }
+import ../changes
 import ../desk
 import ../history { count_in_row, implied_answers }
 import ../outlook { Count }
@@ -42,7 +43,7 @@ view Given(answer: Answer, number: Size) {
       <button
         class="small ghost"
         aria-label="Take back answer {number}"
-        on.click={desk.take_back(answer)}
+        on.click={changes.take_back(answer)}
       >
         "Take back"
       </button>
@@ -90,7 +91,7 @@ view Revise(answer: Answer, name: Str, children: view()) {
     <button
       class="small ghost"
       aria-label="Reverse {name}"
-      on.click={desk.answer(Answer { ..answer, verdict: answer.verdict.opposite() })}
+      on.click={changes.answer(Answer { ..answer, verdict: answer.verdict.opposite() })}
     >
       "Reverse"
     </button>

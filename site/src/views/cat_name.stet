@@ -1,5 +1,6 @@
 // A cat's name, which the ranger can change.
 import icons { Icon }
+import ../changes
 import ../desk
 import ../naming { given_name }
 import ../profile { Profile }
@@ -10,7 +11,7 @@ pub view CatName(cat: Profile) {
   if @draft is some(draft) {
     <form
       on.submit={
-        desk.name_cat(cat.members, draft)
+        changes.name_cat(cat.members, draft)
         @draft = none
       }
       on.keydown.escape={@draft = none}

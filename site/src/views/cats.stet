@@ -1,5 +1,6 @@
 // The catalog's screen, with a card for each cat and a map of their ranges.
 import extra/zoomable { Zoomable }
+import ../comparison
 import ../desk
 import ../outlook { Status }
 import ../profile { Profile }
@@ -139,8 +140,8 @@ view Unassigned() {
         <li>
           <button
             class="plain"
-            disabled={not desk.can_compare}
-            on.click={desk.compare_with_any(position)}
+            disabled={not comparison.is_possible}
+            on.click={comparison.show_with_any(position)}
           >
             <SightingLine position={position}/>
           </button>

@@ -1,5 +1,6 @@
 // Where the ranger corrects a camera's clock, and the corrections that have been made.
 import locale
+import ../changes
 import ../clocks { Direction, describe, max_minutes, read_minutes }
 import ../desk
 
@@ -16,7 +17,7 @@ pub view Clocks() {
         <button
           class="small ghost"
           aria-label="Remove the correction for {camera}"
-          on.click={_ = desk.correct_clock(camera, 0)}
+          on.click={_ = changes.correct_clock(camera, 0)}
         >
           "Remove"
         </button>
@@ -70,7 +71,7 @@ view ClockForm() {
 fn try_to_correct(camera: Str, typed: Str, direction: Direction) -> Text? {
   minutes = read_minutes(typed)
     else return "The minutes have to be a whole number from 0 to {max_minutes.with_commas()}."
-  if desk.correct_clock(camera, direction.correction(minutes)) { return none }
+  if changes.correct_clock(camera, direction.correction(minutes)) { return none }
   "That would put a sighting at {camera} before 1970 or after 9999, which no sheet could."
 }
 

@@ -3,6 +3,8 @@ import text_search
 import widgets/combobox
 import widgets/dialog
 import ../casebook { Answer }
+import ../changes
+import ../comparison
 import ../desk
 import ../spacing { key_of, single_spaced }
 import ./choices { Choices }
@@ -16,36 +18,32 @@ pub view CompareDialog(a: Size, b: Size) {
   var right = ""
   live obstacle = reason_to_wait(@left, @right)
 
-  <dialog.Dialog
-    class="compare"
-    aria-label="Compare two sightings"
-    on.close={desk.stop_comparing()}
-  >
+  <dialog.Dialog class="compare" aria-label="Compare two sightings" on.close={comparison.close()}>
     <header>
       <hgroup>
         <h2>"Compare two sightings"</h2>
         <Opinions a={a} b={b}/>
       </hgroup>
-      <button class="small" autofocus on.click={desk.stop_comparing()}>"Close"</button>
+      <button class="small" autofocus on.click={comparison.close()}>"Close"</button>
     </header>
     <div class="pickers">
       // Picking the one that's already on the other side swaps them.
       <Picker
         label="Left sighting"
         typed={edit @left}
-        on.pick={desk.compare(value, if value == b { a } else { b })}
+        on.pick={comparison.show(value, if value == b { a } else { b })}
       />
       <Picker
         label="Right sighting"
         typed={edit @right}
-        on.pick={desk.compare(if value == a { b } else { a }, value)}
+        on.pick={comparison.show(if value == a { b } else { a }, value)}
       />
     </div>
     <SideBySide a={a} b={b} key={(a, b)}/>
     <p class="standing" role="status">{@obstacle else standing_of(a, b)}</p>
     <Choices
       is_held={@obstacle is not none}
-      on.choose={if @obstacle is none { desk.answer(Answer { a, b, verdict: value }) }}
+      on.choose={if @obstacle is none { changes.answer(Answer { a, b, verdict: value }) }}
     />
     <MarkingBars a={a} b={b}/>
   </dialog.Dialog>

@@ -6,10 +6,12 @@ import uploads
 import widgets/dialog
 import widgets/menus
 import ../casebook { Casebook }
+import ../changes
 import ../desk
 import ../queue
 import ../reports
 import ../sample
+import ../saving
 import ../screens
 import ../sheet { Problem, blank_words }
 import ../survey { max_sightings }
@@ -66,7 +68,7 @@ pub view UnreadableWarning() {
     <button
       class="small"
       on.click={
-        if desk.unreadable_text() is some(text) { download("unreadable-review.json", text) }
+        if saving.unreadable_text() is some(text) { download("unreadable-review.json", text) }
       }
     >
       <Icon name={icons.download}/>"Download the saved text"
@@ -145,7 +147,7 @@ fn read(files: [File]) -> Casebook fails Problem {
   text = await Files.read_text(file)
     else fail Problem { message: "That isn't a text file. In a spreadsheet, save it as CSV UTF-8." }
   if text.trim().starts_with("\{") {
-    return desk.read_casebook(text)
+    return saving.read_casebook(text)
       else fail Problem { message: "That isn't a review from this page, or it has been damaged." }
   }
 
@@ -156,7 +158,7 @@ fn read(files: [File]) -> Casebook fails Problem {
 action start_over(casebook: Casebook) {
   skip if running
 
-  if not desk.replace_if_untouched(casebook) {
+  if not changes.replace_if_untouched(casebook) {
     is_sure = await dialog.confirm(
       "Replace your work on {desk.survey.title}?",
       detail: "Undo can bring it back until you leave this page. To keep it for longer, first save the review as a file.",
@@ -164,7 +166,7 @@ action start_over(casebook: Casebook) {
       is_destructive: true,
     )
     if not is_sure { return }
-    desk.replace(casebook)
+    changes.replace(casebook)
   }
 
   queue.start_afresh()

@@ -1,5 +1,7 @@
 // The journeys that were rejected as too fast, and the top speed that rejects them.
 import ../chain { Link }
+import ../changes
+import ../comparison
 import ../desk
 import ../journey { highest_top_speed }
 import ../survey { Volunteer }
@@ -52,7 +54,7 @@ pub view Journeys() {
 view SpeedChoice() {
   <label class="speed">
     "A cat's top speed between cameras"
-    <select value={desk.casebook.top_speed} on.change={desk.set_top_speed(value)}>
+    <select value={desk.casebook.top_speed} on.change={changes.set_top_speed(value)}>
       for speed in 1..=highest_top_speed { <option value="{speed}">"{speed} km/h"</option> }
     </select>
   </label>
@@ -63,7 +65,7 @@ view Journey(link: Link) {
   names = believers(link)
 
   <li>
-    <button class="plain" on.click={desk.compare(link.from, link.to)}>
+    <button class="plain" on.click={comparison.show(link.from, link.to)}>
       <strong>"{from.id} at {from.camera.name} to {to.id} at {to.camera.name}"</strong>
       <span class="trip">{trip(from, to, desk.casebook.top_speed)}</span>
       <small>

@@ -2,6 +2,7 @@
 import widgets/dialog
 import ../casebook { Answer }
 import ../chain { Link }
+import ../changes
 import ../desk
 import ../refusal { Attempt, Refusal }
 import ./choices { VerdictIcon }
@@ -11,7 +12,7 @@ import ./pair { Line }
 pub view RefusalDialog(refusal: Refusal) {
   apart = refusal.conflict.apart
 
-  <dialog.AlertDialog class="refusal" aria-label="Refused" on.close={desk.accept_refusal()}>
+  <dialog.AlertDialog class="refusal" aria-label="Refused" on.close={changes.accept_refusal()}>
     <h2>{title(refusal.attempt)}</h2>
     <div class="apart different">
       <VerdictIcon verdict={:different}/>
@@ -40,7 +41,7 @@ pub view RefusalDialog(refusal: Refusal) {
           "Nothing has changed. If one of these links is wrong, break it to go ahead."
         }
       </p>
-      <button class="primary" autofocus on.click={desk.accept_refusal()}>
+      <button class="primary" autofocus on.click={changes.accept_refusal()}>
         "Leave it as it was"
       </button>
     </footer>
@@ -51,12 +52,12 @@ view WaysOut(refusal: Refusal, link: Link) {
   <span class="ways-out">
     if link.reason is :both_volunteers {
       for sighting in [link.from, link.to] {
-        <button class="small" on.click={desk.retry_doubting(sighting)}>
+        <button class="small" on.click={changes.retry_doubting(sighting)}>
           "Doubt {id_of(sighting)}"
         </button>
       }
     } else if answer_behind(refusal, link) is some(answer) and not refusal.attempt.gives(answer) {
-      <button class="small" on.click={desk.retry_without(answer)}>
+      <button class="small" on.click={changes.retry_without(answer)}>
         "Take back answer {number_of(answer)}"
       </button>
     }

@@ -5,6 +5,8 @@ import extra/data_table { DataTable }
 import widgets/menus
 import widgets/toasts
 import ../casebook { Standing }
+import ../changes
+import ../comparison
 import ../desk
 import ../naming { no_cat }
 import ../when
@@ -93,7 +95,10 @@ view Actions(position: Size, id: Str) {
 
   <menus.Menu class="ghost icon small" aria-label="Actions for {id}">
     view label() { <Icon name={icons.ellipsis}/> }
-    <menus.MenuItem disabled={not desk.can_compare} on.click={desk.compare_with_any(position)}>
+    <menus.MenuItem
+      disabled={not comparison.is_possible}
+      on.click={comparison.show_with_any(position)}
+    >
       "Compare with another"
     </menus.MenuItem>
     if @is_named and @standing is :as_sorted {
@@ -119,7 +124,7 @@ view Actions(position: Size, id: Str) {
 
 fn change(position: Size, standing: Standing) {
   answers_before = desk.casebook.answers.size
-  desk.set_standing(position, standing)
+  changes.set_standing(position, standing)
   dropped = answers_before - desk.casebook.answers.size
   if dropped > 0 {
     toasts.show("That took back {dropped.with_noun("answer", "answers")} that joined it to a cat.")
