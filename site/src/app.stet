@@ -26,13 +26,19 @@ import ./views/volunteers { Volunteers }
 // The page only saves by way of `save`, whose argument can't have a contradiction. It saves a
 // change that was accepted, or a step of Undo or Redo.
 claim never uses Storage.set except [saving.save]
-claim never uses saving.save except [changes.propose, changes.undo_change, changes.redo_change]
+
+claim never uses saving.save except [
+  changes.save_as_a_step,
+  changes.undo_change,
+  changes.redo_change,
+]
 
 // Only a change adds a step of Undo.
-claim never uses undo.History.record except [changes.propose]
+claim never uses undo.History.record except [changes.save_as_a_step]
+claim never uses changes.save_as_a_step except [changes.propose, changes.open]
 
-// Each of these changes claims what it keeps, apart from `replace`. A new kind has to be listed
-// here, and should do the same.
+// Each of these changes claims what it keeps. A new kind has to be listed here, and should do the
+// same.
 claim never uses changes.propose except [
   changes.answer,
   changes.save_marks,
@@ -43,11 +49,10 @@ claim never uses changes.propose except [
   changes.name_cat,
   changes.retry_without,
   changes.retry_doubting,
-  changes.replace_if_untouched,
-  changes.replace,
 ]
 
-// `replace` keeps nothing, so the ranger is asked first.
+// Opening another review keeps nothing, so the ranger is asked first if there's work to lose.
+claim never uses changes.open except [changes.replace_if_untouched, changes.replace]
 claim before changes.replace(_) { dialog.confirm returned true }
 
 view Page() {

@@ -33,9 +33,46 @@ fn close_dialogs() {
   comparison.close()
 }
 
-// Every change comes through here. If it's refused, then nothing has changed. Most kinds can join
-// two named cats, so this settles their names, but a review that's opened has its own.
-fn propose(proposed: Casebook, attempt: Attempt = :other, is_opened: Bool = false) {
+// Each change that's saved is one step of Undo, and nothing else is.
+fn save_as_a_step(checked: Checked) {
+  claim save called
+  claim before save(saved) { undo.History.record called and identical(saved, checked) }
+  claim after undo.History.record(_, _) returned _ { save called }
+  claim undo.History.record.calls.size <= 1
+
+  @history.record(desk.review.checked())
+  save(checked)
+}
+
+// Puts another review in place of this one. It can't be refused, and its names stay as they are.
+fn open(other: Checked) {
+  claim save called or other.casebook == desk.casebook
+  claim before save(checked) { identical(checked, other) }
+  claim save_as_a_step.calls.size <= 1
+
+  close_dialogs()
+  if other.casebook != desk.casebook { save_as_a_step(other) }
+}
+
+// app.stet claims that the ranger is asked before this.
+pub fn replace(other: Checked) { open(other) }
+
+// Returns false if the ranger has done any work on the survey that's open.
+pub fn replace_if_untouched(other: Checked) -> Bool {
+  claim before open(_) {
+    desk.casebook.answers.is_empty() and desk.casebook.names.is_empty()
+  }
+
+  claim before open(_) { desk.casebook.corrections.is_empty() }
+
+  if desk.casebook != Casebook(desk.casebook.survey) { return false }
+  open(other)
+  true
+}
+
+// Every change within a review comes through here. If it's refused, then nothing has changed. Most
+// kinds can join two named cats, so this settles their names.
+fn propose(proposed: Casebook, attempt: Attempt = :other) {
   spec is_refused = not is_consistent(proposed)
   claim if is_refused { save never called and identical(@history, old @history) }
   claim if is_refused {
@@ -44,18 +81,14 @@ fn propose(proposed: Casebook, attempt: Attempt = :other, is_opened: Bool = fals
 
   claim if not is_refused { save called or proposed == desk.casebook }
   claim before save(checked) {
-    name_order = if is_opened { proposed.name_order } else { checked.casebook.name_order }
-    identical(checked.casebook, Casebook { ..proposed, name_order })
+    identical(checked.casebook, Casebook { ..proposed, name_order: checked.casebook.name_order })
   }
 
   claim before save(checked) {
-    is_opened or (last with_names_settled returned settled and identical(settled, checked))
+    last with_names_settled returned settled and identical(settled, checked)
   }
 
-  // Each change that's saved is one step of Undo, and nothing else is.
-  claim before save(_) { undo.History.record called }
-  claim after undo.History.record(_, _) returned _ { save called }
-  claim undo.History.record.calls.size <= 1
+  claim save_as_a_step.calls.size <= 1
 
   accepted = Review.of(proposed) catch conflict {
     @refusal = Refusal(proposed, attempt, conflict)
@@ -64,30 +97,8 @@ fn propose(proposed: Casebook, attempt: Attempt = :other, is_opened: Bool = fals
 
   close_dialogs()
   if proposed != desk.casebook {
-    @history.record(desk.review.checked())
-    save(
-      if is_opened {
-        accepted.checked()
-      } else {
-        with_names_settled(desk.casebook, desk.catalog, accepted)
-      }
-    )
+    save_as_a_step(with_names_settled(desk.casebook, desk.catalog, accepted))
   }
-}
-
-pub fn replace(other: Casebook) { propose(other, is_opened: true) }
-
-// Returns false if the ranger has done any work on the survey that's open.
-pub fn replace_if_untouched(other: Casebook) -> Bool {
-  claim before propose(_, _) {
-    desk.casebook.answers.is_empty() and desk.casebook.names.is_empty()
-  }
-
-  claim before propose(_, _) { desk.casebook.corrections.is_empty() }
-
-  if desk.casebook != Casebook(desk.casebook.survey) { return false }
-  propose(other, is_opened: true)
-  true
 }
 
 // It's the same survey with the same times and names, and none of its answers is missing unless it

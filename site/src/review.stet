@@ -4,7 +4,7 @@ import ./casebook { Casebook }
 import ./chain { Link, is_unbroken }
 import ./grouping { Conflict, Grouping }
 import ./journey { is_out_of_reach, is_too_fast }
-import ./survey { Sighting, Volunteer }
+import ./survey { Sighting, Survey, Volunteer }
 
 part proofs/review
 
@@ -167,6 +167,13 @@ pub fn Review.of(casebook: Casebook) -> Review fails Conflict {
 // A casebook that has passed review, without its grouping, which is too large to keep for Undo.
 pub type Checked { pub readonly casebook: Casebook }
   claim is_consistent(@casebook)
+
+// A survey that the ranger hasn't yet worked on.
+pub fn Checked.fresh(take survey: Survey) -> Checked {
+  casebook = Casebook(survey)
+  proof volunteers_alone_never_contradict(casebook)
+  Checked { casebook }
+}
 
 pub fn Review.checked(self) -> Checked {
   claim identical(result.casebook, @casebook)

@@ -45,12 +45,14 @@ pub fn unreadable_text() -> Text? {
 }
 
 // Saved text may have been edited by hand, so one that contradicts itself counts as unreadable.
-pub fn read_casebook(text: Str) -> Casebook? {
+pub fn read_checked(text: Str) -> Checked? {
+  Review.of(try json.try_decode<Casebook>(text)).checked() catch _ { none }
+}
+
+fn read_casebook(text: Str) -> Casebook? {
   claim if result is some(found) { is_consistent(found) }
 
-  found = try json.try_decode<Casebook>(text)
-  _ = Review.of(found) catch _ { return none }
-  found
+  read_checked(text)?.casebook
 }
 
 // Nothing else may write to the browser's storage, as app.stet claims. The slot's `change`

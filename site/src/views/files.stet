@@ -5,11 +5,11 @@ import json
 import uploads
 import widgets/dialog
 import widgets/menus
-import ../casebook { Casebook }
 import ../changes
 import ../desk
 import ../queue
 import ../reports
+import ../review { Checked }
 import ../sample
 import ../saving
 import ../screens
@@ -31,10 +31,10 @@ pub view SurveyMenu() {
     <menus.MenuItem on.click={download("review.json", json.encode(desk.casebook))}>
       "Save this review as a file"
     </menus.MenuItem>
-    <menus.MenuItem on.click={start_over(Casebook(desk.casebook.survey))}>
+    <menus.MenuItem on.click={start_over(Checked.fresh(desk.casebook.survey))}>
       "Start this survey over"
     </menus.MenuItem>
-    <menus.MenuItem on.click={start_over(Casebook(sample.survey()))}>
+    <menus.MenuItem on.click={start_over(Checked.fresh(sample.survey()))}>
       "Load the sample"
     </menus.MenuItem>
   </menus.Menu>
@@ -126,7 +126,7 @@ action open(files: List<File>) {
   restart if running
 
   @problem = none
-  casebook = await read(files) catch Problem { message } {
+  opened = await read(files) catch Problem { message } {
     @problem = message
     return
   }
@@ -134,10 +134,10 @@ action open(files: List<File>) {
   // The dialog may have been canceled while the file was being read.
   if not @is_opening { return }
   @is_opening = false
-  start_over(casebook)
+  start_over(opened)
 }
 
-fn read(files: [File]) -> Casebook fails Problem {
+fn read(files: [File]) -> Checked fails Problem {
   [file] = files
     else fail Problem { message: "Open one file, with both volunteers' nicknames in it." }
   if Files.size(file) > largest_file {
@@ -147,18 +147,18 @@ fn read(files: [File]) -> Casebook fails Problem {
   text = await Files.read_text(file)
     else fail Problem { message: "That isn't a text file. In a spreadsheet, save it as CSV UTF-8." }
   if text.trim().starts_with("\{") {
-    return saving.read_casebook(text)
+    return saving.read_checked(text)
       else fail Problem { message: "That isn't a review from this page, or it has been damaged." }
   }
 
   (title, _) = Files.name(file).cut_last('.')
-  Casebook(sheet.read(title, text))
+  Checked.fresh(sheet.read(title, text))
 }
 
-action start_over(casebook: Casebook) {
+action start_over(other: Checked) {
   skip if running
 
-  if not changes.replace_if_untouched(casebook) {
+  if not changes.replace_if_untouched(other) {
     is_sure = await dialog.confirm(
       "Replace your work on {desk.survey.title}?",
       detail: "Undo can bring it back until you leave this page. To keep it for longer, first save the review as a file.",
@@ -166,7 +166,7 @@ action start_over(casebook: Casebook) {
       is_destructive: true,
     )
     if not is_sure { return }
-    changes.replace(casebook)
+    changes.replace(other)
   }
 
   queue.start_afresh()
