@@ -134,10 +134,10 @@ view Tool(label: Str, icon: icons.Drawing, ...button) {
 }
 
 view SurveyLine() {
-  sightings = desk.survey.sightings.size.with_noun("sighting", "sightings")
-  names = desk.survey.volunteers
+  sightings = desk.corrected_survey.sightings.size.with_noun("sighting", "sightings")
+  names = desk.volunteers
 
-  "{desk.survey.title}: {sightings}, sorted separately by {names.first} and {names.second}"
+  "{desk.corrected_survey.title}: {sightings}, sorted separately by {names.first} and {names.second}"
 }
 
 view ScreenBar() {

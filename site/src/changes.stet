@@ -65,7 +65,7 @@ pub fn replace_if_untouched(other: Checked) -> Bool {
 
   claim before open(_) { desk.casebook.corrections.is_empty() }
 
-  if desk.casebook != Casebook(desk.casebook.survey) { return false }
+  if desk.casebook != Casebook(desk.sheet_survey) { return false }
   open(other)
   true
 }

@@ -9,8 +9,12 @@ import ./saving
 
 pub live casebook = saving.saved_casebook
 
-// The screens go by this, which has the corrected times. The casebook has the sheet's.
-pub live survey = @casebook.corrected()
+// These two differ only in their times, and a sighting has the same position in both. The screens
+// go by the corrected one.
+pub live sheet_survey = @casebook.survey
+pub live corrected_survey = @casebook.corrected()
+
+pub live volunteers = @sheet_survey.volunteers
 pub live time_order = @casebook.in_time_order()
 pub live review = Review.of(@casebook) catch _ { panic("a contradiction is never saved or loaded") }
 pub live catalog = Catalog.of(@review)

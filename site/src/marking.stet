@@ -14,11 +14,11 @@ task follow_the_review {
   (@picked, @marked) = (none, Map())
 }
 
-pub live lineups = lineups_of(desk.survey.sightings, desk.catalog, desk.outlook)
+pub live lineups = lineups_of(desk.corrected_survey.sightings, desk.catalog, desk.outlook)
 pub live current: Lineup? = @lineups.first_where(it => it.cat == @picked) else @lineups.first()
 
 pub live candidates: List<Candidate> = if @current is some(lineup) {
-  candidates_of(desk.survey.sightings, desk.catalog, desk.outlook, lineup.cat)
+  candidates_of(desk.corrected_survey.sightings, desk.catalog, desk.outlook, lineup.cat)
 } else {
   []
 }

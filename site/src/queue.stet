@@ -11,7 +11,7 @@ var picked: (Size, Size)? = none
 
 // Those positions mean nothing in another survey, which Undo or another tab can bring up.
 task follow_the_survey {
-  restart on desk.casebook.survey
+  restart on desk.sheet_survey
 
   start_afresh()
 }
@@ -26,7 +26,7 @@ pub live current: Question? = @waiting.first_where(
 ) else @waiting.first()
 
 fn is_about(question: Question, pair: (Size, Size)) -> Bool {
-  max(pair.0, pair.1) < desk.survey.sightings.size
+  max(pair.0, pair.1) < desk.corrected_survey.sightings.size
     and question.is_about(desk.review.grouping, pair.0, pair.1)
 }
 

@@ -64,7 +64,7 @@ view Implied() {
       </hgroup>
       <ul class="implied">
         for answer in @implied key (answer.a, answer.b) row_height 61 {
-          ids = [answer.a, answer.b].map(position => desk.survey.sightings[position].id)
+          ids = [answer.a, answer.b].map(position => desk.corrected_survey.sightings[position].id)
           <li class="entry">
             <About answer={answer} label=""/>
             <Revise answer={answer} name={ids.join(" and ")}></Revise>

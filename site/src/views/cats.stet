@@ -78,7 +78,7 @@ view Card(cat: Profile, status: Status, ...article) {
       <dd>{dates(cat)}</dd>
       for volunteer in Volunteer.all {
         nicknames = nicknames_in(cat.sightings, volunteer).map(it => it.word)
-        <dt>{desk.survey.volunteers.of(volunteer)}</dt>
+        <dt>{desk.volunteers.of(volunteer)}</dt>
         <dd>
           if nicknames.is_empty() { "no nickname" } else { {nicknames.join(", ")} }
         </dd>

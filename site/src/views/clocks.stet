@@ -32,7 +32,7 @@ view ClockForm() {
   var direction = Direction.behind
   var problem: Text? = none
 
-  live cameras = by_name(desk.survey.cameras().map(it => it.name))
+  live cameras = by_name(desk.corrected_survey.cameras().map(it => it.name))
 
   // Undo or another tab can bring up a survey that doesn't have the camera that was picked.
   live camera = @cameras.first_where(it => it == @picked) else @cameras.first()

@@ -9,7 +9,7 @@ import ./map { RangeShape, SurveyMap }
 
 // An unassigned sighting has only itself to go by.
 fn sightings_with(position: Size) -> List<Sighting> {
-  desk.profile_of(position)?.sightings else [desk.survey.sightings[position]]
+  desk.profile_of(position)?.sightings else [desk.corrected_survey.sightings[position]]
 }
 
 pub view MarkingBars(a: Size, b: Size) {

@@ -81,7 +81,7 @@ view Picker(label: Str, edit typed: Text, on.pick: Size) {
 
 // The sighting with just that number comes first, so that "S1" doesn't pick S10.
 fn matching(typed: Str) -> List<Size> {
-  (sightings, query) = (desk.survey.sightings, single_spaced(typed))
+  (sightings, query) = (desk.corrected_survey.sightings, single_spaced(typed))
   var found = List<Size>()
   for position in desk.time_order {
     it = sightings[position]
@@ -93,7 +93,7 @@ fn matching(typed: Str) -> List<Size> {
 }
 
 fn is_numbered(position: Size, typed: Str) -> Bool {
-  key_of(desk.survey.sightings[position].id) == key_of(typed)
+  key_of(desk.corrected_survey.sightings[position].id) == key_of(typed)
 }
 
 // Text that's still in a box may name another sighting than the one in the picture.

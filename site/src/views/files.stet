@@ -31,7 +31,7 @@ pub view SurveyMenu() {
     <menus.MenuItem on.click={download("review.json", json.encode(desk.casebook))}>
       "Save this review as a file"
     </menus.MenuItem>
-    <menus.MenuItem on.click={start_over(Checked.fresh(desk.casebook.survey))}>
+    <menus.MenuItem on.click={start_over(Checked.fresh(desk.sheet_survey))}>
       "Start this survey over"
     </menus.MenuItem>
     <menus.MenuItem on.click={start_over(Checked.fresh(sample.survey()))}>
@@ -45,7 +45,10 @@ pub view Downloads() {
     <button
       class="small"
       aria-label="Download the cats"
-      on.click={download("cats.csv", reports.cats_sheet(desk.survey, desk.profiles, desk.outlook))}
+      on.click={download(
+        "cats.csv",
+        reports.cats_sheet(desk.corrected_survey, desk.profiles, desk.outlook),
+      )}
     >
       <Icon name={icons.download}/>"Cats"
     </button>
@@ -160,7 +163,7 @@ action start_over(other: Checked) {
 
   if not changes.replace_if_untouched(other) {
     is_sure = await dialog.confirm(
-      "Replace your work on {desk.survey.title}?",
+      "Replace your work on {desk.corrected_survey.title}?",
       detail: "Undo can bring it back until you leave this page. To keep it for longer, first save the review as a file.",
       accept: "Replace it",
       is_destructive: true,

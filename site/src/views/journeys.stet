@@ -37,7 +37,7 @@ pub view Journeys() {
     <Clocks/>
     <SurveyMap label="The rejected journeys">
       for link in @rejected[..min(most_listed, @rejected.size)] key (link.from, link.to) {
-        cameras = [link.from, link.to].map(end => desk.survey.sightings[end].camera)
+        cameras = [link.from, link.to].map(end => desk.corrected_survey.sightings[end].camera)
         <path class="rejected" d={map.projection.line(cameras)}/>
       }
     </SurveyMap>
@@ -61,7 +61,8 @@ view SpeedChoice() {
 }
 
 view Journey(link: Link) {
-  (from, to) = (desk.survey.sightings[link.from], desk.survey.sightings[link.to])
+  (from, to) =
+    (desk.corrected_survey.sightings[link.from], desk.corrected_survey.sightings[link.to])
   names = believers(link)
 
   <li>
@@ -80,6 +81,7 @@ view Journey(link: Link) {
 }
 
 fn believers(link: Link) -> List<Text> {
-  (from, to) = (desk.survey.sightings[link.from], desk.survey.sightings[link.to])
-  Volunteer.all.filter(it => it.joins(from, to)).map(it => Text(desk.survey.volunteers.of(it)))
+  (from, to) =
+    (desk.corrected_survey.sightings[link.from], desk.corrected_survey.sightings[link.to])
+  Volunteer.all.filter(it => it.joins(from, to)).map(it => Text(desk.volunteers.of(it)))
 }

@@ -85,8 +85,8 @@ view Subject(lineup: Lineup, cat: Profile) {
 
 view Row(candidate: Candidate) {
   cat = desk.profiles.get(candidate.cat) else return
-  ours = desk.survey.sightings.get(candidate.ours) else return
-  theirs = desk.survey.sightings.get(candidate.theirs) else return
+  ours = desk.corrected_survey.sightings.get(candidate.ours) else return
+  theirs = desk.corrected_survey.sightings.get(candidate.theirs) else return
 
   <li class="candidate">
     <div class="portrait flashlit"><Sketch markings={cat.usual_markings()}/></div>

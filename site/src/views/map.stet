@@ -12,9 +12,9 @@ pub const color_count = 16
 // Any more names than this would cover each other.
 const most_names = 30
 
-live cameras = desk.survey.cameras()
+live cameras = desk.corrected_survey.cameras()
 pub live projection = Projection.fitting(@cameras)
-live is_sample = desk.casebook.survey == sample.survey()
+live is_sample = desk.sheet_survey == sample.survey()
 
 // `children` are drawn over the land and under the cameras. The cameras of the `featured` sightings
 // are named even if the rest can't be.

@@ -12,8 +12,8 @@ pub view Opinions(a: Size, b: Size) {
 }
 
 fn opinion(volunteer: Volunteer, a: Size, b: Size) -> Text {
-  who = desk.survey.volunteers.of(volunteer)
-  (left, right) = (desk.survey.sightings[a], desk.survey.sightings[b])
+  who = desk.volunteers.of(volunteer)
+  (left, right) = (desk.corrected_survey.sightings[a], desk.corrected_survey.sightings[b])
   match (left.nicknames.of(volunteer), right.nicknames.of(volunteer)) {
     ("", "") => "{who} couldn't place either."
     ("", name) => "{who} couldn't place {left.id}, and called {right.id} {name}."
@@ -31,7 +31,7 @@ pub view SideBySide(a: Size, b: Size) {
 }
 
 view Side(position: Size, side: Literal) {
-  live sighting = desk.survey.sightings[position]
+  live sighting = desk.corrected_survey.sightings[position]
   live profile = desk.profile_of(position)
 
   <figure class="side {side}">
@@ -58,7 +58,9 @@ fn describe(markings: [Text]) -> Text {
 }
 
 // A sighting in one line, with a small sketch and what the volunteers called it.
-pub view SightingLine(position: Size) { <Line sighting={desk.survey.sightings[position]}/> }
+pub view SightingLine(position: Size) {
+  <Line sighting={desk.corrected_survey.sightings[position]}/>
+}
 
 pub view Line(sighting: Sighting) {
   <span class="line">

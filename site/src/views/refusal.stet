@@ -114,4 +114,4 @@ fn number_of(answer: Answer) -> Int {
   1 + (desk.casebook.answers.find(answer) else panic("every answer but the attempt is saved"))
 }
 
-fn id_of(sighting: Size) -> Text { desk.survey.sightings[sighting].id }
+fn id_of(sighting: Size) -> Text { desk.corrected_survey.sightings[sighting].id }

@@ -29,8 +29,8 @@ Row is fields.Fields
 live rows = desk.time_order.map(position => row_for(position))
 
 fn row_for(position: Size) -> Row {
-  sighting = desk.survey.sightings[position]
-  on_sheet = desk.casebook.survey.sightings[position].minute
+  sighting = desk.corrected_survey.sightings[position]
+  on_sheet = desk.sheet_survey.sightings[position].minute
   Row {
     position,
     id: sighting.id,
@@ -50,8 +50,8 @@ pub view Sightings() {
     data_table.column("time", "Time", also_shows: ["on_sheet"]),
     data_table.column("camera", "Camera", filter: true),
     data_table.column("markings", "Markings", cell_class: "wrap"),
-    data_table.column("first", desk.survey.volunteers.first),
-    data_table.column("second", desk.survey.volunteers.second),
+    data_table.column("first", desk.volunteers.first),
+    data_table.column("second", desk.volunteers.second),
     data_table.column("cat", "Cat", filter: true),
     data_table.actions_column("Actions"),
   ]
@@ -91,7 +91,7 @@ view CatCell(row: Row) {
 
 view Actions(position: Size, id: Str) {
   live standing = desk.casebook.standings[position]
-  live is_named = desk.survey.sightings[position].is_named()
+  live is_named = desk.corrected_survey.sightings[position].is_named()
 
   <menus.Menu class="ghost icon small" aria-label="Actions for {id}">
     view label() { <Icon name={icons.ellipsis}/> }

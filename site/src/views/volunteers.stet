@@ -9,9 +9,9 @@ import ./journeys { Journeys }
 import ./map { color_count }
 
 pub view Volunteers() {
-  live names = desk.survey.volunteers
+  live names = desk.volunteers
   live clusters =
-    clusters_of(desk.survey, desk.time_order).sorted_by(cluster => -cluster.splits().size)
+    clusters_of(desk.corrected_survey, desk.time_order).sorted_by(cluster => -cluster.splits().size)
 
   <div class="with-sidebar">
     <section class="panel">
@@ -61,7 +61,7 @@ fn findings(cluster: Cluster) -> List<Text> {
   for volunteer in Volunteer.all {
     unplaced = cluster.unplaced_by(volunteer)
     if unplaced == 0 { continue }
-    sentences.push("{desk.survey.volunteers.of(volunteer)} couldn't place {unplaced} of these.")
+    sentences.push("{desk.volunteers.of(volunteer)} couldn't place {unplaced} of these.")
   }
 
   if sentences.is_empty() { sentences.push("They sorted these alike.") }
@@ -77,7 +77,7 @@ fn findings(cluster: Cluster) -> List<Text> {
 }
 
 fn describe(split: Split) -> Text {
-  names = desk.survey.volunteers
+  names = desk.volunteers
   parts = split.parts.map(part => part.word)
   listed = "{parts[..parts.size - 1].join(", ")} and {parts[parts.size - 1]}"
   "{names.of(split.joiner.other())} split {names.of(split.joiner)}'s {split.nickname} into {listed}."
@@ -103,7 +103,7 @@ view Strands(cluster: Cluster) {
           d="M0 {from}C50 {from} 50 {to} 100 {to}"
           stroke-width={spacing(cluster) * 0.6}
         >
-          <title>{desk.survey.sightings[member].id}</title>
+          <title>{desk.corrected_survey.sightings[member].id}</title>
         </path>
       }
     </svg>
