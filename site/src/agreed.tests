@@ -1,18 +1,15 @@
 // What the page says of the count, while there are lookalikes to check and once there are none.
 import csv
 import test_tabs { BrowserTab, css }
-import ./steps { count_on, decide, on_a_sheet, say, strays }
+import ./steps { count_on, decide, last_download, on_a_sheet, progress, say, strays }
 
 with test_tabs
-
-fn progress(tab: BrowserTab) -> Text { tab.texts(css(".progress")).join("") }
 
 // Each cat's name and status, from the cats' download.
 fn statuses(tab: BrowserTab) -> List<Text> {
   tab.click("Catalog")
   tab.click("Download the cats")
-  download = tab.downloads().last() else panic("something was downloaded")
-  csv.rows(download.text(), ',')[1..].map(row => "{row[0]}: {row[1]}")
+  csv.rows(last_download(tab), ',')[1..].map(row => "{row[0]}: {row[1]}")
 }
 
 test "a misnamed stray keeps the count from being agreed, on every screen" {

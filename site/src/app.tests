@@ -3,7 +3,10 @@ import test_tabs { BrowserTab, css, open_tab, wait }
 import ./casebook { Casebook }
 import ./helpers { same }
 import ./sample
-import ./steps { asked, count_on, decide, rule_out_lookalikes, say }
+import ./steps {
+  asked, count_on, decide, last_download, pictured, progress, rule_out_lookalikes, saved_text, say,
+  store_text,
+}
 
 with test_tabs
 
@@ -75,7 +78,7 @@ test "answers can be undone and redone, and are there after a reload" {
   tab.click("Redo")
   tab.reload()
   expect count_on(tab) == "11 to 18 cats"
-  expect tab.has_text(css(".progress"), "Before your answers: 10 to 19.")
+  expect progress(tab).contains("Before your answers: 10 to 19.")
 }
 
 // A test can't kill its browser. This is the one area that Stet brings back after that.
@@ -92,7 +95,7 @@ test "a review that an earlier version saved is carried on, or is said to be unr
   tab.reload()
   expect count_on(tab) == "10 to 19 cats" and tab.has_text(css(".alert"), "couldn't be read")
 
-  tab.store(:local, "casebook", earlier.stored(:unsent, "casebook"))
+  tab.store(:local, "casebook", saved_text(earlier))
   tab.reload()
   expect count_on(tab) == "11 to 19 cats" and tab.count(css(".alert")) == 0
   say(tab, "Same cat")
@@ -113,8 +116,8 @@ test "two tabs share one review, and neither can undo the other's work" {
 fn answer_unheard(tab: BrowserTab) -> Text? {
   other = open_tab("/", browser: "other")
   decide(other, "S05", "S53", "different")
-  theirs = other.stored(:unsent, "casebook")
-  tab.store(:unsent, "casebook", theirs, is_heard: false)
+  theirs = saved_text(other)
+  store_text(tab, theirs, is_heard: false)
   theirs
 }
 
@@ -122,7 +125,7 @@ test "a tab that missed another's answer doesn't erase it" {
   tab = open_tab("/")
   theirs = answer_unheard(tab)
   say(tab, "Same cat")
-  expect tab.stored(:unsent, "casebook") == theirs and count_on(tab) == "11 to 19 cats"
+  expect saved_text(tab) == theirs and count_on(tab) == "11 to 19 cats"
   expect tab.screen().contains("Another tab had changed this review")
   say(tab, "Same cat")
   expect count_on(tab) == "11 to 18 cats"
@@ -135,15 +138,15 @@ test "no change, Undo or Redo is saved over work that the tab hasn't seen" {
   tab.click("Undo")
   theirs = answer_unheard(tab)
   say(tab, each("Different cats", "Undo", "Redo"))
-  expect tab.stored(:unsent, "casebook") == theirs and count_on(tab) == "11 to 19 cats"
+  expect saved_text(tab) == theirs and count_on(tab) == "11 to 19 cats"
   expect tab.is_disabled("Undo") and tab.is_disabled("Redo")
 }
 
 test "a saved review that contradicts itself isn't believed" {
   tab = open_tab("/")
   say(tab, "Same cat")
-  saved = tab.stored(:unsent, "casebook") else panic("an answer is saved")
-  tab.store(:unsent, "casebook", saved.replace(`"a":28,"b":45`, `"a":14,"b":15`))
+  saved = saved_text(tab) else panic("an answer is saved")
+  store_text(tab, saved.replace(`"a":28,"b":45`, `"a":14,"b":15`))
   tab.reload()
   expect count_on(tab) == "10 to 19 cats"
   expect tab.has_text(css(".alert"), "couldn't be read")
@@ -152,10 +155,10 @@ test "a saved review that contradicts itself isn't believed" {
 test "a saved review that doesn't fit its survey isn't believed, and isn't erased" {
   tab = open_tab("/")
   say(tab, "Same cat")
-  saved = tab.stored(:unsent, "casebook") else panic("an answer is saved")
+  saved = saved_text(tab) else panic("an answer is saved")
   (right, wrong) = each((`"b":45`, `"b":54`), (`"standings":["as_sorted",`, `"standings":[`))
   damaged = saved.replace(right, wrong)
-  tab.store(:unsent, "casebook", damaged)
+  store_text(tab, damaged)
   tab.reload()
   expect count_on(tab) == "10 to 19 cats" and tab.has_text(css(".alert"), "couldn't be read")
   say(tab, "Different cats")
@@ -165,16 +168,16 @@ test "a saved review that doesn't fit its survey isn't believed, and isn't erase
 fn download_unreadable(tab: BrowserTab) -> Text {
   expect tab.has_text(css(".alert"), "couldn't be read")
   tab.click("Download the saved text")
-  (tab.downloads().last() else panic("something was downloaded")).text()
+  last_download(tab)
 }
 
 test "a saved review that has been cut short can be downloaded as it is" {
   tab = open_tab("/")
   for _ in 0..2 { say(tab, "Same cat") }
   expect not tab.is_visible("Download the saved text")
-  saved = tab.stored(:unsent, "casebook") else panic("an answer is saved")
+  saved = saved_text(tab) else panic("an answer is saved")
   cut = saved.first_bytes(saved.size - 5)
-  tab.store(:unsent, "casebook", cut)
+  store_text(tab, cut)
   tab.reload()
   expect download_unreadable(tab) == cut
 }
@@ -187,17 +190,17 @@ test "wherever the warning comes from, its download is the text that couldn't be
     "this version" => {
       tab.store(:local, "casebook", "older")
       tab.store(:unsent, "casebook.unread", "older")
-      tab.store(:unsent, "casebook", text)
+      store_text(tab, text)
       tab.reload()
     }
     "an earlier version" => {
       tab.store(:local, "casebook", text)
       tab.reload()
     }
-    "another tab" => tab.store(:unsent, "casebook", text)
+    "another tab" => store_text(tab, text)
     else => {
       // Another tab has put the text aside and saved over it, while this one was frozen.
-      tab.store(:unsent, "casebook", text)
+      store_text(tab, text)
       tab.store(:unsent, "casebook.unread", text, is_heard: false)
       _ = answer_unheard(tab)
     }
@@ -246,7 +249,7 @@ test "the keys put a question off, answer the next, undo and redo that, and open
   tab.press("control+shift+z")
   expect count_on(tab) == "10 to 18 cats"
   tab.press("c")
-  expect tab.texts(css(".compare .stamp b")) == ["S01", "S02"]
+  expect pictured(tab) == ["S01", "S02"]
 }
 
 test "a browser that can't save says so" {

@@ -13,7 +13,7 @@ import ./profile { profiles_of }
 import ./reports
 import ./review { Review }
 import ./sample
-import ./steps { correct, on_a_sheet, open_file, say }
+import ./steps { correct, last_download, on_a_sheet, open_file, say }
 import ./strands { Column }
 import ./survey { Survey }
 import ./when
@@ -103,7 +103,7 @@ fn readings(tab: BrowserTab) -> List<Text> {
   }
 
   tab.click("Download the sightings")
-  readings += csv.rows(tab.downloads()[0].text(), ',').map(row => row[..6].join(","))
+  readings += csv.rows(last_download(tab), ',').map(row => row[..6].join(","))
   tab.click("Volunteers")
   readings += tab.texts(css(".cluster, .journeys li"))
   tab.click("Sightings")

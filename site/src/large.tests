@@ -9,7 +9,7 @@ import ./history { count_in_row }
 import ./lineup { candidates_of, lineups_of }
 import ./review { Review }
 import ./sheet
-import ./steps { count_on, open_file, say }
+import ./steps { click_each, count_on, open_file, progress, say }
 import ./survey { max_sightings }
 import ./when
 
@@ -165,7 +165,7 @@ test "the largest survey can be answered, and every screen draws it" with test_t
   promised = tab.texts(css(".choice small"))[1]
   say(tab, "Different cats")
   expect "leaves {count_on(tab)}" == "{promised} cats"
-  for screen in ["Lineups", "Volunteers", "Catalog", "Answers", "Sightings"] { tab.click(screen) }
+  click_each(tab, ["Lineups", "Volunteers", "Catalog", "Answers", "Sightings"])
 }
 
 // Every pair of sightings is either an open question or a rejected journey, and half are each. So
@@ -176,7 +176,7 @@ test "every screen draws the most crowded survey that there can be" with test_ta
   tab = open_tab("/")
   open_file(tab, "Crowd.json", json.encode(casebook_of(sightings, [different(0, 2)])))
   expect count_on(tab) == "3 to 1000 cats"
-  for screen in ["Lineups", "Volunteers", "Catalog", "Answers", "Sightings"] { tab.click(screen) }
+  click_each(tab, ["Lineups", "Volunteers", "Catalog", "Answers", "Sightings"])
 }
 
 test "the longest lineup that there can be is saved whole" with test_tabs {
@@ -188,7 +188,7 @@ test "the longest lineup that there can be is saved whole" with test_tabs {
   tab.click("Lineups")
   tab.click("The rest are the same")
   say(tab, "Save these answers")
-  expect count_on(tab) == "1 cat" and tab.has_text(css(".progress"), "Agreed.")
+  expect count_on(tab) == "1 cat" and progress(tab).contains("Agreed.")
 }
 
 test "five groups in a ring are found to be three cats, even among 200 of one nickname" {
@@ -211,9 +211,9 @@ fn too_tangled() -> Casebook {
 
 test "the page says so when a tangle is too hard to search" with test_tabs {
   tab = open_tab("/")
-  expect not tab.has_text(css(".progress"), "too tangled")
+  expect not progress(tab).contains("too tangled")
   open_file(tab, "Tangle.json", json.encode(too_tangled()))
-  expect count_on(tab) == "about 3 to 47 cats" and tab.has_text(css(".progress"), "too tangled")
+  expect count_on(tab) == "about 3 to 47 cats" and progress(tab).contains("too tangled")
   tab.resize(320, 740)
   expect not tab.overflows_horizontally(css("html"))
 }

@@ -7,7 +7,9 @@ import ./floors { add_answers }
 import ./helpers { casebook_of, different, same, seen, with_correction }
 import ./profile { profiles_of }
 import ./review { Review }
-import ./steps { cats_on, correct, decide, on_a_sheet, open_file, rename, say }
+import ./steps {
+  act_on, cats_on, correct, decide, on_a_sheet, open_file, pick_lineup, rename, say, set_speed,
+}
 
 fn names_shown_in(casebook: Casebook) -> List<Text> {
   profiles_of(casebook, Catalog.of(Review.of(casebook))).map(it => it.name)
@@ -117,7 +119,7 @@ test "the name is the same whichever screen's answer joins the cats" with test_t
     }
     "Lineups" => {
       tab.click("Lineups")
-      tab.click(css(".index button", showing: "Ash"))
+      pick_lineup(tab, "Ash")
       tab.click("The rest are the same")
       say(tab, "Save these answers")
     }
@@ -152,20 +154,10 @@ test "it's also the same if a speed, a clock or an end to a doubt joins them" wi
   decide(tab, "A", "C", "same")
   expect cats_on(tab) == ["Smoky: A C", "Ash: B"]
   way = each("speed", "clock", "doubt")
-  if way == "doubt" { choose_for_b(tab, "Doubt the volunteers on this one") }
-  if way == "clock" {
-    correct(tab, "Hut", "60", "behind")
-  } else {
-    tab.click("Volunteers")
-    tab.type("A cat's top speed between cameras", "6 km/h")
-  }
-
-  if way == "doubt" { choose_for_b(tab, "Put it back as the volunteers had it") }
+  if way == "doubt" { act_on(tab, "B", "Doubt the volunteers on this one") }
+  if way == "clock" { correct(tab, "Hut", "60", "behind") } else { set_speed(tab, 6) }
+  if way == "doubt" { act_on(tab, "B", "Put it back as the volunteers had it") }
   expect cats_on(tab) == ["Smoky: A B C"]
-}
-
-fn choose_for_b(tab: BrowserTab, choice: Str) {
-  for label in ["Sightings", "Actions for B", choice] { tab.click(label) }
 }
 
 // What the page saves for that change. It's none if the change is refused.

@@ -7,7 +7,7 @@ import ./marks { with_marks }
 import ./outlook { Outlook }
 import ./review { Review }
 import ./sheet
-import ./steps { correct, count_on, on_a_sheet, say }
+import ./steps { correct, count_on, on_a_sheet, progress, say }
 import ./when
 
 const season: Str = embed "fixtures/season.csv"
@@ -48,10 +48,10 @@ test "a season with one camera an hour out is put right by its correction" with 
 
   tab = on_a_sheet(lines.join("\n"))
   expect count_on(tab).ends_with(" to 340 cats")
-  expect tab.has_text(css(".progress"), " 2,139 open questions.")
+  expect progress(tab).contains(" 2,139 open questions.")
   correct(tab, "Cam 2.5", "60", "ahead")
   expect count_on(tab).ends_with(" to 338 cats")
-  expect tab.has_text(css(".progress"), " 2,035 open questions.")
+  expect progress(tab).contains(" 2,035 open questions.")
 }
 
 fn is_in_view(tab: BrowserTab, target: Str, height: F64) -> Bool {

@@ -1,6 +1,6 @@
 // A run of spaces counts as one, in a sheet and in a cat's name.
 import random
-import test_tabs { BrowserTab, css, open_tab }
+import test_tabs { css, open_tab }
 import ./catalog { Catalog }
 import ./helpers { casebook_of, seen }
 import ./naming { given_name, name_cat }
@@ -8,13 +8,11 @@ import ./profile { profiles_of }
 import ./review { Review }
 import ./sample
 import ./sheet
-import ./steps { cats_on, count_on, on_a_sheet, open_file, rename, strays }
+import ./steps { cats_on, count_on, on_a_sheet, open_file, progress, rename, saved_text, strays }
 
 // An earlier version of the page saved this, from the sample with two spaces in S01's "Big Red". So
 // leave it as it is.
 const spaced_review: Str = embed "fixtures/spaced-review.json"
-
-fn progress(tab: BrowserTab) -> Text { tab.texts(css(".progress")).join("") }
 
 fn with_nickname_of_s01(nickname: Str) -> Text {
   sample.text.replace(
@@ -62,7 +60,7 @@ test "a saved review keeps its cells and cats, and their names are told apart" w
   expect count_on(tab) == "10 to 20 cats"
   expect cats_on(tab).filter(it => it.starts_with("Gingernut"))
     == ["Gingernut / Big Red (S01): S01", "Gingernut / Big Red (S15): S15 S20 S26 S52"]
-  expect (tab.stored(:unsent, "casebook") else "").contains(`"Big  Red"`)
+  expect (saved_text(tab) else "").contains(`"Big  Red"`)
 }
 
 const spaces: List<Text> = [

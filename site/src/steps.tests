@@ -1,10 +1,30 @@
-// Steps and readings that the page's tests share.
+// What the page's tests share: ways to open it, steps that a ranger takes, and readings.
+import json
 import test_tabs { BrowserTab, css, open_tab, wait }
+import ./casebook { Casebook }
 
-pub fn count_on(tab: BrowserTab) -> Text { tab.texts(css(".count")).join("") }
+// Opening a survey
 
-// The names of the two cats in the question.
-pub fn asked(tab: BrowserTab) -> List<Text> { tab.texts(css("main .side strong")) }
+pub const strays: Str = embed "fixtures/strays.csv"
+
+pub fn on_a_sheet(text: Str) -> BrowserTab {
+  tab = open_tab("/")
+  open_file(tab, "survey.csv", text)
+  tab
+}
+
+pub fn open_file(tab: BrowserTab, name: Str, contents: [u8]) {
+  if not tab.is_visible("Open your own survey") { click_each(tab, ["Survey", "Open your own…"]) }
+  tab.add_file(name, "text/plain", contents)
+  tab.drop_files(css(".drop-zone"), [name])
+  wait(1s)
+}
+
+// Steps
+
+pub fn click_each(tab: BrowserTab, labels: [Str]) {
+  for label in labels { tab.click(label) }
+}
 
 // Answers the question, and waits until the page will take another answer.
 pub fn say(tab: BrowserTab, verdict: Str) {
@@ -14,17 +34,22 @@ pub fn say(tab: BrowserTab, verdict: Str) {
 
 pub fn compare(tab: BrowserTab, left: Str, right: Str) {
   tab.click("Compare any two")
-  for (field, id) in [("Left sighting", left), ("Right sighting", right)] {
-    tab.type(field, id)
-    tab.press_in(field, "enter")
-  }
+  pick_sighting(tab, "Left sighting", left)
+  pick_sighting(tab, "Right sighting", right)
 }
 
-// Gives an answer about any two sightings. The verdict is "same" or "different".
+pub fn pick_sighting(tab: BrowserTab, box: Str, id: Str) {
+  tab.type(box, id)
+  tab.press_in(box, "enter")
+}
+
+// Answers about the pair in Compare. The verdict is "same" or "different".
+pub fn choose(tab: BrowserTab, verdict: Str) { say(tab, css(".compare .choice.{verdict}")) }
+
+// Gives an answer about any two sightings.
 pub fn decide(tab: BrowserTab, left: Str, right: Str, verdict: Str) {
   compare(tab, left, right)
-  tab.click(css(".compare .choice.{verdict}"))
-  wait(1s)
+  choose(tab, verdict)
 }
 
 // Answers every question. It says "same" if both cats have the commonest marking after the coat.
@@ -35,6 +60,8 @@ pub fn answer_by_markings(tab: BrowserTab) {
     say(tab, if is_alike { "Same cat" } else { "Different cats" })
   }
 }
+
+pub fn pick_lineup(tab: BrowserTab, cat: Str) { tab.click(css(".index button", showing: cat)) }
 
 // Once no question is left, calls every lookalike different.
 pub fn rule_out_lookalikes(tab: BrowserTab) {
@@ -48,17 +75,21 @@ pub fn rule_out_lookalikes(tab: BrowserTab) {
 }
 
 pub fn rename(tab: BrowserTab, cat: Str, name: Str) {
-  tab.click("Catalog")
-  tab.click("Rename {cat}")
+  click_each(tab, ["Catalog", "Rename {cat}"])
   tab.type("New name", name)
   tab.click("Save")
 }
 
-// Each cat in the Catalog, with its sightings, as in "Tom / Rex: T1 T2 T3".
-pub fn cats_on(tab: BrowserTab) -> List<Text> {
-  tab.click("Catalog")
-  (names, ids) = (tab.texts(css(".cat h3")), tab.texts(css(".cat .ids")))
-  List.filled_by(names.size, i => "{names[i]}: {ids[i]}")
+// Chooses from a sighting's menu.
+pub fn act_on(tab: BrowserTab, id: Str, item: Str) {
+  click_each(tab, ["Sightings", "Actions for {id}", item])
+}
+
+pub const speed_field = "A cat's top speed between cameras"
+
+pub fn set_speed(tab: BrowserTab, top_speed: Int) {
+  tab.click("Volunteers")
+  tab.type(speed_field, "{top_speed} km/h")
 }
 
 // The direction is "behind" or "ahead".
@@ -70,21 +101,60 @@ pub fn correct(tab: BrowserTab, camera: Str, minutes: Str, direction: Str) {
   tab.click("Set the correction")
 }
 
-pub fn open_file(tab: BrowserTab, name: Str, contents: [u8]) {
-  if not tab.is_visible("Open your own survey") {
-    tab.click("Survey")
-    tab.click("Open your own…")
-  }
+// Readings
 
-  tab.add_file(name, "text/plain", contents)
-  tab.drop_files(css(".drop-zone"), [name])
-  wait(1s)
+pub fn count_on(tab: BrowserTab) -> Text { tab.texts(css(".count")).join("") }
+
+// The sentences beside the count.
+pub fn progress(tab: BrowserTab) -> Text { tab.texts(css(".progress")).join("") }
+
+// The names of the two cats in the question.
+pub fn asked(tab: BrowserTab) -> List<Text> { tab.texts(css("main .side strong")) }
+
+// The two sightings in Compare.
+pub fn pictured(tab: BrowserTab) -> List<Text> { tab.texts(css(".compare .stamp b")) }
+
+// The sightings along a refusal's chain.
+pub fn chain_on(tab: BrowserTab) -> List<Text> { tab.texts(css(".chain .stop b")) }
+
+// Three texts for each answer on the Answers screen, as in "S03", "same" and "S46".
+pub fn answers_on(tab: BrowserTab) -> List<Text> {
+  tab.click("Answers")
+  tab.texts(css(".given :is(b, .verdict)"))
 }
 
-pub const strays: Str = embed "fixtures/strays.csv"
+// Each cat in the Catalog, with its sightings, as in "Tom / Rex: T1 T2 T3".
+pub fn cats_on(tab: BrowserTab) -> List<Text> {
+  tab.click("Catalog")
+  (names, ids) = (tab.texts(css(".cat h3")), tab.texts(css(".cat .ids")))
+  List.filled_by(names.size, i => "{names[i]}: {ids[i]}")
+}
 
-pub fn on_a_sheet(text: Str) -> BrowserTab {
-  tab = open_tab("/")
-  open_file(tab, "survey.csv", text)
-  tab
+// Downloads and the browser's storage
+
+pub fn last_download(tab: BrowserTab) -> Text {
+  (tab.downloads().last() else panic("something was downloaded")).text()
+}
+
+// Returns the file's text.
+pub fn save_as_a_file(tab: BrowserTab) -> Text {
+  click_each(tab, ["Survey", "Save this review as a file"])
+  last_download(tab)
+}
+
+// Rangers' work is already saved in this area under this key, so the tests don't take them from the
+// page's code.
+pub fn saved_text(tab: BrowserTab) -> Text? { tab.stored(:unsent, "casebook") }
+
+pub fn saved_casebook(tab: BrowserTab) -> Casebook {
+  json.decode<Casebook>(saved_text(tab) else panic("a change is saved"))
+}
+
+// The page takes this for another tab's save.
+pub fn store_text(tab: BrowserTab, text: Str?, is_heard: Bool = true) {
+  tab.store(:unsent, "casebook", text, is_heard: is_heard)
+}
+
+pub fn store_casebook(tab: BrowserTab, casebook: Casebook) {
+  store_text(tab, json.encode(casebook))
 }

@@ -3,7 +3,7 @@ import json
 import test_tabs { BrowserTab, css, open_tab, wait }
 import ./casebook { Casebook, Floor }
 import ./helpers { different }
-import ./steps { count_on, open_file, say }
+import ./steps { count_on, open_file, progress, save_as_a_file, say }
 
 with test_tabs
 
@@ -40,10 +40,9 @@ test "an answer keeps the lower end, through Undo and Redo, a reload and a saved
   tab.reload()
   expect count_on(tab) == "about 4 to 78 cats"
 
-  tab.click("Survey")
-  tab.click("Save this review as a file")
+  file = save_as_a_file(tab)
   other = open_tab("/", browser: "office")
-  open_file(other, "review.json", tab.downloads()[0].text())
+  open_file(other, "review.json", file)
   expect count_on(other) == "about 4 to 78 cats" and count_in_row(other, 19) == "about 4 to 78"
 }
 
@@ -84,7 +83,7 @@ fn last_rows(tab: BrowserTab, count: Size) -> List<Text> {
 
 test "the count from before any answer says “about” in both its places" {
   tab = on_the_saved_review()
-  expect tab.has_text(css(".progress"), "Before your answers: about 2 to 90.")
+  expect progress(tab).contains("Before your answers: about 2 to 90.")
   tab.click("Answers")
   expect tab.texts(css(".start strong")) == ["about 2 to 90"]
 }

@@ -1,9 +1,11 @@
 // Undo and Redo, for each kind of change that the page can make.
-import json
 import test_tabs { BrowserTab, css, open_tab, wait }
 import ./casebook { Casebook }
 import ./sample
-import ./steps { correct, count_on, decide, on_a_sheet, open_file, rename, say, strays }
+import ./steps {
+  act_on, click_each, correct, count_on, decide, on_a_sheet, open_file, rename, saved_casebook, say,
+  set_speed, speed_field, strays,
+}
 
 with test_tabs
 
@@ -46,10 +48,7 @@ fn make(tab: BrowserTab, change: Change) {
     :save_a_lineup => click_each(tab, ["Lineups", "The rest are different", "Save these answers"])
     :name_a_cat => rename(tab, "Gingernut / Big Red", "Biscuit")
     :drop_the_name => rename(tab, "Biscuit", "")
-    :set_the_speed => {
-      tab.click("Volunteers")
-      tab.type("A cat's top speed between cameras", "6 km/h")
-    }
+    :set_the_speed => set_speed(tab, 6)
     :correct_a_clock => correct(tab, "Tītī Slope", "1440", "behind")
     :correct_another => correct(tab, "Lighthouse", "5", "ahead")
     :remove_a_correction => tab.click("Remove the correction for Lighthouse")
@@ -63,23 +62,13 @@ fn make(tab: BrowserTab, change: Change) {
     }
     :reverse_an_answer => click_each(tab, ["Answers", "Reverse answer 1"])
     :take_back_an_answer => tab.click("Take back answer 3")
-    :doubt_a_sighting => {
-      click_each(tab, ["Sightings", "Actions for S13", "Doubt the volunteers on this one"])
-    }
-    :leave_it_unassigned => click_each(tab, ["Actions for S13", "Leave it unassigned"])
-    :put_it_back => click_each(tab, ["Actions for S13", "Put it back as the volunteers had it"])
+    :doubt_a_sighting => act_on(tab, "S13", "Doubt the volunteers on this one")
+    :leave_it_unassigned => act_on(tab, "S13", "Leave it unassigned")
+    :put_it_back => act_on(tab, "S13", "Put it back as the volunteers had it")
     :start_over => click_each(tab, ["Survey", "Start this survey over", "Replace it"])
   }
 
   wait(1s)
-}
-
-fn click_each(tab: BrowserTab, labels: [Str]) {
-  for label in labels { tab.click(label) }
-}
-
-fn saved_in(tab: BrowserTab) -> Casebook {
-  json.decode<Casebook>(tab.stored(:unsent, "casebook") else panic("a change is saved"))
 }
 
 test "each kind of change is one step of Undo, and one of Redo" {
@@ -88,19 +77,19 @@ test "each kind of change is one step of Undo, and one of Redo" {
   var versions: List<Casebook> = [Casebook(sample.survey())]
   for change in Change.all {
     make(tab, change)
-    expect saved_in(tab) != versions.last()
-    versions.push(saved_in(tab))
+    expect saved_casebook(tab) != versions.last()
+    versions.push(saved_casebook(tab))
   }
 
   for version in reverse versions[..versions.size - 1] {
     tab.click("Undo")
-    expect saved_in(tab) == version
+    expect saved_casebook(tab) == version
   }
 
   expect tab.is_disabled("Undo")
   for version in versions[1..] {
     tab.click("Redo")
-    expect saved_in(tab) == version
+    expect saved_casebook(tab) == version
   }
 
   expect tab.is_disabled("Redo")
@@ -122,15 +111,13 @@ test "what's refused, or changes nothing, is no step of Undo and leaves Redo as 
 
 test "Undo goes back 200 steps, and no further" {
   set_time_limit(120s)
-  speed = "A cat's top speed between cameras"
   tab = on_a_sheet(strays)
-  tab.click("Volunteers")
-  tab.type(speed, "6 km/h")
-  for turn in 0..200 { tab.type(speed, "{7 + turn % 2} km/h") }
+  set_speed(tab, 6)
+  for turn in 0..200 { tab.type(speed_field, "{7 + turn % 2} km/h") }
   for _ in 0..200 {
     expect tab.is_enabled("Undo")
     tab.click("Undo")
   }
 
-  expect tab.is_disabled("Undo") and tab.value(speed) == "6"
+  expect tab.is_disabled("Undo") and tab.value(speed_field) == "6"
 }

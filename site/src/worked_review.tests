@@ -1,6 +1,6 @@
 // A review that has every part that's saved: answers, a floor, a correction and a merged name.
 import test_tabs { BrowserTab, css, open_tab }
-import ./steps { count_on, open_file }
+import ./steps { count_on, open_file, progress, save_as_a_file }
 
 with test_tabs
 
@@ -22,13 +22,11 @@ test "a worked review opens as it was left, and is saved as the very same text" 
   set_time_limit(120s)
   tab = on_the_worked_review()
   expect count_on(tab) == "about 5 to 79 cats"
-  expect tab.has_text(css(".progress"), " 251 open questions.")
+  expect progress(tab).contains(" 251 open questions.")
   expect sightings_of_smoky(tab) == ["N1 N2 N3"]
   tab.click("Volunteers")
   expect tab.texts(css(".correction span")) == ["C1.4: 1 minute behind"]
-  tab.click("Survey")
-  tab.click("Save this review as a file")
-  expect tab.downloads()[0].text() == worked_review
+  expect save_as_a_file(tab) == worked_review
 }
 
 test "removing its correction lets its floor lapse, until Undo, and renames no cat" {

@@ -1,5 +1,5 @@
 import test_tabs { BrowserTab, css, open_tab, wait }
-import ../steps { count_on, decide, say }
+import ../steps { chain_on, count_on, decide, say }
 
 with test_tabs
 
@@ -25,7 +25,7 @@ test "reversing what other answers settled is refused, with the chain" {
   tab = after_two_answers()
   expect tab.texts(css(".implied .verdict")) == ["different"]
   tab.click("Reverse S05 and S22")
-  expect tab.texts(css(".chain .stop b")) == ["S05", "S22", "S53"]
+  expect chain_on(tab) == ["S05", "S22", "S53"]
 }
 
 test "an earlier answer can be reversed, and then comes last" {

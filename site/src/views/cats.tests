@@ -1,5 +1,5 @@
 import test_tabs { css, open_tab }
-import ../steps { answer_by_markings, decide, on_a_sheet, rule_out_lookalikes, strays }
+import ../steps { answer_by_markings, decide, on_a_sheet, rename, rule_out_lookalikes, strays }
 
 with test_tabs
 
@@ -52,19 +52,14 @@ test "a cat that was seen once has one place and one date, and none need be unas
 
 test "a name lasts through a merge, and can be dropped or left unsaved" {
   tab = open_tab("/")
-  tab.click("Catalog")
-  tab.click("Rename Misty / Earl Grey")
-  tab.type("New name", " Cloud ")
-  tab.click("Save")
+  rename(tab, "Misty / Earl Grey", " Cloud ")
   decide(tab, "S53", "S22", "same")
   expect tab.texts(card("Cloud", ".ids")) == ["S10 S22 S36 S40 S53"]
 
   tab.click("Rename Cloud")
   tab.type("New name", "Oops")
   tab.press_in("New name", "escape")
-  tab.click("Rename Cloud")
-  tab.type("New name", "")
-  tab.click("Save")
+  rename(tab, "Cloud", "")
   expect tab.is_visible("Kohu / Earl Grey")
 }
 

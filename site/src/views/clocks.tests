@@ -1,19 +1,19 @@
 import test_tabs { BrowserTab, css, open_tab }
-import ../steps { asked, correct, count_on, decide, on_a_sheet, open_file, strays }
+import ../steps {
+  answers_on, asked, click_each, correct, count_on, decide, on_a_sheet, open_file, pick_sighting,
+  progress, rename, save_as_a_file, saved_text, strays,
+}
 
 with test_tabs
 
 fn listed(tab: BrowserTab) -> List<Text> { tab.texts(css(".correction span")) }
-
-fn progress(tab: BrowserTab) -> Text { tab.texts(css(".progress")).join("") }
 
 fn problems(tab: BrowserTab) -> List<Text> { tab.texts(css(".clocks .alert")) }
 
 // The corrected time of a sighting, as Compare shows it.
 fn time_of(tab: BrowserTab, id: Str) -> Text {
   tab.click("Compare any two")
-  tab.type("Left sighting", id)
-  tab.press_in("Left sighting", "enter")
+  pick_sighting(tab, "Left sighting", id)
   time = tab.texts(css(".compare .stamp span"))[1]
   tab.click("Close")
   time
@@ -60,15 +60,12 @@ test "corrections outlast a reload and are in a saved review, and starting over 
   tab.click("Volunteers")
   expect count_on(tab) == "9 to 17 cats" and listed(tab) == both
 
-  for label in ["Survey", "Save this review as a file", "Survey", "Start this survey over"] {
-    tab.click(label)
-  }
-
-  for label in ["Replace it", "Volunteers"] { tab.click(label) }
+  file = save_as_a_file(tab)
+  click_each(tab, ["Survey", "Start this survey over", "Replace it", "Volunteers"])
   expect count_on(tab) == "10 to 19 cats" and listed(tab).is_empty()
   expect time_of(tab, "S41") == "22 May 2026, 01:12"
 
-  open_file(tab, "review.json", tab.downloads()[0].text())
+  open_file(tab, "review.json", file)
   tab.click("Volunteers")
   expect count_on(tab) == "9 to 17 cats" and listed(tab) == both
   tab.click("Remove the correction for Lighthouse")
@@ -81,9 +78,8 @@ test "answers and names stay with their sightings when a correction changes thei
   decide(tab, "S03", "S46", "same")
   decide(tab, "S02", "S25", "different")
   expect count_on(tab) == "10 to 18 cats"
-  for label in ["Catalog", "Rename Hokey Pokey / Stripes"] { tab.click(label) }
-  tab.type("New name", "Biscuit")
-  for label in ["Save", "Lineups"] { tab.click(label) }
+  rename(tab, "Hokey Pokey / Stripes", "Biscuit")
+  tab.click("Lineups")
   expect tab.texts(css(".subject h2")) == ["Biscuit"]
 
   correct(tab, "Tītī Slope", "1,440", "behind")
@@ -91,9 +87,7 @@ test "answers and names stay with their sightings when a correction changes thei
   expect progress(tab).ends_with(" 12 open questions. Before your answers: 9 to 19.")
   tab.click("Sightings")
   expect tab.texts(css("tbody td:first-child"))[..5] == ["S01", "S02", "S04", "S05", "S03"]
-  tab.click("Answers")
-  expect tab.texts(css(".given b, .given .verdict"))
-    == ["S03", "same", "S46", "S02", "different", "S25"]
+  expect answers_on(tab) == ["S03", "same", "S46", "S02", "different", "S25"]
   tab.click("Catalog")
   expect tab.texts(css(".cat[aria-label='Biscuit'] .ids")) == ["S03 S30 S33 S46 S48"]
   tab.click("Lineups")
@@ -126,11 +120,11 @@ test "a correction that gives a time no sheet could have gets a message, and cha
     ("G1", "2026-05-07 21:00", "9999-12-31 23:29", "behind", "31 Dec 9999, 23:59"),
   )
   tab = on_a_sheet(strays.replace(was, time))
-  saved = tab.stored(:unsent, "casebook")
+  saved = saved_text(tab)
   correct(tab, "Gate", "31", direction)
   expect problems(tab)
     == ["That would put a sighting at Gate before 1970 or after 9999, which no sheet could."]
-  expect tab.stored(:unsent, "casebook") == saved
+  expect saved_text(tab) == saved
   correct(tab, "Gate", "30", direction)
   expect problems(tab).is_empty() and time_of(tab, id) == furthest
 }
@@ -166,7 +160,7 @@ test "a correction that contradicts an answer is refused, with the times that it
   tab = open_tab("/")
   correct(tab, "Woolshed", "120", "ahead")
   decide(tab, "S15", "S16", "same")
-  saved = tab.stored(:unsent, "casebook")
+  saved = saved_text(tab)
   correct(tab, "Woolshed", "30", "behind")
   expect tab.is_visible(
     "No cat could get from S16 to S15: 4.2 km in 13 minutes, or 18.1 km/h, where the top speed is 5 km/h."
@@ -178,14 +172,14 @@ test "a correction that contradicts an answer is refused, with the times that it
     "These are the times as that change would leave them.",
   )
   tab.click("Leave it as it was")
-  expect tab.stored(:unsent, "casebook") == saved
+  expect saved_text(tab) == saved
 
   // Breaking a link goes ahead with the correction, in one step of Undo.
   tab.click("Set the correction")
   tab.click("Take back answer 1")
   expect listed(tab) == ["Woolshed: 30 minutes behind"]
   tab.click("Undo")
-  expect tab.stored(:unsent, "casebook") == saved
+  expect saved_text(tab) == saved
 }
 
 test "a correction can't be removed while an answer depends on it" {

@@ -1,13 +1,13 @@
 import random
 import test_tabs { BrowserTab, css, open_tab, wait }
-import ../steps { compare, count_on, decide }
+import ../steps { answers_on, chain_on, choose, compare, count_on, decide, pictured, saved_text }
 
 with test_tabs
 
 test "a sighting can't be compared with itself" {
   tab = open_tab("/")
   compare(tab, "S07", "S07")
-  expect tab.texts(css(".compare .stamp b")) == ["S02", "S07"]
+  expect pictured(tab) == ["S02", "S07"]
 }
 
 test "an unassigned sighting joins a cat without changing the count" {
@@ -51,7 +51,7 @@ test "an answer about other sightings of the same two cats replaces nothing, and
   tab = open_tab("/")
   decide(tab, "S29", "S46", "different")
   decide(tab, "S28", "S46", "same")
-  expect tab.texts(css(".chain .stop b")) == ["S29", "S28", "S46"]
+  expect chain_on(tab) == ["S29", "S28", "S46"]
   expect count_on(tab) == "11 to 19 cats"
 }
 
@@ -59,29 +59,17 @@ test "a changed answer is refused if another contradicts it, and then the old on
   tab = open_tab("/")
   decide(tab, "S29", "S46", "different")
   decide(tab, "S28", "S48", "different")
-  before = tab.stored(:unsent, "casebook")
+  before = saved_text(tab)
   decide(tab, "S29", "S46", "same")
   expect tab.is_visible("Your answer 2 says that S28 and S48 are different cats.")
   tab.click("Leave it as it was")
-  expect tab.stored(:unsent, "casebook") == before
+  expect saved_text(tab) == before
 }
 
 fn on_compare() -> BrowserTab {
   tab = open_tab("/")
   tab.click("Compare any two")
   tab
-}
-
-fn pictured(tab: BrowserTab) -> List<Text> { tab.texts(css(".compare .stamp b")) }
-
-fn choose(tab: BrowserTab, verdict: Str) {
-  tab.click(css(".compare .choice.{verdict}"))
-  wait(1s)
-}
-
-fn answers(tab: BrowserTab) -> List<Text> {
-  tab.click("Answers")
-  tab.texts(css(".given :is(b, .verdict)"))
 }
 
 test "Tab picks the sighting whose number has been typed in full" {
@@ -93,7 +81,7 @@ test "Tab picks the sighting whose number has been typed in full" {
   tab.press("tab")
   expect pictured(tab) == ["S05", "S22"]
   choose(tab, "same")
-  expect count_on(tab) == "10 to 18 cats" and answers(tab) == ["S05", "same", "S22"]
+  expect count_on(tab) == "10 to 18 cats" and answers_on(tab) == ["S05", "same", "S22"]
 }
 
 test "no answer is taken while a box has text that hasn't picked a sighting, and it says why" {
@@ -101,21 +89,21 @@ test "no answer is taken while a box has text that hasn't picked a sighting, and
   tab.type("Left sighting", "S99")
   tab.press("tab")
   for verdict in ["same", "different"] { choose(tab, verdict) }
-  expect tab.stored(:unsent, "casebook") is none and tab.is_disabled("Undo")
+  expect saved_text(tab) is none and tab.is_disabled("Undo")
   expect tab.is_visible(
     "What's typed on the left hasn't picked a sighting. To answer, pick one from the list or empty the box."
   )
   tab.type("Left sighting", "")
   tab.press("tab")
   choose(tab, "different")
-  expect answers(tab) == ["S01", "different", "S02"]
+  expect answers_on(tab) == ["S01", "different", "S02"]
 }
 
 test "typing a number and going straight to an answer doesn't answer about the pictured pair" {
   tab = on_compare()
   tab.type(each("Left sighting", "Right sighting"), "S05")
   choose(tab, "same")
-  expect tab.stored(:unsent, "casebook") is none and pictured(tab) == ["S01", "S02"]
+  expect saved_text(tab) is none and pictured(tab) == ["S01", "S02"]
 }
 
 // Each is what's typed in a box, and the sighting that it's the whole number of.
@@ -147,7 +135,7 @@ test "an answer is about the pictured pair, and is taken just when both boxes ar
     wait(1s)
     expect tab.is_enabled("Undo") == is_clear
     if is_clear {
-      expect answers(tab) == [pair[0], verdict, pair[1]]
+      expect answers_on(tab) == [pair[0], verdict, pair[1]]
       tab.click("Undo")
       tab.click("Compare any two")
     }

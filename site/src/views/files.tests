@@ -1,7 +1,10 @@
 import csv
 import test_tabs { BrowserTab, css, open_tab }
 import ../sample
-import ../steps { asked, correct, count_on, decide, on_a_sheet, open_file, say, strays }
+import ../steps {
+  asked, click_each, correct, count_on, decide, last_download, on_a_sheet, open_file,
+  save_as_a_file, saved_text, say, strays,
+}
 
 with test_tabs
 
@@ -13,10 +16,6 @@ const bay = header + """
   3,Creek,1000,1300,5/05/2026 2:00,bib,Coal,Bibs
   4,Gate,1000,1000,6/05/2026 2:00,,?,
   """
-
-fn last_download(tab: BrowserTab) -> Text {
-  (tab.downloads().last() else panic("something was downloaded")).text()
-}
 
 // The rows have their quotes taken off.
 fn downloaded_rows(tab: BrowserTab) -> List<Text> {
@@ -92,10 +91,9 @@ test "work is only replaced after asking, and Undo brings it back" {
 test "a saved review opens in another browser" {
   tab = open_tab("/")
   say(tab, "Different cats")
-  tab.click("Survey")
-  tab.click("Save this review as a file")
+  file = save_as_a_file(tab)
   other = open_tab("/", browser: "office")
-  open_file(other, "review.json", last_download(tab))
+  open_file(other, "review.json", file)
   expect count_on(other) == "11 to 19 cats" and other.count(css(".land")) == 1
 }
 
@@ -104,7 +102,7 @@ test "every screen copes with a survey of one sighting that nobody named" {
   tab.click("Ask me later")
   open_file(tab, "One.csv", "{header}1,Gate,1,1,2026-05-03 21:14,,,")
   expect count_on(tab) == "0 cats" and tab.is_disabled("Compare any two")
-  for screen in ["Volunteers", "Catalog", "Answers", "Sightings"] { tab.click(screen) }
+  click_each(tab, ["Volunteers", "Catalog", "Answers", "Sightings"])
   tab.click("Survey")
   tab.click("Load the sample")
   expect asked(tab) == ["Hokey Pokey / Socks", "Hokey Pokey / Stripes"]
@@ -197,7 +195,7 @@ test "a sheet in degrees is refused, and changes nothing" {
   expect tab.texts(css(".open .alert")) == [
     "The Eastings and Northings look like latitude and longitude. This page needs meters (NZTM), such as 1421380 and 4917340.",
   ]
-  expect count_on(tab) == "10 to 19 cats" and tab.stored(:unsent, "casebook") is none
+  expect count_on(tab) == "10 to 19 cats" and saved_text(tab) is none
 }
 
 test "the reason for refusing a sheet is in sight on a phone" {
@@ -228,7 +226,7 @@ test "a sheet with a line break inside a quoted cell is refused, and changes not
   )
   tab = open_tab("/")
   open_file(tab, "strays.csv", sheet)
-  expect count_on(tab) == "10 to 19 cats" and tab.stored(:unsent, "casebook") is none
+  expect count_on(tab) == "10 to 19 cats" and saved_text(tab) is none
   expect tab.texts(css(".open .alert")) == [
     `Row 3: a quoted cell starts here and runs past a line break. A ditto mark (") can cause this, so write each cell out in full, on one line.`,
   ]
@@ -249,7 +247,7 @@ test "a sheet can have bars between its cells" {
 fn refusal_of(contents: [u8]) -> Text {
   tab = open_tab("/")
   open_file(tab, "strays.csv", contents)
-  expect count_on(tab) == "10 to 19 cats" and tab.stored(:unsent, "casebook") is none
+  expect count_on(tab) == "10 to 19 cats" and saved_text(tab) is none
   tab.texts(css(".open .alert")).join("")
 }
 
@@ -271,7 +269,7 @@ test "a quote in the middle of a cell is refused, with its line" {
 
 test "the sample that's downloaded to copy opens as the sample" {
   tab = on_a_sheet(strays)
-  for label in ["Survey", "Open your own…", "Download the sample to copy"] { tab.click(label) }
+  click_each(tab, ["Survey", "Open your own…", "Download the sample to copy"])
   open_file(tab, "sample.csv", last_download(tab))
   expect count_on(tab) == "10 to 19 cats"
 }

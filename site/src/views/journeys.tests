@@ -1,12 +1,9 @@
-import json
 import test_tabs { css, open_tab }
 import ../casebook { Casebook }
 import ../helpers { casebook_of, same, seen }
-import ../steps { count_on, decide, on_a_sheet, strays }
+import ../steps { count_on, decide, on_a_sheet, set_speed, speed_field, store_casebook, strays }
 
 with test_tabs
-
-const speed = "A cat's top speed between cameras"
 
 // The distances are 6,332 m, 4,233 m and 4,384 m, and each time has a minute added for rounding.
 test "the rejected journeys are listed and drawn, with who believed in them" {
@@ -23,13 +20,13 @@ test "the rejected journeys are listed and drawn, with who believed in them" {
     "Neither volunteer joined these.",
   ]
 
-  tab.type(speed, "15 km/h")
+  set_speed(tab, 15)
   expect tab.texts(css(".journeys strong")) == ["S41 at Fence Line to S42 at Lighthouse"]
   expect tab.attribute(css(".rejected"), "d") == "M62 348L638 85"
   expect count_on(tab) == "8 to 19 cats"
 
   // With nothing against it, what both volunteers called Magpie and Tux is one cat again.
-  tab.type(speed, "20 km/h")
+  set_speed(tab, 20)
   expect tab.is_visible("No journey is too fast at this speed.") and count_on(tab) == "7 to 17 cats"
 }
 
@@ -44,7 +41,7 @@ test "wherever a journey is shown, only a rejected one reads as over the top spe
   )
   casebook = casebook_of([seen("a/x"), seen("a/y", east: top_speed * 2000 + extra, minute: 119)])
   tab = open_tab("/")
-  tab.store(:unsent, "casebook", json.encode(Casebook { ..casebook, top_speed }))
+  store_casebook(tab, Casebook { ..casebook, top_speed })
   if extra == 0 {
     expect tab.has_text(css(".journey"), ", or {pace} km/h.")
     return
@@ -55,24 +52,23 @@ test "wherever a journey is shown, only a rejected one reads as over the top spe
 
   // This refusal is about a top speed that hasn't been set.
   joined = Casebook { ..casebook, top_speed: 20, answers: [same(0, 1)] }
-  tab.store(:unsent, "casebook", json.encode(joined))
-  tab.type(speed, "{top_speed} km/h")
+  store_casebook(tab, joined)
+  set_speed(tab, top_speed)
   expect tab.has_text(css(".apart"), ", or {pace} km/h, where the top speed is {top_speed} km/h.")
 }
 
 test "a top speed that contradicts an answer is refused, and the field goes back" {
   tab = open_tab("/")
-  tab.click("Volunteers")
-  tab.type(speed, "15 km/h")
+  set_speed(tab, 15)
   decide(tab, "S15", "S16", "same")
-  tab.type(speed, "5 km/h")
+  set_speed(tab, 5)
   expect tab.is_visible("That change would contradict your answers")
   tab.click("Leave it as it was")
-  expect tab.value(speed) == "15"
+  expect tab.value(speed_field) == "15"
 
-  tab.type(speed, "5 km/h")
+  set_speed(tab, 5)
   tab.click("Take back answer 1")
-  expect tab.value(speed) == "5" and count_on(tab) == "10 to 19 cats"
+  expect tab.value(speed_field) == "5" and count_on(tab) == "10 to 19 cats"
 }
 
 // Each of the four sightings at Gate is too far from each of the four at Hut.

@@ -1,5 +1,5 @@
 import test_tabs { BrowserTab, css, open_tab }
-import ../steps { decide, on_a_sheet, say, strays }
+import ../steps { decide, on_a_sheet, pick_lineup, say, strays }
 
 with test_tabs
 
@@ -34,7 +34,7 @@ test "the screen comes after Questions, and opens on the sample's first lineup" 
 test "any lineup can be picked, until the review changes" {
   tab = open_tab("/")
   tab.click("Lineups")
-  tab.click(css(".index button", showing: "Pumice / Earl Grey"))
+  pick_lineup(tab, "Pumice / Earl Grey")
   expect subject(tab) == "Pumice / Earl Grey"
   expect tab.texts(css(".index [aria-current] span")) == ["Pumice / Earl Grey"]
   expect tab.texts(css(".candidate h3")) == ["Kohu / Earl Grey", "Misty / Earl Grey"]

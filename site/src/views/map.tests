@@ -1,6 +1,6 @@
-import json
 import test_tabs { BrowserTab, css, open_tab, wait }
 import ../helpers { casebook_of, seen }
+import ../steps { store_casebook }
 
 with test_tabs
 
@@ -10,7 +10,7 @@ fn with_many_cameras() -> BrowserTab {
   sightings =
     List.filled_by(most_names + 1, i => seen("a{i}/b{max(i, 1)}", east: i * 100, minute: i * 60))
   tab = open_tab("/")
-  tab.store(:unsent, "casebook", json.encode(casebook_of(sightings)))
+  store_casebook(tab, casebook_of(sightings))
   tab
 }
 

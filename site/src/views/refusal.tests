@@ -1,13 +1,10 @@
-import json
 import test_tabs { BrowserTab, css, open_tab, wait }
 import ../casebook { Answer, Casebook }
 import ../helpers { casebook_of, different, same, seen }
 import ../sample
-import ../steps { count_on, decide, say }
+import ../steps { chain_on, count_on, decide, saved_text, say, store_casebook }
 
 with test_tabs
-
-fn stops(tab: BrowserTab) -> List<Text> { tab.texts(css(".chain .stop b")) }
 
 // Callum's Earl Grey is Aroha's Kohu (S10, S40, S53), Misty (S22, S36) and Pumice (S05, S13).
 fn with_a_refusal() -> BrowserTab {
@@ -23,7 +20,7 @@ test "an answer that would join two different cats is refused, with the chain" {
   tab = with_a_refusal()
   expect tab.is_visible("S36 and S05 can't be the same cat")
   expect tab.is_visible("Your answer 1 says that S05 and S53 are different cats.")
-  expect stops(tab) == ["S05", "S36", "S22", "S40", "S53"]
+  expect chain_on(tab) == ["S05", "S36", "S22", "S40", "S53"]
   expect tab.texts(css(".chain .why")) == [
     "This answer would join these",
     "Both volunteers put these together",
@@ -51,7 +48,7 @@ test "an answer that needs an impossible journey is refused, and that can't be t
   expect tab.is_visible(
     "No cat could get from S15 to S16: 4.2 km in 17 minutes, or 14.1 km/h, where the top speed is 5 km/h."
   )
-  expect stops(tab) == ["S15", "S20", "S37", "S16"]
+  expect chain_on(tab) == ["S15", "S20", "S37", "S16"]
   expect tab.count(css(".apart button")) == 0
 }
 
@@ -62,7 +59,7 @@ test "a journey that's barely too fast isn't said to be at the top speed" {
   )
   tab = open_tab("/")
   casebook = casebook_of([seen("a/x"), seen("b/y", east: meters, minute: 120)])
-  tab.store(:unsent, "casebook", json.encode(casebook))
+  store_casebook(tab, casebook)
   decide(tab, "S0", "S1", "same")
   expect tab.texts(css(".apart p"))
     == ["No cat could get from S0 to S1: {trip}, where the top speed is 5 km/h."]
@@ -71,7 +68,7 @@ test "a journey that's barely too fast isn't said to be at the top speed" {
 test "what both volunteers agreed on is only split once the ranger doubts it" {
   tab = open_tab("/")
   decide(tab, "S24", "S51", "different")
-  expect tab.is_visible("S24 and S51 can't be different cats") and stops(tab) == ["S24", "S51"]
+  expect tab.is_visible("S24 and S51 can't be different cats") and chain_on(tab) == ["S24", "S51"]
   tab.click("Doubt S51")
 
   // S51 is on its own now, and can't go back with S21 while that's with S24.
@@ -83,11 +80,11 @@ test "breaking one chain changes nothing while another still stands" {
   decide(tab, "S05", "S53", "different")
   decide(tab, "S13", "S10", "different")
   decide(tab, "S05", "S40", "same")
-  before = tab.stored(:unsent, "casebook")
+  before = saved_text(tab)
   tab.click("Take back answer 1")
   expect tab.is_visible("Your answer 2 says that S13 and S10 are different cats.")
   tab.press("escape")
-  expect not tab.is_visible("Leave it as it was") and tab.stored(:unsent, "casebook") == before
+  expect not tab.is_visible("Leave it as it was") and saved_text(tab) == before
 }
 
 test "a double click takes back one answer, though the next chain has its button in the same place" {
@@ -111,7 +108,7 @@ test "two quick presses on any way out of a refusal do just what one does" {
   ((answers, id, verdict), is_by_key) = (each(doubly_refused), each(false, true))
   (once, twice) = (open_tab("/"), open_tab("/", browser: "other"))
   for tab in [once, twice] {
-    tab.store(:unsent, "casebook", json.encode(Casebook { ..Casebook(sample.survey()), answers }))
+    store_casebook(tab, Casebook { ..Casebook(sample.survey()), answers })
     decide(tab, id, "S40", verdict)
   }
 
@@ -125,7 +122,7 @@ test "two quick presses on any way out of a refusal do just what one does" {
   }
 
   wait(1s)
-  expect twice.stored(:unsent, "casebook") == once.stored(:unsent, "casebook")
+  expect saved_text(twice) == saved_text(once)
 }
 
 test "a refusal is dropped if another tab changes the review" {
@@ -139,12 +136,12 @@ test "Undo can't change the review under a refusal that's showing" {
   decide(tab, "S05", "S53", "different")
   decide(tab, "S13", "S10", "different")
   decide(tab, "S05", "S40", "same")
-  before = tab.stored(:unsent, "casebook")
+  before = saved_text(tab)
   tab.press("control+z")
 
   // The button that had the focus goes, as the other chain is drawn.
   tab.click("Take back answer 1")
   tab.press("control+z")
-  expect tab.stored(:unsent, "casebook") == before
+  expect saved_text(tab) == before
   expect tab.is_visible("Your answer 2 says that S13 and S10 are different cats.")
 }

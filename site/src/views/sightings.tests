@@ -1,5 +1,5 @@
 import test_tabs { BrowserTab, css, open_tab, wait }
-import ../steps { correct, count_on, decide }
+import ../steps { act_on, correct, count_on, decide, pick_sighting, pictured }
 
 with test_tabs
 
@@ -7,11 +7,6 @@ fn on_the_table() -> BrowserTab {
   tab = open_tab("/")
   tab.click("Sightings")
   tab
-}
-
-fn act_on(tab: BrowserTab, id: Str, item: Str) {
-  tab.click("Actions for {id}")
-  tab.click(item)
 }
 
 fn cat_in_row(tab: BrowserTab, number: Int) -> Text { tab.texts(css(".cat-cell"))[number - 1] }
@@ -72,13 +67,12 @@ test "a doubted sighting becomes a question, and can't go back against its answe
 test "a sighting can be compared with another, though neither volunteer could place it" {
   tab = on_the_table()
   act_on(tab, "S17", "Compare with another")
-  expect tab.texts(css(".compare .stamp b")) == ["S17", "S01"]
+  expect pictured(tab) == ["S17", "S01"]
   expect tab.texts(css(".compare .opinions")) == [
     "Aroha couldn't place S17, and called S01 Gingernut. Callum couldn't place S17, and called S01 Big Red.",
   ]
 
-  tab.type("Right sighting", "S47")
-  tab.press_in("Right sighting", "enter")
+  pick_sighting(tab, "Right sighting", "S47")
   expect tab.texts(css(".compare .opinions"))
     == ["Aroha couldn't place either. Callum couldn't place either."]
 }
