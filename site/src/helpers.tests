@@ -1,9 +1,10 @@
-// Small surveys for the tests of the rules.
+// What the rules' tests share: small surveys, and what follows from them.
 import ./casebook { Answer, Casebook }
 import ./catalog { Catalog }
 import ./clocks { Correction }
+import ./history { count_in_row }
 import ./marks { with_marks }
-import ./outlook { Outlook, WorkLimits }
+import ./outlook { Count, Outlook, WorkLimits }
 import ./review { Review }
 import ./survey { Camera, Meters, Minute, PerVolunteer, Sighting, Survey }
 
@@ -56,6 +57,8 @@ pub fn review_of(sightings: [Sighting], answers: [Answer] = []) -> Review {
   Review.of(casebook_of(sightings, answers))
 }
 
+pub fn catalog_of(casebook: Casebook) -> Catalog { Catalog.of(Review.of(casebook)) }
+
 pub fn outlook_of(casebook: Casebook, limits: WorkLimits = WorkLimits {}) -> Outlook {
   review = Review.of(casebook)
   Outlook.of(review, Catalog.of(review), limits: limits)
@@ -76,4 +79,10 @@ pub fn marked(casebook: Casebook, marks: [Answer], limits: WorkLimits = WorkLimi
     marks,
     limits: limits,
   )
+}
+
+// The count in each row of the Answers screen, after the one from before any answer.
+pub fn rows_of(casebook: Casebook, limits: WorkLimits) -> List<Count> {
+  review = Review.of(casebook)
+  List.filled_by(casebook.answers.size + 1, n => count_in_row(review, n, limits: limits))
 }

@@ -3,9 +3,9 @@
 import json
 import random
 import ./casebook { Answer, Casebook, Standing, Verdict }
-import ./catalog { Catalog }
-import ./helpers { answered, casebook_of, different, marked, outlook_of, seen, with_correction }
-import ./history { count_in_row }
+import ./helpers {
+  answered, casebook_of, catalog_of, different, marked, outlook_of, rows_of, seen, with_correction,
+}
 import ./lineup { candidates_of, lineups_of }
 import ./marks { with_new_floors }
 import ./naming { name_cat }
@@ -46,12 +46,6 @@ fn any_limits(edit rng: random.Rng) -> WorkLimits {
   }
 }
 
-// The count in each row of the Answers screen, after the one from before any answer.
-fn rows_of(casebook: Casebook, limits: WorkLimits) -> List<Count> {
-  review = Review.of(casebook)
-  List.filled_by(casebook.answers.size + 1, n => count_in_row(review, n, limits: limits))
-}
-
 test "no answer to an open question leaves less than the count or the button said" (seed: u16) {
   var rng = random.new(seed), casebook = knotted(edit rng)
   limits = any_limits(edit rng)
@@ -63,7 +57,7 @@ test "no answer to an open question leaves less than the count or the button sai
     promised = if verdict is :same { question.if_same } else { question.if_different }
 
     // "Compare any two" can put the same question by any sighting of each cat, either way round.
-    catalog = Catalog.of(Review.of(casebook))
+    catalog = catalog_of(casebook)
     [a, b] = [question.b, question.a].map(sighting => {
       cat = catalog.cats[catalog.cat_of(sighting) else panic("questions are about cats")]
       cat[rng.below(cat.size)]
@@ -80,7 +74,7 @@ test "no answer to an open question leaves less than the count or the button sai
 
 // Marks most of the candidates of some lineup. They may contradict each other.
 fn any_marks(casebook: Casebook, edit rng: random.Rng) -> List<Answer> {
-  (catalog, outlook) = (Catalog.of(Review.of(casebook)), outlook_of(casebook))
+  (catalog, outlook) = (catalog_of(casebook), outlook_of(casebook))
   sightings = casebook.survey.sightings
   lineup = rng.choice(lineups_of(sightings, catalog, outlook)) else return []
   candidates_of(sightings, catalog, outlook, lineup.cat)

@@ -4,7 +4,7 @@ import random
 import test_tabs { css, open_tab, wait }
 import ./casebook { Answer, Casebook, Verdict }
 import ./catalog { Catalog }
-import ./helpers { casebook_of, different, marked, outlook_of, seen }
+import ./helpers { casebook_of, catalog_of, different, marked, outlook_of, seen }
 import ./history { count_in_row }
 import ./lineup { candidates_of, lineups_of }
 import ./review { Review }
@@ -132,7 +132,7 @@ test "where the work runs out, no lineup widens the count or a row" {
   text = noisy_sheet(300, 12, 4, percent_blank: 15, alike: 12, seed: 4)
   var casebook = Casebook(sheet.read("", text)), outlook = outlook_of(casebook), abouts = 0
   while not outlook.questions.is_empty() {
-    (sightings, catalog) = (copy casebook.survey.sightings, Catalog.of(Review.of(casebook)))
+    (sightings, catalog) = (copy casebook.survey.sightings, catalog_of(casebook))
     first = lineups_of(sightings, catalog, outlook)[0]
     marks = candidates_of(sightings, catalog, outlook, first.cat).map(it => {
       is_same = true_cat(casebook, it.ours) == true_cat(casebook, it.theirs)

@@ -2,10 +2,8 @@
 // which model.tests checks, and calls none of the code for lookalikes or lineups.
 import random
 import ./casebook { Answer, Casebook, Verdict }
-import ./catalog { Catalog }
-import ./helpers { casebook_of, outlook_of, seen, with_correction }
+import ./helpers { casebook_of, catalog_of, outlook_of, seen, with_correction }
 import ./lineup { Lineup, candidates_of, lineups_of }
-import ./review { Review }
 import ./survey { Sighting }
 import ./when
 
@@ -124,7 +122,7 @@ fn any_casebook(edit rng: random.Rng) -> Casebook {
 test "after any change, the lookalikes and the lineups are the model's" (seed: u16) {
   var rng = random.new(seed), casebook = any_casebook(edit rng)
   for _ in 0..16 {
-    (sightings, catalog) = (casebook.corrected().sightings, Catalog.of(Review.of(casebook)))
+    (sightings, catalog) = (casebook.corrected().sightings, catalog_of(casebook))
     outlook = outlook_of(casebook)
     model = Model {
       casebook,

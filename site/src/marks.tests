@@ -1,9 +1,8 @@
-import ./helpers { casebook_of, different, marked, outlook_of, same, seen }
-import ./history { count_in_row }
+import ./helpers { casebook_of, different, marked, outlook_of, rows_of, same, seen }
 
-fn rows(casebook: Casebook) -> List<Text> {
-  review = Review.of(casebook)
-  List.filled_by(casebook.answers.size, i => count_in_row(review, i + 1).label())
+// What's shown beside each answer.
+fn labels(casebook: Casebook) -> List<Text> {
+  rows_of(casebook, WorkLimits {})[1..].map(row => row.label())
 }
 
 test "a mark becomes an answer even if the earlier ones imply it" {
@@ -20,19 +19,19 @@ fn two_nicknames() -> Casebook {
 
 test "each row has the count that the marks so far leave together" {
   marks = [2, 3, 4, 5].map(other => different(0, other))
-  expect rows(marked(two_nicknames(), marks)) == ["2 to 5", "2 to 5", "3 to 5", "3 to 5"]
+  expect labels(marked(two_nicknames(), marks)) == ["2 to 5", "2 to 5", "3 to 5", "3 to 5"]
 }
 
 test "a row that the save had no work left for says “about”, and isn't above the next" {
   marks = [2, 3, 4, 5].map(other => different(0, other))
   hurried = WorkLimits { all_forecasts: 0, all_marks: 0 }
-  expect rows(marked(two_nicknames(), marks, limits: hurried))
+  expect labels(marked(two_nicknames(), marks, limits: hurried))
     == ["about 1 to 5", "about 1 to 5", "3 to 5", "3 to 5"]
 }
 
 test "“same” about lookalikes lowers both ends, and leaves no floor from there on" {
   casebook = casebook_of(["a/w", "b/x", "c/y", "d/z"].map(it => seen(it, markings: ["tabby"])))
   saved = marked(casebook, [different(0, 1), same(0, 2), different(0, 3)])
-  expect rows(saved) == ["4", "3", "3"] and outlook_of(saved).pairs_to_check() == 1
+  expect labels(saved) == ["4", "3", "3"] and outlook_of(saved).pairs_to_check() == 1
   expect [1, 2, 3].map(number => floor_of(saved.up_to(number))) == [4, none, none]
 }

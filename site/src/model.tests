@@ -2,7 +2,7 @@
 // model calls none of that code, so that one slip can't be in both.
 import ./casebook { Answer, Casebook, Standing, Verdict }
 import ./catalog { Catalog }
-import ./helpers { casebook_of, outlook_of, seen }
+import ./helpers { casebook_of, catalog_of, outlook_of, seen }
 import ./outlook { Count, Outlook, WorkLimits }
 import ./refusal { Refusal }
 import ./review { Review }
@@ -197,7 +197,7 @@ test "every change leaves the model's cats and questions" (rows: [Row; size], st
     expect casebook.answers == model.answers and casebook.standings == model.standings
     expect casebook.corrected().sightings.map(it => it.minute)
       == List.filled_by(size, a => model.minute(a))
-    expect Catalog.of(Review.of(casebook)).cats == model.cats()
+    expect catalog_of(casebook).cats == model.cats()
 
     // There's one question for each two cats that have an undecided pair, and it shows such a pair.
     (leaders, undecided) = (model.leaders(), model.undecided())

@@ -4,7 +4,7 @@ import test_tabs { BrowserTab, css, open_tab }
 import ./casebook { Casebook, Standing }
 import ./catalog { Catalog }
 import ./floors { add_answers }
-import ./helpers { casebook_of, different, same, seen, with_correction }
+import ./helpers { casebook_of, catalog_of, different, same, seen, with_correction }
 import ./profile { profiles_of }
 import ./review { Review }
 import ./steps {
@@ -12,7 +12,7 @@ import ./steps {
 }
 
 fn names_shown_in(casebook: Casebook) -> List<Text> {
-  profiles_of(casebook, Catalog.of(Review.of(casebook))).map(it => it.name)
+  profiles_of(casebook, catalog_of(casebook)).map(it => it.name)
 }
 
 test "a cat goes by what each volunteer called it most often" {
@@ -163,10 +163,10 @@ test "it's also the same if a speed, a clock or an end to a doubt joins them" wi
 // What the page saves for that change. It's none if the change is refused.
 fn saved_for(was: Casebook, proposed: Casebook) -> Casebook? {
   review = Review.of(proposed) catch _ { return none }
-  with_names_settled(was, Catalog.of(Review.of(was)), review).casebook
+  with_names_settled(was, catalog_of(was), review).casebook
 }
 
-fn cats_in(casebook: Casebook) -> List<List<Size>> { Catalog.of(Review.of(casebook)).cats }
+fn cats_in(casebook: Casebook) -> List<List<Size>> { catalog_of(casebook).cats }
 
 fn names_given_in(casebook: Casebook) -> List<Text?> {
   cats_in(casebook).map(it => given_name(casebook, it))

@@ -1,5 +1,5 @@
 import ./casebook { Answer, Casebook, Verdict }
-import ./helpers { answered, casebook_of, different, outlook_of, same, seen }
+import ./helpers { answered, casebook_of, catalog_of, different, outlook_of, same, seen }
 import ./survey { Sighting }
 
 fn pairs(outlook: Outlook) -> List<(Size, Size)> { outlook.questions.map(it => (it.a, it.b)) }
@@ -63,7 +63,7 @@ fn after(casebook: Casebook, question: Question, verdict: Verdict) -> Casebook {
 // On the way, it checks each count and forecast against those.
 fn explore(casebook: Casebook) -> Count {
   outlook = outlook_of(casebook)
-  cats = Catalog.of(Review.of(casebook)).cats.size
+  cats = catalog_of(casebook).cats.size
   var reached = Count { fewest: cats, most: cats, is_exact: true }
   if outlook.questions.first() is some(question) {
     if_same = explore(after(casebook, question, :same))

@@ -1,11 +1,9 @@
 // A run of spaces counts as one, in a sheet and in a cat's name.
 import random
 import test_tabs { css, open_tab }
-import ./catalog { Catalog }
-import ./helpers { casebook_of, seen }
+import ./helpers { casebook_of, catalog_of, seen }
 import ./naming { given_name, name_cat }
 import ./profile { profiles_of }
-import ./review { Review }
 import ./sample
 import ./sheet
 import ./steps { cats_on, count_on, on_a_sheet, open_file, progress, rename, saved_text, strays }
@@ -115,7 +113,7 @@ test "no two cats' names read alike, however a saved review spaced them" (seed: 
   }
 
   var as_read = Set<Text>.of(["Unassigned"])
-  for cat in profiles_of(casebook, Catalog.of(Review.of(casebook))) {
+  for cat in profiles_of(casebook, catalog_of(casebook)) {
     var name = copy cat.name
     for space in spaces { name = name.replace(space, " ") }
     expect as_read.add(name.words().list().join(" "))

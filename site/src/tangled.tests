@@ -20,7 +20,7 @@ fn on_the_saved_review() -> BrowserTab {
 }
 
 // Shows the Answers screen, and reads the count in the row of that answer.
-fn count_in_row(tab: BrowserTab, number: Size) -> Text {
+fn shown_in_row(tab: BrowserTab, number: Size) -> Text {
   tab.click("Answers")
   tab.scroll_by(css(".start"), 0.0, 20_000.0)
   wait(1s)
@@ -43,7 +43,7 @@ test "an answer keeps the lower end, through Undo and Redo, a reload and a saved
   file = save_as_a_file(tab)
   other = open_tab("/", browser: "office")
   open_file(other, "review.json", file)
-  expect count_on(other) == "about 4 to 78 cats" and count_in_row(other, 19) == "about 4 to 78"
+  expect count_on(other) == "about 4 to 78 cats" and shown_in_row(other, 19) == "about 4 to 78"
 }
 
 // These are the seals of the versions before lineups and before corrections, after "Different cats"

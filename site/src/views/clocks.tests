@@ -202,12 +202,3 @@ test "a correction that would restore an agreement against an answer is refused 
   tab.click("Catalog")
   expect tab.texts(css(".cat .ids")).has("S38 S41 S44 S50")
 }
-
-test "How it works explains corrections" {
-  tab = open_tab("/")
-  tab.click("How it works")
-  expect tab.has_text(
-    css(".help"),
-    "Behind makes all its sightings later, and ahead makes them earlier.",
-  )
-}

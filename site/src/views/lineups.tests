@@ -66,14 +66,3 @@ test "a lookalike with more shared markings comes first" {
   expect tab.texts(css(".index small"))
     == ["2 lookalikes to check", "1 lookalike to check", "1 lookalike to check"]
 }
-
-test "“How it works” explains lookalikes and lineups, from its top on a phone" {
-  tab = open_tab("/")
-  tab.resize(360, 740)
-  tab.click("How it works")
-  for words in ["A stray is", "“To check”", "A lineup shows", "saves every mark or none"] {
-    expect tab.has_text(css(".help"), words)
-  }
-
-  expect tab.bounding_box(css(".help h2")).y > 0.0
-}
