@@ -15,16 +15,16 @@ import ./saving { save }
 // A double click, or a key that's held a moment too long, mustn't answer the next question unseen.
 const pause_after_answer = 400ms
 
-var history = undo.History<Checked>.new(max_steps: 200)
+var undo_stack = undo.History<Checked>.new(max_steps: 200)
 
 pub var refusal: Refusal? = none
 
-pub live can_undo = @history.can_undo()
-pub live can_redo = @history.can_redo()
+pub live can_undo = @undo_stack.can_undo()
+pub live can_redo = @undo_stack.can_redo()
 
 // Once another tab has changed the casebook, any of this could erase its work.
 pub fn forget_work_in_hand() {
-  @history.clear()
+  @undo_stack.clear()
   close_dialogs()
 }
 
@@ -40,7 +40,7 @@ fn save_as_a_step(checked: Checked) {
   claim after undo.History.record(_, _) returned _ { save called }
   claim undo.History.record.calls.size <= 1
 
-  @history.record(desk.review.checked())
+  @undo_stack.record(desk.review.checked())
   save(checked)
 }
 
@@ -74,7 +74,7 @@ pub fn replace_if_untouched(other: Checked) -> Bool {
 // kinds can join two named cats, so this settles their names.
 fn propose(proposed: Casebook, attempt: Attempt = :other) {
   spec is_refused = not is_consistent(proposed)
-  claim if is_refused { save never called and identical(@history, old @history) }
+  claim if is_refused { save never called and identical(@undo_stack, old @undo_stack) }
   claim if is_refused {
     @refusal is some(shown) and identical(shown.proposed, proposed)
   }
@@ -254,10 +254,10 @@ fn ready_to_retry(proposed: Casebook, attempt: Attempt) -> Casebook {
 
 pub fn undo_change() {
   var checked = desk.review.checked()
-  if @history.undo(edit checked) { save(checked) }
+  if @undo_stack.undo(edit checked) { save(checked) }
 }
 
 pub fn redo_change() {
   var checked = desk.review.checked()
-  if @history.redo(edit checked) { save(checked) }
+  if @undo_stack.redo(edit checked) { save(checked) }
 }

@@ -1,8 +1,8 @@
 // The saved casebook, and all that follows from it. The screens read these, and changes.stet has
 // the ways to change them.
 import ./catalog { Catalog }
-import ./history { as_it_was }
 import ./outlook { Count, Outlook }
+import ./past_answers { as_it_was }
 import ./profile { Profile, profiles_of }
 import ./review { Review }
 import ./saving

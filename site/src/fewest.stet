@@ -16,33 +16,35 @@ pub fn Search.fewest(edit self, tangle: Tangle) -> Int { @fewest_up_to(tangle, t
 fn Search.fewest_up_to(edit self, tangle: Tangle, limit: Int) -> Int {
   @work_left -= tangle.size() * tangle.size()
   parts = tangle.parts().map(part => tangle.among(part))
-  floors = parts.map(part => count_mutually_apart(part))
-  var total = floors.sum()
+  lower_bounds = parts.map(part => count_mutually_apart(part))
+  var total = lower_bounds.sum()
   for i, part in parts {
     if total >= limit { break }
-    others = total - floors[i]
-    total = others + @fewest_in_part(part, floors[i], limit - others)
+    others = total - lower_bounds[i]
+    total = others + @fewest_in_part(part, lower_bounds[i], limit - others)
   }
 
   min(total, limit)
 }
 
-// Open pairs connect the whole of `part`, and it's known to be at least `floor` cats.
-fn Search.fewest_in_part(edit self, part: Tangle, floor: Int, limit: Int) -> Int {
+// Open pairs connect the whole of `part`, and it's known to be at least `lower_bound` cats.
+fn Search.fewest_in_part(edit self, part: Tangle, lower_bound: Int, limit: Int) -> Int {
   // If no two groups are apart, every answer could be "same".
-  if floor == 1 { return 1 }
+  if lower_bound == 1 { return 1 }
   if @work_left <= 0 {
     @is_exact = false
-    return floor
+    return lower_bound
   }
 
   kept = @without_followers(part)
-  if kept.size < part.size() { return max(floor, @fewest_up_to(part.among(kept), limit)) }
+  if kept.size < part.size() {
+    return max(lower_bound, @fewest_up_to(part.among(kept), limit))
+  }
 
   (a, b) = open_pair(part)
   if_same = @fewest_up_to(part.merged(a, b), limit)
-  if if_same <= floor { return floor }
-  max(floor, @fewest_up_to(part.separated(a, b), if_same))
+  if if_same <= lower_bound { return lower_bound }
+  max(lower_bound, @fewest_up_to(part.separated(a, b), if_same))
 }
 
 // A follower is a group that makes no difference to the fewest cats: no cat needs it as a link, and

@@ -69,6 +69,6 @@ test "the search agrees with trying everything" (relations: [Relation; 15], work
   expect fewest_in(tangle) == expected
 
   var hurried = Search(work)
-  floor = hurried.fewest(tangle)
-  expect if hurried.is_exact { floor == expected } else { 1 <= floor <= expected }
+  found = hurried.fewest(tangle)
+  expect if hurried.is_exact { found == expected } else { 1 <= found <= expected }
 }

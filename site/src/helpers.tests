@@ -2,9 +2,9 @@
 import ./casebook { Answer, Casebook }
 import ./catalog { Catalog }
 import ./clocks { Correction }
-import ./history { count_in_row }
 import ./marks { with_marks }
 import ./outlook { Count, Outlook, WorkLimits }
+import ./past_answers { count_in_row }
 import ./review { Review }
 import ./survey { Camera, Meters, Minute, PerVolunteer, Sighting, Survey }
 

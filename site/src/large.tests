@@ -5,8 +5,8 @@ import test_tabs { css, open_tab, wait }
 import ./casebook { Answer, Casebook, Verdict }
 import ./catalog { Catalog }
 import ./helpers { casebook_of, catalog_of, different, marked, outlook_of, seen }
-import ./history { count_in_row }
 import ./lineup { candidates_of, lineups_of }
+import ./past_answers { count_in_row }
 import ./review { Review }
 import ./sheet
 import ./steps { click_each, count_on, open_file, progress, say }

@@ -4,18 +4,22 @@ import ./tally { Tally }
 // Of two coats that tie, the earlier one here is drawn.
 pub type Coat = black | grey | ginger | tabby | tortoiseshell | white | unknown
 
-pub type Mark = bib | socks | blaze | tail_tip | ringed_tail | kinked_tail | notched_ear
+// What can be drawn on top of the coat.
+pub type Feature = bib | socks | blaze | tail_tip | ringed_tail | kinked_tail | notched_ear
 
-pub data Look { coat: Coat, marks: List<Mark> }
+pub data Look { coat: Coat, features: List<Feature> }
 
 // Words that aren't known just aren't drawn.
 pub fn Look.of(markings: [Tally]) -> Look {
   present =
     markings.filter(it => not it.word.starts_with("no ") and not it.word.starts_with("not "))
-  var marks = present.filter_map(it => mark_in(it.word))
-  if present.any(it => it.word == "tuxedo") { marks.extend([Mark.bib, Mark.socks]) }
+  var features = present.filter_map(it => feature_in(it.word))
+  if present.any(it => it.word == "tuxedo") { features.extend([Feature.bib, Feature.socks]) }
   best = present.filter_map(it => hint_in(it)).max_by(it => (it.is_firm, it.count, -Int(it.coat)))
-  Look { coat: best?.coat else :unknown, marks: Mark.all.filter(mark => marks.has(mark)) }
+  Look {
+    coat: best?.coat else :unknown,
+    features: Feature.all.filter(feature => features.has(feature)),
+  }
 }
 
 // A hint is firm if its marking ends in a coat's name, as "dark grey" does. Any other, such as
@@ -32,7 +36,8 @@ fn hint_in(marking: Tally) -> Hint? {
 fn coat_in(marking: Str) -> Coat? {
   // The color in "white bib" or "black paws" isn't the coat's.
   words = marking.words().list()
-  if mark_in(marking) is not none or words.any(word => word is "tail" | "paws" | "face" | "ear") {
+  if feature_in(marking) is not none
+      or words.any(word => word is "tail" | "paws" | "face" | "ear") {
     return none
   }
 
@@ -49,7 +54,7 @@ table coat_named(word: Str) -> Coat? {
   else                                    => none
 }
 
-table mark_in(marking: Str) -> Mark? {
+table feature_in(marking: Str) -> Feature? {
   "white bib" or "bib" or "white chest"    => :bib
   "white socks" or "socks" or "white paws" => :socks
   "white blaze" or "blaze"                 => :blaze

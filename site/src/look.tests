@@ -7,10 +7,10 @@ import ./steps { on_a_sheet, strays }
 import ./tally { tally }
 
 expect look_of("white bib; dark tabby; torn ear")
-  == Look { coat: :tabby, marks: [:bib, :notched_ear] }
+  == Look { coat: :tabby, features: [:bib, :notched_ear] }
 
-expect look_of("black paws; no white bib; not ginger") == Look { coat: :unknown, marks: [] }
-expect look_of("tuxedo") == Look { coat: :black, marks: [:bib, :socks] }
+expect look_of("black paws; no white bib; not ginger") == Look { coat: :unknown, features: [] }
+expect look_of("tuxedo") == Look { coat: :black, features: [:bib, :socks] }
 
 // The look of a sighting with this under Markings.
 fn look_of(cell: Str) -> Look { Look.of(tally(cell.split_text("; ").map(it => Text(it)))) }

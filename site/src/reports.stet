@@ -63,7 +63,7 @@ pub fn sightings_sheet(casebook: Casebook, profiles: [Profile]) -> Text {
   sheet_of(rows)
 }
 
-// Without the mark at the start, Excel would garble the macrons in a name such as Kōwhai.
+// Without a byte-order mark, Excel would garble the macrons in a name such as Kōwhai.
 fn sheet_of(rows: [List<Text>]) -> Text {
   var writer = csv.Writer.for_people(',')
   for row in rows { writer.write_row(row) }

@@ -87,7 +87,7 @@ pub spec fn are_agreed(casebook: Casebook, a: Size, b: Size) -> Bool {
     and is_taken_on_trust(casebook, b)
 }
 
-// The link's reason is true: a standing agreement does join these two, or that answer does.
+// The link's reason is true: an agreement that stands does join these two, or that answer does.
 pub spec fn says_same(casebook: Casebook, link: Link) -> Bool {
   match link.reason {
     :both_volunteers => are_agreed(casebook, link.from, link.to)

@@ -181,21 +181,21 @@ pub const blank_words: List<Text> = [
   "null", "NA",
 ]
 
-const bare_blank_words = blank_words.map(word => without_marks(unicode.name_key(word)))
+const bare_blank_words = blank_words.map(word => without_punctuation(unicode.name_key(word)))
 
 // Volunteers often write a question mark, a dash or one of the `blank_words` for a cat that they
 // can't place. Taken as a nickname, that would make one cat of them all.
 fn spelling(edit known: Map<Text, Text>, nickname: Str) -> Text {
   key = unicode.name_key(nickname)
-  bare = without_marks(key)
+  bare = without_punctuation(key)
   if bare.is_empty() or bare_blank_words.has(bare) { return "" }
   known.get_or_insert(key, nickname)
 }
 
-fn without_marks(text: Str) -> Text { unicode.split_where(text, is_mark).join("") }
+fn without_punctuation(text: Str) -> Text { unicode.split_where(text, is_punctuation).join("") }
 
-// Punctuation, a space, or a sign such as minus. A picture of a cat is none of these.
-fn is_mark(character: Char) -> Bool {
+// This takes in spaces, and signs such as minus, but not a picture of a cat.
+fn is_punctuation(character: Char) -> Bool {
   category = unicode.category(character)
   category.label.starts_with("P") or category is :space_separator | :math_symbol
 }

@@ -171,10 +171,14 @@ test "a long dash is no more a nickname than a short one" {
   expect nickname_from("-") == "" and nickname_from("–") == ""
 }
 
-const marks: List<Text> = ["?", "？", "-", "–", "—", "−", ".", "…", "_", "/", "*", "(", ")", " "]
+const punctuation: List<Text> = [
+  "?", "？", "-", "–", "—", "−", ".", "…", "_", "/", "*", "(", ")", " ",
+]
 
-test "marks alone are never a nickname, and they never make a real one blank" (picks: List<u8>) {
-  around = picks.map(pick => marks[Int(pick) % marks.size]).join("")
+test "punctuation alone is never a nickname, and it never makes a real one blank" (
+  picks: List<u8>,
+) {
+  around = picks.map(pick => punctuation[Int(pick) % punctuation.size]).join("")
   for word in ["", "Unknown", "unsure", "N/A", "NA"] {
     expect nickname_from("{word}{around}") == ""
   }
@@ -184,13 +188,13 @@ test "marks alone are never a nickname, and they never make a real one blank" (p
   }
 }
 
-// The picks choose which letters are capitals, and the marks that follow some of them.
+// The picks choose which letters are capitals, and the punctuation that follows some of them.
 fn scrawled(word: Str, picks: [u8]) -> Text {
   var text = ""
   for letter in word.chars {
     pick = Int(picks[text.size % picks.size])
     text += if pick % 2 == 0 { "{letter}" } else { "{letter}".upper_ascii() }
-    if pick % 3 == 1 { text += marks[pick % marks.size] }
+    if pick % 3 == 1 { text += punctuation[pick % punctuation.size] }
   }
 
   text

@@ -2,8 +2,8 @@
 import ../casebook { Answer }
 import ../changes
 import ../desk
-import ../history { count_in_row, implied_answers }
 import ../outlook { Count }
+import ../past_answers { count_in_row, implied_answers }
 import ./choices { VerdictIcon }
 import ./pair { SightingLine }
 

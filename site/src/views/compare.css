@@ -4,4 +4,4 @@ header { display: flex; flex-wrap: nowrap; justify-content: space-between; align
 header button { flex: none }
 .pickers { display: grid; grid-template-columns: repeat(2, minmax(0, 1fr)); gap: 0.75rem }
 .pickers :global(input) { width: 100% }
-.standing { font-weight: 600; text-align: center }
+.known { font-weight: 600; text-align: center }

@@ -40,7 +40,7 @@ pub view CompareDialog(a: Size, b: Size) {
       />
     </div>
     <SideBySide a={a} b={b} key={(a, b)}/>
-    <p class="standing" role="status">{@obstacle else standing_of(a, b)}</p>
+    <p class="known" role="status">{@obstacle else what_is_known(a, b)}</p>
     <Choices
       is_held={@obstacle is not none}
       on.choose={if @obstacle is none { changes.answer(Answer { a, b, verdict: value }) }}
@@ -103,7 +103,7 @@ fn reason_to_wait(left: Str, right: Str) -> Text? {
   "What's typed on the {side} hasn't picked a sighting. To answer, pick one from the list or empty the box."
 }
 
-fn standing_of(a: Size, b: Size) -> Str {
+fn what_is_known(a: Size, b: Size) -> Str {
   grouping = desk.review.grouping
   if grouping.are_together(a, b) { return "As things stand, they're one cat." }
   if grouping.are_apart(a, b) { return "As things stand, they can't be one cat." }

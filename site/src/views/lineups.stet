@@ -4,7 +4,7 @@ import ../desk
 import ../home_range { distance_label }
 import ../journey { meters_between }
 import ../lineup { Candidate, Lineup }
-import ../marking
+import ../lineup_desk
 import ../profile { Profile }
 import ./choices { VerdictIcon }
 import ./sketch { Sketch }
@@ -12,14 +12,14 @@ import ./sketch { Sketch }
 pub view Lineups() {
   // The ranger may have scrolled a long way down the last lineup.
   task go_to_the_top {
-    restart on desk.casebook, marking.current?.cat
+    restart on desk.casebook, lineup_desk.current?.cat
 
-    lineup = marking.current else return
+    lineup = lineup_desk.current else return
     Window.reveal_row("lineups", "{lineup.cat}")
     Window.scroll_into_view("lineup-top")
   }
 
-  if marking.current is some(lineup) {
+  if lineup_desk.current is some(lineup) {
     <div class="lineups">
       <Index/>
       <section class="panel lineup" aria-label="Lineup" tabindex="-1">
@@ -28,7 +28,7 @@ pub view Lineups() {
         // Saving replaces its button, so the focus goes to the section and isn't lost.
         <div key={(lineup.cat, desk.casebook.answers.size)}>
           <ol class="candidates">
-            for candidate in marking.candidates row_height 96 {
+            for candidate in lineup_desk.candidates row_height 96 {
               <Row candidate={candidate}/>
             }
           </ol>
@@ -46,14 +46,14 @@ pub view Lineups() {
 
 view Index() {
   <section class="panel index">
-    <h2>{marking.lineups.size.with_noun("lineup", "lineups")}</h2>
+    <h2>{lineup_desk.lineups.size.with_noun("lineup", "lineups")}</h2>
     <ol id="lineups">
-      for lineup in marking.lineups row_height 48 {
+      for lineup in lineup_desk.lineups row_height 48 {
         <li>
           <button
             class="plain"
-            aria-current={if lineup == marking.current { "true" }}
-            on.click={marking.pick(lineup.cat)}
+            aria-current={if lineup == lineup_desk.current { "true" }}
+            on.click={lineup_desk.pick(lineup.cat)}
           >
             <span>{desk.profiles.get(lineup.cat)?.name else ""}</span>
             <small>{how_many(lineup)}</small>
@@ -101,8 +101,8 @@ view Row(candidate: Candidate) {
         <button
           class="mark {verdict.name}"
           aria-label="Mark {theirs.id} {verdict.name}"
-          aria-pressed={marking.is_marked(candidate.cat, verdict)}
-          on.click={marking.toggle(candidate.cat, verdict)}
+          aria-pressed={lineup_desk.is_marked(candidate.cat, verdict)}
+          on.click={lineup_desk.toggle(candidate.cat, verdict)}
         >
           <VerdictIcon verdict={verdict}/>
           if verdict is :same { "Same" } else { "Different" }
@@ -113,20 +113,20 @@ view Row(candidate: Candidate) {
 }
 
 view Actions() {
-  live same = marking.marks.count(it => it.verdict is :same)
-  live unmarked = marking.candidates.size - marking.marks.size
+  live same = lineup_desk.marks.count(it => it.verdict is :same)
+  live unmarked = lineup_desk.candidates.size - lineup_desk.marks.size
 
   <div class="actions">
-    <button disabled={@unmarked == 0} on.click={marking.mark_the_rest(:same)}>
+    <button disabled={@unmarked == 0} on.click={lineup_desk.mark_the_rest(:same)}>
       "The rest are the same"
     </button>
-    <button disabled={@unmarked == 0} on.click={marking.mark_the_rest(:different)}>
+    <button disabled={@unmarked == 0} on.click={lineup_desk.mark_the_rest(:different)}>
       "The rest are different"
     </button>
     <p class="marked" role="status">
-      "{@same} same, {marking.marks.size - @same} different, {@unmarked} unmarked"
+      "{@same} same, {lineup_desk.marks.size - @same} different, {@unmarked} unmarked"
     </p>
-    <button class="primary" disabled={marking.marks.is_empty()} on.click={marking.save()}>
+    <button class="primary" disabled={lineup_desk.marks.is_empty()} on.click={lineup_desk.save()}>
       "Save these answers"
     </button>
   </div>

@@ -14,7 +14,7 @@ pub view Sketch(markings: List<Tally>) {
 }
 
 view Tail(look: Look) {
-  path = if look.marks.has(:kinked_tail) {
+  path = if look.features.has(:kinked_tail) {
     "M140 167C174 172 182 150 174 126L193 114 184 94"
   } else {
     "M140 167C178 172 186 146 177 122 173 110 175 99 183 92"
@@ -22,8 +22,8 @@ view Tail(look: Look) {
 
   <g class="tail">
     <path d={path}/>
-    if look.marks.has(:ringed_tail) { <path class="rings" d={path}/> }
-    if look.marks.has(:tail_tip) { <path class="tip" d={path} pathLength="100"/> }
+    if look.features.has(:ringed_tail) { <path class="rings" d={path}/> }
+    if look.features.has(:tail_tip) { <path class="tip" d={path} pathLength="100"/> }
   </g>
 }
 
@@ -41,22 +41,22 @@ view Body(look: Look) {
       d="M66 96q16 2 12 18t-22 14q3-17 10-32ZM141 118q10 20 7 40-18 4-22-12t15-28ZM54 146q14-6 20 6t-16 16q-5-8-4-22Z"
     />
   }
-  if look.marks.has(:bib) {
+  if look.features.has(:bib) {
     <path class="pale bib" d="M80 86h40q0 26-20 44-20-18-20-44Z"/>
   }
   <path class="crease" d="M79 128q2 22 2 42M121 128q-2 22-2 42M100 136v36"/>
-  if look.marks.has(:socks) {
+  if look.features.has(:socks) {
     <path class="pale socks" d="M82 154q9 5 17 0v20H82ZM101 154q8 5 17 0v20h-17Z"/>
   }
   for x in [66, 134, 90, 110] {
-    <ellipse class="paw" class.pale={look.marks.has(:socks)} cx={x} cy="175" rx="11" ry="6"/>
+    <ellipse class="paw" class.pale={look.features.has(:socks)} cx={x} cy="175" rx="11" ry="6"/>
   }
 }
 
 view Head(look: Look) {
   <path class="fur" d="M66 52Q60 28 65 11q17 7 29 22Z"/>
   <path class="inner-ear" d="M70 40q-2-11 0-20 8 5 14 13Z"/>
-  if look.marks.has(:notched_ear) {
+  if look.features.has(:notched_ear) {
     <path class="fur notched" d="M134 52q3-9 3-17l-13-6 13-8-2-10q-17 7-29 22Z"/>
   } else {
     <path class="fur" d="M134 52q6-24 1-41-17 7-29 22Z"/>
@@ -72,7 +72,7 @@ view Head(look: Look) {
   if look.coat is :tortoiseshell {
     <path class="patches" d="M101 30q30 0 37 33-14 10-26 4t-11-37Z"/>
   }
-  if look.marks.has(:blaze) {
+  if look.features.has(:blaze) {
     <path class="pale blaze" d="M100 35l5 28q12 7 10 18-15 15-30 0-2-11 10-18Z"/>
   }
   for x in [84, 116] {
