@@ -7,5 +7,6 @@ pub fn single_spaced(text: Str) -> Text {
   unicode.words(text.replace("\u{200b}", " ")).join(" ")
 }
 
-// Names that differ only in their capitals or their spacing have the same key.
+// Names that differ only in their capitals or their spacing have the same key. Compare what people
+// type by this, and not by `unicode.name_key`, which tells "Big  Red" from "Big Red".
 pub fn key_of(name: Str) -> Text { unicode.name_key(single_spaced(name)) }
