@@ -4,7 +4,22 @@ import ./review { Review, are_agreed, is_impossible }
 
 // Each cat is a list of the positions of its sightings. The earliest sighting comes first, and so
 // does the cat that was seen first.
-pub type Catalog { pub readonly cats: List<List<Size>>, pub readonly unassigned: List<Size> }
+pub type Catalog {
+  pub readonly cats: List<List<Size>>,
+  pub readonly unassigned: List<Size>,
+  index: List<Size?>,
+}
+  claim is_index_of(@cats, @index)
+
+// The index has the position of each sighting's cat, so that `cat_of` needn't search for it.
+spec fn is_index_of(cats: [List<Size>], index: [Size?]) -> Bool {
+  (every sighting, entry in index {
+    if entry is some(found) { found < cats.size and cats[found].has(sighting) }
+  })
+    and every cat in cats {
+      every sighting in cat { sighting < index.size and index[sighting] is not none }
+    }
+}
 
 pub fn Catalog.of(review: Review) -> Catalog {
   spec casebook = review.casebook
@@ -109,7 +124,18 @@ pub fn Catalog.of(review: Review) -> Catalog {
     }
   }
 
-  Catalog { cats, unassigned }
+  Catalog { index: index_of(cats, labels.size), cats, unassigned }
+}
+
+fn index_of(cats: [List<Size>], sightings: Size) -> List<Size?> {
+  claim is_index_of(cats, result)
+
+  var index = List<Size?>.filled(sightings, none)
+  for position, cat in cats {
+    for sighting in cat { index[sighting] = position }
+  }
+
+  index
 }
 
 // The position of the cat that a sighting belongs to.
@@ -120,5 +146,5 @@ pub fn Catalog.cat_of(self, sighting: Size) -> Size? {
     every cat in @cats { not cat.has(sighting) }
   }
 
-  @cats.find_where(cat => cat.has(sighting))
+  try @index.get(sighting)
 }

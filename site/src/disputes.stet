@@ -13,37 +13,26 @@ pub fn Disputes.of(review: Review, catalog: Catalog) -> Disputes {
   claim result.tangle.size() == catalog.cats.size
 
   sightings = review.casebook.survey.sightings
-  cat_of = owners(catalog, sightings.size)
-  witnesses = best_witnesses(sightings, review.casebook.in_time_order(), cat_of)
+  witnesses = best_witnesses(sightings, review.casebook.in_time_order(), catalog)
 
   var tangle = Tangle(catalog.cats.size)
   for (a, b), _ in witnesses { tangle.relate(a, b, :open) }
   for link in review.grouping.aparts {
-    if cat_of[link.from] is some(a) and cat_of[link.to] is some(b) { tangle.relate(a, b, :apart) }
+    if catalog.cat_of(link.from) is some(a) and catalog.cat_of(link.to) is some(b) { tangle.relate(a, b, :apart) }
   }
 
   Disputes { tangle, witnesses }
-}
-
-// The position of each sighting's cat.
-pub fn owners(catalog: Catalog, count: Size) -> List<Size?> {
-  var cat_of = List<Size?>.filled(count, none)
-  for cat, members in catalog.cats {
-    for sighting in members { cat_of[sighting] = cat }
-  }
-
-  cat_of
 }
 
 // The sightings with the most markings noted are the easiest to judge by.
 fn best_witnesses(
   sightings: [Sighting],
   order: [Size],
-  cat_of: [Size?],
+  catalog: Catalog,
 ) -> Map<(Size, Size), (Size, Size)> {
   var witnesses = Map<(Size, Size), (Size, Size)>()
   for (a, b) in joined_pairs(sightings, order) {
-    (some(cat_a), some(cat_b)) = (cat_of[a], cat_of[b]) else continue
+    (some(cat_a), some(cat_b)) = (catalog.cat_of(a), catalog.cat_of(b)) else continue
     if cat_a == cat_b { continue }
     (cats, pair) = if cat_a < cat_b { ((cat_a, cat_b), (a, b)) } else { ((cat_b, cat_a), (b, a)) }
     edit best = witnesses.get_or_insert(cats, pair)

@@ -1,6 +1,5 @@
 // One cat beside all that could be it. A cat is known here by its position in the catalog.
 import ./catalog { Catalog }
-import ./disputes { owners }
 import ./journey { squared_meters }
 import ./lookalikes { markings_of }
 import ./outlook { Outlook }
@@ -46,10 +45,9 @@ pub fn candidates_of(
   outlook: Outlook,
   cat: Size,
 ) -> List<Candidate> {
-  cat_of = owners(catalog, sightings.size)
   markings = markings_of(sightings, catalog.cats[cat]).keys()
   candidates = pairs_to_judge(sightings, catalog, outlook, cat).map(((ours, theirs)) => {
-    other = cat_of[theirs] else panic("a candidate is a cat")
+    other = catalog.cat_of(theirs) else panic("a candidate is a cat")
     noted = markings_of(sightings, catalog.cats[other])
     shared = markings.filter(marking => noted.has(marking))
     closest = closest_cameras(sightings, catalog.cats[cat], catalog.cats[other])

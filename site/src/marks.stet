@@ -1,7 +1,6 @@
 // Turns a lineup's marks into answers, each with a floor, so that none of their rows widens.
 import ./casebook { Answer, Casebook }
 import ./catalog { Catalog }
-import ./disputes { owners }
 import ./floors { add_answers, floor_of }
 import ./grouping { Grouping }
 import ./outlook { Outlook, Part, WorkLimits, count_of, floor_after }
@@ -24,8 +23,7 @@ pub fn with_marks(
   claim result.answers == review.casebook.answers + marks
 
   var floors = promised_floors(outlook, review.grouping, marks)
-  cat_of = owners(catalog, review.grouping.labels.size)
-  raise_floors(edit floors, outlook.parts, cat_of, marks, limits)
+  raise_floors(edit floors, outlook.parts, catalog, marks, limits)
 
   var casebook = copy review.casebook
   add_answers(edit casebook, marks, floors[1..])
@@ -110,7 +108,7 @@ fn promised_floors(outlook: Outlook, grouping: Grouping, marks: [Answer]) -> Lis
 fn raise_floors(
   edit floors: List<Int>,
   parts: [Part],
-  cat_of: [Size?],
+  catalog: Catalog,
   marks: [Answer],
   limits: WorkLimits,
 ) {
@@ -121,12 +119,16 @@ fn raise_floors(
 
   var work_left = limits.all_marks, spans = Deque<(Size, Size)>()
   last = floors.size - 1
-  raise(edit floors, last, fewest_after(parts, cat_of, marks[..last], limits, edit work_left))
+  raise(edit floors, last, fewest_after(parts, catalog, marks[..last], limits, edit work_left))
   spans.push_back((0, last))
   while work_left > 0 and spans.pop_front() is some((from, to)) {
     if to - from < 2 or floors[from] == floors[to] { continue }
     middle = (from + to) / 2
-    raise(edit floors, middle, fewest_after(parts, cat_of, marks[..middle], limits, edit work_left))
+    raise(
+      edit floors,
+      middle,
+      fewest_after(parts, catalog, marks[..middle], limits, edit work_left),
+    )
     spans.push_back((from, middle))
     spans.push_back((middle, to))
   }
@@ -145,7 +147,7 @@ fn raise(edit floors: List<Int>, from: Size, fewest: Int) {
 // Only the parts that the marks fall within are searched again.
 fn fewest_after(
   parts: [Part],
-  cat_of: [Size?],
+  catalog: Catalog,
   marks: [Answer],
   limits: WorkLimits,
   edit work_left: Int,
@@ -155,7 +157,7 @@ fn fewest_after(
     if part.cats.size == 1 { continue }
     var same = List<(Size, Size)>(), different = List<(Size, Size)>()
     for mark in marks {
-      pair = groups_in(part, cat_of, mark) else continue
+      pair = groups_in(part, catalog, mark) else continue
       if mark.verdict is :same { same.push(pair) } else { different.push(pair) }
     }
 
@@ -167,6 +169,6 @@ fn fewest_after(
 }
 
 // The two groups of the part that the mark is about.
-fn groups_in(part: Part, cat_of: [Size?], mark: Answer) -> (Size, Size)? {
-  (try part.cats.find(try cat_of[mark.a]), try part.cats.find(try cat_of[mark.b]))
+fn groups_in(part: Part, catalog: Catalog, mark: Answer) -> (Size, Size)? {
+  (try part.cats.find(try catalog.cat_of(mark.a)), try part.cats.find(try catalog.cat_of(mark.b)))
 }
