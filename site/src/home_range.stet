@@ -1,6 +1,6 @@
 // A cat's range is the smallest convex shape around the cameras that saw it, which ecologists call
 // its minimum convex polygon.
-import ./journey { meters_between }
+import ./journey { distance_label, meters_between }
 import ./survey { Camera }
 
 // The corners go counterclockwise. Cameras in a straight line give just two, and one camera one.
@@ -53,8 +53,4 @@ pub fn HomeRange.label(self) -> Text {
     2 => across
     else => "{@hectares().to_fixed(if @hectares() < 10.0 { 1 } else { 0 })} ha, {across}"
   }
-}
-
-pub fn distance_label(meters: F64) -> Text {
-  if meters < 999.5 { "{meters.to_fixed(0)} m" } else { "{(meters / 1000.0).to_fixed(1)} km" }
 }

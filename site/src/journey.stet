@@ -1,5 +1,6 @@
-// Whether one cat could have got from one sighting to another.
+// Whether one cat could have got from one sighting to another, and how to word such a trip.
 import ./survey { Camera, Sighting }
+import ./when
 
 pub const highest_top_speed = 20
 
@@ -53,4 +54,19 @@ pub fn is_too_fast(a: Sighting, b: Sighting, top_speed: TopSpeed) -> Bool {
 
   // The square of a longer reach might overflow.
   reach < longest_journey_meters * 60 and squared * 3600 > reach * reach
+}
+
+pub fn distance_label(meters: F64) -> Text {
+  if meters < 999.5 { "{meters.to_fixed(0)} m" } else { "{(meters / 1000.0).to_fixed(1)} km" }
+}
+
+// As in "4.2 km in 17 minutes, or 14.1 km/h".
+pub fn trip(from: Sighting, to: Sighting, top_speed: TopSpeed) -> Text {
+  distance = distance_label(meters_between(from.camera, to.camera))
+  speed = speed_needed(from, to)
+  var pace = if speed < 0.1 { "under 0.1" } else { speed.to_fixed(1) }
+
+  // A journey that's rejected can round down to the top speed, though never below it.
+  if pace == "{top_speed}.0" and is_too_fast(from, to, top_speed) { pace = "just over {top_speed}" }
+  "{distance} in {when.span(minutes_between(from, to))}, or {pace} km/h"
 }

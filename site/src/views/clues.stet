@@ -1,10 +1,9 @@
 // The evidence about two sightings, taken from every sighting of their cats.
 import ../desk
 import ../evidence { compare_markings, fastest_journey }
-import ../home_range { HomeRange, distance_label }
-import ../journey { TopSpeed, is_too_fast, meters_between, minutes_between, speed_needed }
+import ../home_range { HomeRange }
+import ../journey { trip }
 import ../survey { Sighting }
-import ../when
 import ./map { RangeShape, SurveyMap }
 
 // An unassigned sighting has only itself to go by.
@@ -56,15 +55,4 @@ pub view PairMap(a: Size, b: Size) {
       "They were only ever seen in one place."
     }
   </p>
-}
-
-// As in "4.2 km in 17 minutes, or 14.1 km/h".
-pub fn trip(from: Sighting, to: Sighting, top_speed: TopSpeed) -> Text {
-  distance = distance_label(meters_between(from.camera, to.camera))
-  speed = speed_needed(from, to)
-  var pace = if speed < 0.1 { "under 0.1" } else { speed.to_fixed(1) }
-
-  // A journey that's rejected can round down to the top speed, though never below it.
-  if pace == "{top_speed}.0" and is_too_fast(from, to, top_speed) { pace = "just over {top_speed}" }
-  "{distance} in {when.span(minutes_between(from, to))}, or {pace} km/h"
 }

@@ -3,10 +3,9 @@ import ../chain { Link }
 import ../changes
 import ../comparison
 import ../desk
-import ../journey { highest_top_speed }
+import ../journey { highest_top_speed, trip }
 import ../survey { Volunteer }
 import ./clocks { Clocks }
-import ./clues { trip }
 import ./map { SurveyMap }
 
 const most_listed = 12

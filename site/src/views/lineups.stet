@@ -1,8 +1,7 @@
 // The screen on which the ranger sees one cat beside all that could be it.
 import ../casebook { Verdict }
 import ../desk
-import ../home_range { distance_label }
-import ../journey { meters_between }
+import ../journey { distance_label, meters_between }
 import ../lineup { Candidate, Lineup }
 import ../lineup_desk
 import ../profile { Profile }

@@ -1,6 +1,7 @@
 // A map of the cameras, with the ranges of some cats on it.
 import ../desk
-import ../home_range { HomeRange, distance_label }
+import ../home_range { HomeRange }
+import ../journey { distance_label }
 import ../projection { Projection, height, width }
 import ../sample
 import ../survey { Sighting }

@@ -4,9 +4,9 @@ import ../casebook { Answer }
 import ../chain { Link }
 import ../changes
 import ../desk
+import ../journey { trip }
 import ../refusal { Attempt, Refusal }
 import ./choices { VerdictIcon }
-import ./clues { trip }
 import ./pair { Line }
 
 pub view RefusalDialog(refusal: Refusal) {
