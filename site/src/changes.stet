@@ -1,5 +1,6 @@
 // The changes that the ranger can make, what refuses them, and Undo and Redo.
 import extra/undo
+import ./answering { with_answer }
 import ./casebook { Answer, Casebook, Standing, moves_one_camera }
 import ./clocks { Correction }
 import ./comparison
@@ -7,7 +8,6 @@ import ./desk
 import ./journey { TopSpeed }
 import ./marks { with_marks, with_new_floors }
 import ./naming { with_names_settled }
-import ./outlook { Outlook }
 import ./refusal { Attempt, Refusal }
 import ./review { Checked, Review, is_consistent }
 import ./saving { save }
@@ -74,7 +74,10 @@ pub fn replace_if_untouched(other: Checked) -> Bool {
 // kinds can join two named cats, so this settles their names.
 fn propose(proposed: Casebook, attempt: Attempt = :other) {
   spec is_refused = not is_consistent(proposed)
-  claim if is_refused { save never called and identical(@undo_stack, old @undo_stack) }
+  claim if is_refused {
+    save never called and identical(@undo_stack, old @undo_stack)
+  }
+
   claim if is_refused {
     @refusal is some(shown) and identical(shown.proposed, proposed)
   }
@@ -139,11 +142,9 @@ pub action answer(given: Answer) {
   }
 
   claim before propose(proposed, _) { keeps_settings(desk.casebook, proposed) }
-  claim before propose(proposed, _) {
-    last Outlook.answered returned made and identical(made, proposed)
-  }
+  claim before propose(proposed, _) { last with_answer returned made and identical(made, proposed) }
 
-  propose(desk.outlook.answered(desk.review, given), attempt: :answer(given))
+  propose(with_answer(desk.review, desk.outlook, given), attempt: :answer(given))
   await sleep(pause_after_answer)
 }
 

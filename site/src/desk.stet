@@ -1,7 +1,8 @@
 // The saved casebook, and all that follows from it. The screens read these, and changes.stet has
 // the ways to change them.
 import ./catalog { Catalog }
-import ./outlook { Count, Outlook }
+import ./outlook { Outlook }
+import ./parts { count_of_review }
 import ./past_answers { as_it_was }
 import ./profile { Profile, profiles_of }
 import ./review { Review }
@@ -20,6 +21,6 @@ pub live review = Review.of(@casebook) catch _ { panic("a contradiction is never
 pub live catalog = Catalog.of(@review)
 pub live profiles = profiles_of(@casebook, @catalog)
 pub live outlook = Outlook.of(@review, @catalog)
-pub live opening_count = Count.of(as_it_was(@review, 0))
+pub live opening_count = count_of_review(as_it_was(@review, 0))
 
 pub fn profile_of(sighting: Size) -> Profile? { @profiles[try @catalog.cat_of(sighting)] }

@@ -18,7 +18,9 @@ pub fn Disputes.of(review: Review, catalog: Catalog) -> Disputes {
   var tangle = Tangle(catalog.cats.size)
   for (a, b), _ in witnesses { tangle.relate(a, b, :open) }
   for link in review.grouping.aparts {
-    if catalog.cat_of(link.from) is some(a) and catalog.cat_of(link.to) is some(b) { tangle.relate(a, b, :apart) }
+    if catalog.cat_of(link.from) is some(a) and catalog.cat_of(link.to) is some(b) {
+      tangle.relate(a, b, :apart)
+    }
   }
 
   Disputes { tangle, witnesses }

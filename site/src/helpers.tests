@@ -1,9 +1,12 @@
 // What the rules' tests share: small surveys, and what follows from them.
+import ./answering { with_answer }
 import ./casebook { Answer, Casebook }
 import ./catalog { Catalog }
 import ./clocks { Correction }
+import ./count { Count }
 import ./marks { with_marks }
-import ./outlook { Count, Outlook, WorkLimits }
+import ./outlook { Outlook }
+import ./parts { WorkLimits }
 import ./past_answers { count_in_row }
 import ./review { Review }
 import ./survey { Camera, Meters, Minute, PerVolunteer, Sighting, Survey }
@@ -66,7 +69,7 @@ pub fn outlook_of(casebook: Casebook, limits: WorkLimits = WorkLimits {}) -> Out
 
 // What the page proposes when the ranger gives the answer.
 pub fn answered(casebook: Casebook, given: Answer, limits: WorkLimits = WorkLimits {}) -> Casebook {
-  outlook_of(casebook, limits: limits).answered(Review.of(casebook), given)
+  with_answer(Review.of(casebook), outlook_of(casebook, limits: limits), given)
 }
 
 // What the page proposes when the ranger saves a lineup's marks.

@@ -3,13 +3,14 @@
 import json
 import random
 import ./casebook { Answer, Casebook, Standing, Verdict }
+import ./count { Count }
 import ./helpers {
   answered, casebook_of, catalog_of, different, marked, outlook_of, rows_of, seen, with_correction,
 }
 import ./lineup { candidates_of, lineups_of }
 import ./marks { with_new_floors }
 import ./naming { name_cat }
-import ./outlook { Count, WorkLimits }
+import ./parts { WorkLimits }
 import ./review { Review }
 
 const knots = 2

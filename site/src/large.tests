@@ -2,6 +2,7 @@
 import json
 import random
 import test_tabs { css, open_tab, wait }
+import ./answering { with_answer }
 import ./casebook { Answer, Casebook, Verdict }
 import ./catalog { Catalog }
 import ./helpers { casebook_of, catalog_of, different, marked, outlook_of, seen }
@@ -89,7 +90,7 @@ fn answer_at_random(text: Str, seed: u8) -> Shortfalls {
     }
 
     casebook =
-      outlook.answered(Review.of(casebook), Answer { a: question.a, b: question.b, verdict })
+      with_answer(Review.of(casebook), outlook, Answer { a: question.a, b: question.b, verdict })
     outlook = outlook_of(casebook)
     expect outlook.count.most == promised.most and promised.fewest <= promised.most
 

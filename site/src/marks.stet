@@ -1,9 +1,11 @@
 // Turns a lineup's marks into answers, each with a floor, so that none of their rows widens.
+import ./answering { floor_after }
 import ./casebook { Answer, Casebook }
 import ./catalog { Catalog }
 import ./floors { add_answers, floor_of }
 import ./grouping { Grouping }
-import ./outlook { Outlook, Part, WorkLimits, count_of, floor_after }
+import ./outlook { Outlook }
+import ./parts { Part, WorkLimits, count_of_parts }
 import ./review { Review }
 
 // The review's casebook with the marks as its latest answers. They may contradict it.
@@ -152,7 +154,7 @@ fn fewest_after(
   limits: WorkLimits,
   edit work_left: Int,
 ) -> Int {
-  var count = count_of(parts)
+  var count = count_of_parts(parts)
   for part in parts {
     if part.cats.size == 1 { continue }
     var same = List<(Size, Size)>(), different = List<(Size, Size)>()

@@ -2,8 +2,10 @@
 // model calls none of that code, so that one slip can't be in both.
 import ./casebook { Answer, Casebook, Standing, Verdict }
 import ./catalog { Catalog }
+import ./count { Count }
 import ./helpers { casebook_of, catalog_of, outlook_of, seen }
-import ./outlook { Count, Outlook, WorkLimits }
+import ./outlook { Outlook }
+import ./parts { WorkLimits }
 import ./refusal { Refusal }
 import ./review { Review }
 

@@ -2,7 +2,6 @@ import json
 import random
 import test_tabs { BrowserTab, css, open_tab }
 import ./casebook { Casebook, Standing }
-import ./catalog { Catalog }
 import ./floors { add_answers }
 import ./helpers { casebook_of, catalog_of, different, same, seen, with_correction }
 import ./profile { profiles_of }

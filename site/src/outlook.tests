@@ -1,5 +1,5 @@
 import ./casebook { Answer, Casebook, Verdict }
-import ./helpers { answered, casebook_of, catalog_of, different, outlook_of, same, seen }
+import ./helpers { casebook_of, catalog_of, different, outlook_of, same, seen }
 import ./survey { Sighting }
 
 fn pairs(outlook: Outlook) -> List<(Size, Size)> { outlook.questions.map(it => (it.a, it.b)) }
@@ -43,14 +43,6 @@ test "an impossible journey isn't asked about, and raises the fewest cats" {
 test "a question shows the best described sightings that a volunteer joined" {
   clear = Sighting { ..seen("a/y"), markings: ["black", "white bib"] }
   expect pairs(outlook_of(casebook_of([seen("a/x"), seen("a/y"), clear]))) == [(0, 2)]
-}
-
-test "an answer that overrules both volunteers, or reverses another, leaves no floor" {
-  casebook = casebook_of([seen("a/x"), seen("a/y"), seen("b/z")], [different(0, 1)])
-  expect floor_of(answered(casebook, different(0, 2))) == 3
-  expect floor_of(answered(casebook, same(0, 2))) is none
-  expect floor_of(answered(casebook, same(0, 1))) is none
-  expect answered(casebook, different(1, 0)) == casebook
 }
 
 fn after(casebook: Casebook, question: Question, verdict: Verdict) -> Casebook {

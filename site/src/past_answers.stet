@@ -1,8 +1,10 @@
 // Looks back over the ranger's answers.
 import ./casebook { Answer }
 import ./catalog { Catalog }
+import ./count { Count }
 import ./floors { floor_of }
-import ./outlook { Count, Outlook, WorkLimits }
+import ./outlook { Outlook }
+import ./parts { WorkLimits, count_of_review }
 import ./review { Review }
 
 // The review with only its first so many answers.
@@ -29,7 +31,7 @@ pub fn count_in_row(review: Review, number: Size, limits: WorkLimits = WorkLimit
       or (number < casebook.answers.size and floor_of(casebook.up_to(number + 1)) == result.fewest)
   }
 
-  count = Count.of(as_it_was(review, number), limits: limits)
+  count = count_of_review(as_it_was(review, number), limits: limits)
   if number == review.casebook.answers.size { return count }
   next = floor_of(review.casebook.up_to(number + 1)) else return count
   if count.fewest > next { Count { ..count, fewest: next, is_exact: false } } else { count }

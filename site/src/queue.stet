@@ -2,7 +2,7 @@
 import ./casebook { Answer, Verdict }
 import ./changes
 import ./desk
-import ./outlook { Question }
+import ./question { Question }
 
 // A question is remembered by two sightings, since its cats may grow as other questions are
 // answered.

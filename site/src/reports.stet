@@ -4,6 +4,7 @@ import ./casebook { Casebook }
 import ./naming { no_cat }
 import ./outlook { Outlook }
 import ./profile { Profile }
+import ./status { status_of }
 import ./survey { Survey, Volunteer }
 import ./tally { nicknames_in }
 import ./when
@@ -21,7 +22,7 @@ pub fn cats_sheet(survey: Survey, profiles: [Profile], outlook: Outlook) -> Text
     (first, last) = cat.first_and_last()
     var row: List<Text> = [
       cat.name,
-      outlook.status_of(position, cat.members).label,
+      status_of(outlook, position, cat.members).label,
       "{cat.members.size}",
       when.in_full(first),
       when.in_full(last),

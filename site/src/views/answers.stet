@@ -1,8 +1,8 @@
 // The screen that lists the ranger's answers, with the count that each one left.
 import ../casebook { Answer }
 import ../changes
+import ../count { Count }
 import ../desk
-import ../outlook { Count }
 import ../past_answers { count_in_row, implied_answers }
 import ./choices { VerdictIcon }
 import ./pair { SightingLine }

@@ -2,8 +2,8 @@
 import extra/zoomable { Zoomable }
 import ../comparison
 import ../desk
-import ../outlook { Status }
 import ../profile { Profile }
+import ../status { Status, status_of }
 import ../survey { Volunteer }
 import ../tally { nicknames_in }
 import ../when
@@ -26,7 +26,7 @@ pub view Cats() {
           // A card that only scrolls under a resting mouse gets no pointermove.
           <Card
             cat={cat}
-            status={desk.outlook.status_of(i, cat.members)}
+            status={status_of(desk.outlook, i, cat.members)}
             data-color={i % color_count}
             on.pointermove={@hovered = cat.first}
             on.pointerleave={@hovered = none}

@@ -1,7 +1,7 @@
 // The two answers, with the count that each would leave if that's known.
 import icons { Icon }
 import ../casebook { Verdict }
-import ../outlook { Count }
+import ../count { Count }
 
 pub view Choices(
   if_same: Count? = none,

@@ -1,6 +1,6 @@
 // The range of possible counts, in figures and as a row of cats.
+import ../count { Count }
 import ../desk
-import ../outlook { Count }
 
 // A longer row would be too small to count along.
 const most_heads = 60
