@@ -2,8 +2,8 @@ import csv
 import test_tabs { BrowserTab, css, open_tab }
 import ../sample
 import ../steps {
-  asked, click_each, correct, count_on, decide, last_download, on_a_sheet, open_file,
-  save_as_a_file, saved_text, say, strays,
+  act_on, asked, click_each, correct, count_on, decide, last_download, on_a_sheet, open_file,
+  save_as_a_file, saved_text, say, set_speed, strays,
 }
 
 with test_tabs
@@ -86,6 +86,19 @@ test "work is only replaced after asking, and Undo brings it back" {
   expect count_on(tab) == "10 to 19 cats"
   tab.click("Undo")
   expect count_on(tab) == "10 to 18 cats"
+}
+
+test "a doubt or a top speed isn't replaced without asking either" {
+  tab = open_tab("/")
+  if each(false, true) {
+    act_on(tab, "S21", "Doubt the volunteers on this one")
+  } else {
+    set_speed(tab, 6)
+  }
+
+  saved = saved_text(tab)
+  open_file(tab, "Bay.csv", bay)
+  expect tab.is_visible("Replace it") and saved_text(tab) == saved
 }
 
 test "a saved review opens in another browser" {
